@@ -1,0 +1,50 @@
+// road-desk --listen HOST:PORT --map FILE [--data DIR]
+//
+// A desk that grader operators call over TCP to report on the shire's roads.
+import cli
+import io
+import net
+import system
+import tasks
+import server/config
+import server/listener
+import server/saved_state
+import ./map_file
+import ./shire { Shire }
+import ./state { database }
+import ./talk
+
+const max_map_size = 1 << 20
+
+data Options is cli.Cli {
+  listen: net.Address,  // where operators connect
+  map: cli.File,        // the shire's roads and properties
+  data: cli.File?,      // the folder that holds the reports (data by default)
+}
+
+// The exit code is 2 for a bad option or map, 3 if the data is in use, 4 if it's damaged, and 1 for
+// any other failure.
+fn main() {
+  system.private_file_modes()  // so that this machine's other users can't read what it saves
+  options = cli.read<Options>("road-desk")
+  map = map_file.parse(io.read_text(options.map.path(), max_map_size)) catch map_file.BadMap(e) {
+    fail config.exit_error(2, "the map is wrong: {e.problem}")
+  }
+
+  folder: Path = options.data?.path() else "data"
+  with saved_state.Store = database.open_in(folder) {
+    database.upkeep().run(() => serve(options.listen, map))
+  }
+}
+
+fn serve(address: net.Address, map: Shire) {
+  has_listened = listener.serve(
+    address.host,
+    address.port,
+    talk.options,
+    port => Console.line("listening on {address.line_with_port(port)}"),
+    connection => talk.handle_connection(edit connection, map),
+    talk.send_goodbye,
+  )
+  if not has_listened { tasks.quit(1) }
+}

@@ -1,0 +1,14 @@
+// Why a request was refused.
+import ./units { Name }
+
+pub type Refusal = not_a_command | usage(form: Text) | bad_name | unknown_road(Name)
+
+// The first word is for programs, and the rest is for the operator.
+pub fn Refusal.message(self) -> Text {
+  match self {
+    :not_a_command => "not-a-command Hanging up."
+    :usage(form) => "usage Send: {form}"
+    :bad_name => "bad-name A name is 1 to 40 letters, digits and hyphens."
+    :unknown_road(name) => "unknown-road There's no road called {name}."
+  }
+}
