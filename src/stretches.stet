@@ -1,4 +1,4 @@
-// The condition records of one road.
+// The condition records of one road, which are split and joined as reports come in.
 import server/store
 import ./conditions { Condition }
 import ./units { Metres }
@@ -6,15 +6,127 @@ import ./units { Metres }
 // The road between two distances. Two spans that only touch have no metre in common.
 pub data Span { from: Metres, to: Metres } where from < to
 
+// Metre n is the one that runs from n to n + 1.
+pub spec fn Span.covers(self, metre: Int) -> Bool { @from <= metre < @to }
+
 pub data Stretch { span: Span, condition: Condition }
 
 pub type Survey { pub readonly length: Metres, pub readonly stretches: List<Stretch> }
+  // The stretches run from one end of the road to the other, with no gap and no overlap.
+  claim runs_to(@stretches, @length)
 
 pub Survey is store.Row
+
+// Whether the stretches lie end to end from 0 to `end`, and each differs from the one before.
+spec fn runs_to(stretches: [Stretch], end: Int) -> Bool {
+  if stretches.size == 0 { return end == 0 }
+  stretches[0].span.from == 0
+    and stretches[stretches.size - 1].span.to == end
+    and every i in 1..stretches.size {
+      stretches[i - 1].span.to == stretches[i].span.from
+        and stretches[i - 1].condition != stretches[i].condition
+    }
+}
+
+// Whether a metre is in this condition.
+pub spec fn has(stretches: [Stretch], metre: Int, condition: Condition) -> Bool {
+  any stretch in stretches {
+    stretch.span.covers(metre) and stretch.condition == condition
+  }
+}
+
+// Every metre of a road is in exactly one stretch.
+pub proof fn one_stretch_for_each_metre(survey: Survey, metre: Int) {
+  require 0 <= metre < survey.length
+
+  claim survey.stretches.count(stretch => stretch.span.covers(metre)) == 1
+
+  covered_once(survey.stretches, survey.length, metre)
+}
+
+proof fn covered_once(stretches: [Stretch], end: Int, metre: Int) {
+  require runs_to(stretches, end)
+
+  claim stretches.count(stretch => stretch.span.covers(metre))
+    == if 0 <= metre < end { 1 } else { 0 }
+
+  if stretches.last() is some(last) {
+    covered_once(stretches[..stretches.size - 1], last.span.from, metre)
+  }
+}
 
 // A road that's open from end to end.
 pub fn Survey.new(length: Metres) -> Survey {
   require length > 0
 
   Survey { length, stretches: [Stretch { span: Span { from: 0, to: length }, condition: :open }] }
+}
+
+pub fn Survey.record(edit self, report: Stretch) {
+  require report.span.to <= @length
+
+  // The reported stretch gets the new condition, and every other metre keeps the one that it had.
+  claim @length == old @length
+  claim every metre: Int, condition: Condition {
+    has(@stretches, metre, condition)
+      == if report.span.covers(metre) {
+        condition == report.condition
+      } else {
+        has(old @stretches, metre, condition)
+      }
+  }
+
+  var stretches = List<Stretch>()
+  @copy_between(0, report.span.from, edit stretches)
+  join(edit stretches, report)
+  @copy_between(report.span.to, @length, edit stretches)
+  @stretches = stretches
+}
+
+// Adds the road from `from` to `to` onto `onto`, cutting any stretch that runs past either.
+fn Survey.copy_between(self, from: Metres, to: Metres, edit onto: List<Stretch>) {
+  proved require from <= to <= @length and runs_to(onto, from)
+
+  claim runs_to(onto, to)
+  claim every metre: Int, condition: Condition {
+    has(onto, metre, condition)
+      == (has(old onto, metre, condition)
+        or (from <= metre < to and has(@stretches, metre, condition)))
+  }
+
+  for i, stretch in @stretches {
+    invariant runs_to(
+      onto,
+      if i == 0 { from } else { max(from, min(to, @stretches[i - 1].span.to)) },
+    )
+    invariant every metre: Int, condition: Condition {
+      has(onto, metre, condition)
+        == (has(old onto, metre, condition)
+          or (from <= metre < to and has(@stretches[..i], metre, condition)))
+    }
+
+    start = max(stretch.span.from, from)
+    end = min(stretch.span.to, to)
+    if start < end {
+      join(edit onto, Stretch { ..stretch, span: Span { from: start, to: end } })
+    }
+  }
+}
+
+// Adds a stretch at the end, or lengthens the last one if the two are alike.
+fn join(edit stretches: List<Stretch>, next: Stretch) {
+  proved require runs_to(stretches, next.span.from)
+
+  claim runs_to(stretches, next.span.to)
+  claim every metre: Int, condition: Condition {
+    has(stretches, metre, condition)
+      == (has(old stretches, metre, condition)
+        or (next.span.covers(metre) and next.condition == condition))
+  }
+
+  if stretches.last() is some(last) and last.condition == next.condition {
+    stretches[stretches.size - 1].span = Span { from: last.span.from, to: next.span.to }
+  } else {
+    stretches.push(next)
+  }
 }

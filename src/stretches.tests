@@ -1,0 +1,41 @@
+fn stretch(from: Metres, to: Metres, condition: Condition) -> Stretch {
+  Stretch { span: Span { from, to }, condition }
+}
+
+fn after(reports: [Stretch]) -> List<Stretch> {
+  var survey = Survey(100)
+  for report in reports { survey.record(report) }
+  survey.stretches
+}
+
+test "repairing the middle of a closure leaves both ends closed" {
+  expect after([stretch(0, 100, :closed), stretch(40, 60, :open)])
+    == [stretch(0, 40, :closed), stretch(40, 60, :open), stretch(60, 100, :closed)]
+}
+
+test "closures that overlap or touch are joined" {
+  expect after([stretch(10, 30, :closed), stretch(20, 40, :closed), stretch(40, 50, :closed)])
+    == [stretch(0, 10, :open), stretch(10, 50, :closed), stretch(50, 100, :open)]
+}
+
+test "a repair that stops a metre short leaves that metre closed" {
+  expect after([stretch(10, 30, :closed), stretch(0, 29, :open)])
+    == [stretch(0, 29, :open), stretch(29, 30, :closed), stretch(30, 100, :open)]
+}
+
+// The road is short, so that reports often overlap.
+type ShortDistance = Int where 0 <= it <= 12
+
+test "a survey agrees with a list of every metre's condition" (
+  reports: List<(ShortDistance, ShortDistance, Condition)>,
+) {
+  var survey = Survey(12), metres = List.filled(12, Condition.open)
+  for (a, b, condition) in reports {
+    if a == b { continue }
+    survey.record(stretch(min(a, b), max(a, b), condition))
+    for metre in min(a, b)..max(a, b) { metres[metre] = condition }
+
+    runs = survey.stretches.map(each => List.filled(each.span.to - each.span.from, each.condition))
+    expect runs == metres.chunks_by(each => each).map(run => copy run)
+  }
+}
