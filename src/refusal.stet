@@ -1,7 +1,15 @@
 // Why a request was refused.
 import ./units { Name }
 
-pub type Refusal = not_a_command | usage(form: Text) | bad_name | unknown_road(Name)
+pub type Refusal =
+  | not_a_command
+  | usage(form: Text)
+  | bad_name
+  | unknown_road(Name)
+  | unknown_mark(Name)
+  | which_way(from: Name)
+  | no_length
+  | off_road
 
 // The first word is for programs, and the rest is for the operator.
 pub fn Refusal.message(self) -> Text {
@@ -10,5 +18,10 @@ pub fn Refusal.message(self) -> Text {
     :usage(form) => "usage Send: {form}"
     :bad_name => "bad-name A name is 1 to 40 letters, digits and hyphens."
     :unknown_road(name) => "unknown-road There's no road called {name}."
+    :unknown_mark(name) => "unknown-mark This road has no mark called {name}."
+    :which_way(from) =>
+      "which-way Say which way from {from}, with `toward` and a mark on that side."
+    :no_length => "no-length The two distances are the same."
+    :off_road => "off-road That runs past the end of the road."
   }
 }

@@ -1,5 +1,7 @@
-// A road on the council's map, and the marks along it.
-import ./units { Metres, Name }
+// A road on the council's map, the marks along it, and how distances are measured from them.
+import ./refusal { Refusal }
+import ./stretches { Span }
+import ./units { Metres, Name, Reading }
 
 // Roads meet wherever they share a mark, unless it's a creek, which may cross many roads.
 pub type MarkKind = town | place | property | creek
@@ -13,3 +15,47 @@ pub data Road { name: Name, marks: List<Mark> }
 pub fn Road.start(self) -> read Mark { @marks[0] }
 pub fn Road.end(self) -> read Mark { @marks[@marks.size - 1] }
 pub fn Road.length(self) -> Metres { @end().at }
+
+// A stretch as an operator gives it. The two readings may be in either order.
+pub data Measurement { first: Reading, second: Reading, from: Name, toward: Name? }
+
+pub fn Road.locate(self, measurement: Measurement) -> Span fails Refusal {
+  from = @mark(measurement.from)
+  toward = if measurement.toward is some(name) { @mark(name) } else { @other_end(from) }
+  if from.at == toward.at { fail Refusal.which_way(from.name) }
+  if measurement.first == measurement.second { fail Refusal.no_length }
+  @span_between(from.at, toward.at, measurement.first, measurement.second)
+    else fail Refusal.off_road
+}
+
+fn Road.mark(self, name: Name) -> read Mark fails Refusal {
+  @marks.first_where(mark => mark.name == name) else fail Refusal.unknown_mark(name)
+}
+
+// There's only one way to go from an end. Anywhere else, the desk doesn't guess.
+fn Road.other_end(self, from: Mark) -> read Mark fails Refusal {
+  if from.at == 0 { return @end() }
+  if from.at == @length() { return @start() }
+  fail Refusal.which_way(from.name)
+}
+
+// What a trip meter shows at `point`, if it was zeroed at `from` by someone heading for `toward`.
+spec fn trip_meter(from: Int, toward: Int, point: Int) -> Int {
+  distance = max(point, from) - min(point, from)
+  if (point > from) == (toward > from) { distance } else { -distance }
+}
+
+fn Road.span_between(self, from: Metres, toward: Metres, first: Reading, second: Reading) -> Span? {
+  // Wherever the operator started and whichever way they drove, the readings at the two ends of a
+  // stretch give that stretch, and no others do.
+  claim every span: Span {
+    ends = (trip_meter(from, toward, span.from), trip_meter(from, toward, span.to))
+    (result == span)
+      == (span.to <= @length() and (ends == (first, second) or ends == (second, first)))
+  }
+
+  direction = if toward > from { 1 } else { -1 }
+  (a, b) = (from + direction * first, from + direction * second)
+  (low, high) = (min(a, b), max(a, b))
+  if 0 <= low < high <= @length() { Span { from: low, to: high } } else { none }
+}

@@ -5,6 +5,9 @@ pub const max_road_length = 2_000_000
 // A distance along a road, from the first mark that the map lists for it.
 pub type Metres = Int where 0 <= it <= max_road_length
 
+// A distance as an operator measures it. It's negative behind the mark that it's measured from.
+pub type Reading = Int where -max_road_length <= it <= max_road_length
+
 pub type Name = Text where is_name(it)
 
 fn is_name(text: Str) -> Bool {
