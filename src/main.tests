@@ -1,5 +1,6 @@
 // These tests run the real main on a simulated network, disk and clock.
-import server/scenarios { checkpoint, send_sigterm, write_bytes }
+import tasks
+import server/scenarios { checkpoint, power_loss, send_sigterm, set_disk_fault, start, write_bytes }
 
 with scenarios
 
@@ -21,8 +22,112 @@ test "a road that nobody has reported on is open" {
       0 to 80 from mulga (0 to 80 from four-ways): open
       OK river, 80 km from mulga to four-ways
       """
-    expect send("ann", "road lake") == "ERR unknown-road There's no road called lake."
-    expect send("ann", "road") == "ERR usage Send: road NAME"
+  })
+}
+
+// Selects a road, and returns the lines that describe its damage.
+fn damage_on(connection: Str, road: Str) -> List<Text> {
+  reply = send(connection, "road {road}")
+  expect reply.contains("\nOK {road}, ")
+  reply.lines()
+    .filter(line => line.contains("): ") and not line.ends_with(": open"))
+    .map(line => copy line)
+}
+
+test "reports from both ends and from a creek are joined, split and read back" {
+  with_server(() => {
+    for operator in ["ann", "bob"] { _ = send(operator, "road stock-route") }
+    expect send("ann", "closed 30 to 38 from mulga") == """
+      changed 30 to 38 from mulga (72 to 80 from four-ways): open -> closed
+      now 30 to 38 from mulga (72 to 80 from four-ways): closed
+      OK saved for stock-route
+      """
+    expect send("bob", "closed 68 to 75 from four-ways") == """
+      changed 38 to 42 from mulga (68 to 72 from four-ways): open -> closed
+      now 30 to 42 from mulga (68 to 80 from four-ways): closed
+      OK saved for stock-route
+      """
+    expect send("ann", "repaired -0.5 to 4 from sandy-creek toward mulga") == """
+      changed 36 to 40.5 from mulga (69.5 to 74 from four-ways): closed -> open
+      now 30 to 36 from mulga (74 to 80 from four-ways): closed
+      now 40.5 to 42 from mulga (68 to 69.5 from four-ways): closed
+      OK saved for stock-route
+      """
+    expect send("bob", "open 0 to 5 from mulga") == "OK no change to stock-route"
+    expect send("bob", "open all").ends_with("OK saved for stock-route")
+    expect damage_on("ann", "stock-route") == []
+  })
+}
+
+test "a refused report is told why, and changes nothing" {
+  with_server(() => {
+    expect send("ann", "closed all").starts_with("ERR no-road ")
+    _ = send("ann", "road river")
+    for (line, code) in [
+      ("closed", "usage"),
+      ("closed 1 2 from mulga", "usage"),
+      ("closed 1 to 2 from mulga today", "usage"),
+      ("closed 1 to two from mulga", "bad-distance"),
+      ("closed 1 to 1.0005 from mulga", "bad-distance"),
+      ("closed 1 to 2 from mulga!", "bad-name"),
+      ("closed 1 to 2 from gidgee-creek", "unknown-mark"),
+      ("closed 1 to 2 from sandy-creek", "which-way"),
+      ("closed 2 to 2.0 from mulga", "no-length"),
+      ("closed 1 to 80.001 from mulga", "off-road"),
+      ("closed 1 to 9000000000 from mulga", "off-road"),
+    ] {
+      expect send("ann", line).starts_with("ERR {code} ")
+    }
+
+    expect damage_on("ann", "river") == []
+  })
+}
+
+test "after a road is mistyped, a report doesn't land on the road before" {
+  with_server(() => {
+    _ = send("ann", "road river")
+    expect send("ann", each("road tnak", "road", "road tank track"))
+      .starts_with("ERR unknown-road ")
+    expect send("ann", "closed all").starts_with("ERR no-road ")
+  })
+}
+
+test "operators who report on one road at once don't undo each other" {
+  with_server(() => {
+    for i in 0..3 { _ = send("grader-{i}", "road river") }
+    _ = simulate(
+      only: [],
+      () => tasks.map_index(3, i => send("grader-{i}", "closed {i} to {i + 1} from mulga")),
+    )
+    expect damage_on("ann", "river") == ["0 to 3 from mulga (77 to 80 from four-ways): closed"]
+  })
+}
+
+test "whatever fails, a report is saved whole or not at all, and one that was read back is kept" {
+  with_server(() => {
+    _ = send("ann", "road river")
+    _ = send("ann", "closed 10 to 20 from mulga")
+    reply = simulate(() => send("ann", "repaired 12 to 15 from mulga"))
+    power_loss()
+    start([])
+
+    damage = damage_on("bob", "river")
+    was_dropped = damage == ["10 to 20 from mulga (60 to 70 from four-ways): closed"]
+    was_saved = damage == [
+      "10 to 12 from mulga (68 to 70 from four-ways): closed",
+      "15 to 20 from mulga (60 to 65 from four-ways): closed",
+    ]
+    expect was_saved or (was_dropped and not reply.contains("changed"))
+  })
+}
+
+test "a report that can't be saved isn't read back, or seen by others" {
+  with_server(() => {
+    _ = send("ann", "road river")
+    set_disk_fault(:full)
+    expect send("ann", "closed all")
+      == "ERR down That may not have been saved. Call back and check."
+    expect damage_on("bob", "river") == []
   })
 }
 

@@ -1,16 +1,55 @@
 // Parses a line into a request. README.md lists the commands.
+import ./conditions { Condition }
 import ./refusal { Refusal }
-import ./units { Name }
+import ./roads { Measurement }
+import ./units { Name, Reading }
 
-pub type Request = select(road: Name)
+pub type Request = select(road: Text) | report(Report)
+
+pub type Extent = whole_road | measured(Measurement)
+pub data Report { condition: Condition, extent: Extent }
+
+pub const report_form = "CONDITION KM to KM from MARK [toward MARK]"
 
 pub fn parse(line: [u8]) -> Request fails Refusal {
   text = line.utf8_lossy().lower_ascii()
-  match text.words().list() {
-    ["road", name] => :select(parse_name(name))
-    ["road", ..] => fail Refusal.usage("road NAME")
+  words = text.words().list()
+  match words {
+    // Even a garbled name is passed on, since it has to end the choice of the road before.
+    ["road", ..] => :select(words[1..].join(" "))
+    [first, ..] if parse_condition(first) is some(condition) =>
+      :report(Report { condition, extent: parse_extent(words[1..]) })
     else => fail Refusal.not_a_command
   }
+}
+
+fn parse_condition(word: Str) -> Condition? {
+  if word == "repaired" { return :open }
+  Condition.all.first_where(condition => condition.word == word)
+}
+
+fn parse_extent(words: [Str]) -> Extent {
+  match words {
+    ["all"] => :whole_road
+    [first, "to", second, "from", from] => :measured(parse_measurement(first, second, from, none))
+    [first, "to", second, "from", from, "toward" | "towards", toward] =>
+      :measured(parse_measurement(first, second, from, parse_name(toward)))
+    else => fail Refusal.usage(report_form)
+  }
+}
+
+fn parse_measurement(first: Str, second: Str, from: Str, toward: Name?) -> Measurement {
+  Measurement {
+    first: parse_reading(first),
+    second: parse_reading(second),
+    from: parse_name(from),
+    toward,
+  }
+}
+
+fn parse_reading(word: Str) -> Reading {
+  metres = units.parse_km(word) else fail Refusal.bad_distance
+  Reading.of(metres) else fail Refusal.off_road
 }
 
 fn parse_name(word: Str) -> Name { Name.of(word) else fail Refusal.bad_name }

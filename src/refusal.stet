@@ -5,11 +5,14 @@ pub type Refusal =
   | not_a_command
   | usage(form: Text)
   | bad_name
-  | unknown_road(Name)
+  | bad_distance
+  | unknown_road
+  | no_road
   | unknown_mark(Name)
   | which_way(from: Name)
   | no_length
   | off_road
+  | full
 
 // The first word is for programs, and the rest is for the operator.
 pub fn Refusal.message(self) -> Text {
@@ -17,11 +20,14 @@ pub fn Refusal.message(self) -> Text {
     :not_a_command => "not-a-command Hanging up."
     :usage(form) => "usage Send: {form}"
     :bad_name => "bad-name A name is 1 to 40 letters, digits and hyphens."
-    :unknown_road(name) => "unknown-road There's no road called {name}."
+    :bad_distance => "bad-distance A distance is a number of km, with up to three decimals."
+    :unknown_road => "unknown-road There's no such road, so none is selected."
+    :no_road => "no-road Select a road first, with `road NAME`."
     :unknown_mark(name) => "unknown-mark This road has no mark called {name}."
     :which_way(from) =>
       "which-way Say which way from {from}, with `toward` and a mark on that side."
     :no_length => "no-length The two distances are the same."
     :off_road => "off-road That runs past the end of the road."
+    :full => "full The desk can't hold more stretches. Report a longer one, which joins some."
   }
 }

@@ -1,6 +1,6 @@
 // The wording of replies. Each has any number of lines of detail, and then one that begins with OK.
 import ./roads { Road }
-import ./stretches { Span, Survey }
+import ./stretches { Span, Stretch, Survey }
 import ./units { km }
 
 pub fn road_conditions(road: Road, survey: Survey) -> Text {
@@ -10,6 +10,25 @@ pub fn road_conditions(road: Road, survey: Survey) -> Text {
   }
 
   reply + "OK {outline(road)}"
+}
+
+// Says what a report changed, and then what damage there now is in it or right beside it.
+pub fn readback(road: Road, report: Stretch, before: Survey, after: Survey) -> Text {
+  var reply = ""
+  for piece in before.between(report.span.from, report.span.to) {
+    if piece.condition == report.condition { continue }
+    reply.add("changed {from_both_ends(road, piece.span)}: ")
+    reply.add("{piece.condition.word} -> {report.condition.word}\n")
+  }
+
+  for stretch in after.stretches {
+    is_touching = stretch.span.from <= report.span.to and report.span.from <= stretch.span.to
+    if is_touching and stretch.condition is not :open {
+      reply.add("now {from_both_ends(road, stretch.span)}: {stretch.condition.word}\n")
+    }
+  }
+
+  reply + if after == before { "OK no change to {road.name}" } else { "OK saved for {road.name}" }
 }
 
 fn outline(road: Road) -> Text {

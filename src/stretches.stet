@@ -11,6 +11,13 @@ pub spec fn Span.covers(self, metre: Int) -> Bool { @from <= metre < @to }
 
 pub data Stretch { span: Span, condition: Condition }
 
+// The part of a stretch that lies between two distances.
+fn Stretch.between(self, from: Metres, to: Metres) -> Stretch? {
+  start = max(@span.from, from)
+  end = min(@span.to, to)
+  if start < end { Stretch { ..self, span: Span { from: start, to: end } } } else { none }
+}
+
 pub type Survey { pub readonly length: Metres, pub readonly stretches: List<Stretch> }
   // The stretches run from one end of the road to the other, with no gap and no overlap.
   claim runs_to(@stretches, @length)
@@ -62,6 +69,15 @@ pub fn Survey.new(length: Metres) -> Survey {
   Survey { length, stretches: [Stretch { span: Span { from: 0, to: length }, condition: :open }] }
 }
 
+// The stretches between two distances, with the first and the last cut to fit.
+pub fn Survey.between(self, from: Metres, to: Metres) -> List<Stretch> {
+  first = @stretches.partition_point(stretch => stretch.span.to <= from)
+  var pieces = List<Stretch>()
+  for i in first..@stretches.size { pieces.push(@stretches[i].between(from, to) else break) }
+
+  pieces
+}
+
 pub fn Survey.record(edit self, report: Stretch) {
   require report.span.to <= @length
 
@@ -105,11 +121,7 @@ fn Survey.copy_between(self, from: Metres, to: Metres, edit onto: List<Stretch>)
           or (from <= metre < to and has(@stretches[..i], metre, condition)))
     }
 
-    start = max(stretch.span.from, from)
-    end = min(stretch.span.to, to)
-    if start < end {
-      join(edit onto, Stretch { ..stretch, span: Span { from: start, to: end } })
-    }
+    if stretch.between(from, to) is some(piece) { join(edit onto, piece) }
   }
 }
 

@@ -1,11 +1,16 @@
-// Handles one connection: it reads each line, carries it out, and sends the reply.
+// Handles one connection: it reads each line, carries it out, and sends the reply. A report is
+// read back only once it's on disk.
+import error
 import net
 import server/listener
+import server/rules
+import ./desk
 import ./protocol { Request }
 import ./refusal { Refusal }
 import ./replies
 import ./shire { Shire }
 import ./state { database }
+import ./units { Name }
 
 const max_line_size = 512
 
@@ -16,25 +21,44 @@ pub const options: listener.Options = listener.Options {
   shutdown_timeout: 4s,
 }
 
+// What the desk remembers during one call.
+type Call { road: Name? = none }
+
 pub fn handle_connection(edit connection: listener.Connection, map: Shire) {
+  var call = Call {}
   loop {
     connection.mark_idle()  // A shutdown doesn't wait for a connection that is between requests.
     line = connection.read_line(max_line_size)
-    reply = respond(protocol.parse(line), map) catch refusal {
-      // The client may be speaking another protocol, so its later lines mustn't run as commands.
-      if refusal is :not_a_command { return connection.send("ERR {refusal.message()}\n") }
-      "ERR {refusal.message()}"
+    reply = call.respond(protocol.parse(line), map) catch e {
+      match e {
+        // The client may be speaking another protocol, or have mistyped `road`. Either way, its
+        // later lines mustn't run.
+        Refusal(:not_a_command) => return connection.send("ERR {Refusal.not_a_command.message()}\n")
+        Refusal(refusal) => "ERR {refusal.message()}"
+        error.Error(failure) => {
+          Log.line("can't save a report: {failure}")
+          return connection.send("ERR down That may not have been saved. Call back and check.\n")
+        }
+      }
     }
 
     connection.send("{reply}\n")
   }
 }
 
-fn respond(request: Request, map: Shire) -> Text {
+fn Call.respond(edit self, request: Request, map: Shire) -> Text {
   match request {
     :select(name) => {
-      road = map.road(name) else fail Refusal.unknown_road(name)
+      // If this is refused, the reports that follow mustn't land on the road before.
+      @road = none
+      road = map.road(name) else fail Refusal.unknown_road
+      @road = road.name
       replies.road_conditions(road, database.state().survey(road))
+    }
+    :report(report) => {
+      name = @road else fail Refusal.no_road
+      road = map.road(name) else panic("a selected road is on the map")
+      database.change(rules.no_caller(), (state, _) => desk.report(edit state, road, report))
     }
   }
 }
