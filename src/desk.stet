@@ -1,4 +1,5 @@
 // Carries out requests and returns their replies. Nothing here waits.
+import ./conditions
 import ./protocol { Report }
 import ./refusal { Refusal }
 import ./replies
@@ -12,7 +13,8 @@ pub fn report(edit state: State, road: Road, report: Report) -> Text fails Refus
     :measured(measurement) => road.locate(measurement)
   }
 
-  stretch = Stretch { span, condition: report.condition }
+  surface = conditions.reported_surface(report.condition, report.estimate, span.length())
+  stretch = Stretch { span, surface }
   before = state.survey(road)
   state.record(road, stretch)
   replies.readback(road, stretch, before, state.survey(road))

@@ -38,24 +38,41 @@ test "reports from both ends and from a creek are joined, split and read back" {
   with_server(() => {
     for operator in ["ann", "bob"] { _ = send(operator, "road stock-route") }
     expect send("ann", "closed 30 to 38 from mulga") == """
-      changed 30 to 38 from mulga (72 to 80 from four-ways): open -> closed
-      now 30 to 38 from mulga (72 to 80 from four-ways): closed
+      changed 30 to 38 from mulga (72 to 80 from four-ways): open -> closed, 8 days
+      now 30 to 38 from mulga (72 to 80 from four-ways): closed, 8 days
       OK saved for stock-route
       """
     expect send("bob", "closed 68 to 75 from four-ways") == """
-      changed 38 to 42 from mulga (68 to 72 from four-ways): open -> closed
-      now 30 to 42 from mulga (68 to 80 from four-ways): closed
+      changed 38 to 42 from mulga (68 to 72 from four-ways): open -> closed, 4 days
+      now 30 to 42 from mulga (68 to 80 from four-ways): closed, 12 days
       OK saved for stock-route
       """
     expect send("ann", "repaired -0.5 to 4 from sandy-creek toward mulga") == """
-      changed 36 to 40.5 from mulga (69.5 to 74 from four-ways): closed -> open
-      now 30 to 36 from mulga (74 to 80 from four-ways): closed
-      now 40.5 to 42 from mulga (68 to 69.5 from four-ways): closed
+      changed 36 to 40.5 from mulga (69.5 to 74 from four-ways): closed, 4.5 days -> open
+      now 30 to 36 from mulga (74 to 80 from four-ways): closed, 6 days
+      now 40.5 to 42 from mulga (68 to 69.5 from four-ways): closed, 1.5 days
       OK saved for stock-route
       """
     expect send("bob", "open 0 to 5 from mulga") == "OK no change to stock-route"
     expect send("bob", "open all").ends_with("OK saved for stock-route")
     expect damage_on("ann", "stock-route") == []
+  })
+}
+
+test "an estimate is shared out when its stretch is split, and a new one replaces it" {
+  with_server(() => {
+    _ = send("ann", "road tank")
+    _ = send("ann", "closed 1 to 1.3 from tank-turnoff days 2")
+    _ = send("ann", "repaired 1 to 1.1 from tank-turnoff")
+    _ = send("ann", "light-only 2 to 4 from tank-turnoff")
+    _ = send("ann", "hauler-only 4 to 6 from tank-turnoff")
+    expect damage_on("ann", "tank") == [
+      "1.1 to 1.3 from tank-turnoff (24.7 to 24.9 from glenroy): closed, 1.33 days",
+      "2 to 4 from tank-turnoff (22 to 24 from glenroy): light-only, 0.5 days",
+      "4 to 6 from tank-turnoff (20 to 22 from glenroy): hauler-only, 1 day",
+    ]
+    expect send("ann", "closed 1.1 to 1.3 from tank-turnoff days 3")
+      .contains(": closed, 1.33 days -> closed, 3 days\n")
   })
 }
 
@@ -69,6 +86,12 @@ test "a refused report is told why, and changes nothing" {
       ("closed 1 to 2 from mulga today", "usage"),
       ("closed 1 to two from mulga", "bad-distance"),
       ("closed 1 to 1.0005 from mulga", "bad-distance"),
+      ("closed all days", "usage"),
+      ("closed days 2", "usage"),
+      ("closed all days 0", "bad-days"),
+      ("closed all days 0.015", "bad-days"),
+      ("closed all days 365.01", "bad-days"),
+      ("repaired all days 2", "bad-days"),
       ("closed 1 to 2 from mulga!", "bad-name"),
       ("closed 1 to 2 from gidgee-creek", "unknown-mark"),
       ("closed 1 to 2 from sandy-creek", "which-way"),
@@ -99,7 +122,8 @@ test "operators who report on one road at once don't undo each other" {
       only: [],
       () => tasks.map_index(3, i => send("grader-{i}", "closed {i} to {i + 1} from mulga")),
     )
-    expect damage_on("ann", "river") == ["0 to 3 from mulga (77 to 80 from four-ways): closed"]
+    expect damage_on("ann", "river")
+      == ["0 to 3 from mulga (77 to 80 from four-ways): closed, 3 days"]
   })
 }
 
@@ -112,10 +136,10 @@ test "whatever fails, a report is saved whole or not at all, and one that was re
     start([])
 
     damage = damage_on("bob", "river")
-    was_dropped = damage == ["10 to 20 from mulga (60 to 70 from four-ways): closed"]
+    was_dropped = damage == ["10 to 20 from mulga (60 to 70 from four-ways): closed, 10 days"]
     was_saved = damage == [
-      "10 to 12 from mulga (68 to 70 from four-ways): closed",
-      "15 to 20 from mulga (60 to 65 from four-ways): closed",
+      "10 to 12 from mulga (68 to 70 from four-ways): closed, 2 days",
+      "15 to 20 from mulga (60 to 65 from four-ways): closed, 5 days",
     ]
     expect was_saved or (was_dropped and not reply.contains("changed"))
   })

@@ -3,13 +3,14 @@ import ./conditions { Condition }
 import ./refusal { Refusal }
 import ./roads { Measurement }
 import ./units { Name, Reading }
+import ./work { Days, Estimate }
 
 pub type Request = select(road: Text) | report(Report)
 
 pub type Extent = whole_road | measured(Measurement)
-pub data Report { condition: Condition, extent: Extent }
+pub data Report { condition: Condition, extent: Extent, estimate: Estimate? }
 
-pub const report_form = "CONDITION KM to KM from MARK [toward MARK]"
+pub const report_form = "CONDITION KM to KM from MARK [toward MARK] [days N]"
 
 pub fn parse(line: [u8]) -> Request fails Refusal {
   text = line.utf8_lossy().lower_ascii()
@@ -18,7 +19,7 @@ pub fn parse(line: [u8]) -> Request fails Refusal {
     // Even a garbled name is passed on, since it has to end the choice of the road before.
     ["road", ..] => :select(words[1..].join(" "))
     [first, ..] if parse_condition(first) is some(condition) =>
-      :report(Report { condition, extent: parse_extent(words[1..]) })
+      :report(parse_report(condition, words[1..]))
     else => fail Refusal.not_a_command
   }
 }
@@ -26,6 +27,22 @@ pub fn parse(line: [u8]) -> Request fails Refusal {
 fn parse_condition(word: Str) -> Condition? {
   if word == "repaired" { return :open }
   Condition.all.first_where(condition => condition.word == word)
+}
+
+fn parse_report(condition: Condition, words: [Str]) -> Report {
+  if words.last_items(2) is not ["days", _] {
+    return Report { condition, extent: parse_extent(words), estimate: none }
+  }
+
+  // This might mean the work that was done or the work that's left, so the desk doesn't guess.
+  if condition is :open { fail Refusal.open_with_days }
+  extent = parse_extent(words[..words.size - 2])
+  Report { condition, extent, estimate: parse_estimate(words[words.size - 1]) }
+}
+
+fn parse_estimate(word: Str) -> Estimate {
+  days = Days.read(word) else fail Refusal.bad_days
+  Estimate.of(days) else fail Refusal.bad_days
 }
 
 fn parse_extent(words: [Str]) -> Extent {

@@ -6,6 +6,8 @@ pub type Refusal =
   | usage(form: Text)
   | bad_name
   | bad_distance
+  | bad_days
+  | open_with_days
   | unknown_road
   | no_road
   | unknown_mark(Name)
@@ -21,6 +23,8 @@ pub fn Refusal.message(self) -> Text {
     :usage(form) => "usage Send: {form}"
     :bad_name => "bad-name A name is 1 to 40 letters, digits and hyphens."
     :bad_distance => "bad-distance A distance is a number of km, with up to three decimals."
+    :bad_days => "bad-days An estimate is 0.01 to 365 days, with up to two decimals."
+    :open_with_days => "bad-days An open road needs no work, so leave out the days."
     :unknown_road => "unknown-road There's no such road, so none is selected."
     :no_road => "no-road Select a road first, with `road NAME`."
     :unknown_mark(name) => "unknown-mark This road has no mark called {name}."

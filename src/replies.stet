@@ -2,11 +2,12 @@
 import ./roads { Road }
 import ./stretches { Span, Stretch, Survey }
 import ./units { km }
+import ./work { Days }
 
 pub fn road_conditions(road: Road, survey: Survey) -> Text {
   var reply = ""
   for stretch in survey.stretches {
-    reply.add("{from_both_ends(road, stretch.span)}: {stretch.condition.word}\n")
+    reply.add("{from_both_ends(road, stretch.span)}: {describe(stretch)}\n")
   }
 
   reply + "OK {outline(road)}"
@@ -16,19 +17,28 @@ pub fn road_conditions(road: Road, survey: Survey) -> Text {
 pub fn readback(road: Road, report: Stretch, before: Survey, after: Survey) -> Text {
   var reply = ""
   for piece in before.between(report.span.from, report.span.to) {
-    if piece.condition == report.condition { continue }
+    if piece.surface == report.surface { continue }
     reply.add("changed {from_both_ends(road, piece.span)}: ")
-    reply.add("{piece.condition.word} -> {report.condition.word}\n")
+    reply.add("{describe(piece)} -> {describe(Stretch { ..piece, surface: report.surface })}\n")
   }
 
   for stretch in after.stretches {
     is_touching = stretch.span.from <= report.span.to and report.span.from <= stretch.span.to
-    if is_touching and stretch.condition is not :open {
-      reply.add("now {from_both_ends(road, stretch.span)}: {stretch.condition.word}\n")
+    if is_touching and stretch.is_damaged() {
+      reply.add("now {from_both_ends(road, stretch.span)}: {describe(stretch)}\n")
     }
   }
 
   reply + if after == before { "OK no change to {road.name}" } else { "OK saved for {road.name}" }
+}
+
+fn describe(stretch: Stretch) -> Text {
+  word = stretch.surface.condition.word
+  if stretch.is_damaged() { "{word}, {in_days(work.days(stretch.work()))}" } else { word }
+}
+
+fn in_days(days: Days) -> Text {
+  if days == 1 { "1 day" } else { "{days.text().without_trailing_zeros()} days" }
 }
 
 fn outline(road: Road) -> Text {

@@ -28,9 +28,7 @@ pub fn State.record(edit self, road: Road, report: Stretch, limit: Size = max_st
     fails Refusal {
   var survey = @survey(road)
   survey.record(report)
-  if survey.stretches.all(stretch => stretch.condition is :open) {
-    return @surveys.remove(road.name)
-  }
+  if not survey.stretches.any(stretch => stretch.is_damaged()) { return @surveys.remove(road.name) }
 
   var count = survey.stretches.size
   for row in @surveys.all() {

@@ -1,11 +1,5 @@
-import ./conditions { Condition }
 import ./map_file
-import ./stretches { Span }
-import ./units { Metres }
-
-fn stretch(from: Metres, to: Metres, condition: Condition) -> Stretch {
-  Stretch { span: Span { from, to }, condition }
-}
+import ./samples { stretch }
 
 test "a full desk refuses more stretches, but takes reports that don't add any" {
   map = map_file.parse("road a\n0 town t\n1 place p\nroad b\n0 town t\n1 place q")

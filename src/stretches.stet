@@ -1,15 +1,22 @@
 // The condition records of one road, which are split and joined as reports come in.
 import server/store
-import ./conditions { Condition }
+import ./conditions { Surface }
 import ./units { Metres }
+import ./work { Work }
 
 // The road between two distances. Two spans that only touch have no metre in common.
 pub data Span { from: Metres, to: Metres } where from < to
 
+pub fn Span.length(self) -> Metres { @to - @from }
+
 // Metre n is the one that runs from n to n + 1.
 pub spec fn Span.covers(self, metre: Int) -> Bool { @from <= metre < @to }
 
-pub data Stretch { span: Span, condition: Condition }
+pub data Stretch { span: Span, surface: Surface }
+
+pub fn Stretch.is_damaged(self) -> Bool { @surface.condition is not :open }
+
+pub fn Stretch.work(self) -> Work { i128(@surface.effort) * @span.length() }
 
 // The part of a stretch that lies between two distances.
 fn Stretch.between(self, from: Metres, to: Metres) -> Stretch? {
@@ -31,15 +38,13 @@ spec fn runs_to(stretches: [Stretch], end: Int) -> Bool {
     and stretches[stretches.size - 1].span.to == end
     and every i in 1..stretches.size {
       stretches[i - 1].span.to == stretches[i].span.from
-        and stretches[i - 1].condition != stretches[i].condition
+        and stretches[i - 1].surface != stretches[i].surface
     }
 }
 
-// Whether a metre is in this condition.
-pub spec fn has(stretches: [Stretch], metre: Int, condition: Condition) -> Bool {
-  any stretch in stretches {
-    stretch.span.covers(metre) and stretch.condition == condition
-  }
+// Whether a metre has this surface.
+pub spec fn has(stretches: [Stretch], metre: Int, surface: Surface) -> Bool {
+  any stretch in stretches { stretch.span.covers(metre) and stretch.surface == surface }
 }
 
 // Every metre of a road is in exactly one stretch.
@@ -66,7 +71,10 @@ proof fn covered_once(stretches: [Stretch], end: Int, metre: Int) {
 pub fn Survey.new(length: Metres) -> Survey {
   require length > 0
 
-  Survey { length, stretches: [Stretch { span: Span { from: 0, to: length }, condition: :open }] }
+  Survey {
+    length,
+    stretches: [Stretch { span: Span { from: 0, to: length }, surface: conditions.sound }],
+  }
 }
 
 // The stretches between two distances, with the first and the last cut to fit.
@@ -81,14 +89,14 @@ pub fn Survey.between(self, from: Metres, to: Metres) -> List<Stretch> {
 pub fn Survey.record(edit self, report: Stretch) {
   require report.span.to <= @length
 
-  // The reported stretch gets the new condition, and every other metre keeps the one that it had.
+  // The reported stretch gets the new surface, and every other metre keeps the one that it had.
   claim @length == old @length
-  claim every metre: Int, condition: Condition {
-    has(@stretches, metre, condition)
+  claim every metre: Int, surface: Surface {
+    has(@stretches, metre, surface)
       == if report.span.covers(metre) {
-        condition == report.condition
+        surface == report.surface
       } else {
-        has(old @stretches, metre, condition)
+        has(old @stretches, metre, surface)
       }
   }
 
@@ -104,10 +112,9 @@ fn Survey.copy_between(self, from: Metres, to: Metres, edit onto: List<Stretch>)
   proved require from <= to <= @length and runs_to(onto, from)
 
   claim runs_to(onto, to)
-  claim every metre: Int, condition: Condition {
-    has(onto, metre, condition)
-      == (has(old onto, metre, condition)
-        or (from <= metre < to and has(@stretches, metre, condition)))
+  claim every metre: Int, surface: Surface {
+    has(onto, metre, surface)
+      == (has(old onto, metre, surface) or (from <= metre < to and has(@stretches, metre, surface)))
   }
 
   for i, stretch in @stretches {
@@ -115,10 +122,10 @@ fn Survey.copy_between(self, from: Metres, to: Metres, edit onto: List<Stretch>)
       onto,
       if i == 0 { from } else { max(from, min(to, @stretches[i - 1].span.to)) },
     )
-    invariant every metre: Int, condition: Condition {
-      has(onto, metre, condition)
-        == (has(old onto, metre, condition)
-          or (from <= metre < to and has(@stretches[..i], metre, condition)))
+    invariant every metre: Int, surface: Surface {
+      has(onto, metre, surface)
+        == (has(old onto, metre, surface)
+          or (from <= metre < to and has(@stretches[..i], metre, surface)))
     }
 
     if stretch.between(from, to) is some(piece) { join(edit onto, piece) }
@@ -130,13 +137,13 @@ fn join(edit stretches: List<Stretch>, next: Stretch) {
   proved require runs_to(stretches, next.span.from)
 
   claim runs_to(stretches, next.span.to)
-  claim every metre: Int, condition: Condition {
-    has(stretches, metre, condition)
-      == (has(old stretches, metre, condition)
-        or (next.span.covers(metre) and next.condition == condition))
+  claim every metre: Int, surface: Surface {
+    has(stretches, metre, surface)
+      == (has(old stretches, metre, surface)
+        or (next.span.covers(metre) and next.surface == surface))
   }
 
-  if stretches.last() is some(last) and last.condition == next.condition {
+  if stretches.last() is some(last) and last.surface == next.surface {
     stretches[stretches.size - 1].span = Span { from: last.span.from, to: next.span.to }
   } else {
     stretches.push(next)

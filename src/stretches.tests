@@ -1,6 +1,5 @@
-fn stretch(from: Metres, to: Metres, condition: Condition) -> Stretch {
-  Stretch { span: Span { from, to }, condition }
-}
+import ./conditions { Condition }
+import ./samples { stretch }
 
 fn after(reports: [Stretch]) -> List<Stretch> {
   var survey = Survey(100)
@@ -35,7 +34,9 @@ test "a survey agrees with a list of every metre's condition" (
     survey.record(stretch(min(a, b), max(a, b), condition))
     for metre in min(a, b)..max(a, b) { metres[metre] = condition }
 
-    runs = survey.stretches.map(each => List.filled(each.span.to - each.span.from, each.condition))
+    runs = survey.stretches.map(
+      each => List.filled(each.span.to - each.span.from, each.surface.condition)
+    )
     expect runs == metres.chunks_by(each => each).map(run => copy run)
   }
 }
