@@ -33,6 +33,13 @@ fn main() {
 
   folder: Path = options.data?.path() else "data"
   with saved_state.Store = database.open_in(folder) {
+    if database.state().road_missing_from(map) is some(road) {
+      fail config.exit_error(
+        2,
+        "{road} has damage on record, so the map has to keep its name, ends and length",
+      )
+    }
+
     database.upkeep().run(() => serve(options.listen, map))
   }
 }

@@ -1,6 +1,8 @@
 // These tests run the real main on a simulated network, disk and clock.
 import tasks
-import server/scenarios { checkpoint, power_loss, send_sigterm, set_disk_fault, start, write_bytes }
+import server/scenarios {
+  checkpoint, run_command, write_file, power_loss, send_sigterm, set_disk_fault, start, write_bytes,
+}
 
 with scenarios
 
@@ -168,6 +170,23 @@ test "a line that's too long closes the connection" {
     reply = write_bytes("ann", "road {"x".repeat(600)}\n", 1s)
     expect reply.bytes() == "ERR too-long That line is too long. Hanging up.\n"
     expect reply.is_closed()
+  })
+}
+
+test "the desk doesn't start on a bad map, or on one that would lose a closure" {
+  with_server(() => {
+    _ = send("ann", "road tank")
+    _ = send("ann", "closed all")
+    send_sigterm()
+
+    (text, complaint) = each(
+      ("road tank track", "a mark has to follow a road"),
+      ("road river\n0 town mulga\n80 place four-ways", "has damage on record"),
+    )
+    write_file("shire.map", text)
+    result = run_command(arguments.join(" "))
+    expect result.exit_code == 2
+    expect result.stderr.contains(complaint)
   })
 }
 
