@@ -2,12 +2,30 @@
 import ./units { Metres }
 import ./work { Effort, Estimate }
 
+pub type Vehicle = light | hauler
+
 // A grader repairs `usual_pace` metres in a day, unless the operator gives an estimate.
 pub table Condition | word: Str     | usual_pace: Int? {
   open              | "open"        | none
   light_only        | "light-only"  | 4_000
   hauler_only       | "hauler-only" | 2_000
   closed            | "closed"      | 1_000
+}
+
+// A light truck can cross ground that's too soft for a cattle hauler, and a hauler can ford water
+// that's too deep for a light truck.
+pub table allows(condition: Condition, vehicle: Vehicle) -> Bool {
+  :open        | _       => true
+  :light_only  | :light  => true
+  :hauler_only | :hauler => true
+  _            | _       => false
+}
+
+pub table passable_by(light: Bool, hauler: Bool) -> Condition {
+  true  | true  => :open
+  true  | false => :light_only
+  false | true  => :hauler_only
+  false | false => :closed
 }
 
 // Damage always takes some work to repair, and an open road takes none.

@@ -1,0 +1,206 @@
+// Works out which vehicles can travel between town and each place. Places and legs are numbered
+// from 0.
+import ./conditions { allows, Condition, Vehicle }
+
+// The places at the two ends of a leg, which can be driven either way.
+pub data Link { a: Size, b: Size }
+
+pub fn Link.other_end(self, place: Size) -> Size {
+  if place == @a { @b } else { @a }
+}
+
+pub type Network {
+  pub readonly town: Size,
+  pub readonly links: List<Link>,
+  pub readonly legs_at: List<List<Size>>,
+}
+  claim @town < @legs_at.size
+  claim lists_legs(@legs_at, @links, @links.size)
+
+// Whether each place lists exactly those of the first `count` legs that end there.
+spec fn lists_legs(legs_at: [List<Size>], links: [Link], count: Int) -> Bool {
+  (every leg, link in links {
+    link.a < legs_at.size
+      and link.b < legs_at.size
+      and if leg < count { legs_at[link.a].has(leg) and legs_at[link.b].has(leg) }
+  })
+    and every place, legs in legs_at {
+      every leg in legs {
+        leg < links.size and (links[leg].a == place or links[leg].b == place)
+      }
+    }
+}
+
+pub fn Network.new(place_count: Size, town: Size, links: [Link]) -> Network {
+  require town < place_count, links.all(link => link.a < place_count and link.b < place_count)
+
+  claim result.town == town and result.links == links and result.legs_at.size == place_count
+
+  var legs_at = List.filled(place_count, List<Size>())
+  for leg, link in links {
+    invariant legs_at.size == place_count and lists_legs(legs_at, links, leg)
+
+    legs_at[link.a].push(leg)
+    legs_at[link.b].push(leg)
+  }
+
+  Network { town, links, legs_at }
+}
+
+// Given each leg's condition, returns the vehicles that can get to each place.
+pub fn Network.access(self, legs: [Condition]) -> List<Condition> {
+  require legs.size == @links.size
+
+  // A vehicle has access exactly when it can travel every leg of some route from town by itself.
+  claim result.size == @legs_at.size
+  claim every place, access in result {
+    every vehicle: Vehicle { allows(access, vehicle) == @has_route(legs, vehicle, place) }
+  }
+
+  by_light = @reached_by(legs, :light)
+  by_hauler = @reached_by(legs, :hauler)
+  List.filled_by(@legs_at.size, place => conditions.passable_by(by_light[place], by_hauler[place]))
+}
+
+fn Network.reached_by(self, legs: [Condition], vehicle: Vehicle) -> List<Bool> {
+  require legs.size == @links.size
+
+  claim result.size == @legs_at.size
+  claim every place, is_reached in result { is_reached == @has_route(legs, vehicle, place) }
+
+  var reached = List.filled(@legs_at.size, false), to_visit: List<Size> = [@town]
+  reached[@town] = true
+  proof town_has_route(self, legs, vehicle)
+  while to_visit.pop() is some(place) {
+    invariant reached.size == @legs_at.size and reached[@town]
+    invariant every p in to_visit { p < reached.size and reached[p] }
+    invariant every p, is_reached in reached {
+      if is_reached { @has_route(legs, vehicle, p) }
+    }
+
+    invariant every p, is_reached in reached {
+      if is_reached and not to_visit.has(p) {
+        @is_explored(legs, vehicle, reached, p, @legs_at[p].size)
+      }
+    }
+
+    for done, leg in @legs_at[place] {
+      invariant reached.size == @legs_at.size and reached[@town] and reached[place]
+      invariant every p in to_visit { p < reached.size and reached[p] }
+      invariant every p, is_reached in reached {
+        if is_reached { @has_route(legs, vehicle, p) }
+      }
+
+      invariant every p, is_reached in reached {
+        if is_reached and not to_visit.has(p) and p != place {
+          @is_explored(legs, vehicle, reached, p, @legs_at[p].size)
+        }
+      }
+
+      invariant @is_explored(legs, vehicle, reached, place, done)
+
+      next = @links[leg].other_end(place)
+      if allows(legs[leg], vehicle) and not reached[next] {
+        proof route_extends(self, legs, vehicle, place, next)
+        reached[next] = true
+        to_visit.push(next)
+      }
+    }
+  }
+
+  prove every route: Route {
+    if @is_route(legs, vehicle, route.stops) { reached[route.stops[route.stops.size - 1]] }
+  } by {
+    route_is_reached(self, legs, vehicle, reached, route.stops)
+  }
+
+  reached
+}
+
+// ## What it means to have a route
+
+spec data Route { stops: [Int] }
+
+spec fn Network.has_route(self, legs: [Condition], vehicle: Vehicle, place: Int) -> Bool {
+  any route: Route {
+    @is_route(legs, vehicle, route.stops) and route.stops[route.stops.size - 1] == place
+  }
+}
+
+spec fn Network.is_route(self, legs: [Condition], vehicle: Vehicle, stops: [Int]) -> Bool {
+  stops.size > 0
+    and stops[0] == @town
+    and every i in 1..stops.size { @can_drive(legs, vehicle, stops[i - 1], stops[i]) }
+}
+
+spec fn Network.can_drive(self, legs: [Condition], vehicle: Vehicle, from: Int, to: Int) -> Bool {
+  any leg, link in @links {
+    leg < legs.size
+      and allows(legs[leg], vehicle)
+      and ((link.a == from and link.b == to) or (link.b == from and link.a == to))
+  }
+}
+
+// ## Why the search finds every route, and nothing else
+
+// Whether the search has followed each passable leg among the first `count` at a place.
+spec fn Network.is_explored(
+  self,
+  legs: [Condition],
+  vehicle: Vehicle,
+  reached: [Bool],
+  place: Size,
+  count: Int,
+) -> Bool {
+  every i in 0..count {
+    leg = @legs_at[place][i]
+    if allows(legs[leg], vehicle) { reached[@links[leg].other_end(place)] }
+  }
+}
+
+proof fn town_has_route(network: Network, legs: [Condition], vehicle: Vehicle) {
+  claim network.has_route(legs, vehicle, network.town)
+
+  route = Route { stops: [network.town] }
+  prove network.is_route(legs, vehicle, route.stops)
+}
+
+proof fn route_extends(network: Network, legs: [Condition], vehicle: Vehicle, from: Int, to: Int) {
+  require network.has_route(legs, vehicle, from), network.can_drive(legs, vehicle, from, to)
+
+  claim network.has_route(legs, vehicle, to)
+
+  prove every route: Route {
+    if network.is_route(legs, vehicle, route.stops) and route.stops[route.stops.size - 1] == from {
+      network.has_route(legs, vehicle, to)
+    }
+  } by {
+    longer = Route { stops: route.stops + [to] }
+    prove network.is_route(legs, vehicle, longer.stops)
+  }
+}
+
+proof fn route_is_reached(
+  network: Network,
+  legs: [Condition],
+  vehicle: Vehicle,
+  reached: [Bool],
+  stops: [Int],
+) {
+  require reached.size == network.legs_at.size,
+    legs.size == network.links.size,
+    reached[network.town]
+  require every p, is_reached in reached {
+    if is_reached {
+      network.is_explored(legs, vehicle, reached, p, network.legs_at[p].size)
+    }
+  }
+
+  require network.is_route(legs, vehicle, stops)
+
+  claim 0 <= stops[stops.size - 1] < reached.size and reached[stops[stops.size - 1]]
+
+  if stops.size > 1 {
+    route_is_reached(network, legs, vehicle, reached, stops[..stops.size - 1])
+  }
+}
