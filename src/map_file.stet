@@ -1,4 +1,5 @@
 // Reads the council's map. README.md describes the format.
+import ./conditions { Condition }
 import ./roads { Mark, MarkKind, Road }
 import ./shire { Shire }
 import ./units { Metres, Name }
@@ -18,8 +19,11 @@ pub fn parse(text: Str) -> Shire fails BadMap {
     }
   }
 
-  check_marks(drafts.flat_map(draft => draft.marks))
-  Shire(drafts.map(draft => draft.finish()))
+  marks = drafts.flat_map(draft => draft.marks)
+  check_marks(marks)
+  map = Shire(drafts.map(draft => draft.finish()), only_town(marks))
+  check_joined_up(map)
+  map
 }
 
 fn read_line(edit drafts: List<Draft>, line: Str) fails BadMap {
@@ -91,8 +95,19 @@ fn check_marks(marks: [Mark]) {
       fail BadMap { problem: "{mark.name} is both a {kind.name} and a {mark.kind.name}" }
     }
   }
+}
 
-  if kinds.count((_, kind) => kind is :town) != 1 {
-    fail BadMap { problem: "there has to be exactly one town" }
+fn only_town(marks: [Mark]) -> Name {
+  [town] = Set.of(marks.filter(mark => mark.kind is :town).map(mark => mark.name)).keys()
+    else fail BadMap { problem: "there has to be exactly one town" }
+  town
+}
+
+// A misspelled junction would otherwise strand properties, with no repair to offer them.
+fn check_joined_up(map: Shire) {
+  for i, access in map.access(List.filled(map.legs.size, Condition.open)) {
+    if access is :closed {
+      fail BadMap { problem: "no road leads from town to {map.properties[i].name}" }
+    }
   }
 }

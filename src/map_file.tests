@@ -28,6 +28,10 @@ test "a bad map is refused, with the reason" {
     ("road a\n1 town t\n2 place p", "a needs a mark at km 0 and another at its far end"),
     ("road a\n0 town t\n0 place p", "a needs a mark at km 0 and another at its far end"),
     ("road a\n0 town t\n1 place p\nroad b\n0 creek p", "p is both a place and a creek"),
+    (
+      "road a\n0 town t\n1 creek c\nroad b\n0 creek c\n1 property p",
+      "no road leads from town to p",
+    ),
   ] {
     expect problem_with(text) == problem
   }

@@ -5,7 +5,7 @@ import ./roads { Measurement }
 import ./units { Name, Reading }
 import ./work { Days, Estimate }
 
-pub type Request = select(road: Text) | report(Report)
+pub type Request = select(road: Text) | report(Report) | access
 
 pub type Extent = whole_road | measured(Measurement)
 pub data Report { condition: Condition, extent: Extent, estimate: Estimate? }
@@ -18,6 +18,8 @@ pub fn parse(line: [u8]) -> Request fails Refusal {
   match words {
     // Even a garbled name is passed on, since it has to end the choice of the road before.
     ["road", ..] => :select(words[1..].join(" "))
+    ["access"] => :access
+    ["access", ..] => fail Refusal.usage("access")
     [first, ..] if parse_condition(first) is some(condition) =>
       :report(parse_report(condition, words[1..]))
     else => fail Refusal.not_a_command

@@ -1,5 +1,7 @@
 // The wording of replies. Each has any number of lines of detail, and then one that begins with OK.
+import ./conditions { Condition }
 import ./roads { Road }
+import ./shire { Shire }
 import ./stretches { Span, Stretch, Survey }
 import ./units { km }
 import ./work { Days }
@@ -29,7 +31,34 @@ pub fn readback(road: Road, report: Stretch, before: Survey, after: Survey) -> T
     }
   }
 
-  reply + if after == before { "OK no change to {road.name}" } else { "OK saved for {road.name}" }
+  reply
+}
+
+pub fn access_changes(map: Shire, before: [Condition], after: [Condition]) -> Text {
+  var reply = ""
+  for i, property in map.properties {
+    if before[i] == after[i] { continue }
+    reply.add("access {property.name}: {access_word(before[i])} -> {access_word(after[i])}\n")
+  }
+
+  reply
+}
+
+pub fn access_list(map: Shire, access: [Condition]) -> Text {
+  var reply = ""
+  for i, property in map.properties {
+    reply.add("access {property.name}: {access_word(access[i])}\n")
+  }
+
+  stranded = access.count(each => each is :closed)
+  reply + "OK {stranded} of {access.size.with_noun("property", "properties")} stranded"
+}
+
+table access_word(access: Condition) -> Str {
+  :open        => "all vehicles"
+  :light_only  => "light trucks only"
+  :hauler_only => "haulers only"
+  :closed      => "stranded"
 }
 
 fn describe(stretch: Stretch) -> Text {

@@ -16,6 +16,8 @@ pub fn Road.start(self) -> read Mark { @marks[0] }
 pub fn Road.end(self) -> read Mark { @marks[@marks.size - 1] }
 pub fn Road.length(self) -> Metres { @end().at }
 
+pub fn Road.places(self) -> List<Mark> { @marks.filter(mark => mark.kind is not :creek) }
+
 // A stretch as an operator gives it. The two readings may be in either order.
 pub data Measurement { first: Reading, second: Reading, from: Name, toward: Name? }
 

@@ -28,6 +28,8 @@ pub fn State.survey(self, road: Road) -> Survey {
   @damaged.get(road.name)?.survey else Survey(road.length())
 }
 
+pub fn State.surveys(self, map: Shire) -> List<Survey> { map.roads.map(road => @survey(road)) }
+
 pub fn State.record(edit self, road: Road, report: Stretch, limit: Size = max_stretches)
     fails Refusal {
   var survey = @survey(road)

@@ -1,6 +1,6 @@
 // The condition records of one road, which are split and joined as reports come in.
 import server/store
-import ./conditions { Surface }
+import ./conditions { allows, Condition, Surface, Vehicle }
 import ./units { Metres }
 import ./work { Work }
 
@@ -79,11 +79,51 @@ pub fn Survey.new(length: Metres) -> Survey {
 
 // The stretches between two distances, with the first and the last cut to fit.
 pub fn Survey.between(self, from: Metres, to: Metres) -> List<Stretch> {
+  claim every metre: Int, surface: Surface {
+    has(result, metre, surface) == (from <= metre < to and has(@stretches, metre, surface))
+  }
+
+  proof in_order(@stretches, @length)
   first = @stretches.partition_point(stretch => stretch.span.to <= from)
   var pieces = List<Stretch>()
-  for i in first..@stretches.size { pieces.push(@stretches[i].between(from, to) else break) }
+  for i in first..@stretches.size {
+    invariant every metre: Int, surface: Surface {
+      has(pieces, metre, surface) == (from <= metre < to and has(@stretches[..i], metre, surface))
+    }
+
+    pieces.push(@stretches[i].between(from, to) else break)
+  }
 
   pieces
+}
+
+proof fn in_order(stretches: [Stretch], end: Int) {
+  require runs_to(stretches, end)
+
+  claim every i in 0..stretches.size {
+    every j in i + 1..stretches.size { stretches[i].span.to <= stretches[j].span.from }
+  }
+
+  if stretches.last() is some(last) { in_order(stretches[..stretches.size - 1], last.span.from) }
+}
+
+// The vehicles that can travel the whole way between two distances.
+pub fn Survey.condition_between(self, from: Metres, to: Metres) -> Condition {
+  // A single metre that's closed to a vehicle stops it, and nothing else does.
+  claim every vehicle: Vehicle {
+    allows(result, vehicle) == every metre: Int, surface: Surface {
+      if from <= metre < to and has(@stretches, metre, surface) {
+        allows(surface.condition, vehicle)
+      }
+    }
+  }
+
+  pieces = @between(from, to)
+  prove every piece in pieces { has(pieces, piece.span.from, piece.surface) }
+  conditions.passable_by(
+    light: pieces.all(piece => allows(piece.surface.condition, :light)),
+    hauler: pieces.all(piece => allows(piece.surface.condition, :hauler)),
+  )
 }
 
 pub fn Survey.record(edit self, report: Stretch) {

@@ -58,8 +58,9 @@ fn Call.respond(edit self, request: Request, map: Shire) -> Text {
     :report(report) => {
       name = @road else fail Refusal.no_road
       road = map.road(name) else panic("a selected road is on the map")
-      database.change(rules.no_caller(), (state, _) => desk.report(edit state, road, report))
+      database.change(rules.no_caller(), (state, _) => desk.report(edit state, map, road, report))
     }
+    :access => desk.list_access(database.state(), map)
   }
 }
 
