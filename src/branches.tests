@@ -1,0 +1,35 @@
+// Each leg is given as its two places and its work. Only town, which is place 0, is reached.
+fn best(legs: [(Size, Size, Work)], stranded: [Size]) -> List<Size>? {
+  network = Network(6, 0, legs.map(((a, b, _)) => Link { a, b }))
+  outlook = Outlook {
+    leg_work: legs.map(leg => leg.2),
+    is_reached: List.filled_by(6, place => place == 0),
+    is_stranded: List.filled_by(6, place => stranded.has(place)),
+  }
+
+  best_beyond(network, outlook, 0)
+}
+
+test "closures in a row are repaired together, as far as it pays" {
+  legs: List<(Size, Size, Work)> = [(0, 1, 4), (1, 2, 0), (2, 3, 4), (3, 4, 9)]
+  expect best(legs, [3, 4]) == [0, 2]
+  expect best(legs, [2, 4]) == [0]
+  expect best(legs, [4]) == [0, 2, 3]
+  expect best(legs, []) is none
+}
+
+test "a long closure takes in the small washouts on each side road behind it" {
+  expect best([(0, 1, 100), (1, 2, 1), (1, 3, 2), (1, 4, 60), (1, 5, 1)], [2, 3, 4]) == [0, 1, 2]
+}
+
+test "going further at the same rate reconnects more, so it's preferred" {
+  expect best([(0, 1, 5), (1, 2, 5)], [1, 2]) == [0, 1]
+}
+
+test "a gate just beyond another is included, even if it's nearer to the closure's other end" {
+  expect best([(0, 1, 99), (1, 2, 2), (2, 0, 99)], [1, 2]) == [0, 1]
+}
+
+test "the cheaper way round a loop is taken" {
+  expect best([(0, 1, 1), (1, 3, 9), (1, 2, 4), (3, 2, 4)], [3]) == [0, 2, 3]
+}
