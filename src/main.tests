@@ -118,6 +118,42 @@ test "a property is connected only if one class of vehicle can travel the whole 
   })
 }
 
+test "repairs are ranked by properties per day, for any vehicle or for one class" {
+  with_server(() => {
+    expect send("bob", "next") == "OK 0 of 7 properties stranded"
+    for line in [
+      "road boundary",
+      "closed 2 to 3 from four-ways days 1",
+      "closed 14 to 16 from four-ways days 1",
+      "road tank",
+      "light-only 0 to 4 from tank-turnoff",
+      "closed -0.1 to 0.1 from gidgee-creek toward glenroy days 3",
+    ] {
+      expect send("ann", line).contains("\nOK ")
+    }
+
+    expect send("bob", "next") == """
+      repair 1: 2 properties in 2 days, 1 a day
+        fix boundary 2 to 3 from four-ways (32 to 33 from kurrajong)
+        fix boundary 14 to 16 from four-ways (19 to 21 from kurrajong)
+        reconnects ironbark: all vehicles
+        reconnects kurrajong: all vehicles
+      repair 2: 1 property in 3 days, 0.333 a day
+        fix tank 19.9 to 20.1 from tank-turnoff (5.9 to 6.1 from glenroy)
+        reconnects glenroy: light trucks only
+      OK 3 of 7 properties stranded
+      """
+    expect send("bob", "next hauler").ends_with("""
+      repair 2: 1 property in 1 day, 1 a day
+        fix tank 0 to 4 from tank-turnoff (22 to 26 from glenroy)
+        reconnects emu-plains: all vehicles
+      OK 4 of 7 properties cut off to haulers
+      """)
+    expect send("bob", "next light").ends_with("OK 3 of 7 properties cut off to light trucks")
+    expect send("bob", "next camel") == "ERR usage Send: next [light|hauler]"
+  })
+}
+
 test "a refused report is told why, and changes nothing" {
   with_server(() => {
     expect send("ann", "closed all").starts_with("ERR no-road ")

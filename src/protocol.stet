@@ -1,11 +1,12 @@
 // Parses a line into a request. README.md lists the commands.
-import ./conditions { Condition }
+import ./conditions { Condition, Vehicle }
 import ./refusal { Refusal }
+import ./repairs { Goal }
 import ./roads { Measurement }
 import ./units { Name, Reading }
 import ./work { Days, Estimate }
 
-pub type Request = select(road: Text) | report(Report) | access
+pub type Request = select(road: Text) | report(Report) | access | next(Goal)
 
 pub type Extent = whole_road | measured(Measurement)
 pub data Report { condition: Condition, extent: Extent, estimate: Estimate? }
@@ -20,6 +21,9 @@ pub fn parse(line: [u8]) -> Request fails Refusal {
     ["road", ..] => :select(words[1..].join(" "))
     ["access"] => :access
     ["access", ..] => fail Refusal.usage("access")
+    ["next"] => :next(:any_vehicle)
+    ["next", word] if Vehicle.from_name(word) is some(vehicle) => :next(:only(vehicle))
+    ["next", ..] => fail Refusal.usage("next [light|hauler]")
     [first, ..] if parse_condition(first) is some(condition) =>
       :report(parse_report(condition, words[1..]))
     else => fail Refusal.not_a_command

@@ -15,6 +15,7 @@ pub type Refusal =
   | no_length
   | off_road
   | full
+  | busy
 
 // The first word is for programs, and the rest is for the operator.
 pub fn Refusal.message(self) -> Text {
@@ -32,6 +33,7 @@ pub fn Refusal.message(self) -> Text {
       "which-way Say which way from {from}, with `toward` and a mark on that side."
     :no_length => "no-length The two distances are the same."
     :off_road => "off-road That runs past the end of the road."
+    :busy => "busy The desk is busy. Try again soon."
     :full => "full The desk can't hold more stretches. Report a longer one, which joins some."
   }
 }

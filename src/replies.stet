@@ -1,5 +1,6 @@
 // The wording of replies. Each has any number of lines of detail, and then one that begins with OK.
 import ./conditions { Condition }
+import ./repairs { Advice, Goal, Repair }
 import ./roads { Road }
 import ./shire { Shire }
 import ./stretches { Span, Stretch, Survey }
@@ -50,9 +51,46 @@ pub fn access_list(map: Shire, access: [Condition]) -> Text {
     reply.add("access {property.name}: {access_word(access[i])}\n")
   }
 
-  stranded = access.count(each => each is :closed)
-  reply + "OK {stranded} of {access.size.with_noun("property", "properties")} stranded"
+  reply + stranded_total(map, access.count(each => each is :closed), :any_vehicle)
 }
+
+pub fn repair_list(map: Shire, advice: Advice, goal: Goal) -> Text {
+  var reply = ""
+  for i, repair in advice.repairs {
+    reply.add("repair {i + 1}: {benefit(repair)}\n")
+    for site in repair.sites {
+      road = map.roads[site.road]
+      reply.add("  fix {road.name} {from_both_ends(road, site.span)}\n")
+    }
+
+    for each in repair.reconnected {
+      reply.add("  reconnects {map.properties[each.property].name}: {access_word(each.access)}\n")
+    }
+  }
+
+  reply + stranded_total(map, advice.stranded_count, goal)
+}
+
+type PerDay = Decimal(3)
+
+fn benefit(repair: Repair) -> Text {
+  count = repair.reconnected.size
+  rate = PerDay.from_ratio(100 * count, repair.days.units, :half_up)
+    else panic("a repair takes some time")
+  "{properties(count)} in {in_days(repair.days)}, {rate.text().without_trailing_zeros()} a day"
+}
+
+fn stranded_total(map: Shire, count: Size, goal: Goal) -> Text {
+  plight = match goal {
+    :any_vehicle => "stranded"
+    :only(:light) => "cut off to light trucks"
+    :only(:hauler) => "cut off to haulers"
+  }
+
+  "OK {count} of {properties(map.properties.size)} {plight}"
+}
+
+fn properties(count: Size) -> Text { count.with_noun("property", "properties") }
 
 table access_word(access: Condition) -> Str {
   :open        => "all vehicles"

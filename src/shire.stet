@@ -13,7 +13,7 @@ pub data Property { name: Name, place: Size }
 
 pub type Shire {
   pub readonly roads: List<Road>,
-  pub readonly legs: List<Leg>,             // in the same order as the network's links
+  pub readonly legs: List<Leg>,  // road by road, in the same order as the network's links
   pub readonly properties: List<Property>,  // in order of name
   pub readonly network: Network,
 }

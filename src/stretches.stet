@@ -120,6 +120,10 @@ pub fn Survey.condition_between(self, from: Metres, to: Metres) -> Condition {
 
   pieces = @between(from, to)
   prove every piece in pieces { has(pieces, piece.span.from, piece.surface) }
+  condition_along(pieces)
+}
+
+pub fn condition_along(pieces: [Stretch]) -> Condition {
   conditions.passable_by(
     light: pieces.all(piece => allows(piece.surface.condition, :light)),
     hauler: pieces.all(piece => allows(piece.surface.condition, :hauler)),

@@ -1,5 +1,6 @@
 // Handles one connection: it reads each line, carries it out, and sends the reply. A report is
 // read back only once it's on disk.
+import cores
 import error
 import net
 import server/listener
@@ -7,6 +8,7 @@ import server/rules
 import ./desk
 import ./protocol { Request }
 import ./refusal { Refusal }
+import ./repairs
 import ./replies
 import ./shire { Shire }
 import ./state { database }
@@ -61,12 +63,18 @@ fn Call.respond(edit self, request: Request, map: Shire) -> Text {
       database.change(rules.no_caller(), (state, _) => desk.report(edit state, map, road, report))
     }
     :access => desk.list_access(database.state(), map)
+    :next(goal) => {
+      // On a large map this takes a while, and other operators shouldn't have to wait for it.
+      surveys = database.state().surveys(map)
+      advice = cores.compute(() => repairs.advise(map, surveys, goal)) else fail Refusal.busy
+      replies.repair_list(map, advice, goal)
+    }
   }
 }
 
 pub fn send_goodbye(socket: net.Conn, reason: listener.EndReason) {
   match reason {
-    :full => _ = Net.write(socket, "ERR busy The desk is busy. Call again soon.\n")
+    :full => _ = Net.write(socket, "ERR {Refusal.busy.message()}\n")
     :too_long => _ = Net.write(socket, "ERR too-long That line is too long. Hanging up.\n")
     :draining | :idle | :stopped(_) | :closed | :aborted => {}
   }

@@ -1,0 +1,127 @@
+// Finds the repairs that could be started now, and ranks them.
+import ./branches { Outlook }
+import ./conditions { allows, Condition, Vehicle }
+import ./ranking { Job, Ranking }
+import ./shire { Shire }
+import ./stretches { Span, Stretch, Survey }
+import ./work { Days }
+
+// Which properties count as stranded: those that no vehicle can reach, or that this one can't.
+pub type Goal = any_vehicle | only(Vehicle)
+
+pub data Site { road: Size, span: Span }
+
+// A property, by its position in the shire's list, and the vehicles that a repair lets reach it.
+pub data Reconnection { property: Size, access: Condition }
+
+pub data Repair { sites: List<Site>, days: Days, reconnected: List<Reconnection> }
+pub data Advice { stranded_count: Size, repairs: List<Repair> }
+
+fn Goal.is_met_by(self, access: Condition) -> Bool {
+  match self {
+    :any_vehicle => access is not :closed
+    :only(vehicle) => allows(access, vehicle)
+  }
+}
+
+// The shire as it is now. `legs` has each leg's condition, `pieces` has its stretches, and `access`
+// has the vehicles that can get to each place.
+type Situation {
+  map: read Shire,
+  goal: Goal,
+  legs: List<Condition>,
+  pieces: List<List<Stretch>>,
+  access: List<Condition>,
+}
+
+// Each repair is judged against the roads as they are now, as if it were the only one done.
+pub fn advise(map: Shire, surveys: [Survey], goal: Goal) -> Advice {
+  legs = map.leg_conditions(surveys)
+  pieces = map.legs.map(leg => surveys[leg.road].between(leg.from, leg.to))
+  situation = Situation { map, goal, legs, pieces, access: map.network.access(legs) }
+
+  var best = Ranking()
+  match goal {
+    :any_vehicle => for vehicle in Vehicle.all { situation.offer_jobs(vehicle, edit best) }
+    :only(vehicle) => situation.offer_jobs(vehicle, edit best)
+  }
+
+  Advice {
+    stranded_count: map.properties.count(property => situation.is_stranded(property.place)),
+    repairs: best.jobs.map(job => Repair {
+      sites: situation.sites(job),
+      days: job.days,
+      reconnected: situation.reconnected_by(job.vehicle, job.legs),
+    }),
+  }
+}
+
+fn Situation.is_stranded(self, place: Size) -> Bool { not @goal.is_met_by(@access[place]) }
+
+// The stretches that have to be repaired before a vehicle can travel a leg.
+fn Situation.obstacles(self, leg: Size, vehicle: Vehicle) -> List<Stretch> {
+  @pieces[leg].filter(piece => not allows(piece.surface.condition, vehicle))
+}
+
+// Offers one job for each place where the vehicle is stopped on its way out of town.
+fn Situation.offer_jobs(self, vehicle: Vehicle, edit best: Ranking) {
+  outlook = @outlook(vehicle)
+  for first_leg, link in @map.network.links {
+    if not outlook.is_frontier(link) { continue }
+    legs = branches.best_beyond(@map.network, outlook, first_leg) else continue
+    days = work.days(legs.sum(leg => outlook.leg_work[leg]))
+    properties = @reconnected_by(vehicle, legs).map(each => each.property)
+    best.offer(Job { vehicle, legs, days, properties })
+  }
+}
+
+fn Situation.outlook(self, vehicle: Vehicle) -> Outlook {
+  var is_stranded = List.filled(@access.size, false)
+  for property in @map.properties { is_stranded[property.place] = @is_stranded(property.place) }
+
+  Outlook {
+    leg_work: List.filled_by(
+      @legs.size,
+      leg => @obstacles(leg, vehicle).sum(piece => piece.work()),
+    ),
+    is_reached: @access.map(access => allows(access, vehicle)),
+    is_stranded,
+  }
+}
+
+// This searches the whole shire again, since a repair for one vehicle may also help the other.
+fn Situation.reconnected_by(self, vehicle: Vehicle, repaired_legs: [Size]) -> List<Reconnection> {
+  var legs = copy @legs
+  for leg in repaired_legs { legs[leg] = once_repaired(@pieces[leg], vehicle) }
+
+  var reconnected = List<Reconnection>()
+  for property, access in @map.access(legs) {
+    if @is_stranded(@map.properties[property].place) and @goal.is_met_by(access) {
+      reconnected.push(Reconnection { property, access })
+    }
+  }
+
+  reconnected
+}
+
+// A leg's condition once whatever stops this vehicle has been opened, and the rest left as it is.
+fn once_repaired(pieces: [Stretch], vehicle: Vehicle) -> Condition {
+  stretches.condition_along(pieces.filter(piece => allows(piece.surface.condition, vehicle)))
+}
+
+// Lists a job's stretches in the map's order, and joins those that touch.
+fn Situation.sites(self, job: Job) -> List<Site> {
+  var sites = List<Site>()
+  for leg in job.legs.sorted() {
+    road = @map.legs[leg].road
+    for piece in @obstacles(leg, job.vehicle) {
+      if sites.last() is some(last) and last.road == road and last.span.to == piece.span.from {
+        sites[sites.size - 1].span = Span { from: last.span.from, to: piece.span.to }
+      } else {
+        sites.push(Site { road, span: piece.span })
+      }
+    }
+  }
+
+  sites
+}
