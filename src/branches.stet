@@ -41,24 +41,27 @@ pub fn best_beyond(network: Network, outlook: Outlook, first_leg: Size) -> List<
   }
 }
 
-data Lead { work: Work, branch: Branch }
+// `work` is for the whole route so far, and `leg_work` is for its last leg.
+data Lead { work: Work, leg_work: Work, branch: Branch }
 
+// Passable legs win a tie, or two ways into the same open stretch could both be repaired.
 fn Lead.is_before(self, other: Lead) -> Bool {
-  (@work, @branch.leg) < (other.work, other.branch.leg)
+  (@work, @leg_work, @branch.leg) < (other.work, other.leg_work, other.branch.leg)
 }
 
 // Finds the route with the least work to each cut-off place beyond `trunk`, by Dijkstra's method.
 // Each branch is listed after its parent. The graph library's costs are too narrow to hold a Work.
 fn cheapest_routes(network: Network, outlook: Outlook, trunk: Branch) -> List<Branch> {
   var tree = List<Branch>(), is_done = copy outlook.is_reached, leads = Heap<Lead>()
-  leads.push(Lead { work: 0, branch: trunk }, Lead.is_before)
-  while leads.pop(Lead.is_before) is some(Lead { work, branch }) {
+  leads.push(Lead { work: 0, leg_work: 0, branch: trunk }, Lead.is_before)
+  while leads.pop(Lead.is_before) is some(Lead { work, branch, .. }) {
     if is_done[branch.place] { continue }
     is_done[branch.place] = true
     for leg in network.legs_at[branch.place] {
       next = Branch { leg, place: network.links[leg].other_end(branch.place), parent: tree.size }
       if is_done[next.place] { continue }
-      leads.push(Lead { work: work + outlook.leg_work[leg], branch: next }, Lead.is_before)
+      leg_work = outlook.leg_work[leg]
+      leads.push(Lead { work: work + leg_work, leg_work, branch: next }, Lead.is_before)
     }
 
     tree.push(branch)

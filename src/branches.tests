@@ -33,3 +33,7 @@ test "a gate just beyond another is included, even if it's nearer to the closure
 test "the cheaper way round a loop is taken" {
   expect best([(0, 1, 1), (1, 3, 9), (1, 2, 4), (3, 2, 4)], [3]) == [0, 2, 3]
 }
+
+test "of two equal ways into the same open stretch, only one is repaired" {
+  expect best([(0, 1, 9), (1, 2, 1), (1, 3, 1), (2, 3, 0)], [2, 3]) == [0, 1]
+}
