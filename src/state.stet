@@ -18,6 +18,8 @@ pub type State { damaged: store.Table<Name, DamagedRoad> = store.Table() }
 
 pub State is store.Tables
 
+pub fn State.new() -> State { State {} }
+
 pub State is saved_state.Stored {
   fn rules(_before: State, _after: State, edit _tx: saved_state.Tx) {}
 }

@@ -4,7 +4,7 @@ import ./samples { stretch }
 test "a full desk refuses more stretches, but takes reports that don't add any" {
   map = map_file.parse("road a\n0 town t\n1 place p\nroad b\n0 town t\n1 place q")
   (a, b) = (map.roads[0], map.roads[1])
-  var state = State {}
+  var state = State()
   state.record(a, stretch(10, 20, :closed), limit: 4)
   expect state.record(b, stretch(0, 20, :closed), limit: 4) fails :full
   expect state.survey(b) == Survey(1_000)
@@ -17,7 +17,7 @@ test "a full desk refuses more stretches, but takes reports that don't add any" 
 
 test "a map may change, apart from the name, ends and length of a damaged road" {
   map = map_file.parse("road a\n0 town t\n1 place p\nroad b\n0 town t\n1 place q")
-  var state = State {}
+  var state = State()
   state.record(map.roads[0], stretch(10, 20, :closed))
 
   improved = "road c\n0 town t\n2 place q\nroad a\n0 town t\n0.5 creek c\n1 place p"
