@@ -2,6 +2,7 @@
 import tasks
 import server/scenarios {
   checkpoint, run_command, write_file, power_loss, send_sigterm, set_disk_fault, start, write_bytes,
+  write_bytes_until,
 }
 
 with scenarios
@@ -13,14 +14,51 @@ fn with_server(scenario: fn()) {
   scenarios.run(main, settings: arguments, files: [("shire.map", example_map)], scenario)
 }
 
-// Sends a line on the named connection, which stays open, and returns the reply.
+const greeting = "OK Road desk here. Send `help` for the commands.\n"
+
+// Sends a line on the named connection, which stays open, and returns the reply without the
+// greeting.
 fn send(connection: Str, line: Str) -> Text {
-  write_bytes(connection, "{line}\n", 10s).bytes().utf8_lossy().trim_end()
+  reply = write_bytes_until(
+    connection,
+    "{line}\n",
+    10s,
+    sent => sent.bytes().size > 0 and sent.bytes() != greeting,
+  )
+  reply.bytes().utf8_lossy().trim_prefix(greeting).trim_end()
+}
+
+test "a caller is greeted, can ask what to say, and can hang up" {
+  with_server(() => {
+    expect write_bytes("ann", "", 1s).bytes() == greeting
+    expect write_bytes("ann", " \r\n", 1s).bytes() == ""
+    _ = send("ann", "road river")
+    (_, example) = send("ann", "help").cut_text("OK For example: ")
+    expect send("ann", example else "").ends_with("OK saved for river")
+    expect send("ann", "roads") == """
+      road river, 80 km from mulga to four-ways: closed
+      road stock-route, 110 km from mulga to four-ways: open
+      road tank, 26 km from tank-turnoff to glenroy: open
+      road boundary, 35 km from four-ways to kurrajong: open
+      OK 4 roads
+      """
+    expect send("ann", "roads closed") == "ERR usage Send: roads"
+
+    reply = write_bytes("ann", "quit\nopen all\n", 1s)
+    expect reply.bytes() == "OK Hooroo.\n"
+    expect reply.is_closed()
+  })
 }
 
 test "a road that nobody has reported on is open" {
   with_server(() => {
     expect send("ann", "ROAD River\r") == """
+      town mulga at km 0
+      property bindara at km 18
+      creek sandy-creek at km 31.5
+      place tank-turnoff at km 45
+      property coolibah at km 62
+      place four-ways at km 80
       0 to 80 from mulga (0 to 80 from four-ways): open
       OK river, 80 km from mulga to four-ways
       """
@@ -236,7 +274,8 @@ test "a report that can't be saved isn't read back, or seen by others" {
 test "a line that isn't a command closes the connection, and the lines after it aren't run" {
   with_server(() => {
     reply = write_bytes("stranger", "EHLO there\nroad river\n", 1s)
-    expect reply.bytes() == "ERR not-a-command Hanging up.\n"
+    expect reply.bytes()
+      == "{greeting}ERR not-a-command Hanging up. Call back and send `help` for the commands.\n"
     expect reply.is_closed()
   })
 }
@@ -244,7 +283,7 @@ test "a line that isn't a command closes the connection, and the lines after it 
 test "a line that's too long closes the connection" {
   with_server(() => {
     reply = write_bytes("ann", "road {"x".repeat(600)}\n", 1s)
-    expect reply.bytes() == "ERR too-long That line is too long. Hanging up.\n"
+    expect reply.bytes() == "{greeting}ERR too-long That line is too long. Hanging up.\n"
     expect reply.is_closed()
   })
 }

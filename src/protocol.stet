@@ -6,12 +6,12 @@ import ./roads { Measurement }
 import ./units { Name, Reading }
 import ./work { Days, Estimate }
 
-pub type Request = select(road: Text) | report(Report) | access | next(Goal)
+pub type Request = roads | select(road: Text) | report(Report) | access | next(Goal) | help | quit
 
 pub type Extent = whole_road | measured(Measurement)
 pub data Report { condition: Condition, extent: Extent, estimate: Estimate? }
 
-pub const report_form = "CONDITION KM to KM from MARK [toward MARK] [days N]"
+const report_form = "CONDITION KM to KM from MARK [toward MARK] [days N]"
 
 pub fn parse(line: [u8]) -> Request fails Refusal {
   text = line.utf8_lossy().lower_ascii()
@@ -20,10 +20,13 @@ pub fn parse(line: [u8]) -> Request fails Refusal {
     // Even a garbled name is passed on, since it has to end the choice of the road before.
     ["road", ..] => :select(words[1..].join(" "))
     ["access"] => :access
-    ["access", ..] => fail Refusal.usage("access")
     ["next"] => :next(:any_vehicle)
     ["next", word] if Vehicle.from_name(word) is some(vehicle) => :next(:only(vehicle))
     ["next", ..] => fail Refusal.usage("next [light|hauler]")
+    ["roads"] => :roads
+    ["help", ..] => :help
+    ["quit"] => :quit
+    ["access" | "roads" | "quit", ..] => fail Refusal.usage(words[0])
     [first, ..] if parse_condition(first) is some(condition) =>
       :report(parse_report(condition, words[1..]))
     else => fail Refusal.not_a_command

@@ -20,13 +20,14 @@ pub type Refusal =
 // The first word is for programs, and the rest is for the operator.
 pub fn Refusal.message(self) -> Text {
   match self {
-    :not_a_command => "not-a-command Hanging up."
+    :not_a_command => "not-a-command Hanging up. Call back and send `help` for the commands."
     :usage(form) => "usage Send: {form}"
     :bad_name => "bad-name A name is 1 to 40 letters, digits and hyphens."
     :bad_distance => "bad-distance A distance is a number of km, with up to three decimals."
     :bad_days => "bad-days An estimate is 0.01 to 365 days, with up to two decimals."
     :open_with_days => "bad-days An open road needs no work, so leave out the days."
-    :unknown_road => "unknown-road There's no such road, so none is selected."
+    :unknown_road =>
+      "unknown-road There's no such road, so none is selected. Send `roads` for a list."
     :no_road => "no-road Select a road first, with `road NAME`."
     :unknown_mark(name) => "unknown-mark This road has no mark called {name}."
     :which_way(from) =>

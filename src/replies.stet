@@ -7,8 +7,37 @@ import ./stretches { Span, Stretch, Survey }
 import ./units { km }
 import ./work { Days }
 
+pub const greeting = "OK Road desk here. Send `help` for the commands."
+
+pub const help = """
+  roads                    list the roads
+  road NAME                select a road, and show its marks and its condition
+  CONDITION KM to KM from MARK [toward MARK] [days N]
+                           report a stretch of the selected road
+  CONDITION all [days N]   report the whole of it
+  access                   list who can get to town
+  next [light|hauler]      rank the repairs that could start now
+  quit                     hang up
+  A CONDITION is closed, light-only, hauler-only, or open (or repaired).
+  OK For example: closed 2 to 3.5 from sandy-creek toward mulga days 2
+  """
+
+pub fn road_list(map: Shire, surveys: [Survey]) -> Text {
+  var reply = ""
+  for i, road in map.roads {
+    condition = stretches.condition_along(surveys[i].stretches)
+    reply.add("road {outline(road)}: {condition.word}\n")
+  }
+
+  reply + "OK {map.roads.size.with_noun("road", "roads")}"
+}
+
 pub fn road_conditions(road: Road, survey: Survey) -> Text {
   var reply = ""
+  for mark in road.marks {
+    reply.add("{mark.kind.name} {mark.name} at km {km(mark.at)}\n")
+  }
+
   for stretch in survey.stretches {
     reply.add("{from_both_ends(road, stretch.span)}: {describe(stretch)}\n")
   }

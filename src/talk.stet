@@ -24,13 +24,15 @@ pub const options: listener.Options = listener.Options {
 }
 
 // What the desk remembers during one call.
-type Call { road: Name? = none }
+type Call { road: Name? = none, is_over: Bool = false }
 
 pub fn handle_connection(edit connection: listener.Connection, map: Shire) {
   var call = Call {}
-  loop {
+  connection.send("{replies.greeting}\n")
+  while not call.is_over {
     connection.mark_idle()  // A shutdown doesn't wait for a connection that is between requests.
     line = connection.read_line(max_line_size)
+    if line.trim().is_empty() { continue }
     reply = call.respond(protocol.parse(line), map) catch e {
       match e {
         // The client may be speaking another protocol, or have mistyped `road`. Either way, its
@@ -50,6 +52,7 @@ pub fn handle_connection(edit connection: listener.Connection, map: Shire) {
 
 fn Call.respond(edit self, request: Request, map: Shire) -> Text {
   match request {
+    :roads => replies.road_list(map, database.state().surveys(map))
     :select(name) => {
       // If this is refused, the reports that follow mustn't land on the road before.
       @road = none
@@ -68,6 +71,11 @@ fn Call.respond(edit self, request: Request, map: Shire) -> Text {
       surveys = database.state().surveys(map)
       advice = cores.compute(() => repairs.advise(map, surveys, goal)) else fail Refusal.busy
       replies.repair_list(map, advice, goal)
+    }
+    :help => replies.help
+    :quit => {
+      @is_over = true
+      "OK Hooroo."
     }
   }
 }
