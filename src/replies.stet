@@ -29,7 +29,7 @@ pub fn road_list(map: Shire, surveys: [Survey]) -> Text {
     reply.add("road {outline(road)}: {condition.word}\n")
   }
 
-  reply + "OK {map.roads.size.with_noun("road", "roads")}"
+  reply + if map.roads.size == 1 { "OK 1 road" } else { "OK {map.roads.size} roads" }
 }
 
 pub fn road_conditions(road: Road, survey: Survey) -> Text {
@@ -119,7 +119,10 @@ fn stranded_total(map: Shire, count: Size, goal: Goal) -> Text {
   "OK {count} of {properties(map.properties.size)} {plight}"
 }
 
-fn properties(count: Size) -> Text { count.with_noun("property", "properties") }
+// `with_noun` would put commas in the number, which programs that read the reply would trip on.
+fn properties(count: Size) -> Text {
+  if count == 1 { "1 property" } else { "{count} properties" }
+}
 
 table access_word(access: Condition) -> Str {
   :open        => "all vehicles"
