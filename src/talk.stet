@@ -21,6 +21,8 @@ pub const options: listener.Options = listener.Options {
   idle_timeout: 1h,
   request_read_timeout: 5m,
   shutdown_timeout: 4s,
+  files_per_connection: 0,
+  memory_per_connection: 512 << 10,  // enough for the access list of the largest map
 }
 
 // What the desk remembers during one call.

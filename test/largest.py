@@ -1,0 +1,104 @@
+#!/usr/bin/env python3
+"""Runs the built desk at its limits: 5,000 marks, 10,000 stretches and 50 operators at once."""
+import os
+import socket
+import subprocess
+import time
+from concurrent.futures import ThreadPoolExecutor
+from contextlib import contextmanager
+
+PORT = int(os.environ["PORT"])
+
+
+@contextmanager
+def desk(name, map_lines):
+    with open(f"{name}.map", "w") as file:
+        file.write("\n".join(map_lines))
+    options = ["--listen", f"127.0.0.1:{PORT}", "--map", f"{name}.map", "--data", name]
+    server = subprocess.Popen([os.environ["PROGRAM"], *options], stdout=subprocess.PIPE)
+    try:
+        assert server.stdout.readline().startswith(b"listening on")
+        yield server
+    finally:
+        server.kill()
+        server.wait()
+
+
+class Operator:
+    def __init__(self):
+        self.line = socket.create_connection(("127.0.0.1", PORT), timeout=120).makefile("rw")
+        self.reply()
+
+    def reply(self):
+        lines = []
+        while not lines or not lines[-1].startswith(("OK ", "ERR ")):
+            lines.append(self.line.readline().rstrip("\n"))
+            assert lines[-1], "the desk hung up"
+        return lines
+
+    def ask(self, request, expected="OK "):
+        self.line.write(request + "\n")
+        self.line.flush()
+        lines = self.reply()
+        assert lines[-1].startswith(expected), (request, lines[-1])
+        return lines
+
+    def timed(self, request, expected="OK "):
+        start = time.monotonic()
+        lines = self.ask(request, expected)
+        print(f"{time.monotonic() - start:6.3f} s, {len(lines):5} lines: {request}", flush=True)
+        return lines
+
+
+def most_stretches():
+    """50 operators fill the desk, and a kill loses none of it."""
+    lines = []
+    for road in range(50):
+        lines += [f"road r{road}", "0 town town"]
+        lines += [f"{km} property p{road}-{km}" for km in range(2, 200, 2)]
+
+    def report(road):
+        operator = Operator()
+        operator.ask(f"road r{road}")
+        for km in range(0, 198, 2):
+            operator.ask(f"closed {km} to {km + 1} from town", "OK saved")
+        operator.ask("light-only 197.5 to 198 from town", "OK saved")
+        operator.ask("hauler-only 197.8 to 198 from town", "OK saved")
+
+    with desk("stretches", lines), ThreadPoolExecutor(50) as pool:
+        list(pool.map(report, range(50)))
+
+    with desk("stretches", lines) as server:
+        operator = Operator()
+        operator.timed("roads", "OK 50 roads")
+        operator.timed("access", "OK 4950 of 4950 ")
+        assert operator.timed("next")[0] == "repair 1: 98 properties in 98 days, 1 a day"
+        operator.timed("road r0")
+        operator.timed("open 0.2 to 0.3 from town", "ERR full")
+        operator.timed("open all", "OK saved")
+        server.terminate()
+        assert server.wait(10) == 0
+
+
+def most_choices():
+    """Each of 1,000 closed roads leads to the same 3,000 properties, so each has to be weighed."""
+    lines = ["road far", "0 place hub"] + [f"{i / 2} property p{i}" for i in range(1, 3000)]
+    for road in range(1000):
+        lines += [f"road r{road}", "0 town town", f"{2000 - road} place hub"]
+
+    with desk("choices", lines), ThreadPoolExecutor(1) as pool:
+        operator, other = Operator(), Operator()
+        for road in [f"r{road}" for road in range(1000)] + ["far"]:
+            operator.ask(f"road {road}")
+            operator.ask("closed all", "OK saved")
+
+        ranking = pool.submit(operator.timed, "next")
+        other.timed("access", "OK 2999 of 2999 ")
+        assert ranking.result()[:2] == [
+            "repair 1: 2999 properties in 2500.5 days, 1.199 a day",
+            "  fix far 0 to 1499.5 from hub (0 to 1499.5 from p2999)",
+        ]
+
+
+most_stretches()
+most_choices()
