@@ -18,9 +18,12 @@ pub fn Outlook.is_frontier(self, link: Link) -> Bool { @is_reached[link.a] != @i
 // A leg, and the place that it leads to. `parent` is the position of the branch before it.
 data Branch { leg: Size, place: Size, parent: Size? }
 
-// Returns the legs to repair, starting with `first_leg`, that reconnect the most properties for
-// the work. It returns none if there's nobody to reconnect that way.
-pub fn best_beyond(network: Network, outlook: Outlook, first_leg: Size) -> List<Size>? {
+// Two sets of legs to repair, which may be the same: the one that reconnects the most properties
+// for its work, and the one that reconnects them all.
+pub data Choices { best_rate: List<Size>, everyone: List<Size> }
+
+// Both choices start with `first_leg`. There are none if there's nobody to reconnect that way.
+pub fn beyond(network: Network, outlook: Outlook, first_leg: Size) -> Choices? {
   require outlook.is_frontier(network.links[first_leg]), outlook.leg_work[first_leg] > 0
 
   link = network.links[first_leg]
@@ -28,15 +31,25 @@ pub fn best_beyond(network: Network, outlook: Outlook, first_leg: Size) -> List<
   tree = cheapest_routes(network, outlook, Branch { leg: first_leg, place, parent: none })
   if not tree.any(branch => outlook.is_stranded[branch.place]) { return none }
 
-  // This is Dinkelbach's method. Pruning to the rate so far improves on it, unless it's the best.
+  // At this rate one property is worth more than all of the work, so only dead ends are dropped.
+  everyone = prune(tree, outlook, Rate { properties: 1, work: rate_of(tree, outlook).work + 1 })
+  Choices {
+    best_rate: blocked_legs(best_rate(tree, outlook), outlook),
+    everyone: blocked_legs(everyone, outlook),
+  }
+}
+
+fn blocked_legs(branches: [Branch], outlook: Outlook) -> List<Size> {
+  branches.map(branch => branch.leg).filter(leg => outlook.leg_work[leg] > 0)
+}
+
+// This is Dinkelbach's method. Pruning to the rate so far improves on it, unless it's the best.
+fn best_rate(tree: [Branch], outlook: Outlook) -> List<Branch> {
   var rate = rate_of(tree, outlook)
   loop {
     kept = prune(tree, outlook, rate)
     next = rate_of(kept, outlook)
-    if rate.surplus(next.properties, next.work) <= 0 {
-      return kept.map(branch => branch.leg).filter(leg => outlook.leg_work[leg] > 0)
-    }
-
+    if rate.surplus(next.properties, next.work) <= 0 { return kept }
     rate = next
   }
 }

@@ -1,5 +1,5 @@
 // Each leg is given as its two places and its work. Only town, which is place 0, is reached.
-fn best(legs: [(Size, Size, Work)], stranded: [Size]) -> List<Size>? {
+fn choices(legs: [(Size, Size, Work)], stranded: [Size]) -> Choices? {
   network = Network(6, 0, legs.map(((a, b, _)) => Link { a, b }))
   outlook = Outlook {
     leg_work: legs.map(leg => leg.2),
@@ -7,7 +7,11 @@ fn best(legs: [(Size, Size, Work)], stranded: [Size]) -> List<Size>? {
     is_stranded: List.filled_by(6, place => stranded.has(place)),
   }
 
-  best_beyond(network, outlook, 0)
+  beyond(network, outlook, 0)
+}
+
+fn best(legs: [(Size, Size, Work)], stranded: [Size]) -> List<Size>? {
+  choices(legs, stranded)?.best_rate
 }
 
 test "closures in a row are repaired together, as far as it pays" {
@@ -36,4 +40,9 @@ test "the cheaper way round a loop is taken" {
 
 test "of two equal ways into the same open stretch, only one is repaired" {
   expect best([(0, 1, 9), (1, 2, 1), (1, 3, 1), (2, 3, 0)], [2, 3]) == [0, 1]
+}
+
+test "the other choice reaches every property whatever it takes, and skips the dead ends" {
+  expect choices([(0, 1, 1), (1, 2, 900), (1, 3, 1), (2, 4, 5)], [1, 2])
+    == Choices { best_rate: [0], everyone: [0, 1] }
 }

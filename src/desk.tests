@@ -134,6 +134,11 @@ test "each listed repair takes the days and reconnects the properties that it sa
   stranded = model.stranded(goal, [])
   expect advice.stranded_count == stranded.size
   expect advice.repairs.is_empty() == stranded.is_empty()
+
+  // Unless the list is full, every stranded property is in some repair.
+  listed = advice.repairs.flat_map(repair => repair.reconnected.map(each => each.property))
+  expect advice.repairs.size == 10 or Set.of(listed).size == stranded.size
+
   for repair in advice.repairs {
     cells = repair.sites.flat_map(site => {
       List.filled_by(

@@ -185,6 +185,11 @@ test "repairs are ranked by properties per day, for any vehicle or for one class
       repair 2: 1 property in 1 day, 1 a day
         fix tank 0 to 4 from tank-turnoff (22 to 26 from glenroy)
         reconnects emu-plains: all vehicles
+      repair 3: 2 properties in 4 days, 0.5 a day
+        fix tank 0 to 4 from tank-turnoff (22 to 26 from glenroy)
+        fix tank 19.9 to 20.1 from tank-turnoff (5.9 to 6.1 from glenroy)
+        reconnects emu-plains: all vehicles
+        reconnects glenroy: all vehicles
       OK 4 of 7 properties cut off to haulers
       """)
     expect send("bob", "next light").ends_with("OK 3 of 7 properties cut off to light trucks")

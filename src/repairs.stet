@@ -63,16 +63,23 @@ fn Situation.obstacles(self, leg: Size, vehicle: Vehicle) -> List<Stretch> {
   @pieces[leg].filter(piece => not allows(piece.surface.condition, vehicle))
 }
 
-// Offers one job for each place where the vehicle is stopped on its way out of town.
+// Offers up to two jobs for each place where the vehicle is stopped on its way out of town.
 fn Situation.offer_jobs(self, vehicle: Vehicle, edit best: Ranking) {
   outlook = @outlook(vehicle)
   for first_leg, link in @map.network.links {
     if not outlook.is_frontier(link) { continue }
-    legs = branches.best_beyond(@map.network, outlook, first_leg) else continue
-    days = work.days(legs.sum(leg => outlook.leg_work[leg]))
-    properties = @reconnected_by(vehicle, legs).map(each => each.property)
-    best.offer(Job { vehicle, legs, days, properties })
+    choices = branches.beyond(@map.network, outlook, first_leg) else continue
+    best.offer(@job(vehicle, choices.best_rate, outlook))
+    if choices.everyone != choices.best_rate {
+      best.offer(@job(vehicle, choices.everyone, outlook))
+    }
   }
+}
+
+fn Situation.job(self, vehicle: Vehicle, legs: [Size], outlook: Outlook) -> Job {
+  days = work.days(legs.sum(leg => outlook.leg_work[leg]))
+  properties = @reconnected_by(vehicle, legs).map(each => each.property)
+  Job { vehicle, legs, days, properties }
 }
 
 fn Situation.outlook(self, vehicle: Vehicle) -> Outlook {
