@@ -1,7 +1,7 @@
 # Notes
 
 ## Open questions about the spec
-- **Is "the most stranded properties" the same ranking as "per day of work"?** The desk has one ranking, by properties per day. A tie goes to the repair that reconnects more.
+- **Is "the most stranded properties" the same ranking as "per day of work"?** The desk has one ranking, by properties per day. A tie goes to the repair that reconnects more, and the repair that reconnects everyone behind a blockage is ranked along with the quick ones.
 - **May a damage report improve a road?** The latest report wins, so `light-only` over a closure lets light trucks through it. The readback shows what each part was before, so that the operator can put it right.
 - **Are there more vehicle classes?** There are the two that the spec names. Neither can go everywhere that the other can, since a hauler can ford water that stops a light truck.
 - **Where do days of work come from?** From the operator's estimate, or else from a usual pace for each condition. The paces are guesses, which the council should check.
@@ -14,3 +14,17 @@
 4. A property counts as connected if one vehicle class can travel the whole way to town, and only then.
 5. A listed repair reconnects exactly the properties that it names, and none is listed above one that reconnects more per day.
 6. A report that was read back is never lost, and one that was refused changes nothing.
+
+## Other rules
+- A road is open until someone reports otherwise, and a condition never expires.
+- Distances are in whole metres, and a finer one is refused. A condition belongs to the metres between two distances, so a gate right at the edge of a closure can be reached from the open side.
+- A report that runs off the road, has no length or doesn't say which way from a mark is refused, and not trimmed or guessed at.
+- A report replaces the estimate for its stretch, with the usual pace if it gives none. A repaired stretch takes no `days`.
+- An estimate is spread evenly along its stretch. Neighbouring stretches are joined if they have the same condition and the same work per metre.
+- Days are shown and ranked to the nearest hundredth, and nothing takes less than 0.01. Driving to the site isn't counted.
+- A listed repair opens its stretches to all vehicles. Of two that reconnect the same properties, only the quicker is listed.
+- A refused `road` leaves no road selected.
+- Capitals don't matter, and a blank line gets no reply.
+- The desk hangs up after a line that doesn't begin with a command, one over 512 bytes, a report that it couldn't save, or an hour of silence.
+- A map may have 5,000 marks in 1 MiB, and a road may be 2,000 km. Damaged roads may have 10,000 stretches in all, counting their open ones, and a report that would make more is refused.
+- The map is read at startup. The desk doesn't start if a property has no road to town, or if a road with damage on record has lost its name, ends or length. To change such a road, report it open under the old map, and report its damage again under the new one.
