@@ -15,14 +15,15 @@ pub type Network {
   pub readonly legs_at: List<List<Size>>,
 }
   claim @town < @legs_at.size
-  claim lists_legs(@legs_at, @links, @links.size)
+  claim lists_legs(@legs_at, @links)
 
-// Whether each place lists exactly those of the first `count` legs that end there.
-spec fn lists_legs(legs_at: [List<Size>], links: [Link], count: Int) -> Bool {
+// Whether each place lists exactly the legs that end there.
+spec fn lists_legs(legs_at: [List<Size>], links: [Link]) -> Bool {
   (every leg, link in links {
     link.a < legs_at.size
       and link.b < legs_at.size
-      and if leg < count { legs_at[link.a].has(leg) and legs_at[link.b].has(leg) }
+      and legs_at[link.a].has(leg)
+      and legs_at[link.b].has(leg)
   })
     and every place, legs in legs_at {
       every leg in legs {
@@ -38,8 +39,6 @@ pub fn Network.new(place_count: Size, town: Size, links: [Link]) -> Network {
 
   var legs_at = List.filled(place_count, List<Size>())
   for leg, link in links {
-    invariant legs_at.size == place_count and lists_legs(legs_at, links, leg)
-
     legs_at[link.a].push(leg)
     legs_at[link.b].push(leg)
   }
@@ -72,12 +71,11 @@ fn Network.reached_by(self, legs: [Condition], vehicle: Vehicle) -> List<Bool> {
   reached[@town] = true
   proof town_has_route(self, legs, vehicle)
   while to_visit.pop() is some(place) {
-    invariant reached.size == @legs_at.size and reached[@town]
-    invariant every p in to_visit { p < reached.size and reached[p] }
     invariant every p, is_reached in reached {
       if is_reached { @has_route(legs, vehicle, p) }
     }
 
+    // Once there's nothing left to visit, no passable leg leads out of the reached places.
     invariant every p, is_reached in reached {
       if is_reached and not to_visit.has(p) {
         @is_explored(legs, vehicle, reached, p, @legs_at[p].size)
@@ -85,11 +83,7 @@ fn Network.reached_by(self, legs: [Condition], vehicle: Vehicle) -> List<Bool> {
     }
 
     for done, leg in @legs_at[place] {
-      invariant reached.size == @legs_at.size and reached[@town] and reached[place]
       invariant every p in to_visit { p < reached.size and reached[p] }
-      invariant every p, is_reached in reached {
-        if is_reached { @has_route(legs, vehicle, p) }
-      }
 
       invariant every p, is_reached in reached {
         if is_reached and not to_visit.has(p) and p != place {

@@ -166,11 +166,6 @@ fn Survey.copy_between(self, from: Metres, to: Metres, edit onto: List<Stretch>)
       onto,
       if i == 0 { from } else { max(from, min(to, @stretches[i - 1].span.to)) },
     )
-    invariant every metre: Int, surface: Surface {
-      has(onto, metre, surface)
-        == (has(old onto, metre, surface)
-          or (from <= metre < to and has(@stretches[..i], metre, surface)))
-    }
 
     if stretch.between(from, to) is some(piece) { join(edit onto, piece) }
   }
