@@ -26,5 +26,6 @@
 - A refused `road` leaves no road selected.
 - Capitals don't matter, and a blank line gets no reply.
 - The desk hangs up after a line that doesn't begin with a command, one over 512 bytes, a report that it couldn't save, or an hour of silence.
+- A line counts only once its line ending has arrived. If the caller drops out before that, it changes nothing, and if it takes five minutes, the desk hangs up.
 - A map may have 5,000 marks in 1 MiB, and a road may be 2,000 km. Damaged roads may have 10,000 stretches in all, counting their open ones, and a report that would make more is refused.
 - The map is read at startup. The desk doesn't start if a property has no road to town, or if a road with damage on record has lost its name, ends or length. To change such a road, report it open under the old map, and report its damage again under the new one.

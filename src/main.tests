@@ -1,8 +1,8 @@
 // These tests run the real main on a simulated network, disk and clock.
 import tasks
 import server/scenarios {
-  checkpoint, run_command, write_file, power_loss, send_sigterm, set_disk_fault, start, write_bytes,
-  write_bytes_until,
+  checkpoint, close, run_command, write_file, power_loss, send_sigterm, set_disk_fault, start, wait,
+  write_bytes, write_bytes_until,
 }
 
 with scenarios
@@ -248,6 +248,39 @@ test "operators who report on one road at once don't undo each other" {
   })
 }
 
+test "reports that overlap at once are taken in turn, and each readback says what it replaced" {
+  with_server(() => {
+    for operator in ["ann", "bob"] { _ = send(operator, "road river") }
+    _ = send("cat", "road tank")
+    lines = [
+      ("ann", "closed 1 to 3 from mulga"),
+      ("bob", "light-only 76 to 78 from four-ways"),
+      ("cat", "hauler-only all"),
+    ]
+    readbacks = simulate(only: [], () => tasks.map(lines, ((name, line)) => send(name, line)))
+
+    overlap = "changed 2 to 3 from mulga (77 to 78 from four-ways)"
+    ann_was_last = readbacks[0].contains("{overlap}: light-only, 0.25 days -> closed, 1 day")
+    bob_was_last = readbacks[1].contains("{overlap}: closed, 1 day -> light-only, 0.25 days")
+    expect ann_was_last != bob_was_last
+    expect damage_on("ann", "river")
+      == if ann_was_last {
+        [
+          "1 to 3 from mulga (77 to 79 from four-ways): closed, 2 days",
+          "3 to 4 from mulga (76 to 77 from four-ways): light-only, 0.25 days",
+        ]
+      } else {
+        [
+          "1 to 2 from mulga (78 to 79 from four-ways): closed, 1 day",
+          "2 to 4 from mulga (76 to 78 from four-ways): light-only, 0.5 days",
+        ]
+      }
+
+    expect damage_on("ann", "tank")
+      == ["0 to 26 from tank-turnoff (0 to 26 from glenroy): hauler-only, 13 days"]
+  })
+}
+
 test "whatever fails, a report is saved whole or not at all, and one that was read back is kept" {
   with_server(() => {
     _ = send("ann", "road river")
@@ -290,6 +323,79 @@ test "a line that's too long closes the connection" {
     reply = write_bytes("ann", "road {"x".repeat(600)}\n", 1s)
     expect reply.bytes() == "{greeting}ERR too-long That line is too long. Hanging up.\n"
     expect reply.is_closed()
+  })
+}
+
+test "a line may have 512 bytes, and no more" {
+  with_server(() => {
+    expect send("ann", "next".pad_end(512)) == "OK 0 of 7 properties stranded"
+    expect send("ann", "next".pad_end(513)).starts_with("ERR too-long ")
+  })
+}
+
+// Listens for a second, in which the desk mustn't say anything.
+fn has_hung_up(connection: Str) -> Bool {
+  reply = write_bytes(connection, "", 1s)
+  expect reply.bytes() == ""
+  reply.is_closed()
+}
+
+test "the desk hangs up after an hour of silence, counted from the last line" {
+  with_server(() => {
+    _ = send("ann", "road tank")
+    wait(59m)
+    expect send("ann", "closed all").ends_with("OK saved for tank")
+    wait(59m + 50s)
+    expect not has_hung_up("ann")
+    wait(20s)
+    expect has_hung_up("ann")
+
+    // The report is kept, but the next call starts with no road.
+    close("ann")
+    expect send("ann", "open all").starts_with("ERR no-road ")
+    expect damage_on("ann", "tank")
+      == ["0 to 26 from tank-turnoff (0 to 26 from glenroy): closed, 26 days"]
+  })
+}
+
+// Each of these is a valid report as it stands, but the operator hadn't finished.
+const unfinished_lines: [Str] = [
+  "repaired 10 to 20 from mulga",
+  "light-only all days 1",
+  "open all\r",
+]
+
+test "half a line changes nothing if the caller drops out, and the whole line before it is kept" {
+  with_server(() => {
+    _ = write_bytes("ann", "road river\nclosed 10 to 20 from mulga\n{each(unfinished_lines)}", 1s)
+    close("ann")
+    wait(10s)
+    expect damage_on("bob", "river")
+      == ["10 to 20 from mulga (60 to 70 from four-ways): closed, 10 days"]
+  })
+}
+
+test "a line may arrive in pieces, and is carried out only when it's whole" {
+  with_server(() => {
+    _ = send("ann", "road river")
+    expect write_bytes("ann", "closed 10 to 20 from mulga days 1", 1s).bytes() == ""
+    wait(4m)
+    expect damage_on("bob", "river") == []
+    expect send("ann", "5")
+      .ends_with("closed, 15 days\naccess bindara: all vehicles -> stranded\nOK saved for river")
+  })
+}
+
+test "the desk hangs up on a line that takes five minutes to arrive, and doesn't carry it out" {
+  with_server(() => {
+    _ = send("ann", "road river")
+    _ = write_bytes("ann", "closed", 1s)
+    wait(4m + 50s)
+    _ = write_bytes("ann", " all", 1s)
+    expect not has_hung_up("ann")
+    wait(20s)
+    expect has_hung_up("ann")
+    expect damage_on("bob", "river") == []
   })
 }
 
