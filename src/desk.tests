@@ -1,137 +1,59 @@
-// Compares the desk with a plain model, on small random shires. The model keeps each kilometre by
-// itself, and has no stretches, legs or searches.
+// Compares the desk with a plain model, on small random shires.
 import random
 import ./map_file
+import ./model { is_creek, Model, random_shire }
 import ./repairs { Advice, Goal }
 
-const road_km = 3
-
-// One kilometre of road, which runs between two named points.
-data Cell { ends: (Text, Text), light: Bool = true, hauler: Bool = true, quarter_days: Int = 0 }
-
-// The cells are listed road by road. `has_far_loop` is set if a loop may not pass through town.
-type Model {
-  roads: List<(Text, Text)>,
-  cells: List<Cell>,
-  properties: List<Text>,
-  has_far_loop: Bool,
-}
-
-// Every road has a gate at km 1 and a creek at km 2. Each starts at a place that's already on the
-// map, and the last may end at one too.
-fn random_shire(edit rng: random.Rng) -> (Model, Shire) {
-  var model = Model { roads: [], cells: [], properties: [], has_far_loop: false }
-  var places: List<Text> = ["town"], text = ""
-  for road in 0..5 {
-    near = places[rng.below(places.size)]
-    other = places[rng.below(places.size)]
-    is_loop = road == 4 and other != near
-    far: Text = if is_loop { other } else { "{["place", "property"][rng.below(2)]}-{road}" }
-    gate = "property-gate-{road}"
-    (start, end) = if rng.below(2) == 0 { (near, far) } else { (far, near) }
-    text.add("road r{road}\n0 {start.cut('-').0} {start}\n1 property {gate}\n")
-    text.add("2 creek sandy\n3 {end.cut('-').0} {end}\n")
-
-    model.roads.push((start, end))
-    model.has_far_loop = is_loop and near != "town" and far != "town"
-    for ends in [(start, gate), (gate, "creek-{road}"), ("creek-{road}", end)] {
-      model.cells.push(Cell { ends })
-    }
-
-    places.push(gate)
-    places.push_unique(far)
-  }
-
-  model.properties = places.filter(name => name.starts_with("property")).sorted()
-  (model, map_file.parse(text))
-}
-
-// Makes a random report to the model, and returns its road and the line that an operator would
-// send.
-fn Model.random_report(edit self, edit rng: random.Rng) -> (Size, Text) {
-  road = rng.below(@roads.size)
-  from = rng.below(road_km)
-  to = from + 1 + rng.below(road_km - from)
-  (word, light, hauler, usual) = [
-    ("repaired", true, true, 0),
-    ("light-only", true, false, 1),
-    ("hauler-only", false, true, 2),
-    ("closed", false, false, 4),
-  ][rng.below(4)]
-  days_per_km = if usual > 0 { rng.below(4) } else { 0 }
-  quarter_days = if days_per_km > 0 { 4 * days_per_km } else { usual }
-  for km in from..to {
-    edit cell = @cells[road * road_km + km]
-    cell = Cell { ends: cell.ends, light, hauler, quarter_days }
-  }
-
-  (start, end) = @roads[road]
-  extent = [
-    "{from} to {to} from {start}",
-    "{road_km - to} to {road_km - from} from {end}",
-    "{from - 2} to {to - 2} from sandy toward {end}",
-    "{2 - from} to {2 - to} from sandy toward {start}",
-  ][rng.below(4)]
-  estimate: Text = if days_per_km > 0 { "days {days_per_km * (to - from)}" } else { "" }
-  (road, "{word} {extent} {estimate}")
-}
-
-// The properties that a vehicle could reach if these cells were repaired.
-fn Model.reached(self, is_hauler: Bool, repaired: [Int]) -> List<Text> {
-  var points = Set<Text>.of(["town"])
-  loop {
-    count = points.size
-    for i, cell in @cells {
-      can_pass = repaired.has(i) or if is_hauler { cell.hauler } else { cell.light }
-      if can_pass and points.has(cell.ends.0) { points.add(cell.ends.1) }
-      if can_pass and points.has(cell.ends.1) { points.add(cell.ends.0) }
-    }
-
-    if points.size == count { return @properties.filter(name => points.has(name)) }
+test "the random shires often have each of the awkward shapes" {
+  var rng = random.new(1)
+  shires = List.filled_by(100, _ => random_shire(edit rng))
+  for count in [
+    // A road starts or ends at a creek.
+    shires.count(each => each.posts[0].marks.all(is_creek)),
+    shires.count(each => each.posts[each.posts.size - 1].marks.all(is_creek)),
+    // Two places are at the same distance.
+    shires.count(each => each.posts.any(post => post.marks.count(name => not is_creek(name)) > 1)),
+    // There's no loop, or there are several.
+    shires.count(each => each.loops_among(each.cells_where(_ => true)) == 0),
+    shires.count(each => each.loops_among(each.cells_where(_ => true)) > 1),
+  ] {
+    expect count >= 10
   }
 }
 
-fn Model.access(self, repaired: [Int]) -> List<Condition> {
-  (light, hauler) = (@reached(false, repaired), @reached(true, repaired))
-  @properties.map(name => match (light.has(name), hauler.has(name)) {
-    (true, true) => Condition.open
-    (true, false) => Condition.light_only
-    (false, true) => Condition.hauler_only
-    (false, false) => Condition.closed
-  })
+// A model and a desk that have had the same reports.
+type Trial { rng: random.Rng, model: Model, map: Shire, state: State }
+
+// Each seed gives several shires, since few have the ties and loops that are hard to get right.
+fn for_shires(seed: u32, check: fn(edit Trial)) {
+  var rng = random.new(seed)
+  for _ in 0..5 {
+    dry = random_shire(edit rng)
+    map = map_file.parse(dry.map_text()) catch _ { panic("the map is valid") }
+    var trial = Trial { rng, model: dry, map, state: State() }
+    check(edit trial)
+    rng = trial.rng
+  }
 }
 
-fn Model.stranded(self, goal: Goal, repaired: [Int]) -> List<Text> {
-  light: List<Text> = if goal is :only(:hauler) { [] } else { @reached(false, repaired) }
-  hauler: List<Text> = if goal is :only(:light) { [] } else { @reached(true, repaired) }
-  @properties.filter(name => not light.has(name) and not hauler.has(name))
-}
-
-fn Model.hundredths_for(self, repaired: [Int]) -> Int {
-  repaired.sum(i => 25 * @cells[i].quarter_days)
-}
-
-// Returns the desk's advice after some random reports, and checks its access list after each one.
-fn after_rain(seed: u32, report_count: Int, goal: Goal) -> (Model, Advice) {
-  var rng = random.new(seed), state = State()
-  (dry, map) = random_shire(edit rng)
-  var model = copy dry
-  for _ in 0..report_count {
-    (road, line) = model.random_report(edit rng)
+// Makes a random report, and checks who has access afterward.
+fn Trial.rain(edit self) {
+  (road, line) = @model.random_report(edit @rng)
+  _ = {
     :report(parsed) = protocol.parse(line) else panic("the line is a report")
-    _ = report(edit state, map, map.roads[road], parsed)
-    expect access(state, map) == model.access([])
+    report(edit @state, @map, @map.roads[road], parsed)
+  } catch _ {
+    panic("the report is valid")
   }
 
-  (model, repairs.advise(map, state.surveys(map), goal))
+  expect @map.properties.map(property => copy property.name[..]) == @model.properties()
+  expect access(@state, @map) == @model.access([])
 }
 
-test "each listed repair takes the days and reconnects the properties that it says" (
-  seed: u32,
-  goal: Goal,
-) {
-  (model, advice) = after_rain(seed, 12, goal)
-  stranded = model.stranded(goal, [])
+fn Trial.advice(self, goal: Goal) -> Advice { repairs.advise(@map, @state.surveys(@map), goal) }
+
+fn check_repairs(plain: Model, advice: Advice, goal: Goal) {
+  (properties, stranded) = (plain.properties(), plain.stranded(goal, []))
   expect advice.stranded_count == stranded.size
   expect advice.repairs.is_empty() == stranded.is_empty()
 
@@ -140,41 +62,66 @@ test "each listed repair takes the days and reconnects the properties that it sa
   expect advice.repairs.size == 10 or Set.of(listed).size == stranded.size
 
   for repair in advice.repairs {
-    cells = repair.sites.flat_map(site => {
-      List.filled_by(
-        site.span.length() / 1_000,
-        i => site.road * road_km + site.span.from / 1_000 + i,
-      )
-    })
-
-    (still_stranded, access_after) = (model.stranded(goal, cells), model.access(cells))
-    expect repair.reconnected.map(each => model.properties[each.property])
+    cells =
+      repair.sites.flat_map(site => plain.cells_between(site.road, site.span.from, site.span.to))
+    (still_stranded, access_after) = (plain.stranded(goal, cells), plain.access(cells))
+    expect repair.reconnected.map(each => properties[each.property])
       == stranded.filter(name => not still_stranded.has(name))
     expect repair.reconnected.all(each => each.access == access_after[each.property])
     expect not repair.reconnected.is_empty()
-    expect cells.all(i => model.cells[i].quarter_days > 0)
-    expect repair.days.units == model.hundredths_for(cells)
+    expect cells.all(i => plain.cells[i].effort > 0)
+    expect repair.days.units == plain.hundredths_for(cells)
   }
 }
 
-test "for one vehicle, nothing beats the first repair unless there's a loop out of town" (
+test "each listed repair takes the days and reconnects the properties that it says" (seed: u32) {
+  for_shires(seed, (edit trial) => {
+    for _ in 0..12 { trial.rain() }
+    for goal in [Goal.any_vehicle, :only(:light), :only(:hauler)] {
+      check_repairs(trial.model, trial.advice(goal), goal)
+    }
+  })
+}
+
+// The rain stops while there are still few enough damaged cells to try every set of them.
+fn Trial.light_rain(edit self) {
+  for _ in 0..12 {
+    if @model.cells.count(cell => cell.effort > 0) < 7 { @rain() }
+  }
+}
+
+fn subsets(cells: [Int]) -> List<List<Int>> {
+  var sets: List<List<Int>> = [[]]
+  for cell in cells { sets += sets.map(set => set + [cell]) }
+  sets.filter(set => not set.is_empty())
+}
+
+// Tries every set of the damaged cells, to find those with the most gain for their work. The first
+// repair has to rank as high as one of them. They can differ, since days are ranked once rounded.
+fn check_is_best(plain: Model, advice: Advice, gain: fn([Int]) -> Int) {
+  var sets = subsets(plain.cells_where(cell => cell.effort > 0))
+    .map(set => (gain(set), plain.work_for(set), plain.hundredths_for(set)))
+  sets.sort_with((a, b) => a.0 * b.1 > b.0 * a.1)
+  (best_gain, best_work, _) = sets[0]
+  first = advice.repairs[0]
+  expect sets.any(((count, work, hundredths)) => {
+    count * best_work == best_gain * work
+      and count * first.days.units <= first.reconnected.size * hundredths
+  })
+}
+
+test "for one vehicle, nothing beats the first repair unless cut-off roads form a loop" (
   seed: u32,
   is_hauler: Bool,
 ) {
   goal: Goal = :only(if is_hauler { :hauler } else { :light })
-  (model, advice) = after_rain(seed, 5, goal)
-  if model.has_far_loop or advice.repairs.is_empty() { return }
-
-  // Try every set of the kilometres that stop the vehicle.
-  var sets: List<List<Int>> = [[]]
-  for i, cell in model.cells {
-    can_pass = if is_hauler { cell.hauler } else { cell.light }
-    if not can_pass { sets += sets.map(set => set + [i]) }
-  }
-
-  first = advice.repairs[0]
-  for set in sets {
-    gain = advice.stranded_count - model.stranded(goal, set).size
-    expect gain * first.days.units <= first.reconnected.size * model.hundredths_for(set)
-  }
+  for_shires(seed, (edit trial) => {
+    trial.light_rain()
+    stranded = trial.model.stranded(goal, [])
+    if stranded.is_empty() or trial.model.has_cut_off_loop(is_hauler) { return }
+    check_is_best(trial.model, trial.advice(goal), set => {
+      reached = trial.model.reached(is_hauler, set)
+      stranded.count(name => reached.has(name))
+    })
+  })
 }

@@ -1,0 +1,236 @@
+// A plain model of a small random shire. It keeps each piece of road between two guide posts by
+// itself, has no stretches or legs, and shares no code with the desk.
+import random
+import ./conditions { Condition }
+import ./repairs { Goal }
+
+// Every mark is at a post, and every report runs from one post to another. A mark's name begins
+// with its kind.
+pub data Post { road: Size, at: Int, marks: List<Text> }
+
+// The road from a post to the next one. `effort` is for each metre, in billionths of a day.
+pub data Cell { post: Size, length: Int, light: Bool = true, hauler: Bool = true, effort: Int = 0 }
+
+// The posts and cells are listed road by road. A junction is two posts that are the same place.
+pub data Model {
+  posts: List<Post> = [],
+  cells: List<Cell> = [],
+  junctions: List<(Size, Size)> = [],
+}
+
+pub fn is_creek(name: Str) -> Bool { name.starts_with("creek") }
+
+pub fn km(metres: Int) -> Text {
+  sign = if metres < 0 { "-" } else { "" }
+  "{sign}{metres.abs() / 1_000}.{(metres.abs() % 1_000).zero_pad(3)}"
+}
+
+fn one_of<T: Copy>(edit rng: random.Rng, items: [T]) -> T { items[rng.below(items.size)] }
+
+// ## The map
+
+// Whole kilometres make ties likely. The others run from one metre to a quarter of the longest
+// road.
+const spacings: List<List<Int>> = [[1_000], [1, 2, 7], [1, 333, 1_000, 2_501, 500_000]]
+
+pub fn random_shire(edit rng: random.Rng) -> Model {
+  var model = Model {}
+  gaps = one_of(edit rng, spacings)
+  for road in 0..1 + rng.below(6) { model.add_road(edit rng, road, gaps) }
+  for i, post in model.posts {
+    for j, other in model.posts[..i] {
+      if post.marks.any(name => not is_creek(name) and other.marks.has(name)) {
+        model.junctions.push((i, j))
+      }
+    }
+  }
+
+  model
+}
+
+// Somewhere along it, a road passes a place that's already on the map. If it passes more than one,
+// it makes loops.
+fn Model.add_road(edit self, edit rng: random.Rng, road: Size, gaps: [Int]) {
+  known: List<Text> = if road == 0 { ["town"] } else { @places() }
+  last = 1 + rng.below(4)
+  (turnoff, turnoff_post) = (one_of(edit rng, known), rng.below(last + 1))
+  var at = 0, used = Set<Text>.of([turnoff])
+  for post in 0..=last {
+    var marks: List<Text> = if post == turnoff_post { [turnoff] } else { [] }
+    count = max([0, 1, 1, 2][rng.below(4)], if post == 0 or post == last { 1 } else { 0 })
+    while marks.size < count {
+      name: Text = match rng.below(9) {
+        0 => one_of(edit rng, known)
+        1 => "place-{road}-{used.size}"
+        2..=4 => "creek-{rng.below(3)}"
+        else => "property-{rng.below(10)}-{road}-{used.size}"  // so that they aren't in order
+      }
+
+      if used.add(name) { marks.push(name) }
+    }
+
+    rng.shuffle(edit marks)
+    gap = one_of(edit rng, gaps)
+    if post < last { @cells.push(Cell { post: @posts.size, length: gap }) }
+    @posts.push(Post { road, at, marks })
+    at += gap
+  }
+}
+
+pub fn Model.road_count(self) -> Size { @posts.count(post => post.at == 0) }
+pub fn Model.posts_on(self, road: Size) -> List<Post> { @posts.filter(post => post.road == road) }
+
+fn Model.places(self) -> List<Text> {
+  Set.of(@posts.flat_map(post => post.marks)).keys().filter(name => not is_creek(name))
+}
+
+pub fn Model.properties(self) -> List<Text> {
+  @places().filter(name => name.starts_with("property")).sorted()
+}
+
+pub fn Model.map_text(self) -> Text {
+  var text = ""
+  for post in @posts {
+    if post.at == 0 { text.add("road r{post.road}\n") }
+    for name in post.marks { text.add("{km(post.at)} {name.cut('-').0} {name}\n") }
+  }
+
+  text
+}
+
+// The cells between two distances, each of which has to be at a post.
+pub fn Model.cells_between(self, road: Size, from: Int, to: Int) -> List<Int> {
+  cells = @cells_where(cell => @posts[cell.post].road == road and from <= @posts[cell.post].at < to)
+  expect @posts[@cells[cells[0]].post].at == from and cells.sum(i => @cells[i].length) == to - from
+  cells
+}
+
+pub fn Model.cells_where(self, is_wanted: fn(Cell) -> Bool) -> List<Int> {
+  List.filled_by(@cells.size, i => Int(i)).filter(i => is_wanted(@cells[i]))
+}
+
+// ## Reports
+
+// Makes a random report to the model, and returns its road and the line that an operator would
+// send.
+pub fn Model.random_report(edit self, edit rng: random.Rng) -> (Size, Text) {
+  road = rng.below(@road_count())
+  posts = @posts_on(road)
+  first = rng.below(posts.size - 1)
+  (from, to) = (posts[first].at, one_of(edit rng, posts[first + 1..]).at)
+  (word, light, hauler, usual) = [
+    ("repaired", true, true, 0),
+    ("light-only", true, false, 250_000),
+    ("hauler-only", false, true, 500_000),
+    ("closed", false, false, 1_000_000),
+  ][rng.below(4)]
+
+  // The estimate is none, a day or two for each km, or anything that's allowed.
+  by_length = ((1 + rng.below(2)) * (to - from) / 10).clamp(1, 36_500)
+  estimates = [0, 0, by_length, by_length, 1 + rng.below(300), 1 + rng.below(36_500)]
+  hundredths = if usual == 0 { 0 } else { one_of(edit rng, estimates) }
+  effort = if hundredths > 0 { (hundredths * 10_000_000).ceil_div(to - from) } else { usual }
+  for i in @cells_between(road, from, to) {
+    @cells[i] = Cell { ..@cells[i], light, hauler, effort }
+  }
+
+  days = "days {hundredths / 100}.{(hundredths % 100).zero_pad(2)}"
+  (road, "{word} {measure(edit rng, posts, from, to)} {if hundredths > 0 { days } else { "" }}")
+}
+
+// Words a stretch from any mark on its road, toward any other.
+fn measure(edit rng: random.Rng, posts: [Post], from: Int, to: Int) -> Text {
+  length = posts[posts.size - 1].at
+  if to - from == length and rng.below(2) == 0 { return "all" }
+
+  marked = posts.filter(post => not post.marks.is_empty())
+  origin = one_of(edit rng, marked)
+  target = one_of(edit rng, marked.filter(post => post.at != origin.at))
+  var readings =
+    [from, to].map(at => if target.at > origin.at { at - origin.at } else { origin.at - at })
+  rng.shuffle(edit readings)
+  words = "{km(readings[0])} to {km(readings[1])} from {one_of(edit rng, origin.marks)}"
+  if (origin.at == 0 or origin.at == length) and rng.below(2) == 0 { return words }
+  "{words} {["toward", "towards"][rng.below(2)]} {one_of(edit rng, target.marks)}"
+}
+
+// ## Access
+
+pub fn Cell.lets_through(self, is_hauler: Bool) -> Bool {
+  if is_hauler { @hauler } else { @light }
+}
+
+// Whether a vehicle could reach each post, if these cells were repaired.
+fn Model.posts_reached(self, is_hauler: Bool, repaired: [Int]) -> List<Bool> {
+  var ways = copy @junctions, reached = @posts.map(post => post.marks.has("town"))
+  for i, cell in @cells {
+    if repaired.has(i) or cell.lets_through(is_hauler) { ways.push((cell.post, cell.post + 1)) }
+  }
+
+  while ways.first_where(((a, b)) => reached[a] != reached[b]) is some((a, b)) {
+    reached[a] = true
+    reached[b] = true
+  }
+
+  reached
+}
+
+// The marks that a vehicle could reach, if these cells were repaired.
+pub fn Model.reached(self, is_hauler: Bool, repaired: [Int]) -> List<Text> {
+  var names = List<Text>()
+  for i, is_reached in @posts_reached(is_hauler, repaired) {
+    if is_reached { names.extend(@posts[i].marks) }
+  }
+
+  names
+}
+
+pub fn Model.access(self, repaired: [Int]) -> List<Condition> {
+  (light, hauler) = (@reached(false, repaired), @reached(true, repaired))
+  @properties().map(name => match (light.has(name), hauler.has(name)) {
+    (true, true) => Condition.open
+    (true, false) => Condition.light_only
+    (false, true) => Condition.hauler_only
+    (false, false) => Condition.closed
+  })
+}
+
+pub fn Model.stranded(self, goal: Goal, repaired: [Int]) -> List<Text> {
+  light: List<Text> = if goal is :only(:hauler) { [] } else { @reached(false, repaired) }
+  hauler: List<Text> = if goal is :only(:light) { [] } else { @reached(true, repaired) }
+  @properties().filter(name => not light.has(name) and not hauler.has(name))
+}
+
+// ## Work and loops
+
+pub fn Model.work_for(self, repaired: [Int]) -> Int {
+  repaired.sum(i => @cells[i].effort * @cells[i].length)
+}
+
+pub fn Model.hundredths_for(self, repaired: [Int]) -> Int {
+  max(1, (@work_for(repaired) + 5_000_000) / 10_000_000)
+}
+
+// How many of these cells close a loop, when they're laid one at a time.
+pub fn Model.loops_among(self, cells: [Int]) -> Size {
+  var groups = List.filled_by(@posts.size, post => Int(post)), loops = 0
+  for (a, b) in @junctions { groups = merged(groups, a, b) }
+  for i in cells {
+    post = @cells[i].post
+    if groups[post] == groups[post + 1] { loops += 1 }
+    groups = merged(groups, post, post + 1)
+  }
+
+  loops
+}
+
+fn merged(groups: [Int], a: Size, b: Size) -> List<Int> {
+  groups.map(group => if group == groups[a] { groups[b] } else { group })
+}
+
+// Whether there's a loop of road that the vehicle can't reach any place on.
+pub fn Model.has_cut_off_loop(self, is_hauler: Bool) -> Bool {
+  reached = @reached(is_hauler, []).filter(name => not is_creek(name))
+  is_cut_off = @posts.map(post => not post.marks.any(name => reached.has(name)))
+  @loops_among(@cells_where(cell => is_cut_off[cell.post] and is_cut_off[cell.post + 1])) > 0
+}
