@@ -27,7 +27,7 @@ type Trial { rng: random.Rng, model: Model, map: Shire, state: State }
 // Each seed gives several shires, since few have the ties and loops that are hard to get right.
 fn for_shires(seed: u32, check: fn(edit Trial)) {
   var rng = random.new(seed)
-  for _ in 0..5 {
+  for _ in 0..20 {
     dry = random_shire(edit rng)
     map = map_file.parse(dry.map_text()) catch _ { panic("the map is valid") }
     var trial = Trial { rng, model: dry, map, state: State() }
@@ -110,6 +110,16 @@ fn check_is_best(plain: Model, advice: Advice, gain: fn([Int]) -> Int) {
   })
 }
 
+// The same, where the gain is the stranded properties that one class could then reach.
+fn Trial.check_is_best_for(self, is_hauler: Bool, goal: Goal) {
+  stranded = @model.stranded(goal, [])
+  if stranded.is_empty() or @model.has_cut_off_loop(is_hauler) { return }
+  check_is_best(@model, @advice(goal), set => {
+    reached = @model.reached(is_hauler, set)
+    stranded.count(name => reached.has(name))
+  })
+}
+
 test "for one vehicle, nothing beats the first repair unless cut-off roads form a loop" (
   seed: u32,
   is_hauler: Bool,
@@ -117,11 +127,26 @@ test "for one vehicle, nothing beats the first repair unless cut-off roads form 
   goal: Goal = :only(if is_hauler { :hauler } else { :light })
   for_shires(seed, (edit trial) => {
     trial.light_rain()
-    stranded = trial.model.stranded(goal, [])
-    if stranded.is_empty() or trial.model.has_cut_off_loop(is_hauler) { return }
-    check_is_best(trial.model, trial.advice(goal), set => {
-      reached = trial.model.reached(is_hauler, set)
-      stranded.count(name => reached.has(name))
-    })
+    trial.check_is_best_for(is_hauler, goal)
+  })
+}
+
+test "for any vehicle, nothing beats the first repair unless cut-off roads fork or form a loop" (
+  seed: u32,
+) {
+  for_shires(seed, (edit trial) => {
+    trial.light_rain()
+    (plain, advice) = (trial.model, trial.advice(:any_vehicle))
+    stranded = plain.stranded(:any_vehicle, [])
+    has_loop = plain.has_cut_off_loop(false) or plain.has_cut_off_loop(true)
+    if stranded.is_empty() or has_loop or plain.has_stranded_fork() { return }
+    check_is_best(plain, advice, set => stranded.size - plain.stranded(:any_vehicle, set).size)
+  })
+}
+
+test "for any vehicle, it takes both classes to beat the first repair beyond a fork" (seed: u32) {
+  for_shires(seed, (edit trial) => {
+    trial.light_rain()
+    for is_hauler in [false, true] { trial.check_is_best_for(is_hauler, :any_vehicle) }
   })
 }

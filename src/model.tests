@@ -213,8 +213,7 @@ pub fn Model.hundredths_for(self, repaired: [Int]) -> Int {
 
 // How many of these cells close a loop, when they're laid one at a time.
 pub fn Model.loops_among(self, cells: [Int]) -> Size {
-  var groups = List.filled_by(@posts.size, post => Int(post)), loops = 0
-  for (a, b) in @junctions { groups = merged(groups, a, b) }
+  var groups = @spots(), loops = 0
   for i in cells {
     post = @cells[i].post
     if groups[post] == groups[post + 1] { loops += 1 }
@@ -224,13 +223,32 @@ pub fn Model.loops_among(self, cells: [Int]) -> Size {
   loops
 }
 
+// For each post, one that stands for all of those at the same place.
+fn Model.spots(self) -> List<Int> {
+  var groups = List.filled_by(@posts.size, post => Int(post))
+  for (a, b) in @junctions { groups = merged(groups, a, b) }
+  groups
+}
+
 fn merged(groups: [Int], a: Size, b: Size) -> List<Int> {
   groups.map(group => if group == groups[a] { groups[b] } else { group })
 }
 
+// Whether each post is without a place that the vehicle can reach.
+fn Model.cut_off(self, is_hauler: Bool) -> List<Bool> {
+  reached = @reached(is_hauler, []).filter(name => not is_creek(name))
+  @posts.map(post => not post.marks.any(name => reached.has(name)))
+}
+
 // Whether there's a loop of road that the vehicle can't reach any place on.
 pub fn Model.has_cut_off_loop(self, is_hauler: Bool) -> Bool {
-  reached = @reached(is_hauler, []).filter(name => not is_creek(name))
-  is_cut_off = @posts.map(post => not post.marks.any(name => reached.has(name)))
+  is_cut_off = @cut_off(is_hauler)
   @loops_among(@cells_where(cell => is_cut_off[cell.post] and is_cut_off[cell.post + 1])) > 0
+}
+
+// Whether three or more ways meet at a place that neither vehicle can reach.
+pub fn Model.has_stranded_fork(self) -> Bool {
+  (spots, light, hauler) = (@spots(), @cut_off(false), @cut_off(true))
+  ends = @cells.flat_map(cell => [spots[cell.post], spots[cell.post + 1]])
+  spots.any(spot => light[spot] and hauler[spot] and ends.count(end => end == spot) > 2)
 }
