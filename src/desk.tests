@@ -1,8 +1,8 @@
 // Compares the desk with a plain model, on small random shires.
 import random
 import ./map_file
-import ./model { is_creek, Model, random_shire }
-import ./repairs { Advice, Goal }
+import ./model { is_creek, Model, random_shire, who }
+import ./repairs { Advice, Goal, Repair }
 
 test "the random shires often have each of the awkward shapes" {
   var rng = random.new(1)
@@ -36,16 +36,18 @@ fn for_shires(seed: u32, check: fn(edit Trial)) {
   }
 }
 
-// Makes a random report, and checks who has access afterward.
+// Makes a random report, and checks its readback and who has access afterward.
 fn Trial.rain(edit self) {
-  (road, line) = @model.random_report(edit @rng)
-  _ = {
-    :report(parsed) = protocol.parse(line) else panic("the line is a report")
-    report(edit @state, @map, @map.roads[road], parsed)
+  before = @model
+  sent = @model.random_report(edit @rng)
+  readback = {
+    :report(parsed) = protocol.parse(sent.line) else panic("the line is a report")
+    report(edit @state, @map, @map.roads[sent.road], parsed)
   } catch _ {
     panic("the report is valid")
   }
 
+  expect readback == @model.readback(before, sent).join("\n")
   expect @map.properties.map(property => copy property.name[..]) == @model.properties()
   expect access(@state, @map) == @model.access([])
 }
@@ -74,11 +76,28 @@ fn check_repairs(plain: Model, advice: Advice, goal: Goal) {
   }
 }
 
+fn details_of(plain: Model, repair: Repair) -> List<Text> {
+  fixes = repair.sites.map(site => {
+    cells = plain.cells_between(site.road, site.span.from, site.span.to)
+    "  fix r{site.road} {plain.whereabouts(cells)}"
+  })
+
+  names = plain.properties()
+  fixes + repair.reconnected.map(each => "  reconnects {names[each.property]}: {who(each.access)}")
+}
+
 test "each listed repair takes the days and reconnects the properties that it says" (seed: u32) {
   for_shires(seed, (edit trial) => {
     for _ in 0..12 { trial.rain() }
     for goal in [Goal.any_vehicle, :only(:light), :only(:hauler)] {
-      check_repairs(trial.model, trial.advice(goal), goal)
+      advice = trial.advice(goal)
+      check_repairs(trial.model, advice, goal)
+      details = replies.repair_list(trial.map, advice, goal)
+        .lines()
+        .filter(line => line.starts_with(" "))
+        .join("\n")
+      expect details
+        == advice.repairs.flat_map(repair => details_of(trial.model, repair)).join("\n")
     }
   })
 }

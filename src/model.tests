@@ -20,9 +20,13 @@ pub data Model {
 
 pub fn is_creek(name: Str) -> Bool { name.starts_with("creek") }
 
-pub fn km(metres: Int) -> Text {
-  sign = if metres < 0 { "-" } else { "" }
-  "{sign}{metres.abs() / 1_000}.{(metres.abs() % 1_000).zero_pad(3)}"
+fn km(metres: Int) -> Text { thousandths(metres) }
+
+fn thousandths(count: Int) -> Text {
+  sign = if count < 0 { "-" } else { "" }
+  var text = "{sign}{count.abs() / 1_000}.{(count.abs() % 1_000).zero_pad(3)}"
+  while text.ends_with("0") { _ = text.pop() }
+  text.trim_suffix(".")
 }
 
 fn one_of<T: Copy>(edit rng: random.Rng, items: [T]) -> T { items[rng.below(items.size)] }
@@ -111,9 +115,11 @@ pub fn Model.cells_where(self, is_wanted: fn(Cell) -> Bool) -> List<Int> {
 
 // ## Reports
 
-// Makes a random report to the model, and returns its road and the line that an operator would
-// send.
-pub fn Model.random_report(edit self, edit rng: random.Rng) -> (Size, Text) {
+// The line that an operator would send, and the stretch that they mean.
+pub data Sent { line: Text, road: Size, from: Int, to: Int }
+
+// Makes a random report to the model.
+pub fn Model.random_report(edit self, edit rng: random.Rng) -> Sent {
   road = rng.below(@road_count())
   posts = @posts_on(road)
   first = rng.below(posts.size - 1)
@@ -135,7 +141,8 @@ pub fn Model.random_report(edit self, edit rng: random.Rng) -> (Size, Text) {
   }
 
   days = "days {hundredths / 100}.{(hundredths % 100).zero_pad(2)}"
-  (road, "{word} {measure(edit rng, posts, from, to)} {if hundredths > 0 { days } else { "" }}")
+  line = "{word} {measure(edit rng, posts, from, to)} {if hundredths > 0 { days } else { "" }}"
+  Sent { line, road, from, to }
 }
 
 // Words a stretch from any mark on its road, toward any other.
@@ -251,4 +258,62 @@ pub fn Model.has_stranded_fork(self) -> Bool {
   (spots, light, hauler) = (@spots(), @cut_off(false), @cut_off(true))
   ends = @cells.flat_map(cell => [spots[cell.post], spots[cell.post + 1]])
   spots.any(spot => light[spot] and hauler[spot] and ends.count(end => end == spot) > 2)
+}
+
+// ## Readbacks
+
+// What the operator should hear, once their report has made this model out of `before`.
+pub fn Model.readback(self, before: Model, sent: Sent) -> List<Text> {
+  cells = @cells_where(cell => @posts[cell.post].road == sent.road)
+  var lines = List<Text>()
+  for run in cells.chunks_by(i => (before.cells[i].surface(), @cells[i].surface())) {
+    if before.cells[run[0]] == @cells[run[0]] { continue }
+    lines.push("changed {@whereabouts(run)}: {before.describe(run)} -> {@describe(run)}")
+  }
+
+  for run in cells.chunks_by(i => @cells[i].surface()) {
+    (from, to) = @ends_of(run)
+    if @cells[run[0]].effort == 0 or to < sent.from or sent.to < from { continue }
+    lines.push("now {@whereabouts(run)}: {@describe(run)}")
+  }
+
+  (was, now) = (before.access([]), @access([]))
+  for i, name in @properties() {
+    if was[i] != now[i] { lines.push("access {name}: {who(was[i])} -> {who(now[i])}") }
+  }
+
+  lines + ["OK {if self == before { "no change to" } else { "saved for" }} r{sent.road}"]
+}
+
+fn Cell.surface(self) -> (Bool, Bool, Int) { (@light, @hauler, @effort) }
+
+fn Model.ends_of(self, run: [Int]) -> (Int, Int) {
+  (@posts[@cells[run[0]].post].at, @posts[@cells[run[run.size - 1]].post + 1].at)
+}
+
+pub fn Model.whereabouts(self, run: [Int]) -> Text {
+  posts = @posts_on(@posts[@cells[run[0]].post].road)
+  (names, length) = (posts.flat_map(post => post.marks), posts[posts.size - 1].at)
+  (from, to) = @ends_of(run)
+  "{km(from)} to {km(to)} from {names[0]} "
+    + "({km(length - to)} to {km(length - from)} from {names[names.size - 1]})"
+}
+
+fn Model.describe(self, run: [Int]) -> Text {
+  word = match (@cells[run[0]].light, @cells[run[0]].hauler) {
+    (true, true) => return "open"
+    (true, false) => "light-only"
+    (false, true) => "hauler-only"
+    (false, false) => "closed"
+  }
+
+  days = thousandths(10 * @hundredths_for(run))
+  "{word}, {days} {if days == "1" { "day" } else { "days" }}"
+}
+
+pub table who(access: Condition) -> Str {
+  :open        => "all vehicles"
+  :light_only  => "light trucks only"
+  :hauler_only => "haulers only"
+  :closed      => "stranded"
 }
