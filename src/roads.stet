@@ -8,9 +8,21 @@ pub type MarkKind = town | place | property | creek
 
 pub data Mark { name: Name, kind: MarkKind, at: Metres }
 
-// The marks are in order, and the first and the last are the road's ends.
+// The first mark and the last are the road's ends.
 pub data Road { name: Name, marks: List<Mark> }
-  where marks.size >= 2 and marks[0].at == 0 and marks[marks.size - 1].at > 0
+  where marks.size >= 2
+    and marks[0].at == 0
+    and marks[marks.size - 1].at > 0
+    and are_in_order(marks)
+
+// Whether the marks are listed by distance, with no name twice.
+fn are_in_order(marks: [Mark]) -> Bool {
+  every j in 0..marks.size {
+    every i in 0..j {
+      marks[i].at <= marks[j].at and marks[i].name != marks[j].name
+    }
+  }
+}
 
 pub fn Road.start(self) -> read Mark { @marks[0] }
 pub fn Road.end(self) -> read Mark { @marks[@marks.size - 1] }
@@ -22,6 +34,11 @@ pub fn Road.places(self) -> List<Mark> { @marks.filter(mark => mark.kind is not 
 pub data Measurement { first: Reading, second: Reading, from: Name, toward: Name? }
 
 pub fn Road.locate(self, measurement: Measurement) -> Span fails Refusal {
+  // Every true measurement of a stretch gives that stretch, and anything else is refused.
+  claim every span: Span {
+    @is_measured_as(span, measurement) == (succeeds and result == span)
+  }
+
   from = @mark(measurement.from)
   toward = if measurement.toward is some(name) { @mark(name) } else { @other_end(from) }
   if from.at == toward.at { fail Refusal.which_way(from.name) }
@@ -39,6 +56,46 @@ fn Road.other_end(self, from: Mark) -> read Mark fails Refusal {
   if from.at == 0 { return @end() }
   if from.at == @length() { return @start() }
   fail Refusal.which_way(from.name)
+}
+
+// Whether an operator would get these readings at the two ends of a stretch, by driving from the
+// one mark toward the other. From an end of the road, they needn't say where they were heading.
+pub spec fn Road.is_measured_as(self, span: Span, measurement: Measurement) -> Bool {
+  Measurement { first, second, .. } = measurement
+  span.to <= @length() and any from in @marks {
+    any toward in @marks {
+      ends = (trip_meter(from.at, toward.at, span.from), trip_meter(from.at, toward.at, span.to))
+      is_heading = if measurement.toward is some(name) {
+        toward.name == name
+      } else {
+        from.at == 0 or from.at == @length()
+      }
+
+      from.name == measurement.from
+        and toward.at != from.at
+        and is_heading
+        and (ends == (first, second) or ends == (second, first))
+    }
+  }
+}
+
+// Operators who measure one stretch from opposite ends are talking about the same metres.
+pub proof fn same_from_both_ends(road: Road, span: Span) {
+  require span.to <= road.length()
+
+  claim road.locate(Measurement {
+    first: span.from,
+    second: span.to,
+    from: road.start().name,
+    toward: none,
+  }) == span
+
+  claim road.locate(Measurement {
+    first: road.length() - span.to,
+    second: road.length() - span.from,
+    from: road.end().name,
+    toward: none,
+  }) == span
 }
 
 // What a trip meter shows at `point`, if it was zeroed at `from` by someone heading for `toward`.
