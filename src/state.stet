@@ -1,6 +1,7 @@
 // The saved data, which is the condition of each road.
 import server/saved_state
 import server/store
+import ./conditions { Surface }
 import ./refusal { Refusal }
 import ./roads { Road }
 import ./shire { Shire }
@@ -13,6 +14,10 @@ const max_stretches = 10_000
 // The survey's distances run from `start` to `end`.
 data DamagedRoad { start: Name, end: Name, survey: Survey }
 
+fn DamagedRoad.fits(self, road: Road) -> Bool {
+  @start == road.start().name and @end == road.end().name and @survey.length == road.length()
+}
+
 // A road that has no row is open from end to end.
 pub type State { damaged: store.Table<Name, DamagedRoad> = store.Table() }
 
@@ -21,42 +26,99 @@ pub State is store.Tables
 pub fn State.new() -> State { State {} }
 
 pub State is saved_state.Stored {
-  fn rules(_before: State, _after: State, edit _tx: saved_state.Tx) {}
+  fn rules(before: State, after: State, edit tx: saved_state.Tx) {
+    // Otherwise the distances that are already saved would stand for other spots.
+    keeps_its_ends = after.damaged.all_changes(before.damaged, (_, was, now) => match (was, now) {
+      (some(a), some(b)) =>
+        a.start == b.start and a.end == b.end and a.survey.length == b.survey.length
+      else => true
+    })
+
+    kept_its_ends = tx.keeps_rule("a damaged road keeps its ends and its length", keeps_its_ends)
+    proved require kept_its_ends
+
+    // A row that's left behind would stop the council from changing that road on the map.
+    has_damage =
+      after.damaged.all_changes(before.damaged, (_, _, now) => now?.survey.is_damaged() else true)
+    kept_has_damage = tx.keeps_rule("only a damaged road is saved", has_damage)
+    proved require kept_has_damage
+  }
 }
 
 pub const database = saved_state.Database<State>.new()
 
+// Whether the saved data gives a metre of a road this surface.
+pub spec fn State.has(self, road: Road, metre: Int, surface: Surface) -> Bool {
+  saved =
+    @damaged.row(road.name) else return 0 <= metre < road.length() and surface == conditions.sound
+  stretches.has(saved.survey.stretches, metre, surface)
+}
+
+// Whether every other road is saved just as it was.
+pub spec fn State.differs_only_on(self, before: State, road: Road) -> Bool {
+  every name: Name {
+    if name != road.name { identical(@damaged.row(name), before.damaged.row(name)) }
+  }
+}
+
+pub spec fn State.stretch_count(self) -> Int {
+  @damaged.entries().sum(row => row.1.survey.stretches.size)
+}
+
 pub fn State.survey(self, road: Road) -> Survey {
-  @damaged.get(road.name)?.survey else Survey(road.length())
+  claim result.length == road.length()
+  claim every metre: Int, surface: Surface {
+    stretches.has(result.stretches, metre, surface) == @has(road, metre, surface)
+  }
+
+  saved = @damaged.get(road.name) else return Survey(road.length())
+  if not saved.fits(road) { panic("the desk only starts on a map that fits its reports") }
+  saved.survey
 }
 
 pub fn State.surveys(self, map: Shire) -> List<Survey> { map.roads.map(road => @survey(road)) }
 
 pub fn State.record(edit self, road: Road, report: Stretch, limit: Size = max_stretches)
     fails Refusal {
-  var survey = @survey(road)
-  survey.record(report)
-  if not survey.stretches.any(stretch => stretch.is_damaged()) { return @damaged.remove(road.name) }
-
-  var count = survey.stretches.size
-  for row in @damaged.all() {
-    if row.key() != road.name { count += row.value().survey.stretches.size }
+  // The reported stretch is saved with its new surface, and every other metre keeps its own.
+  claim if succeeds {
+    every metre: Int, surface: Surface {
+      @has(road, metre, surface)
+        == if report.span.covers(metre) {
+          surface == report.surface
+        } else {
+          (old self).has(road, metre, surface)
+        }
+    }
   }
 
-  if count > limit { fail Refusal.full }
+  claim @differs_only_on(old self, road)
+
+  // A refused report changes nothing, and it's only refused if the desk is all but full.
+  claim if fails { identical(self, old self) }
+  claim if fails { (old self).stretch_count() + 3 > limit }
+  claim @stretch_count() <= max(limit, (old self).stretch_count())
+
+  var survey = @survey(road)
+  survey.record(report)
+  if not survey.is_damaged() { return @damaged.remove(road.name) }
+
+  replaced_count = @damaged.get(road.name)?.survey.stretches.size else 0
+  saved_count = @damaged.all().to_list().sum(row => row.1.survey.stretches.size)
+  if saved_count + survey.stretches.size - replaced_count > limit { fail Refusal.full }
   @damaged.put(road.name, DamagedRoad { start: road.start().name, end: road.end().name, survey })
 }
 
 // Finds a damaged road that the map has since dropped, renamed, turned around or remeasured. With
 // such a map, the damage would vanish or be put in the wrong place.
 pub fn State.road_missing_from(self, map: Shire) -> Name? {
+  claim (result is none) == every name: Name {
+    if @damaged.row(name) is some(saved) { map.road(name) is some(road) and saved.fits(road) }
+  }
+
   for row in @damaged.all() {
-    saved = row.value()
-    is_same = map.road(row.key()) is some(road)
-      and road.start().name == saved.start
-      and road.end().name == saved.end
-      and road.length() == saved.survey.length
-    if not is_same { return row.key() }
+    road = map.road(row.key()) else return row.key()
+    if not row.value().fits(road) { return row.key() }
   }
 
   none

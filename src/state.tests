@@ -1,5 +1,7 @@
+import ./conditions { Condition }
 import ./map_file
 import ./samples { stretch }
+import ./units { Metres }
 
 test "a full desk refuses more stretches, but takes reports that don't add any" {
   map = map_file.parse("road a\n0 town t\n1 place p\nroad b\n0 town t\n1 place q")
@@ -30,4 +32,28 @@ test "a map may change, apart from the name, ends and length of a damaged road" 
     "road a\n0 town t\n1.001 place p",
   )
   expect state.road_missing_from(map_file.parse(changed)) == "a"
+}
+
+// Returns whether the rules let a closed road of 1 km, from t to p, be saved like this instead.
+fn may_become(start: Name, end: Name, length: Metres, condition: Condition) -> Bool {
+  var before = State()
+  before.damaged.put("a", DamagedRoad { start: "t", end: "p", survey: all_of(1_000, :closed) })
+  var after = copy before, tx = saved_state.fake_tx("", Moment.epoch())
+  after.damaged.put("a", DamagedRoad { start, end, survey: all_of(length, condition) })
+  saved_state.run_rules(before, after, edit tx)
+  tx.broken_rule is none
+}
+
+fn all_of(length: Metres, condition: Condition) -> Survey {
+  var survey = Survey(length)
+  survey.record(stretch(0, length, condition))
+  survey
+}
+
+test "the store refuses to turn or remeasure a damaged road, or to keep an open one" {
+  expect may_become("t", "p", 1_000, :light_only)
+  expect not may_become("u", "p", 1_000, :closed)
+  expect not may_become("t", "q", 1_000, :closed)
+  expect not may_become("t", "p", 999, :closed)
+  expect not may_become("t", "p", 1_000, :open)
 }

@@ -77,6 +77,8 @@ pub fn Survey.new(length: Metres) -> Survey {
   }
 }
 
+pub fn Survey.is_damaged(self) -> Bool { @stretches.any(stretch => stretch.is_damaged()) }
+
 // The stretches between two distances, with the first and the last cut to fit.
 pub fn Survey.between(self, from: Metres, to: Metres) -> List<Stretch> {
   claim every metre: Int, surface: Surface {
@@ -144,6 +146,10 @@ pub fn Survey.record(edit self, report: Stretch) {
       }
   }
 
+  // At most, it splits one stretch into three.
+  claim @stretches.size <= (old @stretches).size + 2
+
+  proof one_spans_at_most(@stretches, @length, @length, report.span)
   var stretches = List<Stretch>()
   @copy_between(0, report.span.from, edit stretches)
   join(edit stretches, report)
@@ -156,6 +162,7 @@ fn Survey.copy_between(self, from: Metres, to: Metres, edit onto: List<Stretch>)
   proved require from <= to <= @length and runs_to(onto, from)
 
   claim runs_to(onto, to)
+  claim onto.size <= (old onto).size + overlap_count(@stretches, from, to)
   claim every metre: Int, surface: Surface {
     has(onto, metre, surface)
       == (has(old onto, metre, surface) or (from <= metre < to and has(@stretches, metre, surface)))
@@ -166,6 +173,7 @@ fn Survey.copy_between(self, from: Metres, to: Metres, edit onto: List<Stretch>)
       onto,
       if i == 0 { from } else { max(from, min(to, @stretches[i - 1].span.to)) },
     )
+    invariant onto.size <= (old onto).size + overlap_count(@stretches[..i], from, to)
 
     if stretch.between(from, to) is some(piece) { join(edit onto, piece) }
   }
@@ -176,6 +184,7 @@ fn join(edit stretches: List<Stretch>, next: Stretch) {
   proved require runs_to(stretches, next.span.from)
 
   claim runs_to(stretches, next.span.to)
+  claim stretches.size <= (old stretches).size + 1
   claim every metre: Int, surface: Surface {
     has(stretches, metre, surface)
       == (has(old stretches, metre, surface)
@@ -186,5 +195,21 @@ fn join(edit stretches: List<Stretch>, next: Stretch) {
     stretches[stretches.size - 1].span = Span { from: last.span.from, to: next.span.to }
   } else {
     stretches.push(next)
+  }
+}
+
+spec fn overlap_count(stretches: [Stretch], from: Int, to: Int) -> Int {
+  stretches.count(stretch => stretch.span.from < to and from < stretch.span.to)
+}
+
+// Only one stretch can reach out on both sides of a span.
+proof fn one_spans_at_most(stretches: [Stretch], end: Int, length: Int, span: Span) {
+  require runs_to(stretches, end)
+
+  claim overlap_count(stretches, 0, span.from) + overlap_count(stretches, span.to, length)
+    <= stretches.size + if end > span.to { 1 } else { 0 }
+
+  if stretches.last() is some(last) {
+    one_spans_at_most(stretches[..stretches.size - 1], last.span.from, length, span)
   }
 }
