@@ -1,5 +1,5 @@
 // Carries out requests and returns their replies. Nothing here waits.
-import ./conditions { Condition }
+import ./conditions { allows, Condition, Vehicle }
 import ./protocol { Report }
 import ./refusal { Refusal }
 import ./replies
@@ -33,5 +33,12 @@ pub fn list_access(state: State, map: Shire) -> Text {
 }
 
 fn access(state: State, map: Shire) -> List<Condition> {
-  map.access(map.leg_conditions(state.surveys(map)))
+  claim result.size == map.properties.size
+  claim every i, property in map.properties {
+    every vehicle: Vehicle {
+      allows(result[i], vehicle) == map.is_connected(state.surveys(map), vehicle, property.name)
+    }
+  }
+
+  map.access_by_road(state.surveys(map))
 }

@@ -113,21 +113,27 @@ fn Network.reached_by(self, legs: [Condition], vehicle: Vehicle) -> List<Bool> {
 
 // ## What it means to have a route
 
-spec data Route { stops: [Int] }
+pub spec data Route { stops: [Int] }
 
-spec fn Network.has_route(self, legs: [Condition], vehicle: Vehicle, place: Int) -> Bool {
+pub spec fn Network.has_route(self, legs: [Condition], vehicle: Vehicle, place: Int) -> Bool {
   any route: Route {
     @is_route(legs, vehicle, route.stops) and route.stops[route.stops.size - 1] == place
   }
 }
 
-spec fn Network.is_route(self, legs: [Condition], vehicle: Vehicle, stops: [Int]) -> Bool {
+pub spec fn Network.is_route(self, legs: [Condition], vehicle: Vehicle, stops: [Int]) -> Bool {
   stops.size > 0
     and stops[0] == @town
     and every i in 1..stops.size { @can_drive(legs, vehicle, stops[i - 1], stops[i]) }
 }
 
-spec fn Network.can_drive(self, legs: [Condition], vehicle: Vehicle, from: Int, to: Int) -> Bool {
+pub spec fn Network.can_drive(
+  self,
+  legs: [Condition],
+  vehicle: Vehicle,
+  from: Int,
+  to: Int,
+) -> Bool {
   any leg, link in @links {
     leg < legs.size
       and allows(legs[leg], vehicle)
@@ -152,14 +158,20 @@ spec fn Network.is_explored(
   }
 }
 
-proof fn town_has_route(network: Network, legs: [Condition], vehicle: Vehicle) {
+pub proof fn town_has_route(network: Network, legs: [Condition], vehicle: Vehicle) {
   claim network.has_route(legs, vehicle, network.town)
 
   route = Route { stops: [network.town] }
   prove network.is_route(legs, vehicle, route.stops)
 }
 
-proof fn route_extends(network: Network, legs: [Condition], vehicle: Vehicle, from: Int, to: Int) {
+pub proof fn route_extends(
+  network: Network,
+  legs: [Condition],
+  vehicle: Vehicle,
+  from: Int,
+  to: Int,
+) {
   require network.has_route(legs, vehicle, from), network.can_drive(legs, vehicle, from, to)
 
   claim network.has_route(legs, vehicle, to)

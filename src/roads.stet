@@ -8,6 +8,8 @@ pub type MarkKind = town | place | property | creek
 
 pub data Mark { name: Name, kind: MarkKind, at: Metres }
 
+pub fn Mark.is_place(self) -> Bool { @kind is not :creek }
+
 // The first mark and the last are the road's ends.
 pub data Road { name: Name, marks: List<Mark> }
   where marks.size >= 2
@@ -27,8 +29,6 @@ fn are_in_order(marks: [Mark]) -> Bool {
 pub fn Road.start(self) -> read Mark { @marks[0] }
 pub fn Road.end(self) -> read Mark { @marks[@marks.size - 1] }
 pub fn Road.length(self) -> Metres { @end().at }
-
-pub fn Road.places(self) -> List<Mark> { @marks.filter(mark => mark.kind is not :creek) }
 
 // A stretch as an operator gives it. The two readings may be in either order.
 pub data Measurement { first: Reading, second: Reading, from: Name, toward: Name? }

@@ -76,7 +76,16 @@ pub fn State.survey(self, road: Road) -> Survey {
   saved.survey
 }
 
-pub fn State.surveys(self, map: Shire) -> List<Survey> { map.roads.map(road => @survey(road)) }
+pub fn State.surveys(self, map: Shire) -> List<Survey> {
+  claim result.size == map.roads.size
+  claim every i, road in map.roads {
+    every metre: Int, surface: Surface {
+      stretches.has(result[i].stretches, metre, surface) == @has(road, metre, surface)
+    }
+  }
+
+  map.roads.map(road => @survey(road))
+}
 
 pub fn State.record(edit self, road: Road, report: Stretch, limit: Size = max_stretches)
     fails Refusal {

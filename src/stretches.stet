@@ -109,16 +109,16 @@ proof fn in_order(stretches: [Stretch], end: Int) {
   if stretches.last() is some(last) { in_order(stretches[..stretches.size - 1], last.span.from) }
 }
 
+// A single metre that's closed to a vehicle stops it, and nothing else does.
+pub spec fn Survey.lets_through(self, vehicle: Vehicle, from: Int, to: Int) -> Bool {
+  every metre: Int, surface: Surface {
+    if from <= metre < to and has(@stretches, metre, surface) { allows(surface.condition, vehicle) }
+  }
+}
+
 // The vehicles that can travel the whole way between two distances.
 pub fn Survey.condition_between(self, from: Metres, to: Metres) -> Condition {
-  // A single metre that's closed to a vehicle stops it, and nothing else does.
-  claim every vehicle: Vehicle {
-    allows(result, vehicle) == every metre: Int, surface: Surface {
-      if from <= metre < to and has(@stretches, metre, surface) {
-        allows(surface.condition, vehicle)
-      }
-    }
-  }
+  claim every vehicle: Vehicle { allows(result, vehicle) == @lets_through(vehicle, from, to) }
 
   pieces = @between(from, to)
   prove every piece in pieces { has(pieces, piece.span.from, piece.surface) }
