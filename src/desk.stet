@@ -1,14 +1,62 @@
 // Carries out requests and returns their replies. Nothing here waits.
-import ./conditions { allows, Condition, Vehicle }
+import ./conditions { allows, Condition, Surface, Vehicle }
 import ./protocol { Report }
 import ./refusal { Refusal }
 import ./replies
 import ./roads { Road }
 import ./shire { Shire }
-import ./state { State }
+import ./state { one_surface_at_most, State }
 import ./stretches { Span, Stretch }
 
+// Whether this is the stretch that the operator meant.
+spec fn is_meant(span: Span, road: Road, report: Report) -> Bool {
+  match report.extent {
+    :whole_road => span.from == 0 and span.to == road.length()
+    :measured(measurement) => road.is_measured_as(span, measurement)
+  }
+}
+
 pub fn report(edit state: State, map: Shire, road: Road, report: Report) -> Text fails Refusal {
+  // The stretch that was meant is saved with the reported condition. The rest of that road stays as
+  // it was, and so does every other road.
+  claim every span: Span, metre: Int, surface: Surface {
+    if succeeds and is_meant(span, road, report) {
+      if span.covers(metre) {
+        if state.has(road, metre, surface) { surface.condition == report.condition }
+      } else {
+        state.has(road, metre, surface) == (old state).has(road, metre, surface)
+      }
+    }
+  }
+
+  claim state.differs_only_on(old state, road)
+
+  // A report is refused if it means no stretch, and otherwise only if the desk is all but full.
+  claim if succeeds {
+    any span: Span { is_meant(span, road, report) }
+  }
+
+  claim every span: Span {
+    if is_meant(span, road, report) and (old state).stretch_count() + 3 <= 10_000 { succeeds }
+  }
+
+  claim state.stretch_count() <= max(10_000, (old state).stretch_count())
+  claim if fails { identical(state, old state) }
+
+  // No truck is sent over a metre that stopped it, unless the operator said that it could pass
+  // there.
+  claim every metre: Int, was: Surface, now: Surface, vehicle: Vehicle {
+    if (old state).has(road, metre, was)
+        and not allows(was.condition, vehicle)
+        and state.has(road, metre, now)
+        and allows(now.condition, vehicle) {
+      allows(report.condition, vehicle)
+        and any span: Span { is_meant(span, road, report) and span.covers(metre) }
+    }
+  } by {
+    one_surface_at_most(old state, road, metre)
+  }
+
   span = match report.extent {
     :whole_road => Span { from: 0, to: road.length() }
     :measured(measurement) => road.locate(measurement)

@@ -9,10 +9,16 @@ import tasks
 import server/config
 import server/listener
 import server/saved_state
+import ./desk
 import ./map_file
 import ./shire { Shire }
 import ./state { database }
 import ./talk
+
+// The saved data only changes by a report, so the claims on these functions cover every change.
+claim never uses saved_state.Database.change except [talk.Call.respond]
+claim never uses state.State.record except [desk.report]
+claim never uses desk.report except [talk.Call.respond]
 
 const max_map_size = 1 << 20
 

@@ -54,6 +54,16 @@ pub spec fn State.has(self, road: Road, metre: Int, surface: Surface) -> Bool {
   stretches.has(saved.survey.stretches, metre, surface)
 }
 
+pub proof fn one_surface_at_most(state: State, road: Road, metre: Int) {
+  claim every a: Surface, b: Surface {
+    if state.has(road, metre, a) and state.has(road, metre, b) { a == b }
+  }
+
+  if state.damaged.row(road.name) is some(saved) {
+    stretches.one_surface_for_each_metre(saved.survey, metre)
+  }
+}
+
 // Whether every other road is saved just as it was.
 pub spec fn State.differs_only_on(self, before: State, road: Road) -> Bool {
   every name: Name {

@@ -56,6 +56,20 @@ pub proof fn one_stretch_for_each_metre(survey: Survey, metre: Int) {
   covered_once(survey.stretches, survey.length, metre)
 }
 
+pub proof fn one_surface_for_each_metre(survey: Survey, metre: Int) {
+  claim (0 <= metre < survey.length)
+    == any surface: Surface { has(survey.stretches, metre, surface) }
+  claim every a: Surface, b: Surface {
+    if has(survey.stretches, metre, a) and has(survey.stretches, metre, b) { a == b }
+  }
+
+  covered_once(survey.stretches, survey.length, metre)
+  in_order(survey.stretches, survey.length)
+  if survey.stretches.first_where(stretch => stretch.span.covers(metre)) is some(stretch) {
+    prove has(survey.stretches, metre, stretch.surface)
+  }
+}
+
 proof fn covered_once(stretches: [Stretch], end: Int, metre: Int) {
   require runs_to(stretches, end)
 

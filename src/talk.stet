@@ -5,6 +5,7 @@ import error
 import net
 import server/listener
 import server/rules
+import server/saved_state
 import ./desk
 import ./protocol { Request }
 import ./refusal { Refusal }
@@ -53,6 +54,21 @@ pub fn handle_connection(edit connection: listener.Connection, map: Shire) {
 }
 
 fn Call.respond(edit self, request: Request, map: Shire) -> Text {
+  // Only a report edits the saved data. It's passed on as it came, for the road that's selected.
+  claim before desk.report(_, _, road, report) {
+    request == :report(report) and old @road == road.name
+  }
+
+  // A report is only read back once the store has said that it's on disk.
+  claim if succeeds and request is :report(_) { saved_state.Database.change returned _ }
+
+  // Only `road` changes the selection, and it never leaves another road selected.
+  claim if request is :select(name) {
+    if @road is some(selected) { succeeds and selected == name } else { fails }
+  } else {
+    @road == old @road
+  }
+
   match request {
     :roads => replies.road_list(map, database.state().surveys(map))
     :select(name) => {
