@@ -36,6 +36,13 @@ type Situation {
 
 // Each repair is judged against the roads as they are now, as if it were the only one done.
 pub fn advise(map: Shire, surveys: [Survey], goal: Goal) -> Advice {
+  // No repair is listed above one that reconnects more per day, or more at the same rate.
+  claim every j, lower in result.repairs {
+    every upper in result.repairs[..j] {
+      ranking.may_rank_above(upper.reconnected.size, upper.days, lower.reconnected.size, lower.days)
+    }
+  }
+
   legs = map.leg_conditions(surveys)
   pieces = map.legs.map(leg => surveys[leg.road].between(leg.from, leg.to))
   situation = Situation { map, goal, legs, pieces, access: map.network.access(legs) }
@@ -46,14 +53,29 @@ pub fn advise(map: Shire, surveys: [Survey], goal: Goal) -> Advice {
     :only(vehicle) => situation.offer_jobs(vehicle, edit best)
   }
 
-  Advice {
-    stranded_count: map.properties.count(property => situation.is_stranded(property.place)),
-    repairs: best.jobs.map(job => Repair {
-      sites: situation.sites(job),
-      days: job.days,
-      reconnected: situation.reconnected_by(job.vehicle, job.legs),
-    }),
+  situation.advice(best)
+}
+
+fn Situation.advice(self, best: Ranking) -> Advice {
+  proved require every job in best.offered {
+    @properties_for(job.vehicle, job.legs) == job.properties
   }
+
+  // The repairs are the ranked jobs, one for one.
+  claim result.repairs.size == best.jobs.size
+  claim every i, job in best.jobs {
+    result.repairs[i].days == job.days
+      and result.repairs[i].reconnected.map(each => each.property) == job.properties
+  }
+
+  Advice {
+    stranded_count: @map.properties.count(property => @is_stranded(property.place)),
+    repairs: best.jobs.map(job => @repair(job)),
+  }
+}
+
+fn Situation.repair(self, job: Job) -> Repair {
+  Repair { sites: @sites(job), days: job.days, reconnected: @reconnected_by(job.vehicle, job.legs) }
 }
 
 fn Situation.is_stranded(self, place: Size) -> Bool { not @goal.is_met_by(@access[place]) }
@@ -65,6 +87,12 @@ fn Situation.obstacles(self, leg: Size, vehicle: Vehicle) -> List<Stretch> {
 
 // Offers up to two jobs for each place where the vehicle is stopped on its way out of town.
 fn Situation.offer_jobs(self, vehicle: Vehicle, edit best: Ranking) {
+  proved require every job in best.offered {
+    @properties_for(job.vehicle, job.legs) == job.properties
+  }
+
+  claim every job in best.offered { @properties_for(job.vehicle, job.legs) == job.properties }
+
   outlook = @outlook(vehicle)
   for first_leg, link in @map.network.links {
     if not outlook.is_frontier(link) { continue }
@@ -78,8 +106,11 @@ fn Situation.offer_jobs(self, vehicle: Vehicle, edit best: Ranking) {
 
 fn Situation.job(self, vehicle: Vehicle, legs: [Size], outlook: Outlook) -> Job {
   days = work.days(legs.sum(leg => outlook.leg_work[leg]))
-  properties = @reconnected_by(vehicle, legs).map(each => each.property)
-  Job { vehicle, legs, days, properties }
+  Job { vehicle, legs, days, properties: @properties_for(vehicle, legs) }
+}
+
+fn Situation.properties_for(self, vehicle: Vehicle, legs: [Size]) -> List<Size> {
+  @reconnected_by(vehicle, legs).map(each => each.property)
 }
 
 fn Situation.outlook(self, vehicle: Vehicle) -> Outlook {
