@@ -1,9 +1,11 @@
 // Finds the repairs that could be started now, and ranks them.
+part proofs/repairs
+
 import ./branches { Outlook }
-import ./conditions { allows, Condition, Vehicle }
+import ./conditions { allows, Condition, Surface, Vehicle }
 import ./ranking { Job, Ranking }
 import ./shire { Shire }
-import ./stretches { Span, Stretch, Survey }
+import ./stretches { has, Span, Stretch, Survey }
 import ./work { Days }
 
 // Which properties count as stranded: those that no vehicle can reach, or that this one can't.
@@ -24,14 +26,83 @@ fn Goal.is_met_by(self, access: Condition) -> Bool {
   }
 }
 
+// Whether a vehicle that counts for this goal can travel the whole way to a property.
+spec fn Goal.is_met_at(self, property: Size, map: Shire, surveys: [Survey]) -> Bool {
+  property < map.properties.size and any vehicle: Vehicle {
+    (self is :any_vehicle or self == :only(vehicle))
+      and map.is_connected(surveys, vehicle, map.properties[property].name)
+  }
+}
+
+// Whether these are exactly the properties that are stranded `before` and not `after`, each with
+// the vehicles that can then reach it.
+spec fn are_reconnected(
+  listed: [Reconnection],
+  goal: Goal,
+  map: Shire,
+  before: [Survey],
+  after: [Survey],
+) -> Bool {
+  (every property in 0..map.properties.size {
+    listed.any(each => each.property == property)
+      == (not goal.is_met_at(property, map, before) and goal.is_met_at(property, map, after))
+  })
+    and (every i in 1..listed.size { listed[i - 1].property < listed[i].property })
+    and every each in listed {
+      each.property < map.properties.size and every vehicle: Vehicle {
+        allows(each.access, vehicle)
+          == map.is_connected(after, vehicle, map.properties[each.property].name)
+      }
+    }
+}
+
+// Whether `after` has every metre of these sites open, and is otherwise the same as `before`.
+spec fn is_repaired(before: [Survey], sites: [Site], after: [Survey]) -> Bool {
+  after.size == before.size and every road in 0..before.size {
+    every metre: Int, surface: Surface {
+      has(after[road].stretches, metre, surface)
+        == if is_at_site(sites, road, metre) {
+          surface == conditions.sound
+        } else {
+          has(before[road].stretches, metre, surface)
+        }
+    }
+  }
+}
+
+spec fn is_at_site(sites: [Site], road: Int, metre: Int) -> Bool {
+  any site in sites { site.road == road and site.span.covers(metre) }
+}
+
 // The shire as it is now. `legs` has each leg's condition, `pieces` has its stretches, and `access`
 // has the vehicles that can get to each place.
 type Situation {
   map: read Shire,
+  surveys: [Survey],
   goal: Goal,
   legs: List<Condition>,
   pieces: List<List<Stretch>>,
   access: List<Condition>,
+}
+  claim @map.are_leg_conditions(@legs, @surveys)
+  claim @pieces.size == @map.legs.size and every i, leg in @map.legs {
+    every metre: Int, surface: Surface {
+      has(@pieces[i], metre, surface)
+        == (leg.from <= metre < leg.to and has(@surveys[leg.road].stretches, metre, surface))
+    }
+  }
+  claim every i, property in @map.properties {
+    property.place < @access.size
+      and @goal.is_met_by(@access[property.place]) == @goal.is_met_at(i, @map, @surveys)
+  }
+
+fn Situation.new(map: Shire, surveys: [Survey], goal: Goal) -> Situation {
+  claim identical(result.map, map) and result.surveys == surveys and result.goal == goal
+
+  legs = map.leg_conditions(surveys)
+  pieces = map.legs.map(leg => surveys[leg.road].between(leg.from, leg.to))
+  proof shire.routes_are_trips(map, legs, surveys)
+  Situation { map, surveys, goal, legs, pieces, access: map.network.access(legs) }
 }
 
 // Each repair is judged against the roads as they are now, as if it were the only one done.
@@ -43,10 +114,16 @@ pub fn advise(map: Shire, surveys: [Survey], goal: Goal) -> Advice {
     }
   }
 
-  legs = map.leg_conditions(surveys)
-  pieces = map.legs.map(leg => surveys[leg.road].between(leg.from, leg.to))
-  situation = Situation { map, goal, legs, pieces, access: map.network.access(legs) }
+  // Opening a repair's sites reconnects exactly the properties that it names.
+  claim every repair in result.repairs {
+    every after: List<Survey> {
+      if is_repaired(surveys, repair.sites, after) {
+        are_reconnected(repair.reconnected, goal, map, surveys, after)
+      }
+    }
+  }
 
+  situation = Situation(map, surveys, goal)
   var best = Ranking()
   match goal {
     :any_vehicle => for vehicle in Vehicle.all { situation.offer_jobs(vehicle, edit best) }
@@ -75,7 +152,20 @@ fn Situation.advice(self, best: Ranking) -> Advice {
 }
 
 fn Situation.repair(self, job: Job) -> Repair {
-  Repair { sites: @sites(job), days: job.days, reconnected: @reconnected_by(job.vehicle, job.legs) }
+  claim every after: List<Survey> {
+    if is_repaired(@surveys, result.sites, after) {
+      are_reconnected(result.reconnected, @goal, @map, @surveys, after)
+    }
+  }
+
+  sites = @sites(job)
+  prove every after: List<Survey> {
+    if is_repaired(@surveys, sites, after) { @is_cleared(job.vehicle, job.legs, after) }
+  } by {
+    sites_clear_legs(self, job, sites, after)
+  }
+
+  Repair { sites, days: job.days, reconnected: @reconnected_by(job.vehicle, job.legs) }
 }
 
 fn Situation.is_stranded(self, place: Size) -> Bool { not @goal.is_met_by(@access[place]) }
@@ -129,11 +219,73 @@ fn Situation.outlook(self, vehicle: Vehicle) -> Outlook {
 
 // This searches the whole shire again, since a repair for one vehicle may also help the other.
 fn Situation.reconnected_by(self, vehicle: Vehicle, repaired_legs: [Size]) -> List<Reconnection> {
+  claim every after: List<Survey> {
+    if @is_cleared(vehicle, repaired_legs, after) {
+      are_reconnected(result, @goal, @map, @surveys, after)
+    }
+  }
+
+  legs = @legs_once_repaired(vehicle, repaired_legs)
+  access = @map.access(legs)
+  prove every after: List<Survey> {
+    if @is_cleared(vehicle, repaired_legs, after) {
+      every i, property in @map.properties {
+        every other: Vehicle {
+          allows(access[i], other) == @map.is_connected(after, other, property.name)
+        }
+      }
+    }
+  } by {
+    shire.routes_are_trips(@map, legs, after)
+  }
+
+  @gains(access)
+}
+
+fn Situation.legs_once_repaired(self, vehicle: Vehicle, repaired_legs: [Size]) -> List<Condition> {
+  claim result.size == @legs.size
+  claim every i, condition in result {
+    every other: Vehicle {
+      allows(condition, other) == @would_allow(vehicle, repaired_legs, i, other)
+    }
+  }
+
+  prove every pieces in @pieces {
+    every piece in pieces { has(pieces, piece.span.from, piece.surface) }
+  }
+
   var legs = copy @legs
-  for leg in repaired_legs { legs[leg] = once_repaired(@pieces[leg], vehicle) }
+  for done, leg in repaired_legs {
+    invariant legs.size == @legs.size and every i, condition in legs {
+      every other: Vehicle {
+        allows(condition, other) == @would_allow(vehicle, repaired_legs[..done], i, other)
+      }
+    }
+
+    legs[leg] = once_repaired(@pieces[leg], vehicle)
+  }
+
+  legs
+}
+
+// The properties that would no longer be stranded, if each had this access.
+fn Situation.gains(self, access_after: [Condition]) -> List<Reconnection> {
+  require access_after.size == @map.properties.size
+
+  claim every property, access in access_after {
+    result.any(each => each.property == property)
+      == (not @goal.is_met_at(property, @map, @surveys) and @goal.is_met_by(access))
+  }
+
+  claim every i in 1..result.size { result[i - 1].property < result[i].property }
+  claim every each in result { access_after.get(each.property) == each.access }
 
   var reconnected = List<Reconnection>()
-  for property, access in @map.access(legs) {
+  for property, access in access_after {
+    invariant every each in reconnected {
+      each.property < property and access_after[each.property] == each.access
+    }
+
     if @is_stranded(@map.properties[property].place) and @goal.is_met_by(access) {
       reconnected.push(Reconnection { property, access })
     }
@@ -144,22 +296,42 @@ fn Situation.reconnected_by(self, vehicle: Vehicle, repaired_legs: [Size]) -> Li
 
 // A leg's condition once whatever stops this vehicle has been opened, and the rest left as it is.
 fn once_repaired(pieces: [Stretch], vehicle: Vehicle) -> Condition {
+  claim every other: Vehicle {
+    allows(result, other) == every piece in pieces {
+      allows(piece.surface.condition, other) or not allows(piece.surface.condition, vehicle)
+    }
+  }
+
   stretches.condition_along(pieces.filter(piece => allows(piece.surface.condition, vehicle)))
 }
 
 // Lists a job's stretches in the map's order, and joins those that touch.
 fn Situation.sites(self, job: Job) -> List<Site> {
+  claim @are_sites_of(result, job.vehicle, job.legs)
+
+  legs = job.legs.sorted()
   var sites = List<Site>()
-  for leg in job.legs.sorted() {
-    road = @map.legs[leg].road
-    for piece in @obstacles(leg, job.vehicle) {
-      if sites.last() is some(last) and last.road == road and last.span.to == piece.span.from {
-        sites[sites.size - 1].span = Span { from: last.span.from, to: piece.span.to }
-      } else {
-        sites.push(Site { road, span: piece.span })
-      }
-    }
+  for done, leg in legs {
+    invariant @are_sites_of(sites, job.vehicle, legs[..done])
+
+    add_sites(edit sites, @map.legs[leg].road, @obstacles(leg, job.vehicle))
   }
 
   sites
+}
+
+fn add_sites(edit sites: List<Site>, road: Size, pieces: [Stretch]) {
+  claim every other: Int, metre: Int {
+    is_at_site(sites, other, metre)
+      == (is_at_site(old sites, other, metre)
+        or (other == road and pieces.any(piece => piece.span.covers(metre))))
+  }
+
+  for piece in pieces {
+    if sites.last() is some(last) and last.road == road and last.span.to == piece.span.from {
+      sites[sites.size - 1].span = Span { from: last.span.from, to: piece.span.to }
+    } else {
+      sites.push(Site { road, span: piece.span })
+    }
+  }
 }

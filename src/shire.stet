@@ -41,10 +41,27 @@ spec fn are_distinct(names: [Name]) -> Bool {
   }
 }
 
-// Whether these are all of the roads' legs, and nothing else.
+// Whether these are all of the roads' legs, each once, and nothing else.
 spec fn are_legs_of(legs: [Leg], roads: [Road]) -> Bool {
   (every leg in legs { leg.road < roads.size and leg.lies_on(roads[leg.road]) })
+    and are_in_order(legs)
     and every index, road in roads { lead_to_each_place(legs, index, road, road.marks.size) }
+}
+
+spec fn are_in_order(legs: [Leg]) -> Bool {
+  every j in 0..legs.size {
+    every i in 0..j {
+      legs[i].road < legs[j].road or (legs[i].road == legs[j].road and legs[i].to <= legs[j].from)
+    }
+  }
+}
+
+pub proof fn one_leg_for_each_metre(map: Shire, leg: Size, metre: Int) {
+  require leg < map.legs.size, map.legs[leg].from <= metre < map.legs[leg].to
+
+  claim every i, other in map.legs {
+    if other.road == map.legs[leg].road and other.from <= metre < other.to { i == leg }
+  }
 }
 
 spec fn Leg.lies_on(self, road: Road) -> Bool {
@@ -122,6 +139,7 @@ fn cut_into_legs(roads: [Road]) -> List<Leg> {
   var legs = List<Leg>()
   for index, road in roads {
     invariant every leg in legs { leg.road < index and leg.lies_on(roads[leg.road]) }
+    invariant are_in_order(legs)
     invariant every i in 0..index { lead_to_each_place(legs, i, roads[i], roads[i].marks.size) }
 
     legs.append(legs_of(road, index))
@@ -132,12 +150,13 @@ fn cut_into_legs(roads: [Road]) -> List<Leg> {
 
 fn legs_of(road: Road, index: Size) -> List<Leg> {
   claim every leg in result { leg.road == index and leg.lies_on(road) }
-  claim lead_to_each_place(result, index, road, road.marks.size)
+  claim are_in_order(result) and lead_to_each_place(result, index, road, road.marks.size)
 
   var legs = List<Leg>(), last_place: Size? = none
   for far, mark in road.marks {
     invariant every leg in legs { leg.road == index and leg.lies_on(road) }
-    invariant lead_to_each_place(legs, index, road, far)
+    invariant are_in_order(legs) and lead_to_each_place(legs, index, road, far)
+    invariant every leg in legs { last_place is some(near) and leg.far <= near }
     invariant if last_place is some(near) { near < far and road.marks[near].is_place() }
     invariant every i in 0..far {
       if road.marks[i].is_place() { last_place is some(near) and i <= near }
