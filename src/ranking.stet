@@ -72,11 +72,11 @@ pub fn Ranking.offer(edit self, take job: Job) {
   }
 
   position = @jobs.find_where(other => job.beats(other)) else @jobs.size
-  prove every i in position..@jobs.size { is_as_good(job, @jobs[i]) } by {
-    is_transitive(job, @jobs[position], @jobs[i])
-  }
+  prove every i in position..@jobs.size { is_as_good(job, @jobs[i]) }
 
   @jobs.insert(position, job)
+
+  // A job that's left out is no better than the tenth, and the tenth only ever gets better.
   prove every other in @offered {
     has_as_quick(@jobs, other) or (@jobs.size >= 10 and is_as_good(@jobs[9], other))
   }

@@ -137,13 +137,7 @@ fn cut_into_legs(roads: [Road]) -> List<Leg> {
   claim are_legs_of(result, roads)
 
   var legs = List<Leg>()
-  for index, road in roads {
-    invariant every leg in legs { leg.road < index and leg.lies_on(roads[leg.road]) }
-    invariant are_in_order(legs)
-    invariant every i in 0..index { lead_to_each_place(legs, i, roads[i], roads[i].marks.size) }
-
-    legs.append(legs_of(road, index))
-  }
+  for index, road in roads { legs.append(legs_of(road, index)) }
 
   legs
 }
@@ -154,8 +148,6 @@ fn legs_of(road: Road, index: Size) -> List<Leg> {
 
   var legs = List<Leg>(), last_place: Size? = none
   for far, mark in road.marks {
-    invariant every leg in legs { leg.road == index and leg.lies_on(road) }
-    invariant are_in_order(legs) and lead_to_each_place(legs, index, road, far)
     invariant every leg in legs { last_place is some(near) and leg.far <= near }
     invariant if last_place is some(near) { near < far and road.marks[near].is_place() }
     invariant every i in 0..far {

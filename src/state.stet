@@ -58,10 +58,6 @@ pub proof fn one_surface_at_most(state: State, road: Road, metre: Int) {
   claim every a: Surface, b: Surface {
     if state.has(road, metre, a) and state.has(road, metre, b) { a == b }
   }
-
-  if state.damaged.row(road.name) is some(saved) {
-    stretches.one_surface_for_each_metre(saved.survey, metre)
-  }
 }
 
 // Whether every other road is saved just as it was.

@@ -64,7 +64,6 @@ pub proof fn one_surface_for_each_metre(survey: Survey, metre: Int) {
   }
 
   covered_once(survey.stretches, survey.length, metre)
-  in_order(survey.stretches, survey.length)
   if survey.stretches.first_where(stretch => stretch.span.covers(metre)) is some(stretch) {
     prove has(survey.stretches, metre, stretch.surface)
   }

@@ -80,7 +80,6 @@ proof fn sites_clear_leg(
   prove every piece in now.pieces[i] { has(now.pieces[i], piece.span.from, piece.surface) }
 }
 
-// A metre is on just one leg, and has just one surface.
 proof fn obstacle_at(now: Situation, vehicle: Vehicle, leg: Size, metre: Int, surface: Surface) {
   require leg < now.pieces.size, has(now.pieces[leg], metre, surface)
 
@@ -89,11 +88,7 @@ proof fn obstacle_at(now: Situation, vehicle: Vehicle, leg: Size, metre: Int, su
       == (other == leg and not allows(surface.condition, vehicle))
   }
 
-  stretches.one_surface_for_each_metre(now.surveys[now.map.legs[leg].road], metre)
+  // A metre is on just one leg, and has just one surface.
   shire.one_leg_for_each_metre(now.map, leg, metre)
-  prove every pieces in now.pieces {
-    every piece in pieces {
-      if piece.span.covers(metre) { has(pieces, metre, piece.surface) }
-    }
-  }
+  stretches.one_surface_for_each_metre(now.surveys[now.map.legs[leg].road], metre)
 }

@@ -51,16 +51,12 @@ proof fn route_is_trip(
   claim 0 <= stops[stops.size - 1] < map.places.size
   claim map.is_connected(surveys, vehicle, map.places[stops[stops.size - 1]])
 
-  prove every stop in stops { 0 <= stop < map.places.size }
-
   trip = Trip { stops: stops.map(stop => map.places.get(stop) else map.town()) }
   prove every i in 1..stops.size {
     trips.can_drive(map.roads, surveys, vehicle, trip.stops[i - 1], trip.stops[i])
   } by {
     leg_is_drive(map, legs, surveys, vehicle, stops[i - 1], stops[i])
   }
-
-  prove trips.is_trip(map.roads, surveys, vehicle, map.town(), trip.stops)
 }
 
 proof fn leg_is_drive(
