@@ -90,7 +90,12 @@ pub fn Survey.new(length: Metres) -> Survey {
   }
 }
 
-pub fn Survey.is_damaged(self) -> Bool { @stretches.any(stretch => stretch.is_damaged()) }
+pub fn Survey.is_damaged(self) -> Bool {
+  // The store's rule calls this too, so it wouldn't notice a slip here.
+  claim result == any stretch in @stretches { stretch.surface != conditions.sound }
+
+  @stretches.any(stretch => stretch.is_damaged())
+}
 
 // The stretches between two distances, with the first and the last cut to fit.
 pub fn Survey.between(self, from: Metres, to: Metres) -> List<Stretch> {
