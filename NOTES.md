@@ -2,6 +2,7 @@
 
 ## Open questions about the spec
 - **Is "the most stranded properties" the same ranking as "per day of work"?** The desk has one ranking, by properties per day. A tie goes to the repair that reconnects more, and the repair that reconnects everyone behind a blockage is ranked along with the quick ones.
+- **Does the first repair have to be the best of all possible sets of stretches?** The desk doesn't try every set. It can miss a better one where cut-off roads form a loop, or where one side road would be opened for light trucks and another for haulers. What it does list is still right.
 - **May a damage report improve a road?** The latest report wins, so `light-only` over a closure lets light trucks through it. The readback shows what each part was before, so that the operator can put it right.
 - **Are there more vehicle classes?** There are the two that the spec names. Neither can go everywhere that the other can, since a hauler can ford water that stops a light truck.
 - **Where do days of work come from?** From the operator's estimate, or else from a usual pace for each condition. The paces are guesses, which the council should check.
@@ -20,7 +21,7 @@
 - Distances are in whole metres, and a finer one is refused. A condition belongs to the metres between two distances, so a gate right at the edge of a closure can be reached from the open side.
 - A report that runs off the road, has no length or doesn't say which way from a mark is refused, and not trimmed or guessed at.
 - A report replaces the estimate for its stretch, with the usual pace if it gives none. A repaired stretch takes no `days`.
-- An estimate is spread evenly along its stretch. Neighbouring stretches are joined if they have the same condition and the same work per metre.
+- An estimate is spread evenly along its stretch, with each metre's share rounded up to a billionth of a day. Neighbouring stretches are joined if they have the same condition and the same work per metre.
 - Days are shown and ranked to the nearest hundredth, and nothing takes less than 0.01. Driving to the site isn't counted.
 - A listed repair opens its stretches to all vehicles. Of two that reconnect the same properties, only the quicker is listed.
 - A refused `road` leaves no road selected.

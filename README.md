@@ -65,19 +65,31 @@ A reply's last line begins with `OK`, or with `ERR` and a code. `days` is the op
 | `hauler-only` | Cattle haulers | 2 km |
 | `closed` | Nobody | 1 km |
 
-For each spot where a vehicle from town is stopped, `next` weighs two repairs: the one that reconnects the most per day from there, and the one that reconnects everyone behind it. Either may take in several stretches and side roads. Each is judged against the roads as they are now, so ask again once one is done. The desk follows the route with the least work to each property, and plans a repair for one class at a time. So it can miss a better combination where cut-off roads form a loop, or where two side roads suit different classes.
+For each spot where a vehicle from town is stopped, `next` weighs two repairs: the one that reconnects the most per day from there, and the one that reconnects everyone behind it. Either may take in several stretches and side roads. Each is judged against the roads as they are now, so ask again once one is done. The desk follows the route with the least work to each property, and plans a repair for one class at a time. So it can miss a better combination where cut-off roads form a loop, or where two side roads suit different classes. It chooses by exact work and ranks by rounded days, so after rounding, one that it passed over might have shown a better rate.
 
 ## The map
 See example.map. `road NAME` begins a road, and each `KM KIND NAME` below it is a mark, in order from km 0 to the far end. The kinds are `town` (there's one), `place`, `property` (its gate) and `creek`. Roads meet wherever they share a mark that isn't a creek. A name is 1 to 40 letters, digits and hyphens, and `#` begins a comment.
 
 ## What's proved
-- Every metre of a road is in exactly one stretch, so it has exactly one condition.
-- Recording a stretch changes each metre in it and no other, so repairing part of a closure never opens the rest.
-- Two distances give exactly the stretch that a trip meter would, from any starting point and in either direction. Looking up the marks by name, and which way to go from an end, are only tested.
-- A vehicle can pass between two points of a road exactly when every metre between them allows it. A class has access to a place exactly when it can travel every leg of some route from town. Cutting the map into those legs is only tested.
-- No repair is ranked above one with more properties per day. Counting its properties and days is only tested.
+The proofs start from a request and a map that have been read, and stop before a reply is put into words. They take the store's word that it keeps what it's given, and they don't rule out a crash.
+
+- **One condition.** Every metre of a road is in exactly one stretch, so it has exactly one condition.
+- **Measuring.** Two distances give exactly the stretch that a trip meter would, from any mark and in either direction. A measurement that fits no stretch of the road is refused.
+- **Reports.** A report saves its condition on the stretch that was measured, on the selected road. Every other metre and every other road stays as it was, so repairing part of a closure never opens the rest. Nothing but a report changes what's saved, and it's read back only once the store has taken it.
+- **Refusals.** A report that the desk refuses changes nothing. It never refuses a well-measured one while there's room for three more stretches, though the store may still fail to save it, and no report takes it past 10,000. Filling the last two places is only tested.
+- **Saved roads.** No change alters the ends or the length of a damaged road, or leaves a fully open one on record.
+- **Access.** A class has access to a property exactly when it can drive every metre of some trip from town, changing roads only at a shared mark that isn't a creek. That the list has each of the map's properties, in order of name, is only tested.
+- **What a repair does.** Opening the stretches of a listed repair reconnects exactly the properties that it names, for exactly the vehicles that it says. Its days of work are only tested.
+- **Ranking.** No repair is listed above one with more properties per day, or with more properties at the same rate. One that was weighed is left out only if one as quick for the same properties is listed, or ten as good are. Which repairs get weighed is only tested.
+
+## What's checked as it runs
+- That a saved road has the same ends and length as the map's. The check at startup is proved to find any that doesn't, and a road is checked again each time that it's read.
+- That a road's marks are in order, with no name twice.
+- The two rules on saved roads, at each change, as well as being proved.
 
 ## What's only tested
-- On small random shires, against a plain model: the access list is right, and each listed repair reconnects just the properties that it names, in the days that it says. For one class, no set of stretches beats the first repair, provided that any loop passes through town.
-- A report that was read back survives a crash, a power cut or a bad disk, a refused one changes nothing, and operators who report at once don't undo each other.
-- Reading the map and the commands, the wording of replies, and the desk at its limits (test/largest.py).
+- On small random shires, against a plain model: each readback word for word, the access list, and the days and wording of each repair. Every stranded property is in some repair, unless ten are listed. The shires have loops, marks at the same distance and roads that end at creeks, and the reports are in metres from any mark.
+- On those shires, against every set of damaged stretches: the first repair ranks as high as the set with the most properties for its work, provided that cut-off roads form no loop. Plain `next` has that test where stranded roads don't fork. Where they do, it's compared with the best set for each class.
+- A report that was read back survives a crash, a power cut or a bad disk, and operators who report at once are taken in turn.
+- Half a line changes nothing, and the desk hangs up after an hour of silence.
+- Reading the map and the commands, the table of who gets through each condition, that `access` and `next` are given the latest reports, the wording of other replies, and the desk at its limits (test/largest.py).
