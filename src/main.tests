@@ -236,6 +236,17 @@ test "after a road is mistyped, a report doesn't land on the road before" {
   })
 }
 
+test "after `roads` is sent for `road`, a repair doesn't open the road before" {
+  with_server(() => {
+    _ = send("ann", "road river")
+    _ = send("ann", "closed 10 to 20 from mulga")
+    expect send("ann", "roads tank").starts_with("ERR usage ")
+    expect send("ann", "repaired all").starts_with("ERR no-road ")
+    expect damage_on("ann", "river")
+      == ["10 to 20 from mulga (60 to 70 from four-ways): closed, 10 days"]
+  })
+}
+
 test "operators who report on one road at once don't undo each other" {
   with_server(() => {
     for i in 0..3 { _ = send("grader-{i}", "road river") }
