@@ -247,6 +247,30 @@ test "after `roads` is sent for `road`, a repair doesn't open the road before" {
   })
 }
 
+// The line with one key added, changed or missed, in every way.
+fn slips_of(line: Str) -> List<Text> {
+  var slips = List<Text>()
+  for key in "abcdefghijklmnopqrstuvwxyz-1. ".chars {
+    for at in 0..=line.size { slips.push("{line[..at]}{key}{line[at..]}") }
+    for at in 0..line.size { slips.push("{line[..at]}{key}{line[at + 1..]}") }
+  }
+
+  slips + List.filled_by(line.size, at => "{line[..at]}{line[at + 1..]}")
+}
+
+test "whichever key slips in `road tank`, the next report is for that road or for none" {
+  with_server(() => {
+    for slip in slips_of("road tank") {
+      _ = send("ann", "road river")
+      reply = write_bytes("ann", "{slip}\nopen all\n", 1s)
+      last = reply.bytes().utf8_lossy().trim_end().cut_last('\n').1 else ""
+      expect reply.is_closed() or last == "OK no change to tank" or last.starts_with("ERR no-road ")
+      if reply.is_closed() { expect reply.bytes().starts_with("ERR not-a-command ") }
+      close("ann")
+    }
+  })
+}
+
 test "operators who report on one road at once don't undo each other" {
   with_server(() => {
     for i in 0..3 { _ = send("grader-{i}", "road river") }
