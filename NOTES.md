@@ -24,7 +24,7 @@
 - An estimate is spread evenly along its stretch, with each metre's share rounded up to a billionth of a day. Neighbouring stretches are joined if they have the same condition and the same work per metre.
 - Days are shown and ranked to the nearest hundredth, and nothing takes less than 0.01. Driving to the site isn't counted.
 - A listed repair opens its stretches to all vehicles. Of two that reconnect the same properties, only the quicker is listed.
-- A refused `road` leaves no road selected.
+- A refused `road` leaves no road selected. So does `roads` with a word after it, which may have been meant as `road`.
 - Capitals don't matter, and a blank line gets no reply.
 - The desk hangs up after a line that doesn't begin with a command, one over 512 bytes, a report that it couldn't save, or an hour of silence.
 - A line counts only once its line ending has arrived. If the caller drops out before that, it changes nothing, and if it takes five minutes, the desk hangs up.

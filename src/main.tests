@@ -42,7 +42,9 @@ test "a caller is greeted, can ask what to say, and can hang up" {
       road boundary, 35 km from four-ways to kurrajong: open
       OK 4 roads
       """
-    expect send("ann", "roads closed") == "ERR usage Send: roads"
+    expect send("ann", "roads closed")
+      == "ERR usage Send `roads` or `road NAME`. No road is selected."
+    expect send("ann", "access tank") == "ERR usage Send: access"
 
     reply = write_bytes("ann", "quit\nopen all\n", 1s)
     expect reply.bytes() == "OK Hooroo.\n"

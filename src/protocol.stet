@@ -6,7 +6,15 @@ import ./roads { Measurement }
 import ./units { Name, Reading }
 import ./work { Days, Estimate }
 
-pub type Request = roads | select(road: Text) | report(Report) | access | next(Goal) | help | quit
+pub type Request =
+  | roads
+  | select(road: Text)
+  | unclear_road
+  | report(Report)
+  | access
+  | next(Goal)
+  | help
+  | quit
 
 pub type Extent = whole_road | measured(Measurement)
 pub data Report { condition: Condition, extent: Extent, estimate: Estimate? }
@@ -19,6 +27,7 @@ pub fn parse(line: [u8]) -> Request fails Refusal {
   match words {
     // Even a garbled name is passed on, since it has to end the choice of the road before.
     ["road", ..] => :select(words[1..].join(" "))
+    ["roads", _, ..] => :unclear_road
     ["access"] => :access
     ["next"] => :next(:any_vehicle)
     ["next", word] if Vehicle.from_name(word) is some(vehicle) => :next(:only(vehicle))
@@ -26,7 +35,7 @@ pub fn parse(line: [u8]) -> Request fails Refusal {
     ["roads"] => :roads
     ["help", ..] => :help
     ["quit"] => :quit
-    ["access" | "roads" | "quit", ..] => fail Refusal.usage(words[0])
+    ["access" | "quit", ..] => fail Refusal.usage(words[0])
     [first, ..] if parse_condition(first) is some(condition) =>
       :report(parse_report(condition, words[1..]))
     else => fail Refusal.not_a_command

@@ -9,6 +9,7 @@ pub type Refusal =
   | bad_days
   | open_with_days
   | unknown_road
+  | unclear_road
   | no_road
   | unknown_mark(Name)
   | which_way(from: Name)
@@ -28,6 +29,7 @@ pub fn Refusal.message(self) -> Text {
     :open_with_days => "bad-days An open road needs no work, so leave out the days."
     :unknown_road =>
       "unknown-road There's no such road, so none is selected. Send `roads` for a list."
+    :unclear_road => "usage Send `roads` or `road NAME`. No road is selected."
     :no_road => "no-road Select a road first, with `road NAME`."
     :unknown_mark(name) => "unknown-mark This road has no mark called {name}."
     :which_way(from) =>

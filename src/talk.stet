@@ -62,9 +62,11 @@ fn Call.respond(edit self, request: Request, map: Shire) -> Text {
   // A report is only read back once the store has said that it's on disk.
   claim if succeeds and request is :report(_) { saved_state.Database.change returned _ }
 
-  // Only `road` changes the selection, and it never leaves another road selected.
+  // Only a try at `road` changes the selection, and it never leaves another road selected.
   claim if request is :select(name) {
     if @road is some(selected) { succeeds and selected == name } else { fails }
+  } else if request is :unclear_road {
+    fails and @road is none
   } else {
     @road == old @road
   }
@@ -77,6 +79,10 @@ fn Call.respond(edit self, request: Request, map: Shire) -> Text {
       road = map.road(name) else fail Refusal.unknown_road
       @road = road.name
       replies.road_conditions(road, database.state().survey(road))
+    }
+    :unclear_road => {
+      @road = none
+      fail Refusal.unclear_road
     }
     :report(report) => {
       name = @road else fail Refusal.no_road
