@@ -55,6 +55,7 @@ pub fn handle_connection(edit connection: listener.Connection, map: Shire) {
 
 fn Call.respond(edit self, request: Request, map: Shire) -> Text {
   // Only a report edits the saved data. It's passed on as it came, for the road that's selected.
+  claim if request is not :report(_) { saved_state.Database.change never called }
   claim before desk.report(_, _, road, report) {
     request == :report(report) and old @road == road.name
   }
