@@ -453,6 +453,20 @@ test "the desk doesn't start on a bad map, or on one that would lose a closure" 
   })
 }
 
+test "a map that isn't UTF-8, or is over 1 MiB, is a bad map too" {
+  with_server(() => {
+    send_sigterm()
+    (comment, complaint) = each(
+      (concat(["# caf", [0xe9]]), "it isn't UTF-8 text"),
+      (List.filled(1 << 20, u8('#')), "it's too large"),
+    )
+    write_file("shire.map", concat([example_map, comment]))
+    result = run_command(arguments.join(" "))
+    expect result.exit_code == 2
+    expect result.stderr.contains(complaint)
+  })
+}
+
 test "a shutdown doesn't wait for an idle operator" {
   with_server(() => {
     _ = send("ann", "road river")
