@@ -467,6 +467,14 @@ test "a map that isn't UTF-8, or is over 1 MiB, is a bad map too" {
   })
 }
 
+test "whatever bytes a bad map has, the exit code is 2" (bytes: List<u8>) {
+  with_server(() => {
+    send_sigterm()
+    write_file("shire.map", concat([bytes, "\nnonsense"]))
+    expect run_command(arguments.join(" ")).exit_code == 2
+  })
+}
+
 test "a shutdown doesn't wait for an idle operator" {
   with_server(() => {
     _ = send("ann", "road river")
