@@ -33,10 +33,7 @@ data Options is cli.Cli {
 fn main() {
   system.private_file_modes()  // so that this machine's other users can't read what it saves
   options = cli.read<Options>("road-desk")
-  map = map_file.parse(io.read_text(options.map.path(), max_map_size)) catch map_file.BadMap(e) {
-    fail config.exit_error(2, "the map is wrong: {e.problem}")
-  }
-
+  map = read_map(options.map.path())
   folder: Path = options.data?.path() else "data"
   with saved_state.Store = database.open_in(folder) {
     if database.state().road_missing_from(map) is some(road) {
@@ -48,6 +45,15 @@ fn main() {
 
     database.upkeep().run(() => serve(options.listen, map))
   }
+}
+
+fn read_map(path: Path) -> Shire {
+  text = io.read_text(path, max_map_size) catch e {
+    if e.reason is :not_utf8 | :too_large { fail config.exit_error(2, "the map is wrong: {e}") }
+    fail e
+  }
+
+  map_file.parse(text) catch e { fail config.exit_error(2, "the map is wrong: {e.problem}") }
 }
 
 fn serve(address: net.Address, map: Shire) {
