@@ -10,9 +10,11 @@ with scenarios
 const example_map: [u8] = embed "../example.map"
 const arguments: [Str] = ["--listen", "127.0.0.1:8090", "--map", "shire.map"]
 
-fn with_server(scenario: fn()) {
-  scenarios.run(main, settings: arguments, files: [("shire.map", example_map)], scenario)
+fn with_map(map: [u8], scenario: fn()) {
+  scenarios.run(main, settings: arguments, files: [("shire.map", map)], scenario)
 }
+
+fn with_server(scenario: fn()) { with_map(example_map, scenario) }
 
 const greeting = "OK Road desk here. Send `help` for the commands.\n"
 
@@ -196,6 +198,63 @@ test "repairs are ranked by properties per day, for any vehicle or for one class
       """)
     expect send("bob", "next light").ends_with("OK 3 of 7 properties cut off to light trucks")
     expect send("bob", "next camel") == "ERR usage Send: next [light|hauler]"
+  })
+}
+
+// Makes each report on its road, and returns the ranking.
+fn next_after(reports: [(Str, Str)]) -> Text {
+  for (road, report) in reports {
+    _ = send("ann", "road {road}")
+    expect send("ann", report).ends_with("OK saved for {road}")
+  }
+
+  send("ann", "next")
+}
+
+test "properties on each side of a long closure are reconnected from their own sides" {
+  with_server(() => {
+    expect next_after([
+      ("stock-route", "closed 1 to 2 from mulga"),
+      ("stock-route", "closed 60 to 110 from mulga"),
+      ("river", "closed 70 to 71 from mulga"),
+    ])
+        .lines()
+        .filter(line => line.starts_with("repair"))
+      == [
+        "repair 1: 2 properties in 1 day, 2 a day",
+        "repair 2: 3 properties in 2 days, 1.5 a day",
+        "repair 3: 1 property in 1 day, 1 a day",
+      ]
+  })
+}
+
+// Two long roads run out from a fork, and a short lane joins their far ends.
+const fork_map = """
+  road main
+  0 town mulga
+  5 place fork
+  road left
+  0 place fork
+  20 property bindara
+  road right
+  0 place fork
+  20.5 property glenroy
+  road lane
+  0 property bindara
+  1 property glenroy
+  """
+
+test "neighbours on a cut-off loop share one way in" {
+  with_map(fork_map, () => {
+    expect next_after(["main", "left", "right", "lane"].map(road => (road, "closed all"))) == """
+      repair 1: 2 properties in 26 days, 0.077 a day
+        fix main 0 to 5 from mulga (0 to 5 from fork)
+        fix left 0 to 20 from fork (0 to 20 from bindara)
+        fix lane 0 to 1 from bindara (0 to 1 from glenroy)
+        reconnects bindara: all vehicles
+        reconnects glenroy: all vehicles
+      OK 2 of 2 properties stranded
+      """
   })
 }
 
