@@ -1,7 +1,7 @@
 // Compares the desk with a plain model, on small random shires.
 import random
 import ./map_file
-import ./model { is_creek, Model, random_shire, who }
+import ./model { in_hundredths, is_creek, Model, random_shire, who }
 import ./repairs { Advice, Goal, Repair }
 
 test "the random shires often have each of the awkward shapes" {
@@ -37,9 +37,9 @@ fn for_shires(seed: u32, check: fn(edit Trial)) {
 }
 
 // Makes a random report, and checks its readback and who has access afterward.
-fn Trial.rain(edit self) {
+fn Trial.rain(edit self, max_cells: Size = 4) {
   before = @model
-  sent = @model.random_report(edit @rng)
+  sent = @model.random_report(edit @rng, max_cells)
   readback = {
     :report(parsed) = protocol.parse(sent.line) else panic("the line is a report")
     report(edit @state, @map, @map.roads[sent.road], parsed)
@@ -167,5 +167,29 @@ test "for any vehicle, it takes both classes to beat the first repair beyond a f
   for_shires(seed, (edit trial) => {
     trial.light_rain()
     for is_hauler in [false, true] { trial.check_is_best_for(is_hauler, :any_vehicle) }
+  })
+}
+
+// The repairs whose properties aren't all in another. A full list may have left those out.
+fn widest(advice: Advice) -> List<Repair> {
+  if advice.repairs.size == 10 { return [] }
+  sets = advice.repairs.map(repair => Set.of(repair.reconnected.map(each => each.property)))
+  advice.repairs.filter(repair => {
+    sets.count(set => repair.reconnected.all(each => set.has(each.property))) == 1
+  })
+}
+
+// The least work is too hard to find on a large map, but a chain never takes twice as much.
+test "whatever the loops, reconnecting everyone takes no longer than chaining them together" (
+  seed: u32,
+  is_hauler: Bool,
+) {
+  for_shires(seed, (edit trial) => {
+    for _ in 0..30 { trial.rain(max_cells: 1) }
+    properties = trial.model.properties()
+    for repair in widest(trial.advice(:only(if is_hauler { :hauler } else { :light }))) {
+      names = repair.reconnected.map(each => properties[each.property])
+      expect repair.days.units <= in_hundredths(trial.model.work_to_chain(is_hauler, names))
+    }
   })
 }

@@ -118,12 +118,12 @@ pub fn Model.cells_where(self, is_wanted: fn(Cell) -> Bool) -> List<Int> {
 // The line that an operator would send, and the stretch that they mean.
 pub data Sent { line: Text, road: Size, from: Int, to: Int }
 
-// Makes a random report to the model.
-pub fn Model.random_report(edit self, edit rng: random.Rng) -> Sent {
+// Makes a random report to the model, on up to `max_cells` cells.
+pub fn Model.random_report(edit self, edit rng: random.Rng, max_cells: Size) -> Sent {
   road = rng.below(@road_count())
   posts = @posts_on(road)
   first = rng.below(posts.size - 1)
-  (from, to) = (posts[first].at, one_of(edit rng, posts[first + 1..]).at)
+  (from, to) = (posts[first].at, one_of(edit rng, posts[first + 1..].first_items(max_cells)).at)
   (word, light, hauler, usual) = [
     ("repaired", true, true, 0),
     ("light-only", true, false, 250_000),
@@ -214,8 +214,48 @@ pub fn Model.work_for(self, repaired: [Int]) -> Int {
   repaired.sum(i => @cells[i].effort * @cells[i].length)
 }
 
-pub fn Model.hundredths_for(self, repaired: [Int]) -> Int {
-  max(1, (@work_for(repaired) + 5_000_000) / 10_000_000)
+pub fn Model.hundredths_for(self, repaired: [Int]) -> Int { in_hundredths(@work_for(repaired)) }
+
+pub fn in_hundredths(work: Int) -> Int { max(1, (work + 5_000_000) / 10_000_000) }
+
+// The work to join these properties to town with separate routes, if each may start from town or
+// from another of them. Routes that share a road can only take less.
+pub fn Model.work_to_chain(self, is_hauler: Bool, names: [Text]) -> Int {
+  var joined: List<Text> = ["town"], total = 0
+  for _ in names {
+    work = @work_from(is_hauler, joined)
+    (least, name) = names
+        .filter(name => not joined.has(name))
+        .map(
+          name => (
+            work[@posts.find_where(post => post.marks.has(name)) else panic("it's a mark")],
+            copy name,
+          )
+        )
+        .min()
+      else panic("one is left")
+    joined.push(name)
+    total += least
+  }
+
+  total
+}
+
+// The least work that would get a vehicle to each post from one of these places.
+fn Model.work_from(self, is_hauler: Bool, places: [Text]) -> List<Int> {
+  var ways = @junctions.map(((a, b)) => (a, b, 0))
+  for cell in @cells {
+    work = if cell.lets_through(is_hauler) { 0 } else { cell.effort * cell.length }
+    ways.push((cell.post, cell.post + 1, work))
+  }
+
+  ways += ways.map(((a, b, work)) => (b, a, work))
+  var least = @posts.map(post => if post.marks.any(name => places.has(name)) { 0 } else { 1 << 60 })
+  while ways.first_where(((a, b, work)) => least[a] + work < least[b]) is some((a, b, work)) {
+    least[b] = least[a] + work
+  }
+
+  least
 }
 
 // How many of these cells close a loop, when they're laid one at a time.
