@@ -65,7 +65,7 @@ A reply's last line begins with `OK`, or with `ERR` and a code. `days` is the op
 | `hauler-only` | Cattle haulers | 2 km |
 | `closed` | Nobody | 1 km |
 
-For each spot where a vehicle from town is stopped, `next` weighs two repairs: the one that reconnects the most per day from there, and the one that reconnects everyone behind it. Either may take in several stretches and side roads. Each is judged against the roads as they are now, so ask again once one is done. The desk follows the route with the least work to each property, and plans a repair for one class at a time. So it can miss a better combination where cut-off roads form a loop, or where two side roads suit different classes. It chooses by exact work and ranks by rounded days, so after rounding, one that it passed over might have shown a better rate.
+For each spot where a vehicle from town is stopped, `next` weighs the repair that reconnects the most per day from there. For each cut-off district, it also weighs one that reconnects everyone in it, by as many ways in as pays, and the best part of that. Any of them may take in several stretches and side roads. Each is judged against the roads as they are now, so ask again once one is done. The desk doesn't try every route, and plans a repair for one class at a time. So it can miss a better combination where roads form a loop, or where two side roads suit different classes. It chooses by exact work and ranks by rounded days, so after rounding, one that it passed over might have shown a better rate.
 
 ## The map
 See example.map. `road NAME` begins a road, and each `KM KIND NAME` below it is a mark, in order from km 0 to the far end. The kinds are `town` (there's one), `place`, `property` (its gate) and `creek`. Roads meet wherever they share a mark that isn't a creek. A name is 1 to 40 letters, digits and hyphens, and `#` begins a comment.
@@ -90,6 +90,7 @@ The proofs start from a request and a map that have been read, and stop before a
 ## What's only tested
 - On small random shires, against a plain model: each readback word for word, the access list, and the days and wording of each repair. Every stranded property is in some repair, unless ten are listed. The shires have loops, marks at the same distance and roads that end at creeks, and the reports are in metres from any mark.
 - On those shires, against every set of damaged stretches: the first repair ranks as high as the set with the most properties for its work, provided that cut-off roads form no loop. Plain `next` has that test where stranded roads don't fork. Where they do, it's compared with the best set for each class.
+- On those shires, for one class: reconnecting a whole district takes no more work than chaining its properties together by their shortest routes, which is always under twice the least.
 - A report that was read back survives a crash, a power cut or a bad disk, and operators who report at once are taken in turn.
 - Half a line changes nothing, and the desk hangs up after an hour of silence.
 - Reading the map and the commands, the table of who gets through each condition, that `access` and `next` are given the latest reports, the wording of other replies, and the desk at its limits (test/largest.py).

@@ -1,5 +1,5 @@
 // Each leg is given as its two places and its work. Only town, which is place 0, is reached.
-fn choices(legs: [(Size, Size, Work)], stranded: [Size]) -> Choices? {
+fn weighed(legs: [(Size, Size, Work)], stranded: [Size]) -> List<List<Size>> {
   network = Network(6, 0, legs.map(((a, b, _)) => Link { a, b }))
   outlook = Outlook {
     leg_work: legs.map(leg => leg.2),
@@ -7,11 +7,12 @@ fn choices(legs: [(Size, Size, Work)], stranded: [Size]) -> Choices? {
     is_stranded: List.filled_by(6, place => stranded.has(place)),
   }
 
-  beyond(network, outlook, 0)
+  choices(network, outlook)
 }
 
+// The best repair that starts with leg 0.
 fn best(legs: [(Size, Size, Work)], stranded: [Size]) -> List<Size>? {
-  choices(legs, stranded)?.best_rate
+  weighed(legs, stranded).first_where(choice => choice[0] == 0)
 }
 
 test "closures in a row are repaired together, as far as it pays" {
@@ -42,7 +43,16 @@ test "of two equal ways into the same open stretch, only one is repaired" {
   expect best([(0, 1, 9), (1, 2, 1), (1, 3, 1), (2, 3, 0)], [2, 3]) == [0, 1]
 }
 
-test "the other choice reaches every property whatever it takes, and skips the dead ends" {
-  expect choices([(0, 1, 1), (1, 2, 900), (1, 3, 1), (2, 4, 5)], [1, 2])
-    == Choices { best_rate: [0], everyone: [0, 1] }
+test "another choice reaches every property whatever it takes, and skips the dead ends" {
+  expect weighed([(0, 1, 1), (1, 2, 900), (1, 3, 1), (2, 4, 5)], [1, 2]) == [[0], [0, 1]]
+}
+
+test "two side roads share one way in, even if each has a shorter route of its own" {
+  legs: List<(Size, Size, Work)> = [(0, 1, 10), (0, 2, 10), (1, 2, 1), (1, 3, 5), (2, 4, 5)]
+  expect weighed(legs, [3, 4]).last() == [0, 3, 2, 4]
+}
+
+test "the best rate may take a shared route, and leave out a far property" {
+  legs: List<(Size, Size, Work)> = [(0, 1, 5), (1, 2, 40), (1, 3, 41), (2, 3, 2), (1, 4, 900)]
+  expect weighed(legs, [2, 3, 4]).has([0, 1, 3])
 }

@@ -175,7 +175,6 @@ fn Situation.obstacles(self, leg: Size, vehicle: Vehicle) -> List<Stretch> {
   @pieces[leg].filter(piece => not allows(piece.surface.condition, vehicle))
 }
 
-// Offers up to two jobs for each place where the vehicle is stopped on its way out of town.
 fn Situation.offer_jobs(self, vehicle: Vehicle, edit best: Ranking) {
   proved require every job in best.offered {
     @properties_for(job.vehicle, job.legs) == job.properties
@@ -184,14 +183,7 @@ fn Situation.offer_jobs(self, vehicle: Vehicle, edit best: Ranking) {
   claim every job in best.offered { @properties_for(job.vehicle, job.legs) == job.properties }
 
   outlook = @outlook(vehicle)
-  for first_leg, link in @map.network.links {
-    if not outlook.is_frontier(link) { continue }
-    choices = branches.beyond(@map.network, outlook, first_leg) else continue
-    best.offer(@job(vehicle, choices.best_rate, outlook))
-    if choices.everyone != choices.best_rate {
-      best.offer(@job(vehicle, choices.everyone, outlook))
-    }
-  }
+  for legs in branches.choices(@map.network, outlook) { best.offer(@job(vehicle, legs, outlook)) }
 }
 
 fn Situation.job(self, vehicle: Vehicle, legs: [Size], outlook: Outlook) -> Job {
