@@ -258,6 +258,70 @@ test "neighbours on a cut-off loop share one way in" {
   })
 }
 
+test "a side road that one class can already drive isn't repaired for the other" {
+  with_map(fork_map, () => {
+    expect next_after([
+      ("main", "closed all days 20"),
+      ("left", "light-only all"),
+      ("right", "hauler-only all"),
+      ("lane", "closed all days 30"),
+    ]) == """
+      repair 1: 2 properties in 20 days, 0.1 a day
+        fix main 0 to 5 from mulga (0 to 5 from fork)
+        reconnects bindara: light trucks only
+        reconnects glenroy: haulers only
+      OK 2 of 2 properties stranded
+      """
+  })
+}
+
+const two_lanes_map = """
+  road main
+  0 town mulga
+  5 place fork
+  9 property bindara
+  road side
+  0 place fork
+  4 property glenroy
+  """
+
+test "a ford isn't repaired to reconnect properties that haulers would reach through it" {
+  with_map(two_lanes_map, () => {
+    expect next_after([
+      ("main", "hauler-only 0 to 5 from mulga days 20"),
+      ("main", "closed 5 to 9 from mulga"),
+      ("side", "closed all days 5"),
+    ])
+      .contains("""
+        : 2 properties in 9 days, 0.222 a day
+          fix main 5 to 9 from mulga (0 to 4 from bindara)
+          fix side 0 to 4 from fork (0 to 4 from glenroy)
+          reconnects bindara: haulers only
+          reconnects glenroy: haulers only
+        """)
+  })
+}
+
+test "each side road is repaired for the class that needs less work on it" {
+  with_map(two_lanes_map, () => {
+    expect next_after([
+      ("main", "closed 0 to 5 from mulga days 20"),
+      ("main", "light-only 5 to 8 from mulga days 9"),
+      ("main", "closed 8 to 9 from mulga"),
+      ("side", "hauler-only 0 to 3 from fork days 9"),
+      ("side", "closed 3 to 4 from fork"),
+    ]) == """
+      repair 1: 2 properties in 22 days, 0.091 a day
+        fix main 0 to 5 from mulga (4 to 9 from bindara)
+        fix main 8 to 9 from mulga (0 to 1 from bindara)
+        fix side 3 to 4 from fork (0 to 1 from glenroy)
+        reconnects bindara: light trucks only
+        reconnects glenroy: haulers only
+      OK 2 of 2 properties stranded
+      """
+  })
+}
+
 test "a refused report is told why, and changes nothing" {
   with_server(() => {
     expect send("ann", "closed all").starts_with("ERR no-road ")
