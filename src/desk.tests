@@ -25,10 +25,10 @@ test "the random shires often have each of the awkward shapes" {
 type Trial { rng: random.Rng, model: Model, map: Shire, state: State }
 
 // Each seed gives several shires, since few have the ties and loops that are hard to get right.
-fn for_shires(seed: u32, check: fn(edit Trial)) {
+fn for_shires(seed: u32, check: fn(edit Trial), may_loop: Bool = true) {
   var rng = random.new(seed)
   for _ in 0..20 {
-    dry = random_shire(edit rng)
+    dry = random_shire(edit rng, may_loop)
     map = map_file.parse(dry.map_text()) catch _ { panic("the map is valid") }
     var trial = Trial { rng, model: dry, map, state: State() }
     check(edit trial)
@@ -103,9 +103,9 @@ test "each listed repair takes the days and reconnects the properties that it sa
 }
 
 // The rain stops while there are still few enough damaged cells to try every set of them.
-fn Trial.light_rain(edit self) {
+fn Trial.light_rain(edit self, max_cells: Size = 4) {
   for _ in 0..12 {
-    if @model.cells.count(cell => cell.effort > 0) < 7 { @rain() }
+    if @model.cells.count(cell => cell.effort > 0) < 7 { @rain(max_cells) }
   }
 }
 
@@ -167,6 +167,33 @@ test "for any vehicle, it takes both classes to beat the first repair beyond a f
   for_shires(seed, (edit trial) => {
     trial.light_rain()
     for is_hauler in [false, true] { trial.check_is_best_for(is_hauler, :any_vehicle) }
+  })
+}
+
+// Tries every set of the damaged cells, to see that none does a listed repair's job in fewer days.
+fn check_is_quickest(plain: Model, advice: Advice, goal: Goal) {
+  properties = plain.properties()
+  for set in subsets(plain.cells_where(cell => cell.effort > 0)) {
+    stranded = plain.stranded(goal, set)
+    for repair in advice.repairs {
+      expect repair.days.units <= plain.hundredths_for(set)
+        or repair.reconnected.any(each => stranded.has(properties[each.property]))
+    }
+  }
+}
+
+test "on a map with no loop, nothing beats the first repair, and none has needless work" (
+  seed: u32,
+) {
+  for_shires(seed, may_loop: false, (edit trial) => {
+    trial.light_rain(max_cells: 1)
+    for goal in [Goal.any_vehicle, :only(:light), :only(:hauler)] {
+      (plain, advice) = (trial.model, trial.advice(goal))
+      stranded = plain.stranded(goal, [])
+      if stranded.is_empty() { continue }
+      check_is_best(plain, advice, set => stranded.size - plain.stranded(goal, set).size)
+      check_is_quickest(plain, advice, goal)
+    }
   })
 }
 
