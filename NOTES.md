@@ -2,7 +2,7 @@
 
 ## Open questions about the spec
 - **Is "the most stranded properties" the same ranking as "per day of work"?** The desk has one ranking, by properties per day. A tie goes to the repair that reconnects more, and the repair that reconnects everyone in a cut-off district is ranked along with the quick ones.
-- **Does the first repair have to be the best of all possible sets of stretches?** The desk doesn't try every set. It can miss a better one where roads form a loop, or where one side road would be opened for light trucks and another for haulers. What it does list is still right.
+- **Does each repair have to be the best of all possible sets of stretches?** Where roads form a loop, the desk doesn't try every set, since that would be too slow on a large map. It can then miss a quicker repair, or list a stretch that isn't needed. What it says a repair reconnects is still right. The alternative is to try every set in districts with only a few closures.
 - **May a damage report improve a road?** The latest report wins, so `light-only` over a closure lets light trucks through it. The readback shows what each part was before, so that the operator can put it right.
 - **Are there more vehicle classes?** There are the two that the spec names. Neither can go everywhere that the other can, since a hauler can ford water that stops a light truck.
 - **Where do days of work come from?** From the operator's estimate, or else from a usual pace for each condition. The paces are guesses, which the council should check.

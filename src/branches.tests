@@ -1,13 +1,19 @@
-// Each leg is given as its two places and its work. Only town, which is place 0, is reached.
+// Each leg is given as its two places and its work. Only town, which is place 0, is reached. This
+// returns the legs that each choice repairs.
 fn weighed(legs: [(Size, Size, Work)], stranded: [Size]) -> List<List<Size>> {
   network = Network(6, 0, legs.map(((a, b, _)) => Link { a, b }))
   outlook = Outlook {
-    leg_work: legs.map(leg => leg.2),
-    is_reached: List.filled_by(6, place => place == 0),
+    vehicle: :light,
+    leg_work: legs.map(((_, _, work)) => [work, work, work, 0]),
+    access: List.filled_by(6, place => if place == 0 { Condition.open } else { Condition.closed }),
     is_stranded: List.filled_by(6, place => stranded.has(place)),
   }
 
-  choices(network, outlook)
+  choices(network, outlook).map(plan => {
+    List
+      .filled_by(legs.size, leg => Size(leg))
+      .filter(leg => outlook.leg_work[leg][Int(plan[leg])] > 0)
+  })
 }
 
 // The best repair that starts with leg 0.
@@ -49,7 +55,7 @@ test "another choice reaches every property whatever it takes, and skips the dea
 
 test "two side roads share one way in, even if each has a shorter route of its own" {
   legs: List<(Size, Size, Work)> = [(0, 1, 10), (0, 2, 10), (1, 2, 1), (1, 3, 5), (2, 4, 5)]
-  expect weighed(legs, [3, 4]).last() == [0, 3, 2, 4]
+  expect weighed(legs, [3, 4]).last() == [0, 2, 3, 4]
 }
 
 test "the best rate may take a shared route, and leave out a far property" {

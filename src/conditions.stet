@@ -28,6 +28,21 @@ pub table passable_by(light: Bool, hauler: Bool) -> Condition {
   false | false => :closed
 }
 
+pub table open_only_to(vehicle: Vehicle) -> Condition {
+  :light  => :light_only
+  :hauler => :hauler_only
+}
+
+// The vehicles that at least one of the two lets through.
+pub fn either(a: Condition, b: Condition) -> Condition {
+  passable_by(allows(a, :light) or allows(b, :light), allows(a, :hauler) or allows(b, :hauler))
+}
+
+// Whether it stops a vehicle that `wanted` would let through.
+pub fn stops_any(condition: Condition, wanted: Condition) -> Bool {
+  either(condition, wanted) != condition
+}
+
 // Damage always takes some work to repair, and an open road takes none.
 pub data Surface { condition: Condition, effort: Effort }
   where (condition is :open) == (effort == 0)

@@ -1,12 +1,12 @@
 // The best few repairs, in order of properties reconnected per day of work.
-import ./conditions { Vehicle }
+import ./conditions { Condition }
 import ./work { Days }
 
 const max_listed = 10
 
-// Opens whatever stops `vehicle` on these legs. The properties are positions in the shire's list.
-pub data Job { vehicle: Vehicle, legs: List<Size>, days: Days, properties: List<Size> }
-  where days > 0
+// `plan` has the vehicles to clear each leg for, by opening whatever stops them. The properties are
+// positions in the shire's list.
+pub data Job { plan: List<Condition>, days: Days, properties: List<Size> } where days > 0
 
 pub type Ranking {
   pub readonly jobs: List<Job> = [],

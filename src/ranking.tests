@@ -1,8 +1,6 @@
 fn ranked(jobs: [(List<Size>, Days)]) -> List<(List<Size>, Days)> {
   var best = Ranking()
-  for (properties, days) in jobs {
-    best.offer(Job { vehicle: :light, legs: [], days, properties })
-  }
+  for (properties, days) in jobs { best.offer(Job { plan: [], days, properties }) }
 
   best.jobs.map(job => (job.properties, job.days))
 }

@@ -2,11 +2,12 @@
 part proofs/repairs
 
 import ./branches { Outlook }
-import ./conditions { allows, Condition, Surface, Vehicle }
+import ./clearing { LegWork }
+import ./conditions { allows, open_only_to, stops_any, Condition, Surface, Vehicle }
 import ./ranking { Job, Ranking }
 import ./shire { Shire }
 import ./stretches { has, Span, Stretch, Survey }
-import ./work { Days }
+import ./work { Days, Work }
 
 // Which properties count as stranded: those that no vehicle can reach, or that this one can't.
 pub type Goal = any_vehicle | only(Vehicle)
@@ -23,6 +24,14 @@ fn Goal.is_met_by(self, access: Condition) -> Bool {
   match self {
     :any_vehicle => access is not :closed
     :only(vehicle) => allows(access, vehicle)
+  }
+}
+
+// Leaves out a vehicle that's no use for this goal.
+fn Goal.counted_in(self, access: Condition) -> Condition {
+  match self {
+    :any_vehicle => access
+    :only(vehicle) => if allows(access, vehicle) { open_only_to(vehicle) } else { :closed }
   }
 }
 
@@ -134,9 +143,7 @@ pub fn advise(map: Shire, surveys: [Survey], goal: Goal) -> Advice {
 }
 
 fn Situation.advice(self, best: Ranking) -> Advice {
-  proved require every job in best.offered {
-    @properties_for(job.vehicle, job.legs) == job.properties
-  }
+  proved require every job in best.offered { @properties_for(job.plan) == job.properties }
 
   // The repairs are the ranked jobs, one for one.
   claim result.repairs.size == best.jobs.size
@@ -158,41 +165,40 @@ fn Situation.repair(self, job: Job) -> Repair {
     }
   }
 
-  sites = @sites(job)
+  sites = @sites(job.plan)
   prove every after: List<Survey> {
-    if is_repaired(@surveys, sites, after) { @is_cleared(job.vehicle, job.legs, after) }
+    if is_repaired(@surveys, sites, after) { @is_cleared(job.plan, after) }
   } by {
-    sites_clear_legs(self, job, sites, after)
+    sites_clear_legs(self, job.plan, sites, after)
   }
 
-  Repair { sites, days: job.days, reconnected: @reconnected_by(job.vehicle, job.legs) }
+  Repair { sites, days: job.days, reconnected: @reconnected_by(job.plan) }
 }
 
 fn Situation.is_stranded(self, place: Size) -> Bool { not @goal.is_met_by(@access[place]) }
 
-// The stretches that have to be repaired before a vehicle can travel a leg.
-fn Situation.obstacles(self, leg: Size, vehicle: Vehicle) -> List<Stretch> {
-  @pieces[leg].filter(piece => not allows(piece.surface.condition, vehicle))
+// The stretches that have to be repaired to clear a leg for these vehicles.
+fn Situation.obstacles(self, leg: Size, cleared_for: Condition) -> List<Stretch> {
+  @pieces[leg].filter(piece => stops_any(piece.surface.condition, cleared_for))
 }
 
 fn Situation.offer_jobs(self, vehicle: Vehicle, edit best: Ranking) {
-  proved require every job in best.offered {
-    @properties_for(job.vehicle, job.legs) == job.properties
-  }
+  proved require every job in best.offered { @properties_for(job.plan) == job.properties }
 
-  claim every job in best.offered { @properties_for(job.vehicle, job.legs) == job.properties }
+  claim every job in best.offered { @properties_for(job.plan) == job.properties }
 
   outlook = @outlook(vehicle)
-  for legs in branches.choices(@map.network, outlook) { best.offer(@job(vehicle, legs, outlook)) }
+  for plan in branches.choices(@map.network, outlook) { best.offer(@job(plan, outlook)) }
 }
 
-fn Situation.job(self, vehicle: Vehicle, legs: [Size], outlook: Outlook) -> Job {
-  days = work.days(legs.sum(leg => outlook.leg_work[leg]))
-  Job { vehicle, legs, days, properties: @properties_for(vehicle, legs) }
+fn Situation.job(self, plan: [Condition], outlook: Outlook) -> Job {
+  var total: Work = 0
+  for leg, cleared_for in plan { total += outlook.leg_work[leg][Int(cleared_for)] }
+  Job { plan, days: work.days(total), properties: @properties_for(plan) }
 }
 
-fn Situation.properties_for(self, vehicle: Vehicle, legs: [Size]) -> List<Size> {
-  @reconnected_by(vehicle, legs).map(each => each.property)
+fn Situation.properties_for(self, plan: [Condition]) -> List<Size> {
+  @reconnected_by(plan).map(each => each.property)
 }
 
 fn Situation.outlook(self, vehicle: Vehicle) -> Outlook {
@@ -200,27 +206,32 @@ fn Situation.outlook(self, vehicle: Vehicle) -> Outlook {
   for property in @map.properties { is_stranded[property.place] = @is_stranded(property.place) }
 
   Outlook {
-    leg_work: List.filled_by(
-      @legs.size,
-      leg => @obstacles(leg, vehicle).sum(piece => piece.work()),
-    ),
-    is_reached: @access.map(access => allows(access, vehicle)),
+    vehicle,
+    leg_work: List.filled_by(@legs.size, leg => @leg_work(leg)),
+    access: @access.map(access => @goal.counted_in(access)),
     is_stranded,
   }
 }
 
-// This searches the whole shire again, since a repair for one vehicle may also help the other.
-fn Situation.reconnected_by(self, vehicle: Vehicle, repaired_legs: [Size]) -> List<Reconnection> {
-  claim every after: List<Survey> {
-    if @is_cleared(vehicle, repaired_legs, after) {
-      are_reconnected(result, @goal, @map, @surveys, after)
-    }
+fn Situation.leg_work(self, leg: Size) -> LegWork {
+  var totals: LegWork = [0; 4]
+  for cleared_for in Condition.all {
+    totals[Int(cleared_for)] = @obstacles(leg, cleared_for).sum(piece => piece.work())
   }
 
-  legs = @legs_once_repaired(vehicle, repaired_legs)
+  totals
+}
+
+// This searches the whole shire again, since a repair may also open routes that weren't planned.
+fn Situation.reconnected_by(self, plan: [Condition]) -> List<Reconnection> {
+  claim every after: List<Survey> {
+    if @is_cleared(plan, after) { are_reconnected(result, @goal, @map, @surveys, after) }
+  }
+
+  legs = @legs_once_repaired(plan)
   access = @map.access(legs)
   prove every after: List<Survey> {
-    if @is_cleared(vehicle, repaired_legs, after) {
+    if @is_cleared(plan, after) {
       every i, property in @map.properties {
         every other: Vehicle {
           allows(access[i], other) == @map.is_connected(after, other, property.name)
@@ -234,30 +245,21 @@ fn Situation.reconnected_by(self, vehicle: Vehicle, repaired_legs: [Size]) -> Li
   @gains(access)
 }
 
-fn Situation.legs_once_repaired(self, vehicle: Vehicle, repaired_legs: [Size]) -> List<Condition> {
+fn Situation.legs_once_repaired(self, plan: [Condition]) -> List<Condition> {
+  require plan.size == @legs.size
+
   claim result.size == @legs.size
   claim every i, condition in result {
-    every other: Vehicle {
-      allows(condition, other) == @would_allow(vehicle, repaired_legs, i, other)
-    }
+    every vehicle: Vehicle { allows(condition, vehicle) == @would_allow(plan, i, vehicle) }
   }
 
   prove every pieces in @pieces {
     every piece in pieces { has(pieces, piece.span.from, piece.surface) }
   }
 
-  var legs = copy @legs
-  for done, leg in repaired_legs {
-    invariant legs.size == @legs.size and every i, condition in legs {
-      every other: Vehicle {
-        allows(condition, other) == @would_allow(vehicle, repaired_legs[..done], i, other)
-      }
-    }
-
-    legs[leg] = once_repaired(@pieces[leg], vehicle)
-  }
-
-  legs
+  List.filled_by(@legs.size, leg => {
+    if plan[leg] is :closed { @legs[leg] } else { once_repaired(@pieces[leg], plan[leg]) }
+  })
 }
 
 // The properties that would no longer be stranded, if each had this access.
@@ -286,27 +288,28 @@ fn Situation.gains(self, access_after: [Condition]) -> List<Reconnection> {
   reconnected
 }
 
-// A leg's condition once whatever stops this vehicle has been opened, and the rest left as it is.
-fn once_repaired(pieces: [Stretch], vehicle: Vehicle) -> Condition {
-  claim every other: Vehicle {
-    allows(result, other) == every piece in pieces {
-      allows(piece.surface.condition, other) or not allows(piece.surface.condition, vehicle)
+// A leg's condition once whatever stops these vehicles has been opened, and the rest left as it is.
+fn once_repaired(pieces: [Stretch], cleared_for: Condition) -> Condition {
+  claim every vehicle: Vehicle {
+    allows(result, vehicle) == every piece in pieces {
+      allows(piece.surface.condition, vehicle) or stops_any(piece.surface.condition, cleared_for)
     }
   }
 
-  stretches.condition_along(pieces.filter(piece => allows(piece.surface.condition, vehicle)))
+  stretches.condition_along(
+    pieces.filter(piece => not stops_any(piece.surface.condition, cleared_for))
+  )
 }
 
-// Lists a job's stretches in the map's order, and joins those that touch.
-fn Situation.sites(self, job: Job) -> List<Site> {
-  claim @are_sites_of(result, job.vehicle, job.legs)
+// Lists a plan's stretches in the map's order, and joins those that touch.
+fn Situation.sites(self, plan: [Condition]) -> List<Site> {
+  claim @are_sites_of(result, plan)
 
-  legs = job.legs.sorted()
   var sites = List<Site>()
-  for done, leg in legs {
-    invariant @are_sites_of(sites, job.vehicle, legs[..done])
+  for leg, cleared_for in plan {
+    invariant @are_sites_of(sites, plan[..leg])
 
-    add_sites(edit sites, @map.legs[leg].road, @obstacles(leg, job.vehicle))
+    add_sites(edit sites, @map.legs[leg].road, @obstacles(leg, cleared_for))
   }
 
   sites

@@ -1,91 +1,92 @@
 // Why repairing a job's sites, metre by metre, gives the legs that the desk searched.
 part of repairs
 
-// Whether a vehicle could travel a leg, once whatever stops `cleared_for` on these legs is opened.
-spec fn Situation.would_allow(
-  self,
-  cleared_for: Vehicle,
-  legs: [Size],
-  leg: Int,
-  vehicle: Vehicle,
-) -> Bool {
+// Whether a vehicle could travel a leg, once the plan has been carried out.
+spec fn Situation.would_allow(self, plan: [Condition], leg: Int, vehicle: Vehicle) -> Bool {
   0 <= leg < @pieces.size and every piece in @pieces[leg] {
-    allows(piece.surface.condition, vehicle)
-      or (legs.has(leg) and not allows(piece.surface.condition, cleared_for))
+    allows(piece.surface.condition, vehicle) or opens(plan, leg, piece.surface)
   }
+}
+
+spec fn opens(plan: [Condition], leg: Int, surface: Surface) -> Bool {
+  0 <= leg < plan.size and stops_any(surface.condition, plan[leg])
 }
 
 // Whether each leg is like that on these surveys.
-spec fn Situation.is_cleared(self, cleared_for: Vehicle, legs: [Size], after: [Survey]) -> Bool {
+spec fn Situation.is_cleared(self, plan: [Condition], after: [Survey]) -> Bool {
   after.size == @map.roads.size and every i, leg in @map.legs {
     every vehicle: Vehicle {
-      after[leg.road].lets_through(vehicle, leg.from, leg.to)
-        == @would_allow(cleared_for, legs, i, vehicle)
+      after[leg.road].lets_through(vehicle, leg.from, leg.to) == @would_allow(plan, i, vehicle)
     }
   }
 }
 
-// Whether a metre of a road is on this leg, and stops the vehicle.
-spec fn Situation.is_obstacle(self, leg: Size, vehicle: Vehicle, road: Int, metre: Int) -> Bool {
+// Whether a metre of a road is on this leg, and stops one of these vehicles.
+spec fn Situation.is_obstacle(
+  self,
+  leg: Size,
+  cleared_for: Condition,
+  road: Int,
+  metre: Int,
+) -> Bool {
   leg < @pieces.size and @map.legs[leg].road == road and any piece in @pieces[leg] {
-    piece.span.covers(metre) and not allows(piece.surface.condition, vehicle)
+    piece.span.covers(metre) and stops_any(piece.surface.condition, cleared_for)
   }
 }
 
-spec fn Situation.are_sites_of(self, sites: [Site], vehicle: Vehicle, legs: [Size]) -> Bool {
+spec fn Situation.are_sites_of(self, sites: [Site], plan: [Condition]) -> Bool {
   every road: Int, metre: Int {
-    is_at_site(sites, road, metre) == any leg in legs { @is_obstacle(leg, vehicle, road, metre) }
+    is_at_site(sites, road, metre)
+      == any leg, cleared_for in plan { @is_obstacle(leg, cleared_for, road, metre) }
   }
 }
 
-proof fn sites_clear_legs(now: Situation, job: Job, sites: [Site], after: [Survey]) {
-  require now.are_sites_of(sites, job.vehicle, job.legs), is_repaired(now.surveys, sites, after)
+proof fn sites_clear_legs(now: Situation, plan: [Condition], sites: [Site], after: [Survey]) {
+  require now.are_sites_of(sites, plan), is_repaired(now.surveys, sites, after)
 
-  claim now.is_cleared(job.vehicle, job.legs, after)
+  claim now.is_cleared(plan, after)
 
   prove every i, leg in now.map.legs {
     every vehicle: Vehicle {
-      after[leg.road].lets_through(vehicle, leg.from, leg.to)
-        == now.would_allow(job.vehicle, job.legs, i, vehicle)
+      after[leg.road].lets_through(vehicle, leg.from, leg.to) == now.would_allow(plan, i, vehicle)
     }
   } by {
-    sites_clear_leg(now, job, sites, after, i, vehicle)
+    sites_clear_leg(now, plan, sites, after, i, vehicle)
   }
 }
 
 proof fn sites_clear_leg(
   now: Situation,
-  job: Job,
+  plan: [Condition],
   sites: [Site],
   after: [Survey],
   i: Size,
   vehicle: Vehicle,
 ) {
-  require now.are_sites_of(sites, job.vehicle, job.legs), is_repaired(now.surveys, sites, after)
+  require now.are_sites_of(sites, plan), is_repaired(now.surveys, sites, after)
   require i < now.map.legs.size
 
   claim after[now.map.legs[i].road].lets_through(vehicle, now.map.legs[i].from, now.map.legs[i].to)
-    == now.would_allow(job.vehicle, job.legs, i, vehicle)
+    == now.would_allow(plan, i, vehicle)
 
   leg = now.map.legs[i]
   prove every metre: Int, surface: Surface {
     if has(now.pieces[i], metre, surface) {
-      is_at_site(sites, leg.road, metre)
-        == (job.legs.has(i) and not allows(surface.condition, job.vehicle))
+      is_at_site(sites, leg.road, metre) == opens(plan, i, surface)
     }
   } by {
-    obstacle_at(now, job.vehicle, i, metre, surface)
+    obstacle_at(now, i, metre, surface)
   }
 
   prove every piece in now.pieces[i] { has(now.pieces[i], piece.span.from, piece.surface) }
 }
 
-proof fn obstacle_at(now: Situation, vehicle: Vehicle, leg: Size, metre: Int, surface: Surface) {
+proof fn obstacle_at(now: Situation, leg: Size, metre: Int, surface: Surface) {
   require leg < now.pieces.size, has(now.pieces[leg], metre, surface)
 
-  claim every other: Size {
-    now.is_obstacle(other, vehicle, now.map.legs[leg].road, metre)
-      == (other == leg and not allows(surface.condition, vehicle))
+  claim every other: Size, cleared_for: Condition {
+    now.is_obstacle(other, cleared_for, now.map.legs[leg].road, metre)
+      == (other == leg and stops_any(surface.condition, cleared_for))
   }
 
   // A metre is on just one leg, and has just one surface.
