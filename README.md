@@ -89,7 +89,7 @@ The proofs start from a request and a map that have been read, and stop before a
 
 ## What's only tested
 - On small random shires, against a plain model: each readback word for word, the access list, and the days and wording of each repair. Every stranded property is in some repair, unless ten are listed. The shires have loops, marks at the same distance and roads that end at creeks, and the reports are in metres from any mark.
-- On those shires, against every set of damaged stretches. If the map has no loop, the first repair ranks as high as the set with the most properties for its work, and no set does a listed repair's job in fewer days. If it has loops but none is cut off, only the first repair is compared: with every set, or for plain `next` where stranded roads fork, with the best set for each class.
+- On those shires, against every set of damaged stretches. If the map has no loop, the first repair ranks as high as the set with the most properties for its work, no repair has a stretch that it could be quicker without, and no set reconnects a whole district in fewer days. If it has loops but none is cut off, only the first repair is compared: with every set, or for plain `next` where stranded roads fork, with the best set for each class.
 - On those shires, for one class: reconnecting a whole district takes no more work than chaining its properties together by their shortest routes, which is always under twice the least.
 - A report that was read back survives a crash, a power cut or a bad disk, and operators who report at once are taken in turn.
 - Half a line changes nothing, and the desk hangs up after an hour of silence.

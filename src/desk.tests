@@ -54,6 +54,10 @@ fn Trial.rain(edit self, max_cells: Size = 4) {
 
 fn Trial.advice(self, goal: Goal) -> Advice { repairs.advise(@map, @state.surveys(@map), goal) }
 
+fn cells_of(plain: Model, repair: Repair) -> List<Int> {
+  repair.sites.flat_map(site => plain.cells_between(site.road, site.span.from, site.span.to))
+}
+
 fn check_repairs(plain: Model, advice: Advice, goal: Goal) {
   (properties, stranded) = (plain.properties(), plain.stranded(goal, []))
   expect advice.stranded_count == stranded.size
@@ -64,8 +68,7 @@ fn check_repairs(plain: Model, advice: Advice, goal: Goal) {
   expect advice.repairs.size == 10 or Set.of(listed).size == stranded.size
 
   for repair in advice.repairs {
-    cells =
-      repair.sites.flat_map(site => plain.cells_between(site.road, site.span.from, site.span.to))
+    cells = cells_of(plain, repair)
     (still_stranded, access_after) = (plain.stranded(goal, cells), plain.access(cells))
     expect repair.reconnected.map(each => properties[each.property])
       == stranded.filter(name => not still_stranded.has(name))
@@ -170,21 +173,33 @@ test "for any vehicle, it takes both classes to beat the first repair beyond a f
   })
 }
 
+// The repairs whose properties aren't all in another. A full list may have left those out.
+fn widest(advice: Advice) -> List<Repair> {
+  if advice.repairs.size == 10 { return [] }
+  sets = advice.repairs.map(repair => Set.of(repair.reconnected.map(each => each.property)))
+  advice.repairs.filter(repair => {
+    sets.count(set => repair.reconnected.all(each => set.has(each.property))) == 1
+  })
+}
+
 // Tries every set of the damaged cells, to see that none does a listed repair's job in fewer days.
+// In plain `next`, the best repair from where one class is stopped may lose to one that starts
+// where the other is. So those only have to need all of their own cells.
 fn check_is_quickest(plain: Model, advice: Advice, goal: Goal) {
-  properties = plain.properties()
+  (properties, for_everyone) = (plain.properties(), widest(advice))
   for set in subsets(plain.cells_where(cell => cell.effort > 0)) {
     stranded = plain.stranded(goal, set)
     for repair in advice.repairs {
-      expect repair.days.units <= plain.hundredths_for(set)
-        or repair.reconnected.any(each => stranded.has(properties[each.property]))
+      if repair.reconnected.any(each => stranded.has(properties[each.property])) { continue }
+      is_part = set.all(cell => cells_of(plain, repair).has(cell))
+      if goal is :only(_) or for_everyone.has(repair) or is_part {
+        expect repair.days.units <= plain.hundredths_for(set)
+      }
     }
   }
 }
 
-test "on a map with no loop, nothing beats the first repair, and none has needless work" (
-  seed: u32,
-) {
+fn check_shires_without_loops(seed: u32) {
   for_shires(seed, may_loop: false, (edit trial) => {
     trial.light_rain(max_cells: 1)
     for goal in [Goal.any_vehicle, :only(:light), :only(:hauler)] {
@@ -197,13 +212,14 @@ test "on a map with no loop, nothing beats the first repair, and none has needle
   })
 }
 
-// The repairs whose properties aren't all in another. A full list may have left those out.
-fn widest(advice: Advice) -> List<Repair> {
-  if advice.repairs.size == 10 { return [] }
-  sets = advice.repairs.map(repair => Set.of(repair.reconnected.map(each => each.property)))
-  advice.repairs.filter(repair => {
-    sets.count(set => repair.reconnected.all(each => set.has(each.property))) == 1
-  })
+test "on a map with no loop, nothing beats the first repair, and none has needless work" (
+  seed: u32,
+) {
+  check_shires_without_loops(seed)
+}
+
+test "that's still so where the other class has a quicker way to the same gates" {
+  check_shires_without_loops(2_198_868)
 }
 
 // The least work is too hard to find on a large map, but a chain never takes twice as much.
