@@ -119,13 +119,17 @@ fn subsets(cells: [Int]) -> List<List<Int>> {
 }
 
 // Tries every set of the damaged cells, to find those with the most gain for their work. The first
-// repair has to rank as high as one of them. They can differ, since days are ranked once rounded.
+// repair has to beat them or rank as high as one. Those differ, since days are ranked once rounded.
 fn check_is_best(plain: Model, advice: Advice, gain: fn([Int]) -> Int) {
   var sets = subsets(plain.cells_where(cell => cell.effort > 0))
     .map(set => (gain(set), plain.work_for(set), plain.hundredths_for(set)))
   sets.sort_with((a, b) => a.0 * b.1 > b.0 * a.1)
   (best_gain, best_work, _) = sets[0]
   first = advice.repairs[0]
+  if first.reconnected.size * best_work > best_gain * plain.work_for(cells_of(plain, first)) {
+    return
+  }
+
   expect sets.any(((count, work, hundredths)) => {
     count * best_work == best_gain * work
       and count * first.days.units <= first.reconnected.size * hundredths
@@ -166,11 +170,19 @@ test "for any vehicle, nothing beats the first repair unless cut-off roads fork 
   })
 }
 
-test "for any vehicle, it takes both classes to beat the first repair beyond a fork" (seed: u32) {
+fn check_against_each_class(seed: u32) {
   for_shires(seed, (edit trial) => {
     trial.light_rain()
     for is_hauler in [false, true] { trial.check_is_best_for(is_hauler, :any_vehicle) }
   })
+}
+
+test "for any vehicle, it takes both classes to beat the first repair beyond a fork" (seed: u32) {
+  check_against_each_class(seed)
+}
+
+test "the first repair may beat one class's best by less than the rounding of days" {
+  check_against_each_class(476_224_149)
 }
 
 // The repairs whose properties aren't all in another. A full list may have left those out.
