@@ -3,7 +3,9 @@
 ## Open questions about the spec
 - **Is "the most stranded properties" the same ranking as "per day of work"?** The desk has one ranking, by properties per day. A tie goes to the repair that reconnects more, and the repair that reconnects everyone in a cut-off district is ranked along with the quick ones.
 - **Does each repair have to be the best of all possible sets of stretches?** Where roads form a loop, the desk doesn't try every set, since that would be too slow on a large map. It can then miss a quicker repair, or list a stretch that isn't needed. What it says a repair reconnects is still right. The alternative is to try every set in districts with only a few closures.
-- **May a damage report improve a road?** The latest report wins, so `light-only` over a closure lets light trucks through it. The readback shows what each part was before, so that the operator can put it right.
+- **Should repairs be ranked by exact work?** They're chosen by exact work, but ranked by the days that are shown, which are rounded to a hundredth. So one that was passed over might have shown a better rate, mostly where jobs take minutes. Ranking by exact work would instead put some shown rates out of order.
+- **May a damage report improve a road?** The latest report wins, so `light-only all` lets light trucks through a closure that someone else reported. The readback shows what each part was before, so that the operator can put it right. The alternative is that only `repaired` can let more vehicles through.
+- **Should a report with no `days` keep an earlier estimate?** It doesn't. If a 30-day washout of 200 m is reported closed again, it becomes 0.2 days, and `next` ranks it that way. The readback shows the change. The alternative is to keep the estimate wherever the condition is the same.
 - **Are there more vehicle classes?** There are the two that the spec names. Neither can go everywhere that the other can, since a hauler can ford water that stops a light truck.
 - **Where do days of work come from?** From the operator's estimate, or else from a usual pace for each condition. The paces are guesses, which the council should check.
 - **Who may report?** The spec has no sign-in, so anyone who can reach the port may.
@@ -20,7 +22,7 @@
 - A road is open until someone reports otherwise, and a condition never expires.
 - Distances are in whole metres, and a finer one is refused. A condition belongs to the metres between two distances, so a gate right at the edge of a closure can be reached from the open side.
 - A report that runs off the road, has no length or doesn't say which way from a mark is refused, and not trimmed or guessed at.
-- A report replaces the estimate for its stretch, with the usual pace if it gives none. A repaired stretch takes no `days`.
+- A repaired stretch takes no `days`.
 - An estimate is spread evenly along its stretch, with each metre's share rounded up to a billionth of a day. Neighbouring stretches are joined if they have the same condition and the same work per metre.
 - Days are shown and ranked to the nearest hundredth, and nothing takes less than 0.01. Driving to the site isn't counted.
 - A listed repair opens its stretches to all vehicles. Of two that reconnect the same properties, only the quicker is listed.

@@ -80,7 +80,7 @@ The proofs start from a request and a map that have been read, and stop before a
 - **Saved roads.** No change alters the ends or the length of a damaged road, or leaves a fully open one on record.
 - **Access.** A class has access to a property exactly when it can drive every metre of some trip from town, changing roads only at a shared mark that isn't a creek. That the list has each of the map's properties, in order of name, is only tested.
 - **What a repair does.** Opening the stretches of a listed repair reconnects exactly the properties that it names, for exactly the vehicles that it says. Its days of work are only tested.
-- **Ranking.** No repair is listed above one with more properties per day, or with more properties at the same rate. One that was weighed is left out only if one as quick for the same properties is listed, or ten as good are. Which repairs get weighed is only tested.
+- **Ranking.** No repair is listed above one with more properties per day, or with more properties at the same rate. One that was weighed is left out only if one as quick for the same properties is listed, or ten as good are. Which repairs get weighed, and that any are, is only tested.
 
 ## What's checked as it runs
 - That a saved road has the same ends and length as the map's. The check at startup is proved to find any that doesn't, and a road is checked again each time that it's read.
