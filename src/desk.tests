@@ -119,14 +119,15 @@ fn subsets(cells: [Int]) -> List<List<Int>> {
 }
 
 // Tries every set of the damaged cells, to find those with the most gain for their work. The first
-// repair has to beat them or rank as high as one. Those differ, since days are ranked once rounded.
+// repair has to match that or rank as high as one. Those differ, since days are ranked once
+// rounded.
 fn check_is_best(plain: Model, advice: Advice, gain: fn([Int]) -> Int) {
   var sets = subsets(plain.cells_where(cell => cell.effort > 0))
     .map(set => (gain(set), plain.work_for(set), plain.hundredths_for(set)))
   sets.sort_with((a, b) => a.0 * b.1 > b.0 * a.1)
   (best_gain, best_work, _) = sets[0]
   first = advice.repairs[0]
-  if first.reconnected.size * best_work > best_gain * plain.work_for(cells_of(plain, first)) {
+  if first.reconnected.size * best_work >= best_gain * plain.work_for(cells_of(plain, first)) {
     return
   }
 
@@ -181,8 +182,8 @@ test "for any vehicle, it takes both classes to beat the first repair beyond a f
   check_against_each_class(seed)
 }
 
-test "the first repair may beat one class's best by less than the rounding of days" {
-  check_against_each_class(476_224_149)
+test "the first repair may match or beat one class's best, and show a lower rate once rounded" {
+  check_against_each_class(each(476_224_149, 2_136_432_115))
 }
 
 // The repairs whose properties aren't all in another. A full list may have left those out.
