@@ -72,6 +72,8 @@ pub fn Ranking.offer(edit self, take job: Job) {
   }
 
   position = @jobs.find_where(other => job.beats(other)) else @jobs.size
+
+  // The list is in order, so a job that beats one is as good as all of those below it.
   prove every i in position..@jobs.size { is_as_good(job, @jobs[i]) }
 
   @jobs.insert(position, job)
