@@ -65,7 +65,7 @@ A reply's last line begins with `OK`, or with `ERR` and a code. `days` is the op
 | `hauler-only` | Cattle haulers | 2 km |
 | `closed` | Nobody | 1 km |
 
-For each spot where a vehicle from town is stopped, `next` weighs the repair that reconnects the most per day from there. For each cut-off district, it also weighs one that reconnects everyone in it, by as many ways in as pays, and the best part of that. Any of them may take in several stretches and side roads. Each is judged against the roads as they are now, so ask again once one is done. Plain `next` clears each piece of road for whichever classes make the least work. Where roads form a loop, the desk doesn't try every route, so it can miss a quicker repair or list a stretch that isn't needed. It chooses by exact work and ranks by rounded days, so after rounding, one that it passed over might have shown a better rate.
+For each spot where a vehicle from town is stopped, `next` weighs the repair that reconnects the most per day from there. For each cut-off district, it also weighs one that reconnects everyone in it, perhaps by several ways in, and the part of that with the best rate. Any of them may take in several stretches and side roads. Each is judged against the roads as they are now, so ask again once one is done. Plain `next` clears each piece of road for whichever classes make the least work. Where roads form a loop, the desk doesn't try every route, so it can miss a quicker repair or list a stretch that isn't needed. It chooses by exact work and ranks by rounded days, so after rounding, one that it passed over might have shown a better rate.
 
 ## The map
 See example.map. `road NAME` begins a road, and each `KM KIND NAME` below it is a mark, in order from km 0 to the far end. The kinds are `town` (there's one), `place`, `property` (its gate) and `creek`. Roads meet wherever they share a mark that isn't a creek. A name is 1 to 40 letters, digits and hyphens, and `#` begins a comment.
@@ -89,7 +89,7 @@ The proofs start from a request and a map that have been read, and stop before a
 
 ## What's only tested
 - On small random shires, against a plain model: each readback word for word, the access list, and the days and wording of each repair. Every stranded property is in some repair, unless ten are listed. The shires have loops, marks at the same distance and roads that end at creeks, and the reports are in metres from any mark.
-- On those shires, against every set of damaged stretches. If the map has no loop, the first repair ranks as high as the set with the most properties for its work, no repair has a stretch that it could be quicker without, and no set reconnects a whole district in fewer days. If it has loops but none is cut off, only the first repair is compared: with every set, or for plain `next` where stranded roads fork, with the best set for each class.
+- On those shires, against every set of damaged stretches. If the map has no loop, the first repair ranks as high as the set with the most properties for its work, no repair has a stretch that it could be quicker without, and no set does a repair's job in fewer days, unless in plain `next` another repair takes in all of its properties or ten are listed. If it has loops but none is cut off, only the first repair is compared: with every set, or for plain `next` where stranded roads fork, with the best set for each class.
 - On those shires, for one class: reconnecting a whole district takes no more work than chaining its properties together by their shortest routes, which is always under twice the least.
 - A report that was read back survives a crash, a power cut or a bad disk, and operators who report at once are taken in turn.
 - Half a line changes nothing, and the desk hangs up after an hour of silence.
