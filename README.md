@@ -52,6 +52,7 @@ Connect with any line-based client, such as telnet. The lines marked `>` are the
 | `road NAME` | Selects a road, and shows its marks and stretches |
 | `CONDITION KM to KM from MARK [toward MARK] [days N]` | Reports a stretch. `toward` is needed unless the mark is an end, and a negative distance is behind the mark |
 | `CONDITION all [days N]` | Reports the whole road |
+| `set CONDITION …` | Either kind of report, which replaces the condition and the work on record |
 | `access` | Lists the vehicles that can get from each property to town |
 | `next [light\|hauler]` | Ranks the best ten repairs for the properties that no vehicle can reach, or that this one can't |
 | `help`, `quit` | Lists the commands, or hangs up |

@@ -120,6 +120,28 @@ test "an estimate is shared out when its stretch is split, and a new one replace
   })
 }
 
+test "`set` replaces a stretch's condition and work, and needs a condition after it" {
+  with_server(() => {
+    expect send("ann", "help").contains("\nset CONDITION ")
+    expect send("ann", "set closed all").starts_with("ERR no-road ")
+    _ = send("ann", "road river")
+    _ = send("ann", "closed 31 to 32 from mulga days 20")
+    for line in ["set", "set muddy all", "set set closed all", "set quit"] {
+      expect send("ann", line)
+        == "ERR usage Send: set CONDITION KM to KM from MARK [toward MARK] [days N]"
+    }
+
+    expect send("ann", "set closed 31 to 32 from mulga")
+      .contains(": closed, 20 days -> closed, 1 day\n")
+    expect send("ann", "SET light-only 31 to 32 from mulga") == """
+      changed 31 to 32 from mulga (48 to 49 from four-ways): closed, 1 day -> light-only, 0.25 days
+      now 31 to 32 from mulga (48 to 49 from four-ways): light-only, 0.25 days
+      OK saved for river
+      """
+    expect send("ann", "set repaired all").ends_with("0.25 days -> open\nOK saved for river")
+  })
+}
+
 test "a report says whose access it changed, and part of a closure opens only the gates in it" {
   with_server(() => {
     _ = send("ann", "road tank")
@@ -346,6 +368,7 @@ test "a refused report is told why, and changes nothing" {
       ("closed 1 to 9000000000 from mulga", "off-road"),
     ] {
       expect send("ann", line).starts_with("ERR {code} ")
+      expect send("ann", "set {line}") == send("ann", line)
     }
 
     expect damage_on("ann", "river") == []

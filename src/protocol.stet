@@ -17,7 +17,8 @@ pub type Request =
   | quit
 
 pub type Extent = whole_road | measured(Measurement)
-pub data Report { condition: Condition, extent: Extent, estimate: Estimate? }
+
+pub data Report { is_set: Bool, condition: Condition, extent: Extent, estimate: Estimate? }
 
 const report_form = "CONDITION KM to KM from MARK [toward MARK] [days N]"
 
@@ -36,6 +37,9 @@ pub fn parse(line: [u8]) -> Request fails Refusal {
     ["help", ..] => :help
     ["quit"] => :quit
     ["access" | "quit", ..] => fail Refusal.usage(words[0])
+    ["set", second, ..] if parse_condition(second) is some(condition) =>
+      :report(Report { ..parse_report(condition, words[2..]), is_set: true })
+    ["set", ..] => fail Refusal.usage("set {report_form}")
     [first, ..] if parse_condition(first) is some(condition) =>
       :report(parse_report(condition, words[1..]))
     else => fail Refusal.not_a_command
@@ -49,13 +53,13 @@ fn parse_condition(word: Str) -> Condition? {
 
 fn parse_report(condition: Condition, words: [Str]) -> Report {
   if words.last_items(2) is not ["days", _] {
-    return Report { condition, extent: parse_extent(words), estimate: none }
+    return Report { is_set: false, condition, extent: parse_extent(words), estimate: none }
   }
 
   // This might mean the work that was done or the work that's left, so the desk doesn't guess.
   if condition is :open { fail Refusal.open_with_days }
   extent = parse_extent(words[..words.size - 2])
-  Report { condition, extent, estimate: parse_estimate(words[words.size - 1]) }
+  Report { is_set: false, condition, extent, estimate: parse_estimate(words[words.size - 1]) }
 }
 
 fn parse_estimate(word: Str) -> Estimate {

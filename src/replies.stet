@@ -15,6 +15,7 @@ pub const help = """
   CONDITION KM to KM from MARK [toward MARK] [days N]
                            report a stretch of the selected road
   CONDITION all [days N]   report the whole of it
+  set CONDITION ...        replace what's on record there, as after a partial repair
   access                   list who can get to town
   next [light|hauler]      rank the repairs that could start now
   quit                     hang up
