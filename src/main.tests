@@ -142,6 +142,23 @@ test "`set` replaces a stretch's condition and work, and needs a condition after
   })
 }
 
+// Strands five properties behind a washout on the river road, and leaves that road selected.
+fn wash_out_river() {
+  _ = send("ann", "road stock-route")
+  _ = send("ann", "closed 60 to 90 from mulga")
+  _ = send("ann", "road river")
+  _ = send("ann", "closed 31 to 32 from mulga days 20")
+}
+
+test "a report of soft ground doesn't reopen a washout in it" {
+  with_server(() => {
+    wash_out_river()
+    _ = send("bob", "road river")
+    _ = send("bob", each("light-only 25 to 40 from mulga", "hauler-only all days 3"))
+    expect send("bob", "access").ends_with("OK 5 of 7 properties stranded")
+  })
+}
+
 test "a report says whose access it changed, and part of a closure opens only the gates in it" {
   with_server(() => {
     _ = send("ann", "road tank")
