@@ -43,14 +43,15 @@ pub fn report(edit state: State, map: Shire, road: Road, report: Report) -> Text
   claim state.stretch_count() <= max(10_000, (old state).stretch_count())
   claim if fails { identical(state, old state) }
 
-  // No truck is sent over a metre that stopped it, unless the operator said that it could pass
-  // there.
+  // No truck is sent over a metre that stopped it, unless the operator said by `open`, `repaired`
+  // or `set` that it could pass there.
   claim every metre: Int, was: Surface, now: Surface, vehicle: Vehicle {
     if (old state).has(road, metre, was)
         and not allows(was.condition, vehicle)
         and state.has(road, metre, now)
         and allows(now.condition, vehicle) {
-      allows(report.condition, vehicle)
+      (report.is_set or report.condition is :open)
+        and allows(report.condition, vehicle)
         and any span: Span { is_meant(span, road, report) and span.covers(metre) }
     }
   } by {
