@@ -38,6 +38,11 @@ pub fn either(a: Condition, b: Condition) -> Condition {
   passable_by(allows(a, :light) or allows(b, :light), allows(a, :hauler) or allows(b, :hauler))
 }
 
+// The vehicles that both of the two let through.
+pub fn both(a: Condition, b: Condition) -> Condition {
+  passable_by(allows(a, :light) and allows(b, :light), allows(a, :hauler) and allows(b, :hauler))
+}
+
 // Whether it stops a vehicle that `wanted` would let through.
 pub fn stops_any(condition: Condition, wanted: Condition) -> Bool {
   either(condition, wanted) != condition
@@ -58,4 +63,17 @@ pub fn reported_surface(condition: Condition, estimate: Estimate?, length: Metre
   }
 
   Surface { condition, effort }
+}
+
+// What a report does to each metre that it covers. Unless it replaces what's on record, it adds to
+// it.
+pub data Update { reported: Surface, replaces: Bool }
+
+pub fn Update.applied_to(self, was: Surface) -> Surface {
+  if @replaces { return @reported }
+  condition = both(was.condition, @reported.condition)
+  if condition == @reported.condition { return @reported }
+  if condition == was.condition { return was }
+  pace = condition.usual_pace else panic("added damage doesn't open a road")
+  Surface { condition, effort: max(was.effort, work.effort_at_pace(pace)) }
 }

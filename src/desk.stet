@@ -1,12 +1,12 @@
 // Carries out requests and returns their replies. Nothing here waits.
-import ./conditions { allows, Condition, Surface, Vehicle }
+import ./conditions { allows, Condition, Surface, Update, Vehicle }
 import ./protocol { Report }
 import ./refusal { Refusal }
 import ./replies
 import ./roads { Road }
 import ./shire { Shire }
 import ./state { one_surface_at_most, State }
-import ./stretches { Span, Stretch }
+import ./stretches { Span }
 
 // Whether this is the stretch that the operator meant.
 spec fn is_meant(span: Span, road: Road, report: Report) -> Bool {
@@ -17,15 +17,26 @@ spec fn is_meant(span: Span, road: Road, report: Report) -> Bool {
 }
 
 pub fn report(edit state: State, map: Shire, road: Road, report: Report) -> Text fails Refusal {
-  // The stretch that was meant is saved with the reported condition. The rest of that road stays as
-  // it was, and so does every other road.
+  // On the stretch that was meant, a vehicle gets through if the report lets it and, unless that's
+  // `open`, `repaired` or `set`, it did before.
+  claim every span: Span, metre: Int, was: Surface, now: Surface, vehicle: Vehicle {
+    if succeeds
+        and is_meant(span, road, report)
+        and span.covers(metre)
+        and (old state).has(road, metre, was)
+        and state.has(road, metre, now) {
+      allows(now.condition, vehicle)
+        == (allows(report.condition, vehicle)
+          and (report.is_set or report.condition is :open or allows(was.condition, vehicle)))
+    }
+  } by {
+    one_surface_at_most(old state, road, metre)
+  }
+
+  // The rest of that road stays as it was, and so does every other road.
   claim every span: Span, metre: Int, surface: Surface {
-    if succeeds and is_meant(span, road, report) {
-      if span.covers(metre) {
-        if state.has(road, metre, surface) { surface.condition == report.condition }
-      } else {
-        state.has(road, metre, surface) == (old state).has(road, metre, surface)
-      }
+    if is_meant(span, road, report) and not span.covers(metre) {
+      state.has(road, metre, surface) == (old state).has(road, metre, surface)
     }
   }
 
@@ -63,12 +74,15 @@ pub fn report(edit state: State, map: Shire, road: Road, report: Report) -> Text
     :measured(measurement) => road.locate(measurement)
   }
 
-  surface = conditions.reported_surface(report.condition, report.estimate, span.length())
-  stretch = Stretch { span, surface }
+  update = Update {
+    reported: conditions.reported_surface(report.condition, report.estimate, span.length()),
+    replaces: report.is_set or report.condition is :open,
+  }
+
   (survey_before, access_before) = (state.survey(road), access(state, map))
-  state.record(road, stretch)
+  state.record(road, span, update)
   survey = state.survey(road)
-  replies.readback(road, stretch, survey_before, survey)
+  replies.readback(road, span, update, survey_before, survey)
     + replies.access_changes(map, access_before, access(state, map))
     + if survey == survey_before {
       "OK no change to {road.name}"

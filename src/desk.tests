@@ -36,10 +36,11 @@ fn for_shires(seed: u32, check: fn(edit Trial), may_loop: Bool = true) {
   }
 }
 
-// Makes a random report, and checks its readback and who has access afterward.
-fn Trial.rain(edit self, max_cells: Size = 4) {
+// Makes a random report, and checks its readback and who has access afterward. Plain reports
+// pile up into closures, so `set` leaves more of a mix for the tests of repairs.
+fn Trial.rain(edit self, max_cells: Size = 4, is_set: Bool = true) {
   before = @model
-  sent = @model.random_report(edit @rng, max_cells)
+  sent = @model.random_report(edit @rng, max_cells, is_set)
   readback = {
     :report(parsed) = protocol.parse(sent.line) else panic("the line is a report")
     report(edit @state, @map, @map.roads[sent.road], parsed)
@@ -50,6 +51,12 @@ fn Trial.rain(edit self, max_cells: Size = 4) {
   expect readback == @model.readback(before, sent).join("\n")
   expect @map.properties.map(property => copy property.name[..]) == @model.properties()
   expect access(@state, @map) == @model.access([])
+}
+
+test "a plain damage report adds to what's on record, and any other replaces it" (seed: u32) {
+  for_shires(seed, (edit trial) => {
+    for _ in 0..20 { trial.rain(is_set: trial.rng.below(4) == 0) }
+  })
 }
 
 fn Trial.advice(self, goal: Goal) -> Advice { repairs.advise(@map, @state.surveys(@map), goal) }

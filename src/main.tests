@@ -453,8 +453,8 @@ test "reports that overlap at once are taken in turn, and each readback says wha
     for operator in ["ann", "bob"] { _ = send(operator, "road river") }
     _ = send("cat", "road tank")
     lines = [
-      ("ann", "closed 1 to 3 from mulga"),
-      ("bob", "light-only 76 to 78 from four-ways"),
+      ("ann", "set closed 1 to 3 from mulga"),
+      ("bob", "set light-only 76 to 78 from four-ways"),
       ("cat", "hauler-only all"),
     ]
     readbacks = simulate(only: [], () => tasks.map(lines, ((name, line)) => send(name, line)))
@@ -478,6 +478,22 @@ test "reports that overlap at once are taken in turn, and each readback says wha
 
     expect damage_on("ann", "tank")
       == ["0 to 26 from tank-turnoff (0 to 26 from glenroy): hauler-only, 13 days"]
+  })
+}
+
+test "plain reports that overlap at once add up, whichever is taken first" {
+  with_server(() => {
+    lines = [
+      ("ann", "hauler-only 1 to 3 from mulga"),
+      ("bob", "light-only 76 to 78 from four-ways"),
+    ]
+    for (name, _) in lines { _ = send(name, "road river") }
+    _ = simulate(only: [], () => tasks.map(lines, ((name, line)) => send(name, line)))
+    expect damage_on("ann", "river") == [
+      "1 to 2 from mulga (78 to 79 from four-ways): hauler-only, 0.5 days",
+      "2 to 3 from mulga (77 to 78 from four-ways): closed, 1 day",
+      "3 to 4 from mulga (76 to 77 from four-ways): light-only, 0.25 days",
+    ]
   })
 }
 

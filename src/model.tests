@@ -119,7 +119,7 @@ pub fn Model.cells_where(self, is_wanted: fn(Cell) -> Bool) -> List<Int> {
 pub data Sent { line: Text, road: Size, from: Int, to: Int }
 
 // Makes a random report to the model, on up to `max_cells` cells.
-pub fn Model.random_report(edit self, edit rng: random.Rng, max_cells: Size) -> Sent {
+pub fn Model.random_report(edit self, edit rng: random.Rng, max_cells: Size, is_set: Bool) -> Sent {
   road = rng.below(@road_count())
   posts = @posts_on(road)
   first = rng.below(posts.size - 1)
@@ -137,12 +137,27 @@ pub fn Model.random_report(edit self, edit rng: random.Rng, max_cells: Size) -> 
   hundredths = if usual == 0 { 0 } else { one_of(edit rng, estimates) }
   effort = if hundredths > 0 { (hundredths * 10_000_000).ceil_div(to - from) } else { usual }
   for i in @cells_between(road, from, to) {
-    @cells[i] = Cell { ..@cells[i], light, hauler, effort }
+    reported = Cell { ..@cells[i], light, hauler, effort }
+    @cells[i] = if is_set or word == "repaired" { reported } else { @cells[i].plus(reported) }
   }
 
   days = "days {hundredths / 100}.{(hundredths % 100).zero_pad(2)}"
   line = "{word} {measure(edit rng, posts, from, to)} {if hundredths > 0 { days } else { "" }}"
-  Sent { line, road, from, to }
+  Sent { line: if is_set { "set {line}" } else { line }, road, from, to }
+}
+
+// What a plain damage report makes of a cell.
+fn Cell.plus(self, reported: Cell) -> Cell {
+  (light, hauler) = (@light and reported.light, @hauler and reported.hauler)
+  effort = if (light, hauler) == (reported.light, reported.hauler) {
+    reported.effort
+  } else if (light, hauler) == (@light, @hauler) {
+    @effort
+  } else {
+    max(@effort, if light { 250_000 } else if hauler { 500_000 } else { 1_000_000 })
+  }
+
+  Cell { ..self, light, hauler, effort }
 }
 
 // Words a stretch from any mark on its road, toward any other.

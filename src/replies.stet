@@ -1,5 +1,5 @@
 // The wording of replies. Each has any number of lines of detail, and then one that begins with OK.
-import ./conditions { Condition }
+import ./conditions { Condition, Update }
 import ./repairs { Advice, Goal, Repair }
 import ./roads { Road }
 import ./shire { Shire }
@@ -47,16 +47,16 @@ pub fn road_conditions(road: Road, survey: Survey) -> Text {
 }
 
 // Says what a report changed, and then what damage there now is in it or right beside it.
-pub fn readback(road: Road, report: Stretch, before: Survey, after: Survey) -> Text {
+pub fn readback(road: Road, span: Span, update: Update, before: Survey, after: Survey) -> Text {
   var reply = ""
-  for piece in before.between(report.span.from, report.span.to) {
-    if piece.surface == report.surface { continue }
-    reply.add("changed {from_both_ends(road, piece.span)}: ")
-    reply.add("{describe(piece)} -> {describe(Stretch { ..piece, surface: report.surface })}\n")
+  for piece in before.between(span.from, span.to) {
+    now = piece.updated(update)
+    if now == piece { continue }
+    reply.add("changed {from_both_ends(road, piece.span)}: {describe(piece)} -> {describe(now)}\n")
   }
 
   for stretch in after.stretches {
-    is_touching = stretch.span.from <= report.span.to and report.span.from <= stretch.span.to
+    is_touching = stretch.span.from <= span.to and span.from <= stretch.span.to
     if is_touching and stretch.is_damaged() {
       reply.add("now {from_both_ends(road, stretch.span)}: {describe(stretch)}\n")
     }

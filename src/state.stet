@@ -1,11 +1,11 @@
 // The saved data, which is the condition of each road.
 import server/saved_state
 import server/store
-import ./conditions { Surface }
+import ./conditions { Surface, Update }
 import ./refusal { Refusal }
 import ./roads { Road }
 import ./shire { Shire }
-import ./stretches { Stretch, Survey }
+import ./stretches { Span, Survey }
 import ./units { Name }
 
 // This limits the time that a request takes, and the size of its reply.
@@ -93,14 +93,16 @@ pub fn State.surveys(self, map: Shire) -> List<Survey> {
   map.roads.map(road => @survey(road))
 }
 
-pub fn State.record(edit self, road: Road, report: Stretch, limit: Size = max_stretches)
+pub fn State.record(edit self, road: Road, span: Span, update: Update, limit: Size = max_stretches)
     fails Refusal {
-  // The reported stretch is saved with its new surface, and every other metre keeps its own.
+  // Each metre of the span is saved as updated, and every other metre keeps its own surface.
   claim if succeeds {
     every metre: Int, surface: Surface {
       @has(road, metre, surface)
-        == if report.span.covers(metre) {
-          surface == report.surface
+        == if span.covers(metre) {
+          any was: Surface {
+            (old self).has(road, metre, was) and surface == update.applied_to(was)
+          }
         } else {
           (old self).has(road, metre, surface)
         }
@@ -115,7 +117,7 @@ pub fn State.record(edit self, road: Road, report: Stretch, limit: Size = max_st
   claim @stretch_count() <= max(limit, (old self).stretch_count())
 
   var survey = @survey(road)
-  survey.record(report)
+  survey.record(span, update)
   if not survey.is_damaged() { return @damaged.remove(road.name) }
 
   replaced_count = @damaged.get(road.name)?.survey.stretches.size else 0

@@ -1,26 +1,26 @@
 import ./conditions { Condition }
 import ./map_file
-import ./samples { stretch }
+import ./samples { set_to }
 import ./units { Metres }
 
 test "a full desk refuses more stretches, but takes reports that don't add any" {
   map = map_file.parse("road a\n0 town t\n1 place p\nroad b\n0 town t\n1 place q")
   (a, b) = (map.roads[0], map.roads[1])
   var state = State()
-  state.record(a, stretch(10, 20, :closed), limit: 4)
-  expect state.record(b, stretch(0, 20, :closed), limit: 4) fails :full
+  state.record(a, Span { from: 10, to: 20 }, set_to(:closed), limit: 4)
+  expect state.record(b, Span { from: 0, to: 20 }, set_to(:closed), limit: 4) fails :full
   expect state.survey(b) == Survey(1_000)
 
-  state.record(b, stretch(0, 1_000, :closed), limit: 4)
-  state.record(a, stretch(5, 30, :closed), limit: 4)
-  state.record(a, stretch(0, 1_000, :open), limit: 4)
+  state.record(b, Span { from: 0, to: 1_000 }, set_to(:closed), limit: 4)
+  state.record(a, Span { from: 5, to: 30 }, set_to(:closed), limit: 4)
+  state.record(a, Span { from: 0, to: 1_000 }, set_to(:open), limit: 4)
   expect state.damaged.all().keys() == ["b"]
 }
 
 test "a map may change, apart from the name, ends and length of a damaged road" {
   map = map_file.parse("road a\n0 town t\n1 place p\nroad b\n0 town t\n1 place q")
   var state = State()
-  state.record(map.roads[0], stretch(10, 20, :closed))
+  state.record(map.roads[0], Span { from: 10, to: 20 }, set_to(:closed))
 
   improved = "road c\n0 town t\n2 place q\nroad a\n0 town t\n0.5 creek c\n1 place p"
   expect state.road_missing_from(map_file.parse(improved)) is none
@@ -46,7 +46,7 @@ fn may_become(start: Name, end: Name, length: Metres, condition: Condition) -> B
 
 fn all_of(length: Metres, condition: Condition) -> Survey {
   var survey = Survey(length)
-  survey.record(stretch(0, length, condition))
+  survey.record(Span { from: 0, to: length }, set_to(condition))
   survey
 }
 

@@ -1,6 +1,6 @@
 // The condition records of one road, which are split and joined as reports come in.
 import server/store
-import ./conditions { allows, Condition, Surface, Vehicle }
+import ./conditions { allows, Condition, Surface, Update, Vehicle }
 import ./units { Metres }
 import ./work { Work }
 
@@ -17,6 +17,10 @@ pub data Stretch { span: Span, surface: Surface }
 pub fn Stretch.is_damaged(self) -> Bool { @surface.condition is not :open }
 
 pub fn Stretch.work(self) -> Work { i128(@surface.effort) * @span.length() }
+
+pub fn Stretch.updated(self, update: Update) -> Stretch {
+  Stretch { ..self, surface: update.applied_to(@surface) }
+}
 
 // The part of a stretch that lies between two distances.
 fn Stretch.between(self, from: Metres, to: Metres) -> Stretch? {
@@ -150,50 +154,49 @@ pub fn condition_along(pieces: [Stretch]) -> Condition {
   )
 }
 
-pub fn Survey.record(edit self, report: Stretch) {
-  require report.span.to <= @length
+pub fn Survey.record(edit self, span: Span, update: Update) {
+  require span.to <= @length
 
-  // The reported stretch gets the new surface, and every other metre keeps the one that it had.
+  // Each metre of the span is updated, and every other metre keeps the surface that it had.
   claim @length == old @length
-  claim every metre: Int, surface: Surface {
-    has(@stretches, metre, surface)
-      == if report.span.covers(metre) {
-        surface == report.surface
-      } else {
-        has(old @stretches, metre, surface)
-      }
-  }
+  claim is_updated(old @stretches, span, update, @stretches)
 
-  // At most, it splits one stretch into three.
+  // It only splits the stretches at the span's two ends.
   claim @stretches.size <= (old @stretches).size + 2
 
-  proof one_spans_at_most(@stretches, @length, @length, report.span)
   var stretches = List<Stretch>()
-  @copy_between(0, report.span.from, edit stretches)
-  join(edit stretches, report)
-  @copy_between(report.span.to, @length, edit stretches)
+  for i, stretch in @stretches {
+    invariant runs_to(stretches, if i == 0 { 0 } else { @stretches[i - 1].span.to })
+    invariant is_updated(@stretches[..i], span, update, stretches)
+    invariant if i == 0 {
+      stretches.size == 0
+    } else {
+      end = @stretches[i - 1].span.to
+      stretches.size
+        <= i + (if end > span.from { 1 } else { 0 }) + (if end > span.to { 1 } else { 0 })
+    }
+
+    if stretch.between(0, span.from) is some(piece) { join(edit stretches, piece) }
+    if stretch.between(span.from, span.to) is some(piece) {
+      join(edit stretches, piece.updated(update))
+    }
+
+    if stretch.between(span.to, @length) is some(piece) { join(edit stretches, piece) }
+  }
+
   @stretches = stretches
 }
 
-// Adds the road from `from` to `to` onto `onto`, cutting any stretch that runs past either.
-fn Survey.copy_between(self, from: Metres, to: Metres, edit onto: List<Stretch>) {
-  proved require from <= to <= @length and runs_to(onto, from)
-
-  claim runs_to(onto, to)
-  claim onto.size <= (old onto).size + overlap_count(@stretches, from, to)
-  claim every metre: Int, surface: Surface {
-    has(onto, metre, surface)
-      == (has(old onto, metre, surface) or (from <= metre < to and has(@stretches, metre, surface)))
-  }
-
-  for i, stretch in @stretches {
-    invariant runs_to(
-      onto,
-      if i == 0 { from } else { max(from, min(to, @stretches[i - 1].span.to)) },
-    )
-    invariant onto.size <= (old onto).size + overlap_count(@stretches[..i], from, to)
-
-    if stretch.between(from, to) is some(piece) { join(edit onto, piece) }
+spec fn is_updated(before: [Stretch], span: Span, update: Update, after: [Stretch]) -> Bool {
+  every metre: Int, surface: Surface {
+    has(after, metre, surface)
+      == if span.covers(metre) {
+        any was: Surface {
+          has(before, metre, was) and surface == update.applied_to(was)
+        }
+      } else {
+        has(before, metre, surface)
+      }
   }
 }
 
@@ -213,21 +216,5 @@ fn join(edit stretches: List<Stretch>, next: Stretch) {
     stretches[stretches.size - 1].span = Span { from: last.span.from, to: next.span.to }
   } else {
     stretches.push(next)
-  }
-}
-
-spec fn overlap_count(stretches: [Stretch], from: Int, to: Int) -> Int {
-  stretches.count(stretch => stretch.span.from < to and from < stretch.span.to)
-}
-
-// Only one stretch can reach out on both sides of a span.
-proof fn one_spans_at_most(stretches: [Stretch], end: Int, length: Int, span: Span) {
-  require runs_to(stretches, end)
-
-  claim overlap_count(stretches, 0, span.from) + overlap_count(stretches, span.to, length)
-    <= stretches.size + if end > span.to { 1 } else { 0 }
-
-  if stretches.last() is some(last) {
-    one_spans_at_most(stretches[..stretches.size - 1], last.span.from, length, span)
   }
 }

@@ -1,9 +1,9 @@
 import ./conditions { Condition }
-import ./samples { stretch }
+import ./samples { set_to, stretch }
 
 fn after(reports: [Stretch]) -> List<Stretch> {
   var survey = Survey(100)
-  for report in reports { survey.record(report) }
+  for report in reports { survey.record(report.span, set_to(report.surface.condition)) }
   survey.stretches
 }
 
@@ -31,7 +31,7 @@ test "a survey agrees with a list of every metre's condition" (
   var survey = Survey(12), metres = List.filled(12, Condition.open)
   for (a, b, condition) in reports {
     if a == b { continue }
-    survey.record(stretch(min(a, b), max(a, b), condition))
+    survey.record(Span { from: min(a, b), to: max(a, b) }, set_to(condition))
     for metre in min(a, b)..max(a, b) { metres[metre] = condition }
 
     runs = survey.stretches.map(

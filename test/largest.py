@@ -63,7 +63,7 @@ def most_stretches():
         for km in range(0, 198, 2):
             operator.ask(f"closed {km} to {km + 1} from town", "OK saved")
         operator.ask("light-only 197.5 to 198 from town", "OK saved")
-        operator.ask("hauler-only 197.8 to 198 from town", "OK saved")
+        operator.ask("set hauler-only 197.8 to 198 from town", "OK saved")
 
     with desk("stretches", lines), ThreadPoolExecutor(50) as pool:
         list(pool.map(report, range(50)))
