@@ -66,7 +66,7 @@ A reply's last line begins with `OK`, or with `ERR` and a code. `days` is the op
 | `hauler-only` | Cattle haulers | 2 km |
 | `closed` | Nobody | 1 km |
 
-A plain `closed`, `light-only` or `hauler-only` report adds to what's on record: each metre lets a class through only if it did before and the report does too. So a closure stays closed, and light-only on hauler-only, or the reverse, is closed. To record a partial repair, a falling creek or a correction, put `set` before the report. `open` and `repaired` open the stretch, with or without it.
+A plain `closed`, `light-only` or `hauler-only` report adds to what's on record: each metre lets a class through only if it did before and the report does too. So a closure stays closed, and light-only on hauler-only, or the reverse, is closed. The readback has a `kept` line for each closed stretch that a `light-only` or `hauler-only` report left closed. To record a partial repair, a falling creek or a correction, put `set` before the report. `open` and `repaired` open the stretch, with or without it.
 
 For each spot where a vehicle from town is stopped, `next` weighs the repair that reconnects the most per day from there. For each cut-off district, it also weighs one that reconnects everyone in it, perhaps by several ways in, and the part of that with the best rate. Any of them may take in several stretches and side roads. Each is judged against the roads as they are now, so ask again once one is done. Plain `next` clears each piece of road for whichever classes make the least work. Where roads form a loop, the desk doesn't try every route, so it can miss a quicker repair or list a stretch that isn't needed. It chooses by exact work and ranks by rounded days, so after rounding, one that it passed over might have shown a better rate.
 

@@ -159,6 +159,27 @@ test "a report of soft ground doesn't reopen a washout in it" {
   })
 }
 
+test "a closure that a report leaves in place is read back, as far as the report runs" {
+  with_server(() => {
+    wash_out_river()
+    expect send("ann", "light-only 25 to 40 from mulga") == """
+      changed 25 to 31 from mulga (49 to 55 from four-ways): open -> light-only, 1.5 days
+      changed 32 to 40 from mulga (40 to 48 from four-ways): open -> light-only, 2 days
+      kept 31 to 32 from mulga (48 to 49 from four-ways): closed, 20 days
+      now 25 to 31 from mulga (49 to 55 from four-ways): light-only, 1.5 days
+      now 31 to 32 from mulga (48 to 49 from four-ways): closed, 20 days
+      now 32 to 40 from mulga (40 to 48 from four-ways): light-only, 2 days
+      OK saved for river
+      """
+    expect send("ann", "hauler-only 31.5 to 32 from mulga days 3") == """
+      kept 31.5 to 32 from mulga (48 to 48.5 from four-ways): closed, 10 days
+      now 31 to 32 from mulga (48 to 49 from four-ways): closed, 20 days
+      now 32 to 40 from mulga (40 to 48 from four-ways): light-only, 2 days
+      OK no change to river
+      """
+  })
+}
+
 test "a report says whose access it changed, and part of a closure opens only the gates in it" {
   with_server(() => {
     _ = send("ann", "road tank")

@@ -326,6 +326,14 @@ pub fn Model.readback(self, before: Model, sent: Sent) -> List<Text> {
     lines.push("changed {@whereabouts(run)}: {before.describe(run)} -> {@describe(run)}")
   }
 
+  if sent.line.starts_with("light-only") or sent.line.starts_with("hauler-only") {
+    reported = @cells_between(sent.road, sent.from, sent.to)
+    for run in reported.chunks_by(i => before.cells[i].surface()) {
+      if before.cells[run[0]].light or before.cells[run[0]].hauler { continue }
+      lines.push("kept {@whereabouts(run)}: {@describe(run)}")
+    }
+  }
+
   for run in cells.chunks_by(i => @cells[i].surface()) {
     (from, to) = @ends_of(run)
     if @cells[run[0]].effort == 0 or to < sent.from or sent.to < from { continue }

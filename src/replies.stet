@@ -46,15 +46,20 @@ pub fn road_conditions(road: Road, survey: Survey) -> Text {
   reply + "OK {outline(road)}"
 }
 
-// Says what a report changed, and then what damage there now is in it or right beside it.
+// Says what a report changed, which closures it left in place, and then what damage there now is in
+// it or right beside it.
 pub fn readback(road: Road, span: Span, update: Update, before: Survey, after: Survey) -> Text {
-  var reply = ""
+  var reply = "", kept = ""
   for piece in before.between(span.from, span.to) {
-    now = piece.updated(update)
-    if now == piece { continue }
-    reply.add("changed {from_both_ends(road, piece.span)}: {describe(piece)} -> {describe(now)}\n")
+    (now, whereabouts) = (piece.updated(update), from_both_ends(road, piece.span))
+    if now != piece {
+      reply.add("changed {whereabouts}: {describe(piece)} -> {describe(now)}\n")
+    } else if piece.surface.condition != update.reported.condition {
+      kept.add("kept {whereabouts}: {describe(piece)}\n")
+    }
   }
 
+  reply.add(kept)
   for stretch in after.stretches {
     is_touching = stretch.span.from <= span.to and span.from <= stretch.span.to
     if is_touching and stretch.is_damaged() {
