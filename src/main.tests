@@ -180,6 +180,14 @@ test "a closure that a report leaves in place is read back, as far as the report
   })
 }
 
+test "reporting a closure again keeps its estimate" {
+  with_server(() => {
+    wash_out_river()
+    _ = send("ann", "closed 30 to 33 from mulga")
+    expect send("ann", "next").starts_with("repair 1: 5 properties in 22 days, ")
+  })
+}
+
 test "a report says whose access it changed, and part of a closure opens only the gates in it" {
   with_server(() => {
     _ = send("ann", "road tank")
