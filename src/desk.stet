@@ -69,6 +69,20 @@ pub fn report(edit state: State, map: Shire, road: Road, report: Report) -> Text
     one_surface_at_most(old state, road, metre)
   }
 
+  // A plain damage report with no `days` never lowers a metre's work, and only raises it where the
+  // condition changes.
+  claim every metre: Int, was: Surface, now: Surface {
+    if not report.is_set
+        and report.condition is not :open
+        and report.estimate is none
+        and (old state).has(road, metre, was)
+        and state.has(road, metre, now) {
+      now.effort >= was.effort and (now == was or now.condition != was.condition)
+    }
+  } by {
+    one_surface_at_most(old state, road, metre)
+  }
+
   span = match report.extent {
     :whole_road => Span { from: 0, to: road.length() }
     :measured(measurement) => road.locate(measurement)
