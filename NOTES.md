@@ -4,7 +4,6 @@
 - **Is "the most stranded properties" the same ranking as "per day of work"?** The desk has one ranking, by properties per day. A tie goes to the repair that reconnects more, and the repair that reconnects everyone in a cut-off district is ranked along with the quick ones.
 - **Does each repair have to be the best of all possible sets of stretches?** Where roads form a loop, the desk doesn't try every set, since that would be too slow on a large map. It can then miss a quicker repair, or list a stretch that isn't needed. On any map, plain `next` may list the best repair from where one class is stopped, though the other has a quicker way to those gates from further back. What it says a repair reconnects is still right. The alternative is to try every set in districts with only a few closures.
 - **Should repairs be ranked by exact work?** They're chosen by exact work, but ranked by the days that are shown, which are rounded to a hundredth. So one that was passed over might have shown a better rate, mostly where jobs take minutes. Ranking by exact work would instead put some shown rates out of order.
-- **Should a report with no `days` keep an earlier estimate?** It doesn't. If a 30-day washout of 200 m is reported closed again, it becomes 0.2 days, and `next` ranks it that way. The readback shows the change. The alternative is to keep the estimate wherever the condition is the same.
 - **Are there more vehicle classes?** There are the two that the spec names. Neither can go everywhere that the other can, since a hauler can ford water that stops a light truck.
 - **Where do days of work come from?** From the operator's estimate, or else from a usual pace for each condition. The paces are guesses, which the council should check.
 - **Who may report?** The spec has no sign-in, so anyone who can reach the port may.
@@ -17,6 +16,7 @@
 5. A listed repair reconnects exactly the properties that it names, and none is listed above one that reconnects more per day.
 6. A report that was read back is never lost, and one that was refused changes nothing.
 7. Only `open`, `repaired` or `set` ever lets a vehicle through a metre that stopped it, and a class that a report stops is stopped on every metre of it.
+8. A plain damage report with no `days` never lowers the work on any metre.
 
 ## Other rules
 - A road is open until someone reports otherwise, and a condition never expires.

@@ -68,6 +68,11 @@ A reply's last line begins with `OK`, or with `ERR` and a code. `days` is the op
 
 A plain `closed`, `light-only` or `hauler-only` report adds to what's on record: each metre lets a class through only if it did before and the report does too. So a closure stays closed, and light-only on hauler-only, or the reverse, is closed. The readback has a `kept` line for each closed stretch that a `light-only` or `hauler-only` report left closed. To record a partial repair, a falling creek or a correction, put `set` before the report. `open` and `repaired` open the stretch, with or without it.
 
+A plain damage report settles each metre's work by the first of these that fits:
+- If the report has `days`, and the metre ends up in the reported condition, it gets its share of those days, spread evenly over the whole reported stretch.
+- If its condition doesn't change, its work doesn't either.
+- Otherwise it gets the greater of the work that it had and its new condition's usual pace.
+
 For each spot where a vehicle from town is stopped, `next` weighs the repair that reconnects the most per day from there. For each cut-off district, it also weighs one that reconnects everyone in it, perhaps by several ways in, and the part of that with the best rate. Any of them may take in several stretches and side roads. Each is judged against the roads as they are now, so ask again once one is done. Plain `next` clears each piece of road for whichever classes make the least work. Where roads form a loop, the desk doesn't try every route, so it can miss a quicker repair or list a stretch that isn't needed. It chooses by exact work and ranks by rounded days, so after rounding, one that it passed over might have shown a better rate.
 
 ## The map
@@ -78,7 +83,7 @@ The proofs start from a request and a map that have been read, and stop before a
 
 - **One condition.** Every metre of a road is in exactly one stretch, so it has exactly one condition.
 - **Measuring.** Two distances give exactly the stretch that a trip meter would, from any mark and in either direction. A measurement that fits no stretch of the road is refused.
-- **Reports.** A report saves its condition on the stretch that was measured, on the selected road. Every other metre and every other road stays as it was, so repairing part of a closure never opens the rest. Nothing but a report changes what's saved, and it's read back only once the store has taken it.
+- **Reports.** On the stretch that was measured, on the selected road, `open`, `repaired` and `set` save their own condition. After any other report, a metre there lets a class through exactly if it did before and the report does too. If that report has no `days`, it lowers no metre's work, and leaves it as it was where the condition stays the same. The amount of work that a report saves is otherwise only tested. Every other metre and every other road stays as it was, so repairing part of a closure never opens the rest. Nothing but a report changes what's saved, and it's read back only once the store has taken it.
 - **Refusals.** A report that the desk refuses changes nothing. It never refuses a well-measured one while there's room for three more stretches, though the store may still fail to save it, and no report takes it past 10,000. Filling the last two places is only tested.
 - **Saved roads.** No change alters the ends or the length of a damaged road, or leaves a fully open one on record.
 - **Access.** A class has access to a property exactly when it can drive every metre of some trip from town, changing roads only at a shared mark that isn't a creek. That the list has each of the map's properties, in order of name, is only tested.

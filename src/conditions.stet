@@ -67,12 +67,12 @@ pub fn reported_surface(condition: Condition, estimate: Estimate?, length: Metre
 
 // What a report does to each metre that it covers. Unless it replaces what's on record, it adds to
 // it.
-pub data Update { reported: Surface, replaces: Bool }
+pub data Update { reported: Surface, has_estimate: Bool, replaces: Bool }
 
 pub fn Update.applied_to(self, was: Surface) -> Surface {
   if @replaces { return @reported }
   condition = both(was.condition, @reported.condition)
-  if condition == @reported.condition { return @reported }
+  if @has_estimate and condition == @reported.condition { return @reported }
   if condition == was.condition { return was }
   pace = condition.usual_pace else panic("added damage doesn't open a road")
   Surface { condition, effort: max(was.effort, work.effort_at_pace(pace)) }

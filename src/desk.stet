@@ -90,6 +90,7 @@ pub fn report(edit state: State, map: Shire, road: Road, report: Report) -> Text
 
   update = Update {
     reported: conditions.reported_surface(report.condition, report.estimate, span.length()),
+    has_estimate: report.estimate is not none,
     replaces: report.is_set or report.condition is :open,
   }
 

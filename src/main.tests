@@ -188,6 +188,71 @@ test "reporting a closure again keeps its estimate" {
   })
 }
 
+// Sends a report that's saved, and returns the readback's `changed` and `kept` lines.
+fn changes_from(report: Str) -> Text {
+  reply = send("ann", report)
+  expect reply.contains("\nOK saved for ")
+  reply.lines().filter(line => line.starts_with("changed ") or line.starts_with("kept ")).join("\n")
+}
+
+test "plain reports settle each metre's work as they pile up, until `set` replaces them" {
+  with_server(() => {
+    wash_out_river()
+    _ = send("ann", "light-only 25 to 40 from mulga")
+    expect changes_from("closed 47 to 50 from four-ways") == """
+      changed 30 to 31 from mulga (49 to 50 from four-ways): light-only, 0.25 days -> closed, 1 day
+      changed 32 to 33 from mulga (47 to 48 from four-ways): light-only, 0.25 days -> closed, 1 day
+      """
+    expect send("ann", "next").starts_with("""
+      repair 1: 5 properties in 22 days, 0.227 a day
+        fix river 30 to 33 from mulga (47 to 50 from four-ways)
+        reconnects coolibah: light trucks only
+      """)
+    expect changes_from("hauler-only 38 to 42 from mulga days 8") == """
+      changed 38 to 40 from mulga (40 to 42 from four-ways): light-only, 0.5 days -> closed, 2 days
+      changed 40 to 42 from mulga (38 to 40 from four-ways): open -> hauler-only, 4 days
+      """
+    expect changes_from("closed 31 to 32 from mulga days 0.5")
+      == "changed 31 to 32 from mulga (48 to 49 from four-ways): closed, 20 days -> closed, 0.5 days"
+
+    unchanged = send("ann", "light-only 31 to 32 from mulga days 3")
+    expect unchanged.starts_with(
+      "kept 31 to 32 from mulga (48 to 49 from four-ways): closed, 0.5 days\nnow "
+    )
+    expect unchanged.ends_with("OK no change to river")
+
+    replaced = send("ann", "set light-only 25 to 42 from mulga").lines().map(line => copy line)
+    expect replaced[..5].all(line => line.starts_with("changed "))
+    expect replaced[5..].join("\n") == """
+      now 25 to 42 from mulga (38 to 55 from four-ways): light-only, 4.25 days
+      access coolibah: stranded -> light trucks only
+      access emu-plains: stranded -> light trucks only
+      access glenroy: stranded -> light trucks only
+      access ironbark: stranded -> light trucks only
+      access kurrajong: stranded -> light trucks only
+      OK saved for river
+      """
+  })
+}
+
+test "a stretch that gets worse keeps its work if that's over the usual, also after a restart" {
+  with_server(() => {
+    _ = send("ann", "road tank")
+    _ = send("ann", "light-only 0 to 2 from tank-turnoff days 6")
+    expect changes_from("closed 1 to 3 from tank-turnoff") == """
+      changed 1 to 2 from tank-turnoff (24 to 25 from glenroy): light-only, 3 days -> closed, 3 days
+      changed 2 to 3 from tank-turnoff (23 to 24 from glenroy): open -> closed, 1 day
+      """
+    send_sigterm()
+    start([])
+    expect damage_on("bob", "tank") == [
+      "0 to 1 from tank-turnoff (25 to 26 from glenroy): light-only, 3 days",
+      "1 to 2 from tank-turnoff (24 to 25 from glenroy): closed, 3 days",
+      "2 to 3 from tank-turnoff (23 to 24 from glenroy): closed, 1 day",
+    ]
+  })
+}
+
 test "a report says whose access it changed, and part of a closure opens only the gates in it" {
   with_server(() => {
     _ = send("ann", "road tank")

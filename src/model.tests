@@ -138,7 +138,11 @@ pub fn Model.random_report(edit self, edit rng: random.Rng, max_cells: Size, is_
   effort = if hundredths > 0 { (hundredths * 10_000_000).ceil_div(to - from) } else { usual }
   for i in @cells_between(road, from, to) {
     reported = Cell { ..@cells[i], light, hauler, effort }
-    @cells[i] = if is_set or word == "repaired" { reported } else { @cells[i].plus(reported) }
+    @cells[i] = if is_set or word == "repaired" {
+      reported
+    } else {
+      @cells[i].plus(reported, has_days: hundredths > 0)
+    }
   }
 
   days = "days {hundredths / 100}.{(hundredths % 100).zero_pad(2)}"
@@ -147,9 +151,9 @@ pub fn Model.random_report(edit self, edit rng: random.Rng, max_cells: Size, is_
 }
 
 // What a plain damage report makes of a cell.
-fn Cell.plus(self, reported: Cell) -> Cell {
+fn Cell.plus(self, reported: Cell, has_days: Bool) -> Cell {
   (light, hauler) = (@light and reported.light, @hauler and reported.hauler)
-  effort = if (light, hauler) == (reported.light, reported.hauler) {
+  effort = if has_days and (light, hauler) == (reported.light, reported.hauler) {
     reported.effort
   } else if (light, hauler) == (@light, @hauler) {
     @effort
