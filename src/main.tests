@@ -455,6 +455,54 @@ test "each side road is repaired for the class that needs less work on it" {
   })
 }
 
+test "a closure isn't repaired if the other class can come round from behind it" {
+  map = """
+    road main
+    0 town mulga
+    10 property alpha
+    20 property bravo
+    30 property charlie
+    road back
+    0 property alpha
+    10 property charlie
+    """
+  with_map(map, () => {
+    expect next_after([
+      ("main", "closed 1 to 2 from mulga days 2"),
+      ("main", "hauler-only 11 to 12 from mulga days 8"),
+      ("main", "closed 21 to 22 from mulga days 1"),
+      ("back", "light-only 1 to 2 from alpha days 7"),
+    ]) == """
+      repair 1: 3 properties in 2 days, 1.5 a day
+        fix main 1 to 2 from mulga (28 to 29 from charlie)
+        reconnects alpha: all vehicles
+        reconnects bravo: haulers only
+        reconnects charlie: light trucks only
+      OK 3 of 3 properties stranded
+      """
+  })
+}
+
+test "properties that can be reached from either side are reconnected from just one" {
+  with_server(() => {
+    ranking = next_after([
+      ("river", "closed 16 to 17 from mulga days 5"),
+      ("river", "light-only 17 to 18 from mulga days 7"),
+      ("river", "closed 60 to 61 from mulga days 5"),
+      ("stock-route", "closed 14 to 15 from mulga days 2"),
+      ("stock-route", "hauler-only 106 to 107 from mulga days 9"),
+      ("tank", "closed 24 to 25 from tank-turnoff days 6"),
+    ])
+    expect ranking.starts_with("repair 1: 4 properties in 2 days, 2 a day\n")
+    fixes = ["fix river 16 to ", "fix river 60 to 61 ", "fix stock-route 14 to 15 "]
+    for repair in ranking.split_text("repair ") {
+      expect not fixes.all(fix => repair.contains(fix))
+    }
+
+    expect ranking.contains(": 6 properties in 7 days, ")
+  })
+}
+
 test "a refused report is told why, and changes nothing" {
   with_server(() => {
     expect send("ann", "closed all").starts_with("ERR no-road ")
