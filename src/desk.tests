@@ -25,10 +25,10 @@ test "the random shires often have each of the awkward shapes" {
 type Trial { rng: random.Rng, model: Model, map: Shire, state: State }
 
 // Each seed gives several shires, since few have the ties and loops that are hard to get right.
-fn for_shires(seed: u32, check: fn(edit Trial), may_loop: Bool = true) {
+fn for_shires(seed: u32, check: fn(edit Trial), loop_odds: Size = 1) {
   var rng = random.new(seed)
   for _ in 0..20 {
-    dry = random_shire(edit rng, may_loop)
+    dry = random_shire(edit rng, loop_odds)
     map = map_file.parse(dry.map_text()) catch _ { panic("the map is valid") }
     var trial = Trial { rng, model: dry, map, state: State() }
     check(edit trial)
@@ -108,6 +108,25 @@ test "each listed repair takes the days and reconnects the properties that it sa
         .join("\n")
       expect details
         == advice.repairs.flat_map(repair => details_of(trial.model, repair)).join("\n")
+    }
+  })
+}
+
+// A cell lies within one stretch and one leg, so leaving it out stops whoever that stretch would.
+test "whatever the loops, a listed repair can't do without any of its stretches" (seed: u32) {
+  for_shires(seed, loop_odds: 4, (edit trial) => {
+    properties = trial.model.properties()
+    for _ in 0..10 {
+      for _ in 0..8 { trial.rain(max_cells: 1) }
+      for goal in [Goal.any_vehicle, :only(:light), :only(:hauler)] {
+        for repair in trial.advice(goal).repairs {
+          cells = cells_of(trial.model, repair)
+          for left_out in cells {
+            stranded = trial.model.stranded(goal, cells.filter(cell => cell != left_out))
+            expect repair.reconnected.any(each => stranded.has(properties[each.property]))
+          }
+        }
+      }
     }
   })
 }
@@ -220,7 +239,7 @@ fn check_is_quickest(plain: Model, advice: Advice, goal: Goal) {
 }
 
 fn check_shires_without_loops(seed: u32) {
-  for_shires(seed, may_loop: false, (edit trial) => {
+  for_shires(seed, loop_odds: 0, (edit trial) => {
     trial.light_rain(max_cells: 1)
     for goal in [Goal.any_vehicle, :only(:light), :only(:hauler)] {
       (plain, advice) = (trial.model, trial.advice(goal))

@@ -37,10 +37,11 @@ fn one_of<T: Copy>(edit rng: random.Rng, items: [T]) -> T { items[rng.below(item
 // road.
 const spacings: List<List<Int>> = [[1_000], [1, 2, 7], [1, 333, 1_000, 2_501, 500_000]]
 
-pub fn random_shire(edit rng: random.Rng, may_loop: Bool = true) -> Model {
+// About `loop_odds` marks in nine are places that are already on the map.
+pub fn random_shire(edit rng: random.Rng, loop_odds: Size = 1) -> Model {
   var model = Model {}
   gaps = one_of(edit rng, spacings)
-  for road in 0..1 + rng.below(6) { model.add_road(edit rng, road, gaps, may_loop) }
+  for road in 0..1 + rng.below(6) { model.add_road(edit rng, road, gaps, loop_odds) }
   for i, post in model.posts {
     for j, other in model.posts[..i] {
       if post.marks.any(name => not is_creek(name) and other.marks.has(name)) {
@@ -54,7 +55,7 @@ pub fn random_shire(edit rng: random.Rng, may_loop: Bool = true) -> Model {
 
 // Somewhere along it, a road passes a place that's already on the map. If it passes more than one,
 // it makes loops.
-fn Model.add_road(edit self, edit rng: random.Rng, road: Size, gaps: [Int], may_loop: Bool) {
+fn Model.add_road(edit self, edit rng: random.Rng, road: Size, gaps: [Int], loop_odds: Size) {
   known: List<Text> = if road == 0 { ["town"] } else { @places() }
   last = 1 + rng.below(4)
   (turnoff, turnoff_post) = (one_of(edit rng, known), rng.below(last + 1))
@@ -64,7 +65,7 @@ fn Model.add_road(edit self, edit rng: random.Rng, road: Size, gaps: [Int], may_
     count = max([0, 1, 1, 2][rng.below(4)], if post == 0 or post == last { 1 } else { 0 })
     while marks.size < count {
       name: Text = match rng.below(9) {
-        0 if may_loop => one_of(edit rng, known)
+        draw if draw < loop_odds => one_of(edit rng, known)
         1 => "place-{road}-{used.size}"
         2..=4 => "creek-{rng.below(3)}"
         else => "property-{rng.below(10)}-{road}-{used.size}"  // so that they aren't in order
