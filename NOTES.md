@@ -1,12 +1,7 @@
 # Notes
 
 ## Open questions about the spec
-- **Is "the most stranded properties" the same ranking as "per day of work"?** The desk has one ranking, by properties per day. A tie goes to the repair that reconnects more, and the repair that reconnects everyone in a cut-off district is ranked along with the quick ones.
-- **Does each repair have to be the best of all possible sets of stretches?** Where roads form a loop, the desk doesn't try every set, since that would be too slow on a large map. It can then miss a quicker repair, or list a stretch that isn't needed. On any map, plain `next` may list the best repair from where one class is stopped, though the other has a quicker way to those gates from further back. What it says a repair reconnects is still right. The alternative is to try every set in districts with only a few closures.
-- **Should repairs be ranked by exact work?** They're chosen by exact work, but ranked by the days that are shown, which are rounded to a hundredth. So one that was passed over might have shown a better rate, mostly where jobs take minutes. Ranking by exact work would instead put some shown rates out of order.
-- **Are there more vehicle classes?** There are the two that the spec names. Neither can go everywhere that the other can, since a hauler can ford water that stops a light truck.
-- **Where do days of work come from?** From the operator's estimate, or else from a usual pace for each condition. The paces are guesses, which the council should check.
-- **Who may report?** The spec has no sign-in, so anyone who can reach the port may.
+None.
 
 ## Rules that must always hold
 1. Every point on a road has exactly one current condition.
@@ -17,6 +12,7 @@
 6. A report that was read back is never lost, and one that was refused changes nothing.
 7. Only `open`, `repaired` or `set` ever lets a vehicle through a metre that stopped it, and a class that a report stops is stopped on every metre of it.
 8. A plain damage report with no `days` never lowers the work on any metre.
+9. Every stretch in a listed repair is needed to reconnect the properties that it names.
 
 ## Other rules
 - A road is open until someone reports otherwise, and a condition never expires.
@@ -26,7 +22,9 @@
 - An estimate is spread evenly along its stretch, with each metre's share rounded up to a billionth of a day. Neighbouring stretches are joined if they have the same condition and the same work per metre.
 - Days are shown and ranked to the nearest hundredth, and nothing takes less than 0.01. Driving to the site isn't counted.
 - A listed repair opens its stretches to all vehicles. Of two that reconnect the same properties, only the quicker is listed.
+- Where a repair could do without either of two stretches, but not both, the piece of road between gates or junctions that has more work is left out.
 - A refused `road` leaves no road selected. So does `roads` with a word after it, which may have been meant as `road`.
+- `set` with no condition after it is a usage error, and leaves the road selected.
 - Capitals don't matter, and a blank line gets no reply.
 - The desk hangs up after a line that doesn't begin with a command, one over 512 bytes, a report that it couldn't save, or an hour of silence.
 - A line counts only once its line ending has arrived. If the caller drops out before that, it changes nothing, and if it takes five minutes, the desk hangs up.

@@ -73,7 +73,9 @@ A plain damage report settles each metre's work by the first of these that fits:
 - If its condition doesn't change, its work doesn't either.
 - Otherwise it gets the greater of the work that it had and its new condition's usual pace.
 
-For each spot where a vehicle from town is stopped, `next` weighs the repair that reconnects the most per day from there. For each cut-off district, it also weighs one that reconnects everyone in it, perhaps by several ways in, and the part of that with the best rate. Any of them may take in several stretches and side roads. Each is judged against the roads as they are now, so ask again once one is done. Plain `next` clears each piece of road for whichever classes make the least work. Where roads form a loop, the desk doesn't try every route, so it can miss a quicker repair or list a stretch that isn't needed. It chooses by exact work and ranks by rounded days, so after rounding, one that it passed over might have shown a better rate.
+For each spot where a vehicle from town is stopped, `next` weighs the repair that reconnects the most per day from there. For each cut-off district, it also weighs one that reconnects everyone in it, perhaps by several ways in, and the part of that with the best rate. Any of them may take in several stretches and side roads. Each is judged against the roads as they are now, so ask again once one is done. Plain `next` clears each piece of road for whichever classes make the least work. Where roads form a loop, the desk doesn't try every route, so it can miss a quicker repair. It chooses by exact work and ranks by rounded days, so after rounding, one that it passed over might have shown a better rate.
+
+On any map, a listed repair needs each of its stretches, cut at gates and junctions: without it, one of the repair's properties would stay stranded. Needless stretches are taken out before the repairs are ranked. If a district has more than ten repairs for one class, that's only done to the ten that were best beforehand, and the rest are passed over.
 
 ## The map
 See example.map. `road NAME` begins a road, and each `KM KIND NAME` below it is a mark, in order from km 0 to the far end. The kinds are `town` (there's one), `place`, `property` (its gate) and `creek`. Roads meet wherever they share a mark that isn't a creek. A name is 1 to 40 letters, digits and hyphens, and `#` begins a comment.
@@ -87,7 +89,7 @@ The proofs start from a request and a map that have been read, and stop before a
 - **Refusals.** A report that the desk refuses changes nothing. It never refuses a well-measured one while there's room for three more stretches, though the store may still fail to save it, and no report takes it past 10,000. Filling the last two places is only tested.
 - **Saved roads.** No change alters the ends or the length of a damaged road, or leaves a fully open one on record.
 - **Access.** A class has access to a property exactly when it can drive every metre of some trip from town, changing roads only at a shared mark that isn't a creek. That the list has each of the map's properties, in order of name, is only tested.
-- **What a repair does.** Opening the stretches of a listed repair reconnects exactly the properties that it names, for exactly the vehicles that it says. Its days of work are only tested.
+- **What a repair does.** Opening the stretches of a listed repair reconnects exactly the properties that it names, for exactly the vehicles that it says. Its days of work, and that it needs every stretch, are only tested.
 - **Ranking.** No repair is listed above one with more properties per day, or with more properties at the same rate. One that was weighed is left out only if one as quick for the same properties is listed, or ten as good are. Which repairs get weighed, and that any are, is only tested.
 
 ## What's checked as it runs
@@ -99,6 +101,7 @@ The proofs start from a request and a map that have been read, and stop before a
 - On small random shires, against a plain model: each readback word for word, the access list, and the days and wording of each repair. Every stranded property is in some repair, unless ten are listed. The shires have loops, marks at the same distance and roads that end at creeks, and the reports are in metres from any mark.
 - On those shires, against every set of damaged stretches. If the map has no loop, the first repair ranks as high as the set with the most properties for its work, no repair has a stretch that it could be quicker without, and no set does a repair's job in fewer days, unless in plain `next` another repair takes in all of its properties or ten are listed. If it has loops but none is cut off, only the first repair is compared: with every set, or for plain `next` where stranded roads fork, with the best set for each class.
 - On those shires, for one class: reconnecting a whole district takes no more work than chaining its properties together by their shortest routes, which is always under twice the least.
+- On shires with many loops, for all three forms of `next`: leaving any one stretch out of a listed repair leaves one of its properties stranded.
 - A report that was read back survives a crash, a power cut or a bad disk, and operators who report at once are taken in turn.
 - Half a line changes nothing, and the desk hangs up after an hour of silence.
 - Reading the map and the commands, the table of who gets through each condition, that `access` and `next` are given the latest reports, the wording of other replies, and the desk at its limits (test/largest.py).

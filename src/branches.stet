@@ -27,22 +27,24 @@ fn Outlook.is_frontier(self, link: Link) -> Bool { @is_reached(link.a) != @is_re
 // trunk has none, since it starts from a place that's reached.
 data Branch { leg: Size, place: Size, parent: Size? }
 
-// Returns each repair that's worth weighing, as the vehicles to clear each of the shire's legs for.
-pub fn choices(network: Network, outlook: Outlook) -> List<List<Condition>> {
-  var found = List<List<Condition>>()
-  for trunks in districts(network, outlook) {
-    for trunk in trunks {
-      tree = cheapest_routes(network, outlook, trunk)
-      best = clearing.best_rate(steps(network, outlook, tree), open_only_to(outlook.vehicle))
-      found.push(by_leg(network, tree, best))
-    }
+// Returns the repairs that are worth weighing in each district, as the vehicles to clear each of
+// the shire's legs for.
+pub fn choices(network: Network, outlook: Outlook) -> List<List<List<Condition>>> {
+  districts(network, outlook).map(trunks => choices_from(network, outlook, trunks))
+}
 
-    shared = shared_routes(network, outlook, trunks)
-    shared_steps = steps(network, outlook, shared)
-    found.push(by_leg(network, shared, clearing.best_rate(shared_steps, :closed)))
-    found.push(by_leg(network, shared, clearing.everyone(shared_steps)))
+fn choices_from(network: Network, outlook: Outlook, trunks: [Branch]) -> List<List<Condition>> {
+  var found = List<List<Condition>>()
+  for trunk in trunks {
+    tree = cheapest_routes(network, outlook, trunk)
+    best = clearing.best_rate(steps(network, outlook, tree), open_only_to(outlook.vehicle))
+    found.push(by_leg(network, tree, best))
   }
 
+  shared = shared_routes(network, outlook, trunks)
+  shared_steps = steps(network, outlook, shared)
+  found.push(by_leg(network, shared, clearing.best_rate(shared_steps, :closed)))
+  found.push(by_leg(network, shared, clearing.everyone(shared_steps)))
   found.dedup()
   found
 }

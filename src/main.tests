@@ -455,24 +455,28 @@ test "each side road is repaired for the class that needs less work on it" {
   })
 }
 
+// Beyond alpha, haulers can get to bravo, and light trucks can get round to charlie.
+const back_road_map = """
+  road main
+  0 town mulga
+  10 property alpha
+  20 property bravo
+  30 property charlie
+  road back
+  0 property alpha
+  10 property charlie
+  """
+
+const back_road_damage: [(Str, Str)] = [
+  ("main", "closed 1 to 2 from mulga days 2"),
+  ("main", "hauler-only 11 to 12 from mulga days 8"),
+  ("main", "closed 21 to 22 from mulga days 1"),
+  ("back", "light-only 1 to 2 from alpha days 7"),
+]
+
 test "a closure isn't repaired if the other class can come round from behind it" {
-  map = """
-    road main
-    0 town mulga
-    10 property alpha
-    20 property bravo
-    30 property charlie
-    road back
-    0 property alpha
-    10 property charlie
-    """
-  with_map(map, () => {
-    expect next_after([
-      ("main", "closed 1 to 2 from mulga days 2"),
-      ("main", "hauler-only 11 to 12 from mulga days 8"),
-      ("main", "closed 21 to 22 from mulga days 1"),
-      ("back", "light-only 1 to 2 from alpha days 7"),
-    ]) == """
+  with_map(back_road_map, () => {
+    expect next_after(back_road_damage) == """
       repair 1: 3 properties in 2 days, 1.5 a day
         fix main 1 to 2 from mulga (28 to 29 from charlie)
         reconnects alpha: all vehicles
@@ -480,6 +484,20 @@ test "a closure isn't repaired if the other class can come round from behind it"
         reconnects charlie: light trucks only
       OK 3 of 3 properties stranded
       """
+  })
+}
+
+test "a repair is ranked without its needless fix, among any number of other repairs or ways in" {
+  lanes = List.filled_by(12, i => "lane-{i}")
+  (is_way_in, days) = each((false, "0.8"), (true, "9"))
+  map = lanes.map(lane => {
+    "\nroad {lane}\n0 town mulga\n1 property {if is_way_in { "alpha" } else { lane }}"
+  })
+
+  with_map(back_road_map + map.join(""), () => {
+    report = "closed all days {days}"
+    _ = next_after(lanes.map(lane => (lane[..], report[..])))
+    expect next_after(back_road_damage).starts_with("repair 1: 3 properties in 2 days, ")
   })
 }
 

@@ -2,7 +2,7 @@
 import ./conditions { Condition }
 import ./work { Days }
 
-const max_listed = 10
+pub const max_listed = 10
 
 // `plan` has the vehicles to clear each leg for, by opening whatever stops them. The properties are
 // positions in the shire's list.

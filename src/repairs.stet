@@ -7,6 +7,7 @@ import ./conditions { allows, open_only_to, stops_any, Condition, Surface, Vehic
 import ./ranking { Job, Ranking }
 import ./shire { Shire }
 import ./stretches { has, Span, Stretch, Survey }
+import ./trimming { Trimmer }
 import ./work { Days, Work }
 
 // Which properties count as stranded: those that no vehicle can reach, or that this one can't.
@@ -188,7 +189,20 @@ fn Situation.offer_jobs(self, vehicle: Vehicle, edit best: Ranking) {
   claim every job in best.offered { @properties_for(job.plan) == job.properties }
 
   outlook = @outlook(vehicle)
-  for plan in branches.choices(@map.network, outlook) { best.offer(@job(plan, outlook)) }
+  var trimmer = Trimmer(@map.network, outlook)
+  for plans in branches.choices(@map.network, outlook) {
+    for plan in @shortlist(plans, outlook) { best.offer(@job(trimmer.trim(plan), outlook)) }
+  }
+}
+
+// A district may have thousands of large plans, which would take too long to trim. So this keeps
+// only as many as could be listed. Trimming loses no property and adds no work, so they'll still
+// rank above the rest.
+fn Situation.shortlist(self, plans: [List<Condition>], outlook: Outlook) -> List<List<Condition>> {
+  if plans.size <= ranking.max_listed { return plans }
+  var best = Ranking()
+  for plan in plans { best.offer(@job(plan, outlook)) }
+  best.jobs.map(job => job.plan)
 }
 
 fn Situation.job(self, plan: [Condition], outlook: Outlook) -> Job {
