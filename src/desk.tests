@@ -119,7 +119,9 @@ test "whatever the loops, a listed repair can't do without any of its stretches"
     for _ in 0..10 {
       for _ in 0..8 { trial.rain(max_cells: 1) }
       for goal in [Goal.any_vehicle, :only(:light), :only(:hauler)] {
-        for repair in trial.advice(goal).repairs {
+        advice = trial.advice(goal)
+        check_repairs(trial.model, advice, goal)
+        for repair in advice.repairs {
           cells = cells_of(trial.model, repair)
           for left_out in cells {
             stranded = trial.model.stranded(goal, cells.filter(cell => cell != left_out))

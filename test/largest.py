@@ -100,5 +100,44 @@ def most_choices():
         ]
 
 
+def most_needless_fixes():
+    """1,000 closed roads lead to 600 loops, and no loop's closure has to be repaired."""
+    lines, reports = [], []
+    for loop in range(600):
+        lines += [f"road m{loop}", "0 property hub", f"1 property b{loop}", f"2 property c{loop}"]
+        lines += [f"road s{loop}", "0 property hub", f"1 property c{loop}"]
+        reports += [f"road m{loop}", "hauler-only 0 to 1 from hub days 8", "closed 1 to 2 from hub"]
+        reports += [f"road s{loop}", "light-only all days 7"]
+    for road in range(1000):
+        lines += [f"road r{road}", "0 town town", f"{2000 - road} property hub"]
+        reports += [f"road r{road}", "closed all"]
+
+    with desk("needless", lines):
+        operator = Operator()
+        for report in reports:
+            operator.ask(report)
+
+        ranking = operator.timed("next")
+        assert ranking[0] == "repair 1: 1201 properties in 1001 days, 1.2 a day"
+        assert [line.split()[1] for line in ranking if line.startswith("  fix ")] == ["r999"]
+
+
+def longest_readback():
+    """One report covers all 10,000 stretches, between marks with the longest names."""
+    town, gate = "t" * 40, "g" * 40
+    with desk("readback", ["road long", f"0 town {town}", f"2000 property {gate}"]):
+        operator = Operator()
+        operator.ask("road long")
+        for i in range(5000):
+            operator.ask(f"closed {i * 4 / 10} to {(i * 4 + 1) / 10} from {town}", "OK saved")
+
+        words = [line.split()[0] for line in operator.timed("light-only all", "OK saved")]
+        assert words == ["changed"] * 5000 + ["kept"] * 5000 + ["now"] * 10000 + ["OK"]
+        assert operator.timed("next")[0] == "repair 1: 1 property in 500 days, 0.002 a day"
+        operator.timed("set hauler-only all", "OK saved")
+
+
 most_stretches()
 most_choices()
+most_needless_fixes()
+longest_readback()
