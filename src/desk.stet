@@ -1,18 +1,27 @@
 // Carries out requests and returns their replies. Nothing here waits.
 import ./conditions { allows, Condition, Surface, Update, Vehicle }
-import ./protocol { Report }
+import ./protocol { Extent, Report }
 import ./refusal { Refusal }
 import ./replies
 import ./roads { Road }
+import ./schedule
 import ./shire { Shire }
 import ./state { one_surface_at_most, State }
 import ./stretches { Span }
+import ./units { Name }
 
 // Whether this is the stretch that the operator meant.
-spec fn is_meant(span: Span, road: Road, report: Report) -> Bool {
-  match report.extent {
+spec fn is_meant(span: Span, road: Road, extent: Extent) -> Bool {
+  match extent {
     :whole_road => span.from == 0 and span.to == road.length()
     :measured(measurement) => road.is_measured_as(span, measurement)
+  }
+}
+
+fn locate(road: Road, extent: Extent) -> Span fails Refusal {
+  match extent {
+    :whole_road => Span { from: 0, to: road.length() }
+    :measured(measurement) => road.locate(measurement)
   }
 }
 
@@ -21,7 +30,7 @@ pub fn report(edit state: State, map: Shire, road: Road, report: Report) -> Text
   // `open`, `repaired` or `set`, it did before.
   claim every span: Span, metre: Int, was: Surface, now: Surface, vehicle: Vehicle {
     if succeeds
-        and is_meant(span, road, report)
+        and is_meant(span, road, report.extent)
         and span.covers(metre)
         and (old state).has(road, metre, was)
         and state.has(road, metre, now) {
@@ -35,7 +44,7 @@ pub fn report(edit state: State, map: Shire, road: Road, report: Report) -> Text
 
   // The rest of that road stays as it was, and so does every other road.
   claim every span: Span, metre: Int, surface: Surface {
-    if is_meant(span, road, report) and not span.covers(metre) {
+    if is_meant(span, road, report.extent) and not span.covers(metre) {
       state.has(road, metre, surface) == (old state).has(road, metre, surface)
     }
   }
@@ -44,11 +53,13 @@ pub fn report(edit state: State, map: Shire, road: Road, report: Report) -> Text
 
   // A report is refused if it means no stretch, and otherwise only if the desk is all but full.
   claim if succeeds {
-    any span: Span { is_meant(span, road, report) }
+    any span: Span { is_meant(span, road, report.extent) }
   }
 
   claim every span: Span {
-    if is_meant(span, road, report) and (old state).stretch_count() + 3 <= 10_000 { succeeds }
+    if is_meant(span, road, report.extent) and (old state).stretch_count() + 3 <= 10_000 {
+      succeeds
+    }
   }
 
   claim state.stretch_count() <= max(10_000, (old state).stretch_count())
@@ -63,7 +74,7 @@ pub fn report(edit state: State, map: Shire, road: Road, report: Report) -> Text
         and allows(now.condition, vehicle) {
       (report.is_set or report.condition is :open)
         and allows(report.condition, vehicle)
-        and any span: Span { is_meant(span, road, report) and span.covers(metre) }
+        and any span: Span { is_meant(span, road, report.extent) and span.covers(metre) }
     }
   } by {
     one_surface_at_most(old state, road, metre)
@@ -83,11 +94,7 @@ pub fn report(edit state: State, map: Shire, road: Road, report: Report) -> Text
     one_surface_at_most(old state, road, metre)
   }
 
-  span = match report.extent {
-    :whole_road => Span { from: 0, to: road.length() }
-    :measured(measurement) => road.locate(measurement)
-  }
-
+  span = locate(road, report.extent)
   update = Update {
     reported: conditions.reported_surface(report.condition, report.estimate, span.length()),
     has_estimate: report.estimate is not none,
@@ -104,6 +111,17 @@ pub fn report(edit state: State, map: Shire, road: Road, report: Report) -> Text
     } else {
       "OK saved for {road.name}"
     }
+}
+
+pub fn take_stretch(edit state: State, map: Shire, road: Road, extent: Extent, grader: Name) -> Text
+    fails Refusal {
+  spans = state.survey(road).damage_in(locate(road, extent))
+  if spans.is_empty() { fail Refusal.no_damage }
+  job = state.book(Map.of_pairs([(road.name, spans)]), grader)
+  booked = schedule.of(state.surveys(map), state.bookings_by_road(map))
+      .first_where(each => each.job == job)
+    else panic("a new job has some metres")
+  replies.job_details(map, booked) + "OK booked job {job.number}"
 }
 
 pub fn list_access(state: State, map: Shire) -> Text {

@@ -823,3 +823,93 @@ test "a shutdown doesn't wait for an idle operator" {
     expect checkpoint().at - since.at < 1000
   })
 }
+
+// ## Jobs
+
+// Selects a road on ann's call, and sends a line for it.
+fn send_on(road: Str, line: Str) -> Text {
+  _ = send("ann", "road {road}")
+  send("ann", line)
+}
+
+// Strands six of the example's seven properties.
+fn flood_the_shire() {
+  _ = next_after([
+    ("stock-route", "closed 10 to 12 from mulga days 5"),
+    ("stock-route", "closed 60 to 90 from mulga"),
+    ("river", "closed 31 to 33 from mulga days 4"),
+    ("tank", "closed 10 to 14 from tank-turnoff"),
+    ("boundary", "closed 20 to 21 from four-ways"),
+  ])
+}
+
+test "`take` books just the damage in a stretch, and joins damage that touches" {
+  with_server(() => {
+    flood_the_shire()
+    _ = send_on("stock-route", "light-only 12 to 16 from mulga")
+    (damage, access) = (damage_on("ann", "stock-route"), send("ann", "access"))
+    expect send("ann", "take -21 to 40 from sandy-creek toward mulga for Ann") == """
+      job 1 for ann: 7 days left, due in 7 days
+        fix stock-route 10 to 16 from mulga (94 to 100 from four-ways)
+        fix stock-route 60 to 61 from mulga (49 to 50 from four-ways)
+      OK booked job 1
+      """
+    expect damage_on("ann", "stock-route") == damage and send("ann", "access") == access
+  })
+}
+
+test "a job is due after its own grader's earlier jobs, whose work is summed and then rounded" {
+  with_server(() => {
+    _ = send_on("tank", "closed all")
+    for (line, heading) in [
+      ("0 to 0.014 from glenroy for ann", "job 1 for ann: 0.01 days left, due in 0.01 days"),
+      ("0.014 to 1.014 from glenroy for bob", "job 2 for bob: 1 day left, due in 1 day"),
+      ("2 to 2.014 from glenroy for ann", "job 3 for ann: 0.01 days left, due in 0.03 days"),
+    ] {
+      expect send("ann", "take {line}").lines()[0] == heading
+    }
+  })
+}
+
+test "a refused `take` is told why, uses no job number, and leaves the call open" {
+  with_server(() => {
+    expect send("bob", "take all for bob").starts_with("ERR no-road ")
+    flood_the_shire()
+    _ = send_on("river", "take 32 to 33 from mulga for ann")
+    for (line, code) in [
+      ("take", "usage"),
+      ("take all", "usage"),
+      ("take all for", "usage"),
+      ("take for bob", "usage"),
+      ("take all for bob smith", "usage"),
+      ("take all days 2 for bob", "usage"),
+      ("take all for b*b", "bad-name"),
+      ("take 1 to two from mulga for bob", "bad-distance"),
+      ("take 1 to 2 from gidgee-creek for bob", "unknown-mark"),
+      ("take 1 to 2 from sandy-creek for bob", "which-way"),
+      ("take 31 to 31 from mulga for bob", "no-length"),
+      ("take 31 to 80.001 from mulga for bob", "off-road"),
+      ("take 33 to 40 from mulga for bob", "no-damage"),
+      ("take 46 to 47.25 from four-ways for bob", "taken"),
+      ("take 31 to 32.001 from mulga for bob", "taken"),
+      ("take all for ann", "taken"),
+    ] {
+      expect send("ann", line).starts_with("ERR {code} ")
+    }
+
+    expect send("ann", "take 31 to 32 from mulga for bob").ends_with("OK booked job 2")
+  })
+}
+
+test "of graders who book overlapping stretches at once, just one gets a job" {
+  with_server(() => {
+    _ = send_on("river", "closed all")
+    for i in 0..3 { _ = send("grader-{i}", "road river") }
+    answers = simulate(
+      only: [],
+      () => tasks.map_index(3, i => send("grader-{i}", "take {i} to {i + 3} from mulga for g{i}")),
+    )
+    expect answers.count(answer => answer.ends_with("OK booked job 1")) == 1
+    expect answers.count(answer => answer.starts_with("ERR taken ")) == 2
+  })
+}

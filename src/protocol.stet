@@ -11,16 +11,20 @@ pub type Request =
   | select(road: Text)
   | unclear_road
   | report(Report)
+  | take_stretch(extent: Extent, grader: Name)
   | access
   | next(Goal)
   | help
   | quit
+
+pub spec fn Request.is_change(self) -> Bool { self is :report(_) | :take_stretch(_, _) }
 
 pub type Extent = whole_road | measured(Measurement)
 
 pub data Report { is_set: Bool, condition: Condition, extent: Extent, estimate: Estimate? }
 
 const report_form = "CONDITION KM to KM from MARK [toward MARK] [days N]"
+const take_form = "take KM to KM from MARK [toward MARK] for NAME, or take all for NAME"
 
 pub fn parse(line: [u8]) -> Request fails Refusal {
   text = line.utf8_lossy().lower_ascii()
@@ -29,6 +33,7 @@ pub fn parse(line: [u8]) -> Request fails Refusal {
     // Even a garbled name is passed on, since it has to end the choice of the road before.
     ["road", ..] => :select(words[1..].join(" "))
     ["roads", _, ..] => :unclear_road
+    ["take", ..] => parse_take(words[1..])
     ["access"] => :access
     ["next"] => :next(:any_vehicle)
     ["next", word] if Vehicle.from_name(word) is some(vehicle) => :next(:only(vehicle))
@@ -53,12 +58,17 @@ fn parse_condition(word: Str) -> Condition? {
 
 fn parse_report(condition: Condition, words: [Str]) -> Report {
   if words.last_items(2) is not ["days", _] {
-    return Report { is_set: false, condition, extent: parse_extent(words), estimate: none }
+    return Report {
+      is_set: false,
+      condition,
+      extent: parse_extent(words, report_form),
+      estimate: none,
+    }
   }
 
   // This might mean the work that was done or the work that's left, so the desk doesn't guess.
   if condition is :open { fail Refusal.open_with_days }
-  extent = parse_extent(words[..words.size - 2])
+  extent = parse_extent(words[..words.size - 2], report_form)
   Report { is_set: false, condition, extent, estimate: parse_estimate(words[words.size - 1]) }
 }
 
@@ -67,13 +77,18 @@ fn parse_estimate(word: Str) -> Estimate {
   Estimate.of(days) else fail Refusal.bad_days
 }
 
-fn parse_extent(words: [Str]) -> Extent {
+fn parse_take(words: [Str]) -> Request {
+  ["for", grader] = words.last_items(2) else fail Refusal.usage(take_form)
+  :take_stretch(parse_extent(words[..words.size - 2], take_form), parse_name(grader))
+}
+
+fn parse_extent(words: [Str], form: Str) -> Extent {
   match words {
     ["all"] => :whole_road
     [first, "to", second, "from", from] => :measured(parse_measurement(first, second, from, none))
     [first, "to", second, "from", from, "toward" | "towards", toward] =>
       :measured(parse_measurement(first, second, from, parse_name(toward)))
-    else => fail Refusal.usage(report_form)
+    else => fail Refusal.usage(form)
   }
 }
 

@@ -15,6 +15,8 @@ pub type Refusal =
   | which_way(from: Name)
   | no_length
   | off_road
+  | no_damage
+  | taken
   | full
   | busy
 
@@ -36,6 +38,8 @@ pub fn Refusal.message(self) -> Text {
       "which-way Say which way from {from}, with `toward` and a mark on that side."
     :no_length => "no-length The two distances are the same."
     :off_road => "off-road That runs past the end of the road."
+    :no_damage => "no-damage There's nothing to repair there."
+    :taken => "taken Some of that is already booked. Send `jobs` to see who has it."
     :busy => "busy The desk is busy. Try again soon."
     :full => "full The desk can't hold more stretches. Report a longer one, which joins some."
   }

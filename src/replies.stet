@@ -1,7 +1,8 @@
 // The wording of replies. Each has any number of lines of detail, and then one that begins with OK.
 import ./conditions { Condition, Update }
-import ./repairs { Advice, Goal, Repair }
+import ./repairs { Advice, Goal, Repair, Site }
 import ./roads { Road }
+import ./schedule { ScheduledJob }
 import ./shire { Shire }
 import ./stretches { Span, Stretch, Survey }
 import ./units { km }
@@ -18,6 +19,9 @@ pub const help = """
   set CONDITION ...        replace what's on record there, as after a partial repair
   access                   list who can get to town
   next [light|hauler]      rank the repairs that could start now
+  take KM to KM from MARK [toward MARK] for NAME
+                           book the damage in a stretch of the selected road for a grader
+  take all for NAME        book all of its damage
   quit                     hang up
   A CONDITION is closed, light-only, hauler-only, or open (or repaired).
   OK For example: closed 2 to 3.5 from sandy-creek toward mulga days 2
@@ -93,17 +97,29 @@ pub fn repair_list(map: Shire, advice: Advice, goal: Goal) -> Text {
   var reply = ""
   for i, repair in advice.repairs {
     reply.add("repair {i + 1}: {benefit(repair)}\n")
-    for site in repair.sites {
-      road = map.roads[site.road]
-      reply.add("  fix {road.name} {from_both_ends(road, site.span)}\n")
-    }
-
+    reply.add(fix_lines(map, repair.sites))
     for each in repair.reconnected {
       reply.add("  reconnects {map.properties[each.property].name}: {access_word(each.access)}\n")
     }
   }
 
   reply + stranded_total(map, advice.stranded_count, goal)
+}
+
+pub fn job_details(map: Shire, scheduled: ScheduledJob) -> Text {
+  "job {scheduled.job.number} for {scheduled.job.grader}: "
+    + "{in_days(work.days(scheduled.work))} left, due in {in_days(scheduled.due)}\n"
+    + fix_lines(map, scheduled.sites)
+}
+
+fn fix_lines(map: Shire, sites: [Site]) -> Text {
+  var lines = ""
+  for site in sites {
+    road = map.roads[site.road]
+    lines.add("  fix {road.name} {from_both_ends(road, site.span)}\n")
+  }
+
+  lines
 }
 
 type PerDay = Decimal(3)

@@ -1,6 +1,7 @@
-// The saved data, which is the condition of each road.
+// The saved data, which is the condition of each road and the jobs that are booked on it.
 import server/saved_state
 import server/store
+import ./bookings { Bookings, Job }
 import ./conditions { Surface, Update }
 import ./refusal { Refusal }
 import ./roads { Road }
@@ -18,8 +19,13 @@ fn DamagedRoad.fits(self, road: Road) -> Bool {
   @start == road.start().name and @end == road.end().name and @survey.length == road.length()
 }
 
-// A road that has no row is open from end to end.
-pub type State { damaged: store.Table<Name, DamagedRoad> = store.Table() }
+// A road that has no row is open from end to end, or has nothing booked. Only damaged metres are
+// booked, so a map that fits the damage fits the bookings too.
+pub type State {
+  damaged: store.Table<Name, DamagedRoad> = store.Table(),
+  booked: store.Table<Name, Bookings> = store.Table(),
+  last_job: Int = 0,
+}
 
 pub State is store.Tables
 
@@ -124,6 +130,25 @@ pub fn State.record(edit self, road: Road, span: Span, update: Update, limit: Si
   saved_count = @damaged.all().to_list().sum(row => row.1.survey.stretches.size)
   if saved_count + survey.stretches.size - replaced_count > limit { fail Refusal.full }
   @damaged.put(road.name, DamagedRoad { start: road.start().name, end: road.end().name, survey })
+}
+
+pub fn State.bookings(self, road: Name) -> Bookings { @booked.get(road) else Bookings() }
+
+pub fn State.bookings_by_road(self, map: Shire) -> List<Bookings> {
+  map.roads.map(road => @bookings(road.name))
+}
+
+// Makes one job of these damaged spans, which are listed by road.
+pub fn State.book(edit self, spans: Map<Name, List<Span>>, grader: Name) -> Job fails Refusal {
+  job = Job { number: @last_job + 1, grader }
+  var rows = Map<Name, Bookings>()
+  for road, on_road in spans {
+    rows[road] = @bookings(road).plus(on_road, job) else fail Refusal.taken
+  }
+
+  for road, bookings in rows { @booked.put(road, bookings) }
+  @last_job = job.number
+  job
 }
 
 // Finds a damaged road that the map has since dropped, renamed, turned around or remeasured. With

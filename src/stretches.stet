@@ -121,6 +121,25 @@ pub fn Survey.between(self, from: Metres, to: Metres) -> List<Stretch> {
   pieces
 }
 
+pub fn Survey.work_in(self, span: Span) -> Work {
+  @between(span.from, span.to).sum(piece => piece.work())
+}
+
+// The damaged parts of a span, in order. Those that touch are joined, whatever their conditions.
+pub fn Survey.damage_in(self, span: Span) -> List<Span> {
+  var spans = List<Span>()
+  for piece in @between(span.from, span.to) {
+    if not piece.is_damaged() { continue }
+    if spans.last() is some(last) and last.to == piece.span.from {
+      spans[spans.size - 1] = Span { from: last.from, to: piece.span.to }
+    } else {
+      spans.push(piece.span)
+    }
+  }
+
+  spans
+}
+
 proof fn in_order(stretches: [Stretch], end: Int) {
   require runs_to(stretches, end)
 

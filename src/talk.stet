@@ -1,5 +1,5 @@
-// Handles one connection: it reads each line, carries it out, and sends the reply. A report is
-// read back only once it's on disk.
+// Handles one connection: it reads each line, carries it out, and sends the reply. A change is
+// confirmed only once it's on disk.
 import cores
 import error
 import net
@@ -14,6 +14,7 @@ import ./replies
 import ./shire { Shire }
 import ./state { database }
 import ./units { Name }
+import ./roads { Road }
 
 const max_line_size = 512
 
@@ -43,7 +44,7 @@ pub fn handle_connection(edit connection: listener.Connection, map: Shire) {
         Refusal(:not_a_command) => return connection.send("ERR {Refusal.not_a_command.message()}\n")
         Refusal(refusal) => "ERR {refusal.message()}"
         error.Error(failure) => {
-          Log.line("can't save a report: {failure}")
+          Log.line("can't save a change: {failure}")
           return connection.send("ERR down That may not have been saved. Call back and check.\n")
         }
       }
@@ -54,14 +55,19 @@ pub fn handle_connection(edit connection: listener.Connection, map: Shire) {
 }
 
 fn Call.respond(edit self, request: Request, map: Shire) -> Text {
-  // Only a report edits the saved data. It's passed on as it came, for the road that's selected.
-  claim if request is not :report(_) { saved_state.Database.change never called }
+  // Only these requests edit the saved data, and they get their `OK` only once the store has said
+  // that it's on disk.
+  claim if not request.is_change() { saved_state.Database.change never called }
+  claim if succeeds and request.is_change() { saved_state.Database.change returned _ }
+
+  // Each is passed on as it came, for the road that's selected.
   claim before desk.report(_, _, road, report) {
     request == :report(report) and old @road == road.name
   }
 
-  // A report is only read back once the store has said that it's on disk.
-  claim if succeeds and request is :report(_) { saved_state.Database.change returned _ }
+  claim before desk.take_stretch(_, _, road, extent, grader) {
+    request == :take_stretch(extent, grader) and old @road == road.name
+  }
 
   // Only a try at `road` changes the selection, and it never leaves another road selected.
   claim if request is :select(name) {
@@ -86,9 +92,14 @@ fn Call.respond(edit self, request: Request, map: Shire) -> Text {
       fail Refusal.unclear_road
     }
     :report(report) => {
-      name = @road else fail Refusal.no_road
-      road = map.road(name) else panic("a selected road is on the map")
+      road = @selected_road(map)
       database.change(rules.no_caller(), (state, _) => desk.report(edit state, map, road, report))
+    }
+    :take_stretch(extent, grader) => {
+      road = @selected_road(map)
+      database.change(rules.no_caller(), (state, _) => {
+        desk.take_stretch(edit state, map, road, extent, grader)
+      })
     }
     :access => desk.list_access(database.state(), map)
     :next(goal) => {
@@ -103,6 +114,11 @@ fn Call.respond(edit self, request: Request, map: Shire) -> Text {
       "OK Hooroo."
     }
   }
+}
+
+fn Call.selected_road(self, map: Shire) -> read Road fails Refusal {
+  name = @road else fail Refusal.no_road
+  map.road(name) else panic("a selected road is on the map")
 }
 
 pub fn send_goodbye(socket: net.Conn, reason: listener.EndReason) {
