@@ -1,12 +1,19 @@
 // Which metres of one road are booked, and for which jobs.
 import server/store
-import ./stretches { Span }
-import ./units { Name }
+import ./conditions { Update }
+import ./stretches { Span, Survey }
+import ./units { Metres, Name }
 
 pub data Job { number: Int, grader: Name }
 
 // Each booking is one `fix` line. A job is nothing but its bookings, so it's gone once they are.
 pub data Booking { span: Span, job: Job }
+
+// The part of a booking that lies between two distances.
+fn Booking.between(self, from: Metres, to: Metres) -> Booking? {
+  (start, end) = (max(@span.from, from), min(@span.to, to))
+  if start < end { Booking { ..self, span: Span { from: start, to: end } } } else { none }
+}
 
 pub type Bookings { pub readonly list: List<Booking> = [] }
   // They're in order along the road, and don't overlap.
@@ -31,4 +38,26 @@ pub fn Bookings.plus(self, spans: [Span], job: Job) -> Bookings? {
   }
 
   Bookings { list }
+}
+
+// Takes a span's metres out of whichever jobs have them.
+pub fn Bookings.release(edit self, span: Span) {
+  var list = List<Booking>()
+  for booking in @list {
+    if booking.between(0, span.from) is some(part) { list.push(part) }
+    if booking.between(span.to, units.max_road_length) is some(part) { list.push(part) }
+  }
+
+  @list = list
+}
+
+// The jobs with a metre that a report would change, given the road as it was.
+pub fn Bookings.changed_by(self, span: Span, update: Update, before: Survey) -> Set<Job> {
+  var jobs = Set<Job>()
+  for booking in @overlapping(span) {
+    pieces = before.between(max(span.from, booking.span.from), min(span.to, booking.span.to))
+    if pieces.any(piece => piece.updated(update) != piece) { _ = jobs.add(booking.job) }
+  }
+
+  jobs
 }

@@ -69,6 +69,8 @@ pub fn reported_surface(condition: Condition, estimate: Estimate?, length: Metre
 // it.
 pub data Update { reported: Surface, has_estimate: Bool, replaces: Bool }
 
+pub fn Update.opens(self) -> Bool { @replaces and @reported.condition is :open }
+
 pub fn Update.applied_to(self, was: Surface) -> Surface {
   if @replaces { return @reported }
   condition = both(was.condition, @reported.condition)

@@ -1,10 +1,11 @@
 // Carries out requests and returns their replies. Nothing here waits.
+import ./bookings { Job }
 import ./conditions { allows, Condition, Surface, Update, Vehicle }
 import ./protocol { Extent, Report }
 import ./refusal { Refusal }
 import ./replies
 import ./roads { Road }
-import ./schedule
+import ./schedule { ScheduledJob }
 import ./shire { Shire }
 import ./state { one_surface_at_most, State }
 import ./stretches { Span }
@@ -102,9 +103,11 @@ pub fn report(edit state: State, map: Shire, road: Road, report: Report) -> Text
   }
 
   (survey_before, access_before) = (state.survey(road), access(state, map))
+  changed_jobs = state.bookings(road.name).changed_by(span, update, survey_before)
   state.record(road, span, update)
   survey = state.survey(road)
   replies.readback(road, span, update, survey_before, survey)
+    + job_changes(state, map, changed_jobs)
     + replies.access_changes(map, access_before, access(state, map))
     + if survey == survey_before {
       "OK no change to {road.name}"
@@ -113,13 +116,25 @@ pub fn report(edit state: State, map: Shire, road: Road, report: Report) -> Text
     }
 }
 
+fn job_changes(state: State, map: Shire, jobs: Set<Job>) -> Text {
+  if jobs.is_empty() { return "" }
+  left = Map.of(scheduled(state, map), each => (each.job.number, each.work))
+  jobs.keys()
+    .sorted_by(job => job.number)
+    .map(job => replies.job_change(job, left.get(job.number)))
+    .join("")
+}
+
+fn scheduled(state: State, map: Shire) -> List<ScheduledJob> {
+  schedule.of(state.surveys(map), state.bookings_by_road(map))
+}
+
 pub fn take_stretch(edit state: State, map: Shire, road: Road, extent: Extent, grader: Name) -> Text
     fails Refusal {
   spans = state.survey(road).damage_in(locate(road, extent))
   if spans.is_empty() { fail Refusal.no_damage }
   job = state.book(Map.of_pairs([(road.name, spans)]), grader)
-  booked = schedule.of(state.surveys(map), state.bookings_by_road(map))
-      .first_where(each => each.job == job)
+  booked = scheduled(state, map).first_where(each => each.job == job)
     else panic("a new job has some metres")
   replies.job_details(map, booked) + "OK booked job {job.number}"
 }

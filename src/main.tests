@@ -913,3 +913,42 @@ test "of graders who book overlapping stretches at once, just one gets a job" {
     expect answers.count(answer => answer.starts_with("ERR taken ")) == 2
   })
 }
+
+fn lines_with(prefix: Str, reply: Str) -> List<Text> {
+  reply.lines().filter(line => line.starts_with(prefix)).map(line => copy line)
+}
+
+test "a metre leaves its job when it's reported open, and later damage there is unbooked" {
+  with_server(() => {
+    _ = send_on("tank", "closed 1 to 7 from tank-turnoff")
+    _ = send("ann", "take 4 to 7 from tank-turnoff for bob")
+    _ = send("ann", "take 1 to 4 from tank-turnoff for ann")
+    expect send("ann", "repaired 0 to 5 from tank-turnoff") == """
+      changed 1 to 5 from tank-turnoff (21 to 25 from glenroy): closed, 4 days -> open
+      now 5 to 7 from tank-turnoff (19 to 21 from glenroy): closed, 2 days
+      job 1 for bob: 2 days left
+      job 2 for ann: done
+      OK saved for tank
+      """
+    expect lines_with("job ", send("ann", "closed 0 to 5 from tank-turnoff")) == []
+    expect send("ann", "take 0 to 5 from tank-turnoff for ann")
+      .starts_with("job 3 for ann: 5 days left, due in 5 days\n")
+  })
+}
+
+test "any other report leaves the booking, and names the job only if it changed its metres" {
+  with_server(() => {
+    _ = send_on("tank", "closed 1 to 3 from tank-turnoff")
+    _ = send("ann", "take all for bob")
+    expect lines_with("job ", send("ann", "hauler-only all")) == []
+    expect lines_with("job ", send("ann", "closed 1 to 2 from tank-turnoff days 3"))
+      == ["job 1 for bob: 4 days left"]
+    expect send("ann", "set hauler-only 1 to 3 from tank-turnoff days 4").ends_with("""
+      job 1 for bob: 4 days left
+      access emu-plains: stranded -> haulers only
+      access glenroy: stranded -> haulers only
+      OK saved for tank
+      """)
+    expect send("ann", "take 1 to 2 from tank-turnoff for cat").starts_with("ERR taken ")
+  })
+}

@@ -1,4 +1,5 @@
 // The wording of replies. Each has any number of lines of detail, and then one that begins with OK.
+import ./bookings { Job }
 import ./conditions { Condition, Update }
 import ./repairs { Advice, Goal, Repair, Site }
 import ./roads { Road }
@@ -6,7 +7,7 @@ import ./schedule { ScheduledJob }
 import ./shire { Shire }
 import ./stretches { Span, Stretch, Survey }
 import ./units { km }
-import ./work { Days }
+import ./work { Days, Work }
 
 pub const greeting = "OK Road desk here. Send `help` for the commands."
 
@@ -72,6 +73,12 @@ pub fn readback(road: Road, span: Span, update: Update, before: Survey, after: S
   }
 
   reply
+}
+
+// `left` is none if the job has no metres left.
+pub fn job_change(job: Job, left: Work?) -> Text {
+  progress = if left is some(total) { "{in_days(work.days(total))} left" } else { "done" }
+  "job {job.number} for {job.grader}: {progress}\n"
 }
 
 pub fn access_changes(map: Shire, before: [Condition], after: [Condition]) -> Text {

@@ -124,12 +124,25 @@ pub fn State.record(edit self, road: Road, span: Span, update: Update, limit: Si
 
   var survey = @survey(road)
   survey.record(span, update)
+  @save_survey(road, survey, limit)
+  if update.opens() {
+    var bookings = @bookings(road.name)
+    bookings.release(span)
+    @save_bookings(road.name, bookings)
+  }
+}
+
+fn State.save_survey(edit self, road: Road, take survey: Survey, limit: Size) fails Refusal {
   if not survey.is_damaged() { return @damaged.remove(road.name) }
 
   replaced_count = @damaged.get(road.name)?.survey.stretches.size else 0
   saved_count = @damaged.all().to_list().sum(row => row.1.survey.stretches.size)
   if saved_count + survey.stretches.size - replaced_count > limit { fail Refusal.full }
   @damaged.put(road.name, DamagedRoad { start: road.start().name, end: road.end().name, survey })
+}
+
+fn State.save_bookings(edit self, road: Name, take bookings: Bookings) {
+  if bookings.list.is_empty() { @booked.remove(road) } else { @booked.put(road, bookings) }
 }
 
 pub fn State.bookings(self, road: Name) -> Bookings { @booked.get(road) else Bookings() }
@@ -146,7 +159,7 @@ pub fn State.book(edit self, spans: Map<Name, List<Span>>, grader: Name) -> Job 
     rows[road] = @bookings(road).plus(on_road, job) else fail Refusal.taken
   }
 
-  for road, bookings in rows { @booked.put(road, bookings) }
+  for road, bookings in rows { @save_bookings(road, bookings) }
   @last_job = job.number
   job
 }
