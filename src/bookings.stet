@@ -51,6 +51,14 @@ pub fn Bookings.release(edit self, span: Span) {
   @list = list
 }
 
+pub fn Bookings.has_job(self, number: Int) -> Bool {
+  @list.any(booking => booking.job.number == number)
+}
+
+pub fn Bookings.without_job(self, number: Int) -> Bookings {
+  Bookings { list: @list.filter(booking => booking.job.number != number) }
+}
+
 // The jobs with a metre that a report would change, given the road as it was.
 pub fn Bookings.changed_by(self, span: Span, update: Update, before: Survey) -> Set<Job> {
   var jobs = Set<Job>()

@@ -19,6 +19,7 @@ import ./talk
 claim never uses saved_state.Database.change except [talk.Call.respond]
 claim never uses state.State.record except [desk.report]
 claim never uses state.State.book except [desk.take_stretch]
+claim never uses state.State.drop_job except [talk.Call.respond]
 claim never uses desk.report except [talk.Call.respond]
 claim never uses desk.take_stretch except [talk.Call.respond]
 

@@ -952,3 +952,27 @@ test "any other report leaves the booking, and names the job only if it changed 
     expect send("ann", "take 1 to 2 from tank-turnoff for cat").starts_with("ERR taken ")
   })
 }
+
+test "anyone may drop a job, which frees its metres but not its number, also after a restart" {
+  with_server(() => {
+    _ = send_on("tank", "closed 1 to 4 from tank-turnoff")
+    _ = send("ann", "take 1 to 2 from tank-turnoff for ann")
+    _ = send("ann", "take 2 to 4 from tank-turnoff for ann")
+    for line in ["drop", "drop one", "drop -1", "drop +1", "drop 1.0", "drop 1 2"] {
+      expect send("bob", line) == "ERR usage Send: drop N"
+    }
+
+    damage = damage_on("bob", "tank")
+    expect send("bob", "drop 2") == "OK dropped job 2"
+    for number in ["0", "2", "3", "18446744073709551617"] {
+      expect send("bob", "drop {number}").starts_with("ERR unknown-job ")
+    }
+
+    power_loss()
+    start([])
+    expect damage_on("cat", "tank") == damage
+    expect send("cat", "take all for ann").starts_with("ERR taken ")
+    expect send("cat", "take 2 to 9 from tank-turnoff for ann")
+      .starts_with("job 3 for ann: 2 days left, due in 3 days\n")
+  })
+}

@@ -12,12 +12,13 @@ pub type Request =
   | unclear_road
   | report(Report)
   | take_stretch(extent: Extent, grader: Name)
+  | drop(job: Int)
   | access
   | next(Goal)
   | help
   | quit
 
-pub spec fn Request.is_change(self) -> Bool { self is :report(_) | :take_stretch(_, _) }
+pub spec fn Request.is_change(self) -> Bool { self is :report(_) | :take_stretch(_, _) | :drop(_) }
 
 pub type Extent = whole_road | measured(Measurement)
 
@@ -34,6 +35,8 @@ pub fn parse(line: [u8]) -> Request fails Refusal {
     ["road", ..] => :select(words[1..].join(" "))
     ["roads", _, ..] => :unclear_road
     ["take", ..] => parse_take(words[1..])
+    ["drop", word] if parse_number(word) is some(job) => :drop(job)
+    ["drop", ..] => fail Refusal.usage("drop N")
     ["access"] => :access
     ["next"] => :next(:any_vehicle)
     ["next", word] if Vehicle.from_name(word) is some(vehicle) => :next(:only(vehicle))
@@ -104,6 +107,11 @@ fn parse_measurement(first: Str, second: Str, from: Str, toward: Name?) -> Measu
 fn parse_reading(word: Str) -> Reading {
   metres = units.parse_km(word) else fail Refusal.bad_distance
   Reading.of(metres) else fail Refusal.off_road
+}
+
+// A number that's too large to read has the right form, but is no job's or repair's, just like 0.
+fn parse_number(word: Str) -> Int? {
+  if word.bytes.all(c => c.is_digit()) { word.to_int() else 0 } else { none }
 }
 
 fn parse_name(word: Str) -> Name { Name.of(word) else fail Refusal.bad_name }

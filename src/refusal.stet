@@ -17,6 +17,7 @@ pub type Refusal =
   | off_road
   | no_damage
   | taken
+  | unknown_job
   | full
   | busy
 
@@ -40,6 +41,7 @@ pub fn Refusal.message(self) -> Text {
     :off_road => "off-road That runs past the end of the road."
     :no_damage => "no-damage There's nothing to repair there."
     :taken => "taken Some of that is already booked. Send `jobs` to see who has it."
+    :unknown_job => "unknown-job There's no such job. Send `jobs` for a list."
     :busy => "busy The desk is busy. Try again soon."
     :full => "full The desk can't hold more stretches. Report a longer one, which joins some."
   }

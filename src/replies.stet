@@ -23,6 +23,7 @@ pub const help = """
   take KM to KM from MARK [toward MARK] for NAME
                            book the damage in a stretch of the selected road for a grader
   take all for NAME        book all of its damage
+  drop N                   free what's left of job N
   quit                     hang up
   A CONDITION is closed, light-only, hauler-only, or open (or repaired).
   OK For example: closed 2 to 3.5 from sandy-creek toward mulga days 2

@@ -164,6 +164,12 @@ pub fn State.book(edit self, spans: Map<Name, List<Span>>, grader: Name) -> Job 
   job
 }
 
+pub fn State.drop_job(edit self, number: Int) fails Refusal {
+  rows = @booked.all().to_list().filter(row => row.1.has_job(number))
+  if rows.is_empty() { fail Refusal.unknown_job }
+  for (road, bookings) in rows { @save_bookings(road, bookings.without_job(number)) }
+}
+
 // Finds a damaged road that the map has since dropped, renamed, turned around or remeasured. With
 // such a map, the damage would vanish or be put in the wrong place.
 pub fn State.road_missing_from(self, map: Shire) -> Name? {

@@ -69,6 +69,8 @@ fn Call.respond(edit self, request: Request, map: Shire) -> Text {
     request == :take_stretch(extent, grader) and old @road == road.name
   }
 
+  claim before state.State.drop_job(_, job) { request == :drop(job) }
+
   // Only a try at `road` changes the selection, and it never leaves another road selected.
   claim if request is :select(name) {
     if @road is some(selected) { succeeds and selected == name } else { fails }
@@ -100,6 +102,10 @@ fn Call.respond(edit self, request: Request, map: Shire) -> Text {
       database.change(rules.no_caller(), (state, _) => {
         desk.take_stretch(edit state, map, road, extent, grader)
       })
+    }
+    :drop(job) => {
+      database.change(rules.no_caller(), (state, _) => state.drop_job(job))
+      "OK dropped job {job}"
     }
     :access => desk.list_access(database.state(), map)
     :next(goal) => {
