@@ -41,14 +41,14 @@ pub fn Bookings.plus(self, spans: [Span], job: Job) -> Bookings? {
 }
 
 // Takes a span's metres out of whichever jobs have them.
-pub fn Bookings.release(edit self, span: Span) {
+pub fn Bookings.without(self, span: Span) -> Bookings {
   var list = List<Booking>()
   for booking in @list {
     if booking.between(0, span.from) is some(part) { list.push(part) }
     if booking.between(span.to, units.max_road_length) is some(part) { list.push(part) }
   }
 
-  @list = list
+  Bookings { list }
 }
 
 pub fn Bookings.has_job(self, number: Int) -> Bool {

@@ -58,7 +58,9 @@ pub fn report(edit state: State, map: Shire, road: Road, report: Report) -> Text
   }
 
   claim every span: Span {
-    if is_meant(span, road, report.extent) and (old state).stretch_count() + 3 <= 10_000 {
+    if is_meant(span, road, report.extent)
+        and (old state).stretch_count() + 3 <= 10_000
+        and (report.condition is not :open or (old state).fix_count() < 10_000) {
       succeeds
     }
   }

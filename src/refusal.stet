@@ -19,6 +19,7 @@ pub type Refusal =
   | taken
   | unknown_job
   | full
+  | too_many_fixes
   | busy
 
 // The first word is for programs, and the rest is for the operator.
@@ -44,5 +45,6 @@ pub fn Refusal.message(self) -> Text {
     :unknown_job => "unknown-job There's no such job. Send `jobs` for a list."
     :busy => "busy The desk is busy. Try again soon."
     :full => "full The desk can't hold more stretches. Report a longer one, which joins some."
+    :too_many_fixes => "full The jobs can't have more `fix` lines. Finish or drop some first."
   }
 }

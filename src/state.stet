@@ -9,8 +9,9 @@ import ./shire { Shire }
 import ./stretches { Span, Survey }
 import ./units { Name }
 
-// This limits the time that a request takes, and the size of its reply.
+// These limit the time that a request takes, and the size of its reply.
 const max_stretches = 10_000
+const max_fixes = 10_000
 
 // The survey's distances run from `start` to `end`.
 data DamagedRoad { start: Name, end: Name, survey: Survey }
@@ -99,8 +100,14 @@ pub fn State.surveys(self, map: Shire) -> List<Survey> {
   map.roads.map(road => @survey(road))
 }
 
-pub fn State.record(edit self, road: Road, span: Span, update: Update, limit: Size = max_stretches)
-    fails Refusal {
+pub fn State.record(
+  edit self,
+  road: Road,
+  span: Span,
+  update: Update,
+  limit: Size = max_stretches,
+  fix_limit: Size = max_fixes,
+) fails Refusal {
   // Each metre of the span is saved as updated, and every other metre keeps its own surface.
   claim if succeeds {
     every metre: Int, surface: Surface {
@@ -119,17 +126,23 @@ pub fn State.record(edit self, road: Road, span: Span, update: Update, limit: Si
 
   // A refused report changes nothing, and it's only refused if the desk is all but full.
   claim if fails { identical(self, old self) }
-  claim if fails { (old self).stretch_count() + 3 > limit }
+  claim if fails {
+    (old self).stretch_count() + 3 > limit
+      or (update.opens() and (old self).fix_count() >= fix_limit)
+  }
+
   claim @stretch_count() <= max(limit, (old self).stretch_count())
 
   var survey = @survey(road)
   survey.record(span, update)
+  if not update.opens() { return @save_survey(road, survey, limit) }
+
+  // Opening the middle of a booking leaves two.
+  booked = @bookings(road.name)
+  left = booked.without(span)
+  if @fix_count() + left.list.size - booked.list.size > fix_limit { fail Refusal.too_many_fixes }
   @save_survey(road, survey, limit)
-  if update.opens() {
-    var bookings = @bookings(road.name)
-    bookings.release(span)
-    @save_bookings(road.name, bookings)
-  }
+  @save_bookings(road.name, left)
 }
 
 fn State.save_survey(edit self, road: Road, take survey: Survey, limit: Size) fails Refusal {
@@ -145,6 +158,8 @@ fn State.save_bookings(edit self, road: Name, take bookings: Bookings) {
   if bookings.list.is_empty() { @booked.remove(road) } else { @booked.put(road, bookings) }
 }
 
+pub fn State.fix_count(self) -> Int { @booked.all().to_list().sum(row => row.1.list.size) }
+
 pub fn State.bookings(self, road: Name) -> Bookings { @booked.get(road) else Bookings() }
 
 pub fn State.bookings_by_road(self, map: Shire) -> List<Bookings> {
@@ -152,11 +167,20 @@ pub fn State.bookings_by_road(self, map: Shire) -> List<Bookings> {
 }
 
 // Makes one job of these damaged spans, which are listed by road.
-pub fn State.book(edit self, spans: Map<Name, List<Span>>, grader: Name) -> Job fails Refusal {
+pub fn State.book(
+  edit self,
+  spans: Map<Name, List<Span>>,
+  grader: Name,
+  fix_limit: Size = max_fixes,
+) -> Job fails Refusal {
   job = Job { number: @last_job + 1, grader }
   var rows = Map<Name, Bookings>()
   for road, on_road in spans {
     rows[road] = @bookings(road).plus(on_road, job) else fail Refusal.taken
+  }
+
+  if @fix_count() + spans.values().sum(on_road => on_road.size) > fix_limit {
+    fail Refusal.too_many_fixes
   }
 
   for road, bookings in rows { @save_bookings(road, bookings) }

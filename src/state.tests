@@ -17,6 +17,31 @@ test "a full desk refuses more stretches, but takes reports that don't add any" 
   expect state.damaged.all().keys() == ["b"]
 }
 
+test "jobs with all of their `fix` lines refuse a `take` or a report only if it would add one" {
+  map = map_file.parse("road a\n0 town t\n1 place p\nroad b\n0 town t\n1 place q")
+  var state = State()
+  for road in map.roads {
+    state.record(road, Span { from: 0, to: 1_000 }, set_to(:closed))
+  }
+
+  (near, far) = (Span { from: 0, to: 20 }, Span { from: 30, to: 50 })
+  _ = state.book(Map.of_pairs([("a", [near])]), "ann", fix_limit: 2)
+  both_roads = Map<Name, List<Span>>.of_pairs([("a", [far]), ("b", [far])])
+  expect state.book(both_roads, "bob", fix_limit: 2) fails :too_many_fixes
+  expect state.book(Map.of_pairs([("b", [far])]), "bob", fix_limit: 2).number == 2
+
+  (a, middle) = (map.roads[0], Span { from: 5, to: 10 })
+  expect state.record(a, middle, set_to(:open), fix_limit: 2) fails :too_many_fixes
+  expect state.survey(a) == all_of(1_000, :closed)
+  expect state.bookings("a").list.map(booking => booking.span) == [near]
+
+  state.record(a, middle, set_to(:light_only), fix_limit: 2)
+  state.record(a, Span { from: 0, to: 1 }, set_to(:open), fix_limit: 2)
+  state.drop_job(2)
+  state.record(a, middle, set_to(:open), fix_limit: 2)
+  expect state.fix_count() == 2 and state.booked.all().keys() == ["a"]
+}
+
 test "a map may change, apart from the name, ends and length of a damaged road" {
   map = map_file.parse("road a\n0 town t\n1 place p\nroad b\n0 town t\n1 place q")
   var state = State()
