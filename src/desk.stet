@@ -3,6 +3,7 @@ import ./bookings { Job }
 import ./conditions { allows, Condition, Surface, Update, Vehicle }
 import ./protocol { Extent, Report }
 import ./refusal { Refusal }
+import ./repairs { Goal }
 import ./replies
 import ./roads { Road }
 import ./schedule { ScheduledJob }
@@ -139,6 +140,12 @@ pub fn take_stretch(edit state: State, map: Shire, road: Road, extent: Extent, g
   booked = scheduled(state, map).first_where(each => each.job == job)
     else panic("a new job has some metres")
   replies.job_details(map, booked) + "OK booked job {job.number}"
+}
+
+pub fn list_jobs(state: State, map: Shire, goal: Goal) -> Text {
+  (surveys, booked) = (state.surveys(map), state.bookings_by_road(map))
+  jobs = schedule.of(surveys, booked)
+  replies.job_list(map, jobs, schedule.timetable(jobs, booked).arrivals(map, surveys, goal), goal)
 }
 
 pub fn list_access(state: State, map: Shire) -> Text {

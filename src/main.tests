@@ -976,3 +976,86 @@ test "anyone may drop a job, which frees its metres but not its number, also aft
       .starts_with("job 3 for ann: 2 days left, due in 3 days\n")
   })
 }
+
+const two_ways_map = """
+  road north
+    0  town     mulga
+    10 property alpha
+  road south
+    0  town     mulga
+    12 property alpha
+    20 property bravo
+  """
+
+// Haulers will get to alpha by the north road before anything does by the south.
+fn book_both_ways() {
+  _ = send_on("south", "closed 1 to 2 from mulga days 6")
+  _ = send("ann", "light-only 13 to 14 from mulga")
+  _ = send("ann", "take 0 to 12 from mulga for ann")
+  _ = send_on("north", "closed 1 to 2 from mulga days 2")
+  _ = send("ann", "hauler-only 3 to 4 from mulga")
+  _ = send("ann", "take 1 to 2 from mulga for bob")
+}
+
+test "a property is due on the first day that's enough, for the vehicles that get through by then" {
+  with_map(two_ways_map, () => {
+    expect send("ann", "jobs") == "OK 0 of 2 properties stranded"
+    expect send("ann", "jobs ann") == "ERR usage Send: jobs [light|hauler]"
+    book_both_ways()
+    expect send("ann", "jobs") == """
+      job 1 for ann: 6 days left, due in 6 days
+        fix south 1 to 2 from mulga (18 to 19 from bravo)
+      job 2 for bob: 2 days left, due in 2 days
+        fix north 1 to 2 from mulga (8 to 9 from alpha)
+      due alpha: haulers only in 2 days
+      due bravo: light trucks only in 6 days
+      OK 2 of 2 properties stranded, 2 due
+      """
+    expect send("ann", "jobs light").ends_with("""
+      due alpha: all vehicles in 6 days
+      due bravo: light trucks only in 6 days
+      OK 2 of 2 properties cut off to light trucks, 2 due
+      """)
+  })
+}
+
+test "jobs that show the same due day count together, though one has a little more work" {
+  with_map(two_ways_map, () => {
+    _ = send_on("north", "light-only 3 to 4 from mulga")
+    _ = send("ann", "closed 1 to 1.996 from mulga")
+    _ = send("ann", "take 0 to 2 from mulga for ann")
+    _ = send_on("south", "closed 1 to 2.004 from mulga")
+    _ = send("ann", "take all for bob")
+    expect lines_with("due alpha", send("ann", "jobs")) == ["due alpha: all vehicles in 1 day"]
+  })
+}
+
+test "a job counts only once it's all done, and a metre that's in no job keeps a gate shut" {
+  with_map(two_ways_map, () => {
+    _ = send_on("north", "closed all")
+    _ = send_on("south", "closed 11 to 15 from mulga")
+    _ = send("ann", "take 0 to 14.999 from mulga for ann")
+    expect lines_with("due ", send("ann", "jobs")) == ["due alpha: all vehicles in 4 days"]
+  })
+}
+
+test "whatever fails, a `take` or a `drop` is saved whole or not at all, and kept once it's OK" {
+  with_server(() => {
+    _ = send_on("tank", "closed 1 to 4 from tank-turnoff")
+    _ = send("ann", "take 1 to 2 from tank-turnoff for ann")
+    first = "job 1 for ann: 1 day left, due in 1 day"
+    (line, changed): (Str, List<Text>) = each(
+      (
+        "take 2 to 4 from tank-turnoff for ann",
+        [first, "job 2 for ann: 2 days left, due in 3 days"],
+      ),
+      ("drop 1", []),
+    )
+    reply = simulate(() => send("ann", line))
+    power_loss()
+    start([])
+
+    jobs = lines_with("job ", send("bob", "jobs"))
+    expect jobs == changed or (jobs == [first] and not reply.contains("OK "))
+  })
+}

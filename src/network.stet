@@ -1,6 +1,7 @@
 // Works out which vehicles can travel between town and each place. Places and legs are numbered
 // from 0.
 import ./conditions { allows, Condition, Vehicle }
+import ./work { Days }
 
 // The places at the two ends of a leg, which can be driven either way.
 pub data Link { a: Size, b: Size }
@@ -109,6 +110,35 @@ fn Network.reached_by(self, legs: [Condition], vehicle: Vehicle) -> List<Bool> {
   }
 
   reached
+}
+
+// Whether something has happened by this day. It never does if `first_day` is none.
+pub fn is_by(first_day: Days?, day: Days) -> Bool { first_day is some(first) and first <= day }
+
+data Visit { day: Days, place: Size }
+
+fn Visit.is_before(self, other: Visit) -> Bool { @day < other.day }
+
+// Given the day on which each leg opens to a vehicle, returns the first day on which it can get to
+// each place. This is Dijkstra's method, where a route is as late as its latest leg.
+pub fn Network.first_days(self, opening_days: [Days?]) -> List<Days?> {
+  require opening_days.size == @links.size
+
+  var first = List<Days?>.filled(@legs_at.size, none), to_visit = Heap<Visit>()
+  first[@town] = 0
+  to_visit.push(Visit { day: 0, place: @town }, Visit.is_before)
+  while to_visit.pop(Visit.is_before) is some(Visit { day, place }) {
+    if first[place] != day { continue }
+    for leg in @legs_at[place] {
+      opening_day = opening_days[leg] else continue
+      next = Visit { day: max(day, opening_day), place: @links[leg].other_end(place) }
+      if is_by(first[next.place], next.day) { continue }
+      first[next.place] = next.day
+      to_visit.push(next, Visit.is_before)
+    }
+  }
+
+  first
 }
 
 // ## What it means to have a route

@@ -15,6 +15,7 @@ pub type Request =
   | drop(job: Int)
   | access
   | next(Goal)
+  | jobs(Goal)
   | help
   | quit
 
@@ -38,9 +39,8 @@ pub fn parse(line: [u8]) -> Request fails Refusal {
     ["drop", word] if parse_number(word) is some(job) => :drop(job)
     ["drop", ..] => fail Refusal.usage("drop N")
     ["access"] => :access
-    ["next"] => :next(:any_vehicle)
-    ["next", word] if Vehicle.from_name(word) is some(vehicle) => :next(:only(vehicle))
-    ["next", ..] => fail Refusal.usage("next [light|hauler]")
+    ["next", ..] => :next(parse_goal(words))
+    ["jobs", ..] => :jobs(parse_goal(words))
     ["roads"] => :roads
     ["help", ..] => :help
     ["quit"] => :quit
@@ -51,6 +51,14 @@ pub fn parse(line: [u8]) -> Request fails Refusal {
     [first, ..] if parse_condition(first) is some(condition) =>
       :report(parse_report(condition, words[1..]))
     else => fail Refusal.not_a_command
+  }
+}
+
+fn parse_goal(words: [Str]) -> Goal {
+  match words {
+    [_] => :any_vehicle
+    [_, word] if Vehicle.from_name(word) is some(vehicle) => :only(vehicle)
+    else => fail Refusal.usage("{words[0]} [light|hauler]")
   }
 }
 

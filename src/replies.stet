@@ -1,6 +1,7 @@
 // The wording of replies. Each has any number of lines of detail, and then one that begins with OK.
 import ./bookings { Job }
 import ./conditions { Condition, Update }
+import ./forecast { Arrival }
 import ./repairs { Advice, Goal, Repair, Site }
 import ./roads { Road }
 import ./schedule { ScheduledJob }
@@ -24,6 +25,7 @@ pub const help = """
                            book the damage in a stretch of the selected road for a grader
   take all for NAME        book all of its damage
   drop N                   free what's left of job N
+  jobs [light|hauler]      list the jobs, and when each property is due to be reconnected
   quit                     hang up
   A CONDITION is closed, light-only, hauler-only, or open (or repaired).
   OK For example: closed 2 to 3.5 from sandy-creek toward mulga days 2
@@ -114,6 +116,18 @@ pub fn repair_list(map: Shire, advice: Advice, goal: Goal) -> Text {
   reply + stranded_total(map, advice.stranded_count, goal)
 }
 
+pub fn job_list(map: Shire, jobs: [ScheduledJob], arrivals: [Arrival?], goal: Goal) -> Text {
+  var reply = ""
+  for job in jobs { reply.add(job_details(map, job)) }
+  for i, property in map.properties {
+    if arrivals[i] is some(Arrival { day, access }) and day > 0 {
+      reply.add("due {property.name}: {access_word(access)} in {in_days(day)}\n")
+    }
+  }
+
+  reply + stranded_and_due(map, arrivals, goal)
+}
+
 pub fn job_details(map: Shire, scheduled: ScheduledJob) -> Text {
   "job {scheduled.job.number} for {scheduled.job.grader}: "
     + "{in_days(work.days(scheduled.work))} left, due in {in_days(scheduled.due)}\n"
@@ -137,6 +151,12 @@ fn benefit(repair: Repair) -> Text {
   rate = PerDay.from_ratio(100 * count, repair.days.units, :half_up)
     else panic("a repair takes some time")
   "{properties(count)} in {in_days(repair.days)}, {rate.text().without_trailing_zeros()} a day"
+}
+
+fn stranded_and_due(map: Shire, arrivals: [Arrival?], goal: Goal) -> Text {
+  due = arrivals.count(each => each is some(arrival) and arrival.day > 0)
+  total = stranded_total(map, due + arrivals.count(each => each is none), goal)
+  if due == 0 { total } else { "{total}, {due} due" }
 }
 
 fn stranded_total(map: Shire, count: Size, goal: Goal) -> Text {

@@ -1,11 +1,12 @@
 // Gathers the roads' bookings into jobs, and works out when each is due.
 import ./bookings { Bookings, Job }
+import ./forecast { DueDay, Timetable }
 import ./repairs { Site }
 import ./stretches { Survey }
-import ./work { Days, Work }
+import ./work { Work }
 
 // `sites` are in the map's order, and `work` is what's on record for them now.
-pub data ScheduledJob { job: Job, sites: List<Site>, work: Work, due: Days }
+pub data ScheduledJob { job: Job, sites: List<Site>, work: Work, due: DueDay }
 
 // Given each road's survey and bookings, lists the jobs by number.
 pub fn of(surveys: [Survey], booked: [Bookings]) -> List<ScheduledJob> {
@@ -32,4 +33,8 @@ pub fn of(surveys: [Survey], booked: [Bookings]) -> List<ScheduledJob> {
   }
 
   schedule
+}
+
+pub fn timetable(jobs: [ScheduledJob], take booked: List<Bookings>) -> Timetable {
+  Timetable { booked, due: Map.of(jobs, each => (each.job.number, each.due)) }
 }

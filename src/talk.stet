@@ -114,6 +114,7 @@ fn Call.respond(edit self, request: Request, map: Shire) -> Text {
       advice = cores.compute(() => repairs.advise(map, surveys, goal)) else fail Refusal.busy
       replies.repair_list(map, advice, goal)
     }
+    :jobs(goal) => desk.list_jobs(database.state(), map, goal)
     :help => replies.help
     :quit => {
       @is_over = true
