@@ -2,7 +2,8 @@
 import random
 import ./map_file
 import ./model { in_hundredths, is_creek, Model, random_shire, who }
-import ./repairs { Advice, Goal, Repair }
+import ./planning { Advice }
+import ./repairs { Repair }
 
 test "the random shires often have each of the awkward shapes" {
   var rng = random.new(1)
@@ -59,7 +60,9 @@ test "a plain damage report adds to what's on record, and any other replaces it"
   })
 }
 
-fn Trial.advice(self, goal: Goal) -> Advice { repairs.advise(@map, @state.surveys(@map), goal) }
+fn Trial.advice(self, goal: Goal) -> Advice {
+  planning.advise(@map, @state.surveys(@map), @state.bookings_by_road(@map), goal)
+}
 
 fn cells_of(plain: Model, repair: Repair) -> List<Int> {
   repair.sites.flat_map(site => plain.cells_between(site.road, site.span.from, site.span.to))
@@ -67,7 +70,7 @@ fn cells_of(plain: Model, repair: Repair) -> List<Int> {
 
 fn check_repairs(plain: Model, advice: Advice, goal: Goal) {
   (properties, stranded) = (plain.properties(), plain.stranded(goal, []))
-  expect advice.stranded_count == stranded.size
+  expect advice.arrivals.count(each => each is none) == stranded.size
   expect advice.repairs.is_empty() == stranded.is_empty()
 
   // Unless the list is full, every stranded property is in some repair.

@@ -1059,3 +1059,32 @@ test "whatever fails, a `take` or a `drop` is saved whole or not at all, and kep
     expect jobs == changed or (jobs == [first] and not reply.contains("OK "))
   })
 }
+
+test "`next` takes booked metres as open, and says when a repair also needs them" {
+  with_map(two_ways_map, () => {
+    book_both_ways()
+    expect send("ann", "next") == "OK 2 of 2 properties stranded, 2 due"
+    expect send("ann", "next hauler") == """
+      repair 1: 1 property in 0.25 days, 4 a day
+        fix south 13 to 14 from mulga (6 to 7 from bravo)
+        reconnects bravo: all vehicles
+        also needs jobs due in 2 days
+      OK 2 of 2 properties cut off to haulers, 1 due
+      """
+  })
+}
+
+test "a repair is offered on each side of a booking, and never the booked metres" {
+  with_map(two_ways_map, () => {
+    _ = send_on("south", "closed 13 to 16 from mulga")
+    _ = send("ann", "take 14 to 15 from mulga for ann")
+    expect send("ann", "next") == """
+      repair 1: 1 property in 2 days, 0.5 a day
+        fix south 13 to 14 from mulga (6 to 7 from bravo)
+        fix south 15 to 16 from mulga (4 to 5 from bravo)
+        reconnects bravo: all vehicles
+        also needs jobs due in 1 day
+      OK 1 of 2 properties stranded
+      """
+  })
+}

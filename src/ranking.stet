@@ -4,6 +4,8 @@ import ./work { Days }
 
 pub const max_listed = 10
 
+// A repair that's being weighed, and not yet a booked job like those in bookings.stet.
+//
 // `plan` has the vehicles to clear each leg for, by opening whatever stops them. The properties are
 // positions in the shire's list.
 pub data Job { plan: List<Condition>, days: Days, properties: List<Size> } where days > 0

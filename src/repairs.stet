@@ -19,7 +19,6 @@ pub data Site { road: Size, span: Span }
 pub data Reconnection { property: Size, access: Condition }
 
 pub data Repair { sites: List<Site>, days: Days, reconnected: List<Reconnection> }
-pub data Advice { stranded_count: Size, repairs: List<Repair> }
 
 fn Goal.is_met_by(self, access: Condition) -> Bool {
   match self {
@@ -115,17 +114,17 @@ fn Situation.new(map: Shire, surveys: [Survey], goal: Goal) -> Situation {
   Situation { map, surveys, goal, legs, pieces, access: map.network.access(legs) }
 }
 
-// Each repair is judged against the roads as they are now, as if it were the only one done.
-pub fn advise(map: Shire, surveys: [Survey], goal: Goal) -> Advice {
+// Each repair is judged against these surveys, as if it were the only one done.
+pub fn advise(map: Shire, surveys: [Survey], goal: Goal) -> List<Repair> {
   // No repair is listed above one that reconnects more per day, or more at the same rate.
-  claim every j, lower in result.repairs {
-    every upper in result.repairs[..j] {
+  claim every j, lower in result {
+    every upper in result[..j] {
       ranking.may_rank_above(upper.reconnected.size, upper.days, lower.reconnected.size, lower.days)
     }
   }
 
   // Opening a repair's sites reconnects exactly the properties that it names.
-  claim every repair in result.repairs {
+  claim every repair in result {
     every after: List<Survey> {
       if is_repaired(surveys, repair.sites, after) {
         are_reconnected(repair.reconnected, goal, map, surveys, after)
@@ -143,20 +142,17 @@ pub fn advise(map: Shire, surveys: [Survey], goal: Goal) -> Advice {
   situation.advice(best)
 }
 
-fn Situation.advice(self, best: Ranking) -> Advice {
+fn Situation.advice(self, best: Ranking) -> List<Repair> {
   proved require every job in best.offered { @properties_for(job.plan) == job.properties }
 
   // The repairs are the ranked jobs, one for one.
-  claim result.repairs.size == best.jobs.size
+  claim result.size == best.jobs.size
   claim every i, job in best.jobs {
-    result.repairs[i].days == job.days
-      and result.repairs[i].reconnected.map(each => each.property) == job.properties
+    result[i].days == job.days
+      and result[i].reconnected.map(each => each.property) == job.properties
   }
 
-  Advice {
-    stranded_count: @map.properties.count(property => @is_stranded(property.place)),
-    repairs: best.jobs.map(job => @repair(job)),
-  }
+  best.jobs.map(job => @repair(job))
 }
 
 fn Situation.repair(self, job: Job) -> Repair {

@@ -2,7 +2,8 @@
 import ./bookings { Job }
 import ./conditions { Condition, Update }
 import ./forecast { Arrival }
-import ./repairs { Advice, Goal, Repair, Site }
+import ./planning { Advice }
+import ./repairs { Goal, Repair, Site }
 import ./roads { Road }
 import ./schedule { ScheduledJob }
 import ./shire { Shire }
@@ -20,7 +21,7 @@ pub const help = """
   CONDITION all [days N]   report the whole of it
   set CONDITION ...        replace what's on record there, as after a partial repair
   access                   list who can get to town
-  next [light|hauler]      rank the repairs that could start now
+  next [light|hauler]      rank the repairs that could start now, and aren't booked
   take KM to KM from MARK [toward MARK] for NAME
                            book the damage in a stretch of the selected road for a grader
   take all for NAME        book all of its damage
@@ -111,9 +112,13 @@ pub fn repair_list(map: Shire, advice: Advice, goal: Goal) -> Text {
     for each in repair.reconnected {
       reply.add("  reconnects {map.properties[each.property].name}: {access_word(each.access)}\n")
     }
+
+    if advice.waits[i] > 0 {
+      reply.add("  also needs jobs due in {in_days(advice.waits[i])}\n")
+    }
   }
 
-  reply + stranded_total(map, advice.stranded_count, goal)
+  reply + stranded_and_due(map, advice.arrivals, goal)
 }
 
 pub fn job_list(map: Shire, jobs: [ScheduledJob], arrivals: [Arrival?], goal: Goal) -> Text {

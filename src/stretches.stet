@@ -206,6 +206,21 @@ pub fn Survey.record(edit self, span: Span, update: Update) {
   @stretches = stretches
 }
 
+// The road as it would be with these spans open, which have to be in order. Recording them one at
+// a time would be too slow for 10,000.
+pub fn Survey.opened(self, spans: [Span]) -> Survey {
+  var stretches = List<Stretch>(), at: Metres = 0
+  for span in spans {
+    if span.from < at or span.to > @length { panic("the spans are in order, and on the road") }
+    for piece in @between(at, span.from) { join(edit stretches, piece) }
+    join(edit stretches, Stretch { span, surface: conditions.sound })
+    at = span.to
+  }
+
+  for piece in @between(at, @length) { join(edit stretches, piece) }
+  Survey { length: @length, stretches }
+}
+
 spec fn is_updated(before: [Stretch], span: Span, update: Update, after: [Stretch]) -> Bool {
   every metre: Int, surface: Surface {
     has(after, metre, surface)

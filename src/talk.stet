@@ -7,9 +7,9 @@ import server/listener
 import server/rules
 import server/saved_state
 import ./desk
+import ./planning
 import ./protocol { Request }
 import ./refusal { Refusal }
-import ./repairs
 import ./replies
 import ./shire { Shire }
 import ./state { database }
@@ -110,8 +110,10 @@ fn Call.respond(edit self, request: Request, map: Shire) -> Text {
     :access => desk.list_access(database.state(), map)
     :next(goal) => {
       // On a large map this takes a while, and other operators shouldn't have to wait for it.
-      surveys = database.state().surveys(map)
-      advice = cores.compute(() => repairs.advise(map, surveys, goal)) else fail Refusal.busy
+      saved = database.state()
+      (surveys, booked) = (saved.surveys(map), saved.bookings_by_road(map))
+      advice =
+        cores.compute(() => planning.advise(map, surveys, booked, goal)) else fail Refusal.busy
       replies.repair_list(map, advice, goal)
     }
     :jobs(goal) => desk.list_jobs(database.state(), map, goal)
