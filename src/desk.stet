@@ -3,7 +3,7 @@ import ./bookings { Job }
 import ./conditions { allows, Condition, Surface, Update, Vehicle }
 import ./protocol { Extent, Report }
 import ./refusal { Refusal }
-import ./repairs { Goal }
+import ./repairs { Goal, Site }
 import ./replies
 import ./roads { Road }
 import ./schedule { ScheduledJob }
@@ -136,7 +136,26 @@ pub fn take_stretch(edit state: State, map: Shire, road: Road, extent: Extent, g
     fails Refusal {
   spans = state.survey(road).damage_in(locate(road, extent))
   if spans.is_empty() { fail Refusal.no_damage }
-  job = state.book(Map.of_pairs([(road.name, spans)]), grader)
+  book(edit state, map, Map.of_pairs([(road.name, spans)]), grader)
+}
+
+// A repair that `next` listed, and the revision of the saved data that the list was made from.
+pub data Offer { sites: List<Site>, revision: Int }
+
+pub fn take_repair(edit state: State, map: Shire, offer: Offer, grader: Name) -> Text
+    fails Refusal {
+  if offer.revision != state.revision { fail Refusal.stale }
+  var spans = Map<Name, List<Span>>()
+  for site in offer.sites {
+    spans.get_or_insert(map.roads[site.road].name, []).push(site.span)
+  }
+
+  book(edit state, map, spans, grader)
+}
+
+fn book(edit state: State, map: Shire, spans: Map<Name, List<Span>>, grader: Name) -> Text
+    fails Refusal {
+  job = state.book(spans, grader)
   booked = scheduled(state, map).first_where(each => each.job == job)
     else panic("a new job has some metres")
   replies.job_details(map, booked) + "OK booked job {job.number}"

@@ -883,7 +883,11 @@ test "a refused `take` is told why, uses no job number, and leaves the call open
       ("take for bob", "usage"),
       ("take all for bob smith", "usage"),
       ("take all days 2 for bob", "usage"),
+      ("take repair 1", "usage"),
+      ("take repair one for bob", "usage"),
       ("take all for b*b", "bad-name"),
+      ("take repair 1 for b*b", "bad-name"),
+      ("take repair 0 for bob", "unknown-repair"),
       ("take 1 to two from mulga for bob", "bad-distance"),
       ("take 1 to 2 from gidgee-creek for bob", "unknown-mark"),
       ("take 1 to 2 from sandy-creek for bob", "which-way"),
@@ -1086,5 +1090,179 @@ test "a repair is offered on each side of a booking, and never the booked metres
         also needs jobs due in 1 day
       OK 1 of 2 properties stranded
       """
+  })
+}
+
+test "`take repair` books from this call's latest list, and only once" {
+  with_server(() => {
+    flood_the_shire()
+    for caller in ["ann", "bob"] {
+      expect send(caller, "next").starts_with("repair 1: 3 properties in 5 days, 0.6 a day\n")
+    }
+
+    expect send("ann", "take repair 1 for Ann") == """
+      job 1 for ann: 5 days left, due in 5 days
+        fix river 31 to 33 from mulga (47 to 49 from four-ways)
+        fix boundary 20 to 21 from four-ways (14 to 15 from kurrajong)
+      OK booked job 1
+      """
+    expect send("ann", "take repair 2 for ann").starts_with("ERR stale ")
+    expect send("bob", "take repair 1 for bob").starts_with("ERR stale ")
+    expect send("bob", "take repair 9 for bob").starts_with("ERR unknown-repair ")
+    expect send("cat", "take repair 1 for bob").starts_with("ERR unknown-repair ")
+    expect send("cat", "access").ends_with("OK 6 of 7 properties stranded")
+    expect send("bob", "next") == """
+      repair 1: 2 properties in 4 days, 0.5 a day
+        fix tank 10 to 14 from tank-turnoff (12 to 16 from glenroy)
+        reconnects emu-plains: all vehicles
+        reconnects glenroy: all vehicles
+        also needs jobs due in 5 days
+      repair 2: 1 property in 5 days, 0.2 a day
+        fix stock-route 10 to 12 from mulga (98 to 100 from four-ways)
+        reconnects dingo-downs: all vehicles
+      OK 6 of 7 properties stranded, 3 due
+      """
+    expect send("bob", "take repair 2 for bob").contains("\n  fix stock-route 10 to 12 ")
+  })
+}
+
+test "a list goes stale with any change, even one that's undone, and with nothing else" {
+  with_server(() => {
+    flood_the_shire()
+    _ = send_on("stock-route", "take 60 to 61 from mulga for ann")
+    (lines, answer): (List<Text>, Str) = each(
+      (["closed 60 to 90 from mulga", "open 0 to 1 from mulga", "drop 2"], "job 2 for bob"),
+      (["take all for ann", "closed 0 to 999 from mulga", "next", "jobs"], "job 2 for bob"),
+      (["closed 0 to 1 from mulga", "open 0 to 1 from mulga"], "ERR stale"),
+      (["closed 89 to 90 from mulga days 2"], "ERR stale"),
+      (["take 61 to 62 from mulga for ann", "drop 2"], "ERR stale"),
+      (["drop 1"], "ERR stale"),
+    )
+    for line in ["next", "next ann", "jobs"] { _ = send("bob", line) }
+    for line in lines { _ = send("ann", line) }
+    expect send("bob", "take repair 1 for bob").starts_with(answer)
+  })
+}
+
+test "of graders who take the same repair at once, just one gets it" {
+  with_server(() => {
+    flood_the_shire()
+    for i in 0..3 { _ = send("grader-{i}", "next") }
+    answers = simulate(
+      only: [],
+      () => tasks.map_index(3, i => send("grader-{i}", "take repair 1 for g{i}")),
+    )
+    expect answers.count(answer => answer.ends_with("OK booked job 1")) == 1
+    expect answers.count(answer => answer.starts_with("ERR stale ")) == 2
+  })
+}
+
+test "a repair that's opened while it's being listed and taken isn't left in a job" {
+  with_server(() => {
+    flood_the_shire()
+    _ = send("ann", "road river")
+    _ = simulate(
+      only: [],
+      () => tasks.all(
+        () => send("ann", "repaired all"),
+        () => write_bytes("bob", "next\ntake repair 1 for bob\n", 1s),
+      ),
+    )
+    expect lines_with("  fix river ", send("cat", "jobs")) == []
+  })
+}
+
+// The first three jobs of the flooded shire, which will reconnect everyone.
+fn book_three_jobs() {
+  flood_the_shire()
+  _ = send("ann", "take repair 1 for ann")
+  _ = send_on("tank", "take 2 to 12 from gidgee-creek toward tank-turnoff for bob")
+  _ = send_on("stock-route", "take 0 to 55 from mulga for ann")
+}
+
+test "`jobs` lists each job and each property's day, and a refusal changes none of it" {
+  with_server(() => {
+    book_three_jobs()
+    expect send("ann", "take all for ann").starts_with("ERR taken ")
+    expect send_on("river", "take 46 to 47.25 from four-ways for bob").starts_with("ERR taken ")
+    expect send("ann", "jobs") == """
+      job 1 for ann: 5 days left, due in 5 days
+        fix river 31 to 33 from mulga (47 to 49 from four-ways)
+        fix boundary 20 to 21 from four-ways (14 to 15 from kurrajong)
+      job 2 for bob: 4 days left, due in 4 days
+        fix tank 10 to 14 from tank-turnoff (12 to 16 from glenroy)
+      job 3 for ann: 5 days left, due in 10 days
+        fix stock-route 10 to 12 from mulga (98 to 100 from four-ways)
+      due coolibah: all vehicles in 5 days
+      due dingo-downs: all vehicles in 10 days
+      due emu-plains: all vehicles in 5 days
+      due glenroy: all vehicles in 5 days
+      due ironbark: all vehicles in 5 days
+      due kurrajong: all vehicles in 5 days
+      OK 6 of 7 properties stranded, 6 due
+      """
+    expect send("ann", "next") == "OK 6 of 7 properties stranded, 6 due"
+  })
+}
+
+test "due days follow the reports, until each job is done or dropped" {
+  with_server(() => {
+    book_three_jobs()
+    expect send_on("river", "repaired 31 to 32 from mulga") == """
+      changed 31 to 32 from mulga (48 to 49 from four-ways): closed, 2 days -> open
+      now 32 to 33 from mulga (47 to 48 from four-ways): closed, 2 days
+      job 1 for ann: 3 days left
+      OK saved for river
+      """
+    expect lines_with("job ", send("ann", "closed 31 to 32 from mulga")) == []
+    expect lines_with("due ", send("ann", "jobs")) == ["due dingo-downs: all vehicles in 8 days"]
+    list = send("ann", "next")
+    expect lines_with("repair ", list) == ["repair 1: 5 properties in 1 day, 5 a day"]
+    expect lines_with("  fix ", list)
+      == ["  fix river 31 to 32 from mulga (48 to 49 from four-ways)"]
+    expect list.ends_with("\n  also needs jobs due in 4 days\nOK 6 of 7 properties stranded, 1 due")
+
+    _ = send("ann", "repaired 31 to 32 from mulga")
+    expect send("ann", "set light-only 32 to 33 from mulga").ends_with("""
+      job 1 for ann: 1.25 days left
+      access coolibah: stranded -> light trucks only
+      access ironbark: stranded -> light trucks only
+      OK saved for river
+      """)
+    expect send("ann", "jobs").ends_with("""
+      (98 to 100 from four-ways)
+      due dingo-downs: all vehicles in 6.25 days
+      due emu-plains: all vehicles in 4 days
+      due glenroy: all vehicles in 4 days
+      due kurrajong: all vehicles in 1.25 days
+      OK 4 of 7 properties stranded, 4 due
+      """)
+    expect send("ann", "jobs hauler").ends_with("""
+      due coolibah: all vehicles in 1.25 days
+      due dingo-downs: all vehicles in 6.25 days
+      due emu-plains: all vehicles in 4 days
+      due glenroy: all vehicles in 4 days
+      due ironbark: all vehicles in 1.25 days
+      due kurrajong: all vehicles in 1.25 days
+      OK 6 of 7 properties cut off to haulers, 6 due
+      """)
+
+    expect lines_with("job ", send_on("tank", "repaired all")) == ["job 2 for bob: done"]
+    expect send("ann", "drop 2").starts_with("ERR unknown-job ")
+    expect send("ann", "drop 1") == "OK dropped job 1"
+    send_sigterm()
+    start([])
+    expect send("bob", "jobs") == """
+      job 3 for ann: 5 days left, due in 5 days
+        fix stock-route 10 to 12 from mulga (98 to 100 from four-ways)
+      due dingo-downs: all vehicles in 5 days
+      OK 2 of 7 properties stranded, 1 due
+      """
+    _ = send("bob", "drop 3")
+    send_sigterm()
+    start([])
+    expect send("cat", "jobs") == "OK 2 of 7 properties stranded"
+    _ = send("cat", "road boundary")
+    expect send("cat", "take all for bob").starts_with("job 4 for bob: 1 day left, due in 1 day\n")
   })
 }

@@ -11,6 +11,7 @@ pub type Request =
   | select(road: Text)
   | unclear_road
   | report(Report)
+  | take_repair(number: Int, grader: Name)
   | take_stretch(extent: Extent, grader: Name)
   | drop(job: Int)
   | access
@@ -19,14 +20,18 @@ pub type Request =
   | help
   | quit
 
-pub spec fn Request.is_change(self) -> Bool { self is :report(_) | :take_stretch(_, _) | :drop(_) }
+pub spec fn Request.is_change(self) -> Bool {
+  self is :report(_) | :take_repair(_, _) | :take_stretch(_, _) | :drop(_)
+}
 
 pub type Extent = whole_road | measured(Measurement)
 
 pub data Report { is_set: Bool, condition: Condition, extent: Extent, estimate: Estimate? }
 
 const report_form = "CONDITION KM to KM from MARK [toward MARK] [days N]"
-const take_form = "take KM to KM from MARK [toward MARK] for NAME, or take all for NAME"
+
+const take_form =
+  "take repair N for NAME, take all for NAME, or take KM to KM from MARK [toward MARK] for NAME"
 
 pub fn parse(line: [u8]) -> Request fails Refusal {
   text = line.utf8_lossy().lower_ascii()
@@ -90,7 +95,11 @@ fn parse_estimate(word: Str) -> Estimate {
 
 fn parse_take(words: [Str]) -> Request {
   ["for", grader] = words.last_items(2) else fail Refusal.usage(take_form)
-  :take_stretch(parse_extent(words[..words.size - 2], take_form), parse_name(grader))
+  match words[..words.size - 2] {
+    ["repair", word] if parse_number(word) is some(number) =>
+      :take_repair(number, parse_name(grader))
+    extent => :take_stretch(parse_extent(extent, take_form), parse_name(grader))
+  }
 }
 
 fn parse_extent(words: [Str], form: Str) -> Extent {

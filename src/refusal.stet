@@ -17,6 +17,8 @@ pub type Refusal =
   | off_road
   | no_damage
   | taken
+  | unknown_repair
+  | stale
   | unknown_job
   | full
   | too_many_fixes
@@ -42,6 +44,8 @@ pub fn Refusal.message(self) -> Text {
     :off_road => "off-road That runs past the end of the road."
     :no_damage => "no-damage There's nothing to repair there."
     :taken => "taken Some of that is already booked. Send `jobs` to see who has it."
+    :unknown_repair => "unknown-repair That isn't on this call's latest list. Send `next` for one."
+    :stale => "stale Something has changed since that list. Send `next` again."
     :unknown_job => "unknown-job There's no such job. Send `jobs` for a list."
     :busy => "busy The desk is busy. Try again soon."
     :full => "full The desk can't hold more stretches. Report a longer one, which joins some."

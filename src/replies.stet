@@ -22,8 +22,9 @@ pub const help = """
   set CONDITION ...        replace what's on record there, as after a partial repair
   access                   list who can get to town
   next [light|hauler]      rank the repairs that could start now, and aren't booked
+  take repair N for NAME   book a repair from your latest `next` list for a grader
   take KM to KM from MARK [toward MARK] for NAME
-                           book the damage in a stretch of the selected road for a grader
+                           book the damage in a stretch of the selected road
   take all for NAME        book all of its damage
   drop N                   free what's left of job N
   jobs [light|hauler]      list the jobs, and when each property is due to be reconnected

@@ -26,6 +26,7 @@ pub type State {
   damaged: store.Table<Name, DamagedRoad> = store.Table(),
   booked: store.Table<Name, Bookings> = store.Table(),
   last_job: Int = 0,
+  pub readonly revision: Int = 0,  // goes up with each change, so that a stale list can be told
 }
 
 pub State is store.Tables
@@ -133,16 +134,16 @@ pub fn State.record(
 
   claim @stretch_count() <= max(limit, (old self).stretch_count())
 
-  var survey = @survey(road)
+  (before, booked) = (@survey(road), @bookings(road.name))
+  var survey = before
   survey.record(span, update)
-  if not update.opens() { return @save_survey(road, survey, limit) }
+  left = if update.opens() { booked.without(span) } else { booked }
 
   // Opening the middle of a booking leaves two.
-  booked = @bookings(road.name)
-  left = booked.without(span)
-  if @fix_count() + left.list.size - booked.list.size > fix_limit { fail Refusal.too_many_fixes }
+  if left.list.size > booked.list.size and @fix_count() >= fix_limit { fail Refusal.too_many_fixes }
   @save_survey(road, survey, limit)
-  @save_bookings(road.name, left)
+  if left != booked { @save_bookings(road.name, left) }
+  if survey != before { @revision += 1 }
 }
 
 fn State.save_survey(edit self, road: Road, take survey: Survey, limit: Size) fails Refusal {
@@ -185,6 +186,7 @@ pub fn State.book(
 
   for road, bookings in rows { @save_bookings(road, bookings) }
   @last_job = job.number
+  @revision += 1
   job
 }
 
@@ -192,6 +194,7 @@ pub fn State.drop_job(edit self, number: Int) fails Refusal {
   rows = @booked.all().to_list().filter(row => row.1.has_job(number))
   if rows.is_empty() { fail Refusal.unknown_job }
   for (road, bookings) in rows { @save_bookings(road, bookings.without_job(number)) }
+  @revision += 1
 }
 
 // Finds a damaged road that the map has since dropped, renamed, turned around or remeasured. With

@@ -6,10 +6,11 @@ import net
 import server/listener
 import server/rules
 import server/saved_state
-import ./desk
+import ./desk { Offer }
 import ./planning
 import ./protocol { Request }
 import ./refusal { Refusal }
+import ./repairs { Goal }
 import ./replies
 import ./shire { Shire }
 import ./state { database }
@@ -27,8 +28,8 @@ pub const options: listener.Options = listener.Options {
   memory_per_connection: 512 << 10,  // enough for the access list of the largest map
 }
 
-// What the desk remembers during one call.
-type Call { road: Name? = none, is_over: Bool = false }
+// What the desk remembers during one call. `offers` has the repairs of its latest `next` list.
+type Call { road: Name? = none, offers: List<Offer> = [], is_over: Bool = false }
 
 pub fn handle_connection(edit connection: listener.Connection, map: Shire) {
   var call = Call {}
@@ -69,6 +70,12 @@ fn Call.respond(edit self, request: Request, map: Shire) -> Text {
     request == :take_stretch(extent, grader) and old @road == road.name
   }
 
+  claim before desk.take_repair(_, _, offer, grader) {
+    request is :take_repair(number, name)
+      and name == grader
+      and (old @offers).get(number - 1) == offer
+  }
+
   claim before state.State.drop_job(_, job) { request == :drop(job) }
 
   // Only a try at `road` changes the selection, and it never leaves another road selected.
@@ -97,6 +104,13 @@ fn Call.respond(edit self, request: Request, map: Shire) -> Text {
       road = @selected_road(map)
       database.change(rules.no_caller(), (state, _) => desk.report(edit state, map, road, report))
     }
+    :take_repair(number, grader) => {
+      offer = @offers.get(number - 1) else fail Refusal.unknown_repair
+      database.change(
+        rules.no_caller(),
+        (state, _) => desk.take_repair(edit state, map, offer, grader),
+      )
+    }
     :take_stretch(extent, grader) => {
       road = @selected_road(map)
       database.change(rules.no_caller(), (state, _) => {
@@ -108,14 +122,7 @@ fn Call.respond(edit self, request: Request, map: Shire) -> Text {
       "OK dropped job {job}"
     }
     :access => desk.list_access(database.state(), map)
-    :next(goal) => {
-      // On a large map this takes a while, and other operators shouldn't have to wait for it.
-      saved = database.state()
-      (surveys, booked) = (saved.surveys(map), saved.bookings_by_road(map))
-      advice =
-        cores.compute(() => planning.advise(map, surveys, booked, goal)) else fail Refusal.busy
-      replies.repair_list(map, advice, goal)
-    }
+    :next(goal) => @list_repairs(map, goal)
     :jobs(goal) => desk.list_jobs(database.state(), map, goal)
     :help => replies.help
     :quit => {
@@ -123,6 +130,18 @@ fn Call.respond(edit self, request: Request, map: Shire) -> Text {
       "OK Hooroo."
     }
   }
+}
+
+fn Call.list_repairs(edit self, map: Shire, goal: Goal) -> Text fails Refusal {
+  (surveys, booked, revision) = {
+    saved = database.state()
+    (saved.surveys(map), saved.bookings_by_road(map), saved.revision)
+  }
+
+  // On a large map this takes a while, and other operators shouldn't have to wait for it.
+  advice = cores.compute(() => planning.advise(map, surveys, booked, goal)) else fail Refusal.busy
+  @offers = advice.repairs.map(repair => Offer { sites: repair.sites, revision })
+  replies.repair_list(map, advice, goal)
 }
 
 fn Call.selected_road(self, map: Shire) -> read Road fails Refusal {
