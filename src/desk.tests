@@ -1,9 +1,10 @@
 // Compares the desk with a plain model, on small random shires.
 import random
 import ./map_file
-import ./model { in_hundredths, is_creek, Model, random_shire, who }
+import ./model { days_text, in_hundredths, is_creek, Model, random_shire, who }
 import ./planning { Advice }
 import ./repairs { Repair }
+import ./samples
 
 test "the random shires often have each of the awkward shapes" {
   var rng = random.new(1)
@@ -277,6 +278,104 @@ test "whatever the loops, reconnecting everyone takes no longer than chaining th
     for repair in widest(trial.advice(:only(if is_hauler { :hauler } else { :light }))) {
       names = repair.reconnected.map(each => properties[each.property])
       expect repair.days.units <= in_hundredths(trial.model.work_to_chain(is_hauler, names))
+    }
+  })
+}
+
+// ## Jobs
+
+const goals: [Goal] = [:any_vehicle, :only(:light), :only(:hauler)]
+
+fn Trial.book_stretch(edit self, grader: Name) {
+  (sent, expected) = @model.random_take(edit @rng, grader)
+  reply = {
+    :take_stretch(extent, name) = protocol.parse(sent.line) else panic("the line is a `take`")
+    take_stretch(edit @state, @map, @map.roads[sent.road], extent, name)
+  } catch refusal {
+    copy refusal.message().cut(' ').0
+  }
+
+  expect reply == expected
+}
+
+fn Trial.book_repair(edit self, grader: Name) {
+  repair = @rng.choice(@advice(goals[@rng.below(3)]).repairs) else return
+  offer = Offer { sites: repair.sites, revision: @state.revision }
+  reply = take_repair(edit @state, @map, offer, grader) catch _ { panic("the list is fresh") }
+  expect reply == @model.book(cells_of(@model, repair), grader)
+}
+
+fn Trial.drop_any(edit self) {
+  job = @rng.below(@model.graders.size + 2)
+  was_dropped = {
+    @state.drop_job(job)
+    true
+  } catch _ {
+    false
+  }
+
+  expect was_dropped == @model.jobs().has(job)
+  @model.drop(job)
+}
+
+// Makes a random report, `take` or `drop`, and checks its reply.
+fn Trial.work(edit self) {
+  (before, revision) = (@model, @state.revision)
+  grader: Name = ["ann", "bob", "cat"][@rng.below(3)]
+  match @rng.below(10) {
+    0 => @drop_any()
+    1 => @book_repair(grader)
+    2..=5 => @book_stretch(grader)
+    6 | 7 => @rain(is_set: false)
+    else => @rain(max_cells: 1)
+  }
+
+  expect (@state.revision == revision) == (@model == before)
+}
+
+test "`jobs` agrees with the model, word for word, through any reports, takes and drops" (
+  seed: u32,
+) {
+  for_shires(seed, loop_odds: 2, (edit trial) => {
+    for _ in 0..8 { trial.rain() }
+    for _ in 0..20 {
+      trial.work()
+      goal = goals[trial.rng.below(3)]
+      expect list_jobs(trial.state, trial.map, goal) == trial.model.job_list(goal).join("\n")
+    }
+  })
+}
+
+test "`next` lists what it would with the jobs done, and the day that each repair waits for" (
+  seed: u32,
+) {
+  for_shires(seed, loop_odds: 2, (edit trial) => {
+    for _ in 0..12 { trial.rain() }
+    for _ in 0..12 { trial.work() }
+    (plain, properties) = (trial.model, trial.model.properties())
+    var finished = copy trial.state
+    for road in trial.map.roads {
+      for booking in trial.state.bookings(road.name).list {
+        finished.record(road, booking.span, samples.set_to(:open)) catch _ { panic("there's room") }
+      }
+    }
+
+    for goal in goals {
+      advice = trial.advice(goal)
+      check_repairs(plain.with_jobs_done(), advice, goal)
+      expect advice.repairs == repairs.advise(trial.map, finished.surveys(trial.map), goal)
+
+      var details = List<Text>()
+      for repair in advice.repairs {
+        names = repair.reconnected.map(each => properties[each.property])
+        day = plain.day_for(goal, names, cells_of(plain, repair)) else panic("it's enough")
+        details += details_of(plain, repair)
+        if day > 0 { details.push("  also needs jobs due in {days_text(day)}") }
+      }
+
+      reply = replies.repair_list(trial.map, advice, goal)
+      expect reply.lines().filter(line => not line.starts_with("repair ")).join("\n")
+        == (details + plain.job_list(goal).last_items(1)).join("\n")
     }
   })
 }

@@ -9,13 +9,22 @@ import ./repairs { Goal }
 pub data Post { road: Size, at: Int, marks: List<Text> }
 
 // The road from a post to the next one. `effort` is for each metre, in billionths of a day.
-pub data Cell { post: Size, length: Int, light: Bool = true, hauler: Bool = true, effort: Int = 0 }
+// `job` is 0 if it isn't booked.
+pub data Cell {
+  post: Size,
+  length: Int,
+  light: Bool = true,
+  hauler: Bool = true,
+  effort: Int = 0,
+  job: Int = 0,
+}
 
 // The posts and cells are listed road by road. A junction is two posts that are the same place.
 pub data Model {
   posts: List<Post> = [],
   cells: List<Cell> = [],
   junctions: List<(Size, Size)> = [],
+  graders: List<Text> = [],  // for each job that there has ever been, from number 1
 }
 
 pub fn is_creek(name: Str) -> Bool { name.starts_with("creek") }
@@ -119,12 +128,16 @@ pub fn Model.cells_where(self, is_wanted: fn(Cell) -> Bool) -> List<Int> {
 // The line that an operator would send, and the stretch that they mean.
 pub data Sent { line: Text, road: Size, from: Int, to: Int }
 
-// Makes a random report to the model, on up to `max_cells` cells.
-pub fn Model.random_report(edit self, edit rng: random.Rng, max_cells: Size, is_set: Bool) -> Sent {
+fn Model.random_stretch(self, edit rng: random.Rng, max_cells: Size) -> (Size, Int, Int) {
   road = rng.below(@road_count())
   posts = @posts_on(road)
   first = rng.below(posts.size - 1)
-  (from, to) = (posts[first].at, one_of(edit rng, posts[first + 1..].first_items(max_cells)).at)
+  (road, posts[first].at, one_of(edit rng, posts[first + 1..].first_items(max_cells)).at)
+}
+
+// Makes a random report to the model, on up to `max_cells` cells.
+pub fn Model.random_report(edit self, edit rng: random.Rng, max_cells: Size, is_set: Bool) -> Sent {
+  (road, from, to) = @random_stretch(edit rng, max_cells)
   (word, light, hauler, usual) = [
     ("repaired", true, true, 0),
     ("light-only", true, false, 250_000),
@@ -144,10 +157,13 @@ pub fn Model.random_report(edit self, edit rng: random.Rng, max_cells: Size, is_
     } else {
       @cells[i].plus(reported, has_days: hundredths > 0)
     }
+
+    if word == "repaired" { @cells[i].job = 0 }
   }
 
   days = "days {hundredths / 100}.{(hundredths % 100).zero_pad(2)}"
-  line = "{word} {measure(edit rng, posts, from, to)} {if hundredths > 0 { days } else { "" }}"
+  line =
+    "{word} {measure(edit rng, @posts_on(road), from, to)} {if hundredths > 0 { days } else { "" }}"
   Sent { line: if is_set { "set {line}" } else { line }, road, from, to }
 }
 
@@ -345,6 +361,21 @@ pub fn Model.readback(self, before: Model, sent: Sent) -> List<Text> {
     lines.push("now {@whereabouts(run)}: {@describe(run)}")
   }
 
+  for job in before.jobs() {
+    if before.cells_of_job(job).all(i => before.cells[i].surface() == @cells[i].surface()) {
+      continue
+    }
+
+    left = @cells_of_job(job)
+    progress: Text = if left.is_empty() {
+      "done"
+    } else {
+      "{days_text(@hundredths_for(left))} left"
+    }
+
+    lines.push("job {job} for {@graders[job - 1]}: {progress}")
+  }
+
   (was, now) = (before.access([]), @access([]))
   for i, name in @properties() {
     if was[i] != now[i] { lines.push("access {name}: {who(was[i])} -> {who(now[i])}") }
@@ -375,8 +406,11 @@ fn Model.describe(self, run: [Int]) -> Text {
     (false, false) => "closed"
   }
 
-  days = thousandths(10 * @hundredths_for(run))
-  "{word}, {days} {if days == "1" { "day" } else { "days" }}"
+  "{word}, {days_text(@hundredths_for(run))}"
+}
+
+pub fn days_text(hundredths: Int) -> Text {
+  if hundredths == 100 { "1 day" } else { "{thousandths(10 * hundredths)} days" }
 }
 
 pub table who(access: Condition) -> Str {
@@ -384,4 +418,105 @@ pub table who(access: Condition) -> Str {
   :light_only  => "light trucks only"
   :hauler_only => "haulers only"
   :closed      => "stranded"
+}
+
+// ## Jobs
+
+pub fn Model.jobs(self) -> List<Int> {
+  Set.of(@cells.map(cell => cell.job)).keys().filter(job => job > 0).sorted()
+}
+
+fn Model.cells_of_job(self, job: Int) -> List<Int> { @cells_where(cell => cell.job == job) }
+
+// Tries to book a random stretch. Returns what was sent, and the reply or the refusal's code.
+pub fn Model.random_take(edit self, edit rng: random.Rng, grader: Str) -> (Sent, Text) {
+  (road, from, to) = @random_stretch(edit rng, 2)
+  line = "take {measure(edit rng, @posts_on(road), from, to)} for {grader}"
+  damaged = @cells_between(road, from, to).filter(i => @cells[i].effort > 0)
+  reply: Text = if damaged.is_empty() {
+    "no-damage"
+  } else if damaged.any(i => @cells[i].job > 0) {
+    "taken"
+  } else {
+    @book(damaged, grader)
+  }
+
+  (Sent { line, road, from, to }, reply)
+}
+
+pub fn Model.book(edit self, cells: [Int], grader: Str) -> Text {
+  @graders.push(grader)
+  for i in cells { @cells[i].job = @graders.size }
+  (@job_lines(@graders.size) + ["OK booked job {@graders.size}"]).join("\n")
+}
+
+pub fn Model.drop(edit self, job: Int) {
+  for i in @cells_of_job(job) { @cells[i].job = 0 }
+}
+
+// In hundredths of a day.
+fn Model.due_day(self, job: Int) -> Int {
+  @hundredths_for(@cells_where(cell => {
+    0 < cell.job <= job and @graders[cell.job - 1] == @graders[job - 1]
+  }))
+}
+
+fn Model.cells_due_by(self, day: Int) -> List<Int> {
+  @cells_where(cell => cell.job > 0 and @due_day(cell.job) <= day)
+}
+
+// The first due day by which these properties would be reconnected, if these cells were repaired
+// too. It's 0 if they need no job.
+pub fn Model.day_for(self, goal: Goal, names: [Text], repaired: [Int]) -> Int? {
+  for day in [0] + @jobs().map(job => @due_day(job)).sorted() {
+    stranded = @stranded(goal, @cells_due_by(day) + repaired)
+    if not names.any(name => stranded.has(name)) { return day }
+  }
+
+  none
+}
+
+pub fn Model.with_jobs_done(self) -> Model {
+  Model {
+    ..self,
+    cells: @cells.map(cell => if cell.job > 0 {
+      Cell { post: cell.post, length: cell.length }
+    } else {
+      cell
+    }),
+  }
+}
+
+fn Model.job_lines(self, job: Int) -> List<Text> {
+  (left, due) = (days_text(@hundredths_for(@cells_of_job(job))), days_text(@due_day(job)))
+  var lines: List<Text> = ["job {job} for {@graders[job - 1]}: {left} left, due in {due}"]
+  for run in @cells_where(_ => true).chunks_by(i => (@posts[@cells[i].post].road, @cells[i].job)) {
+    if @cells[run[0]].job != job { continue }
+    lines.push("  fix r{@posts[@cells[run[0]].post].road} {@whereabouts(run)}")
+  }
+
+  lines
+}
+
+// The reply to `jobs`.
+pub fn Model.job_list(self, goal: Goal) -> List<Text> {
+  (properties, stranded) = (@properties(), @stranded(goal, []))
+  var due = List<Text>()
+  for i, name in properties {
+    if not stranded.has(name) { continue }
+    day = @day_for(goal, [name], []) else continue
+    due.push("due {name}: {who(@access(@cells_due_by(day))[i])} in {days_text(day)}")
+  }
+
+  noun = if properties.size == 1 { "property" } else { "properties" }
+  plight = match goal {
+    :any_vehicle => "stranded"
+    :only(:light) => "cut off to light trucks"
+    :only(:hauler) => "cut off to haulers"
+  }
+
+  ending: Text = if due.is_empty() { "" } else { ", {due.size} due" }
+  @jobs().flat_map(job => @job_lines(job))
+    + due
+    + ["OK {stranded.size} of {properties.size} {noun} {plight}{ending}"]
 }
