@@ -1,5 +1,5 @@
 #!/usr/bin/env python3
-"""Runs the built desk at its limits: 5,000 marks, 10,000 stretches and 50 operators at once."""
+"""Runs the built desk at its limits: 5,000 marks, 10,000 stretches, 10,000 jobs and 50 callers."""
 import os
 import socket
 import subprocess
@@ -134,10 +134,49 @@ def longest_readback():
         words = [line.split()[0] for line in operator.timed("light-only all", "OK saved")]
         assert words == ["changed"] * 5000 + ["kept"] * 5000 + ["now"] * 10000 + ["OK"]
         assert operator.timed("next")[0] == "repair 1: 1 property in 500 days, 0.002 a day"
+        assert len(operator.timed("take repair 1 for ann", "OK booked")) == 5000 + 2
+        operator.timed("jobs", "OK 1 of 1 property stranded, 1 due")
         operator.timed("set hauler-only all", "OK saved")
+
+
+def most_jobs():
+    """50 operators book 10,000 jobs for one grader, so each has its own due day."""
+    lines = []
+    for road in range(50):
+        lines += [f"road r{road}", "0 town town"]
+        lines += [f"{km} property p{road}-{km}" for km in range(2, 200, 2)]
+
+    def book(road):
+        operator = Operator()
+        operator.ask(f"road r{road}")
+        operator.ask("closed all")
+        for i in range(200):
+            operator.ask(f"take {i * 9 / 10} to {(i + 1) * 9 / 10} from town for ann")
+
+    with desk("jobs", lines), ThreadPoolExecutor(50) as pool:
+        list(pool.map(book, range(50)))
+
+    with desk("jobs", lines):
+        operator = Operator()
+        total = "OK 4950 of 4950 properties stranded, 4500 due"
+        jobs = operator.timed("jobs", total)
+        assert len(jobs) == 20000 + 4500 + 1
+        assert jobs[19998] == "job 10000 for ann: 0.9 days left, due in 9000 days"
+        assert any(line.endswith("-180: all vehicles in 9000 days") for line in jobs)
+        ranking = operator.timed("next", total)
+        assert sum(line.startswith("  also needs jobs due in ") for line in ranking) == 10
+
+        operator.timed("take repair 1 for bob", "ERR full")
+        operator.ask("road r0")
+        operator.timed("take 180 to 181 from town for bob", "ERR full")
+        operator.timed("open 0.1 to 0.2 from town", "ERR full")
+        operator.timed("drop 1")
+        operator.timed("take 180 to 181 from town for bob", "OK booked job 10001")
+        assert sum(line.endswith(": done") for line in operator.timed("open all")) >= 200
 
 
 most_stretches()
 most_choices()
 most_needless_fixes()
 longest_readback()
+most_jobs()
