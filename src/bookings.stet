@@ -1,7 +1,7 @@
 // Which metres of one road are booked, and for which jobs.
 import server/store
 import ./conditions { Update }
-import ./stretches { Span, Survey }
+import ./stretches { are_covering, Span, Survey }
 import ./units { Metres, Name }
 
 pub data Job { number: Int, grader: Name }
@@ -21,16 +21,58 @@ pub type Bookings { pub readonly list: List<Booking> = [] }
 
 pub Bookings is store.Row
 
+// Whether a metre is booked for this job.
+pub spec fn has(bookings: [Booking], metre: Int, job: Job) -> Bool {
+  any booking in bookings { booking.span.covers(metre) and booking.job == job }
+}
+
+// No metre is in two jobs.
+pub proof fn one_job_at_most(bookings: Bookings, metre: Int) {
+  claim every a: Job, b: Job {
+    if has(bookings.list, metre, a) and has(bookings.list, metre, b) { a == b }
+  }
+
+  all_in_order(bookings.list)
+}
+
+pub spec fn are_in_order(bookings: [Booking]) -> Bool {
+  every j in 0..bookings.size {
+    every i in 0..j { bookings[i].span.to <= bookings[j].span.from }
+  }
+}
+
+proof fn all_in_order(bookings: [Booking]) {
+  require every i in 1..bookings.size { bookings[i - 1].span.to <= bookings[i].span.from }
+
+  claim are_in_order(bookings)
+
+  if bookings.size > 0 { all_in_order(bookings[..bookings.size - 1]) }
+}
+
 pub fn Bookings.new() -> Bookings { Bookings {} }
 
 // The bookings that have a metre in this span. They aren't cut to fit.
 pub fn Bookings.overlapping(self, span: Span) -> [Booking] {
+  claim are_in_order(result)
+  claim every booking in result { booking.span.from < span.to and span.from < booking.span.to }
+  claim every metre: Int, job: Job {
+    if span.covers(metre) { has(result, metre, job) == has(@list, metre, job) }
+  }
+
+  proof all_in_order(@list)
   first = @list.partition_point(booking => booking.span.to <= span.from)
   @list[first..@list.partition_point(booking => booking.span.from < span.to)]
 }
 
 // Returns none if that would book a metre twice.
 pub fn Bookings.plus(self, spans: [Span], job: Job) -> Bookings? {
+  claim if result is some(after) {
+    every metre: Int, other: Job {
+      has(after.list, metre, other)
+        == (has(@list, metre, other) or (other == job and are_covering(spans, metre)))
+    }
+  }
+
   var list = @list + spans.map(span => Booking { span, job })
   list.sort_by(booking => booking.span.from)
   for i in 1..list.size {
@@ -42,8 +84,16 @@ pub fn Bookings.plus(self, spans: [Span], job: Job) -> Bookings? {
 
 // Takes a span's metres out of whichever jobs have them.
 pub fn Bookings.without(self, span: Span) -> Bookings {
+  claim every metre: Int, job: Job {
+    has(result.list, metre, job) == (has(@list, metre, job) and not span.covers(metre))
+  }
+
   var list = List<Booking>()
-  for booking in @list {
+  for i, booking in @list {
+    invariant every metre: Int, job: Job {
+      has(list, metre, job) == (has(@list[..i], metre, job) and not span.covers(metre))
+    }
+
     if booking.between(0, span.from) is some(part) { list.push(part) }
     if booking.between(span.to, units.max_road_length) is some(part) { list.push(part) }
   }
@@ -56,6 +106,11 @@ pub fn Bookings.has_job(self, number: Int) -> Bool {
 }
 
 pub fn Bookings.without_job(self, number: Int) -> Bookings {
+  claim every metre: Int, job: Job {
+    has(result.list, metre, job) == (has(@list, metre, job) and job.number != number)
+  }
+
+  proof all_in_order(@list)
   Bookings { list: @list.filter(booking => booking.job.number != number) }
 }
 

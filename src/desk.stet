@@ -9,7 +9,7 @@ import ./roads { Road }
 import ./schedule { ScheduledJob }
 import ./shire { Shire }
 import ./state { one_surface_at_most, State }
-import ./stretches { Span }
+import ./stretches { are_covering, Span }
 import ./units { Name }
 
 // Whether this is the stretch that the operator meant.
@@ -52,6 +52,15 @@ pub fn report(edit state: State, map: Shire, road: Road, report: Report) -> Text
   }
 
   claim state.differs_only_on(old state, road)
+
+  // A metre leaves its job if it's reported open. Any other report leaves every booking as it was.
+  claim every span: Span, name: Name, metre: Int, job: Job {
+    if succeeds and is_meant(span, road, report.extent) {
+      state.is_booked(name, metre, job)
+        == ((old state).is_booked(name, metre, job)
+          and not (report.condition is :open and name == road.name and span.covers(metre)))
+    }
+  }
 
   // A report is refused if it means no stretch, and otherwise only if the desk is all but full.
   claim if succeeds {
@@ -134,6 +143,23 @@ fn scheduled(state: State, map: Shire) -> List<ScheduledJob> {
 
 pub fn take_stretch(edit state: State, map: Shire, road: Road, extent: Extent, grader: Name) -> Text
     fails Refusal {
+  // The new job has exactly the damaged metres of the stretch that was meant.
+  claim every span: Span, name: Name, metre: Int, job: Job {
+    if succeeds and is_meant(span, road, extent) {
+      state.is_booked(name, metre, job)
+        == ((old state).is_booked(name, metre, job)
+          or (job == Job { number: state.last_job, grader }
+            and name == road.name
+            and span.covers(metre)
+            and any surface: Surface {
+              (old state).has(road, metre, surface) and surface.condition is not :open
+            }))
+    }
+  }
+
+  claim state.has_same_roads(old state)
+  claim if fails { identical(state, old state) }
+
   spans = state.survey(road).damage_in(locate(road, extent))
   if spans.is_empty() { fail Refusal.no_damage }
   book(edit state, map, Map.of_pairs([(road.name, spans)]), grader)
@@ -144,13 +170,41 @@ pub data Offer { sites: List<Site>, revision: Int }
 
 pub fn take_repair(edit state: State, map: Shire, offer: Offer, grader: Name) -> Text
     fails Refusal {
+  // The list is fresh, and the new job has exactly the repair's metres.
+  claim if succeeds {
+    offer.revision == (old state).revision and every name: Name, metre: Int, job: Job {
+      state.is_booked(name, metre, job)
+        == ((old state).is_booked(name, metre, job)
+          or (job == Job { number: state.last_job, grader }
+            and is_in_sites(offer.sites, map, name, metre)))
+    }
+  }
+
+  claim state.has_same_roads(old state)
+  claim if fails { identical(state, old state) }
+
   if offer.revision != state.revision { fail Refusal.stale }
+  book(edit state, map, by_road(offer.sites, map), grader)
+}
+
+spec fn is_in_sites(sites: [Site], map: Shire, road: Name, metre: Int) -> Bool {
+  any site in sites {
+    map.roads.get(site.road)?.name == road and site.span.covers(metre)
+  }
+}
+
+fn by_road(sites: [Site], map: Shire) -> Map<Name, List<Span>> {
+  claim every road: Name, metre: Int {
+    (result.get(road) is some(on_road) and are_covering(on_road, metre))
+      == is_in_sites(sites, map, road, metre)
+  }
+
   var spans = Map<Name, List<Span>>()
-  for site in offer.sites {
+  for site in sites {
     spans.get_or_insert(map.roads[site.road].name, []).push(site.span)
   }
 
-  book(edit state, map, spans, grader)
+  spans
 }
 
 fn book(edit state: State, map: Shire, spans: Map<Name, List<Span>>, grader: Name) -> Text

@@ -6,7 +6,7 @@ import ./conditions { Surface, Update }
 import ./refusal { Refusal }
 import ./roads { Road }
 import ./shire { Shire }
-import ./stretches { Span, Survey }
+import ./stretches { are_covering, Span, Survey }
 import ./units { Name }
 
 // These limit the time that a request takes, and the size of its reply.
@@ -25,7 +25,7 @@ fn DamagedRoad.fits(self, road: Road) -> Bool {
 pub type State {
   damaged: store.Table<Name, DamagedRoad> = store.Table(),
   booked: store.Table<Name, Bookings> = store.Table(),
-  last_job: Int = 0,
+  pub readonly last_job: Int = 0,
   pub readonly revision: Int = 0,  // goes up with each change, so that a stale list can be told
 }
 
@@ -50,6 +50,10 @@ pub State is saved_state.Stored {
       after.damaged.all_changes(before.damaged, (_, _, now) => now?.survey.is_damaged() else true)
     kept_has_damage = tx.keeps_rule("only a damaged road is saved", has_damage)
     proved require kept_has_damage
+
+    // A new job's number follows this one, so none is ever reused.
+    kept_numbers = tx.keeps_rule("job numbers only go up", after.last_job >= before.last_job)
+    proved require kept_numbers
   }
 }
 
@@ -66,6 +70,25 @@ pub proof fn one_surface_at_most(state: State, road: Road, metre: Int) {
   claim every a: Surface, b: Surface {
     if state.has(road, metre, a) and state.has(road, metre, b) { a == b }
   }
+}
+
+// Whether the saved data has a metre of a road in this job.
+pub spec fn State.is_booked(self, road: Name, metre: Int, job: Job) -> Bool {
+  @booked.row(road) is some(saved) and bookings.has(saved.list, metre, job)
+}
+
+// No metre is in two jobs, whatever has been saved.
+pub proof fn one_job_at_most(state: State, road: Name, metre: Int) {
+  claim every a: Job, b: Job {
+    if state.is_booked(road, metre, a) and state.is_booked(road, metre, b) { a == b }
+  }
+
+  if state.booked.row(road) is some(saved) { bookings.one_job_at_most(saved, metre) }
+}
+
+// Whether every road has the same conditions and work, which is all that access depends on.
+pub spec fn State.has_same_roads(self, before: State) -> Bool {
+  identical(@damaged, before.damaged)
 }
 
 // Whether every other road is saved just as it was.
@@ -125,6 +148,21 @@ pub fn State.record(
 
   claim @differs_only_on(old self, road)
 
+  // A metre leaves its job if it's reported open, and only then.
+  claim if succeeds {
+    every name: Name, metre: Int, job: Job {
+      @is_booked(name, metre, job)
+        == ((old self).is_booked(name, metre, job)
+          and not (update.opens() and name == road.name and span.covers(metre)))
+    }
+  }
+
+  // A list that was made before this report is stale, unless the road is just as it was.
+  claim @revision > old @revision
+    or (@revision == old @revision and every metre: Int, surface: Surface {
+      @has(road, metre, surface) == (old self).has(road, metre, surface)
+    })
+
   // A refused report changes nothing, and it's only refused if the desk is all but full.
   claim if fails { identical(self, old self) }
   claim if fails {
@@ -159,6 +197,30 @@ fn State.save_bookings(edit self, road: Name, take bookings: Bookings) {
   if bookings.list.is_empty() { @booked.remove(road) } else { @booked.put(road, bookings) }
 }
 
+fn State.save_rows(edit self, rows: Map<Name, Bookings>) {
+  claim every road: Name, metre: Int, job: Job {
+    @is_booked(road, metre, job)
+      == if rows.get(road) is some(row) {
+        bookings.has(row.list, metre, job)
+      } else {
+        (old self).is_booked(road, metre, job)
+      }
+  }
+
+  for road, row in rows {
+    invariant every name: Name, metre: Int, job: Job {
+      @is_booked(name, metre, job)
+        == if rows.get(name) is some(done) and not _rest.has(name) {
+          bookings.has(done.list, metre, job)
+        } else {
+          (old self).is_booked(name, metre, job)
+        }
+    }
+
+    @save_bookings(road, row)
+  }
+}
+
 pub fn State.fix_count(self) -> Int { @booked.all().to_list().sum(row => row.1.list.size) }
 
 pub fn State.bookings(self, road: Name) -> Bookings { @booked.get(road) else Bookings() }
@@ -174,9 +236,33 @@ pub fn State.book(
   grader: Name,
   fix_limit: Size = max_fixes,
 ) -> Job fails Refusal {
+  // The job has the next number and just these metres, and every other job keeps its own.
+  claim if succeeds {
+    result.number == old @last_job + 1 and result.grader == grader and @last_job == result.number
+  }
+
+  claim if succeeds {
+    every road: Name, metre: Int, job: Job {
+      @is_booked(road, metre, job)
+        == ((old self).is_booked(road, metre, job)
+          or (job == result and spans.get(road) is some(on_road) and are_covering(on_road, metre)))
+    }
+  }
+
+  claim @has_same_roads(old self)
+  claim if fails { identical(self, old self) } else { @revision > old @revision }
+
   job = Job { number: @last_job + 1, grader }
   var rows = Map<Name, Bookings>()
   for road, on_road in spans {
+    invariant every name: Name { rows.has(name) == (spans.has(name) and not _rest.has(name)) }
+    invariant every name: Name, metre: Int, other: Job {
+      if rows.get(name) is some(row) and spans.get(name) is some(added) {
+        bookings.has(row.list, metre, other)
+          == (@is_booked(name, metre, other) or (other == job and are_covering(added, metre)))
+      }
+    }
+
     rows[road] = @bookings(road).plus(on_road, job) else fail Refusal.taken
   }
 
@@ -184,16 +270,39 @@ pub fn State.book(
     fail Refusal.too_many_fixes
   }
 
-  for road, bookings in rows { @save_bookings(road, bookings) }
+  @save_rows(rows)
   @last_job = job.number
   @revision += 1
   job
 }
 
 pub fn State.drop_job(edit self, number: Int) fails Refusal {
-  rows = @booked.all().to_list().filter(row => row.1.has_job(number))
+  // The job has no metres afterward, and every other job keeps its own.
+  claim every road: Name, metre: Int, job: Job {
+    @is_booked(road, metre, job)
+      == ((old self).is_booked(road, metre, job) and job.number != number)
+  }
+
+  claim @has_same_roads(old self)
+  claim if fails { identical(self, old self) } else { @revision > old @revision }
+
+  var rows = Map<Name, Bookings>()
+  saved = @booked.all().to_list()
+  for i, (road, booked) in saved {
+    invariant every name: Name, metre: Int, job: Job {
+      if rows.get(name) is some(row) {
+        bookings.has(row.list, metre, job)
+          == (@is_booked(name, metre, job) and job.number != number)
+      }
+    }
+
+    invariant every done in saved[..i] { rows.has(done.0) or not done.1.has_job(number) }
+
+    if booked.has_job(number) { rows[road] = booked.without_job(number) }
+  }
+
   if rows.is_empty() { fail Refusal.unknown_job }
-  for (road, bookings) in rows { @save_bookings(road, bookings.without_job(number)) }
+  @save_rows(rows)
   @revision += 1
 }
 

@@ -75,6 +75,12 @@ fn all_of(length: Metres, condition: Condition) -> Survey {
   survey
 }
 
+test "the store refuses to wind back the job numbers" {
+  var tx = saved_state.fake_tx("", Moment.epoch())
+  saved_state.run_rules(State { last_job: 2 }, State { last_job: 1 }, edit tx)
+  expect tx.broken_rule is not none
+}
+
 test "the store refuses to turn or remeasure a damaged road, or to keep an open one" {
   expect may_become("t", "p", 1_000, :light_only)
   expect not may_become("u", "p", 1_000, :closed)

@@ -12,6 +12,10 @@ pub fn Span.length(self) -> Metres { @to - @from }
 // Metre n is the one that runs from n to n + 1.
 pub spec fn Span.covers(self, metre: Int) -> Bool { @from <= metre < @to }
 
+pub spec fn are_covering(spans: [Span], metre: Int) -> Bool {
+  any span in spans { span.covers(metre) }
+}
+
 pub data Stretch { span: Span, surface: Surface }
 
 pub fn Stretch.is_damaged(self) -> Bool { @surface.condition is not :open }
@@ -125,10 +129,28 @@ pub fn Survey.work_in(self, span: Span) -> Work {
   @between(span.from, span.to).sum(piece => piece.work())
 }
 
+pub spec fn Survey.is_damaged_at(self, metre: Int) -> Bool {
+  any surface: Surface {
+    has(@stretches, metre, surface) and surface.condition is not :open
+  }
+}
+
 // The damaged parts of a span, in order. Those that touch are joined, whatever their conditions.
 pub fn Survey.damage_in(self, span: Span) -> List<Span> {
+  claim every metre: Int {
+    are_covering(result, metre) == (span.covers(metre) and @is_damaged_at(metre))
+  }
+
   var spans = List<Span>()
-  for piece in @between(span.from, span.to) {
+  pieces = @between(span.from, span.to)
+  prove every piece in pieces { has(pieces, piece.span.from, piece.surface) }
+  for i, piece in pieces {
+    invariant every metre: Int {
+      are_covering(spans, metre) == any surface: Surface {
+        has(pieces[..i], metre, surface) and surface.condition is not :open
+      }
+    }
+
     if not piece.is_damaged() { continue }
     if spans.last() is some(last) and last.to == piece.span.from {
       spans[spans.size - 1] = Span { from: last.from, to: piece.span.to }
@@ -209,16 +231,60 @@ pub fn Survey.record(edit self, span: Span, update: Update) {
 // The road as it would be with these spans open, which have to be in order. Recording them one at
 // a time would be too slow for 10,000.
 pub fn Survey.opened(self, spans: [Span]) -> Survey {
+  claim every metre: Int, surface: Surface {
+    has(result.stretches, metre, surface)
+      == if are_covering(spans, metre) {
+        surface == conditions.sound
+      } else {
+        has(@stretches, metre, surface)
+      }
+  }
+
   var stretches = List<Stretch>(), at: Metres = 0
-  for span in spans {
+  for i, span in spans {
+    invariant at <= @length and runs_to(stretches, at)
+    invariant every done in spans[..i] { done.to <= at }
+    invariant every metre: Int, surface: Surface {
+      has(stretches, metre, surface)
+        == if are_covering(spans[..i], metre) {
+          surface == conditions.sound
+        } else {
+          metre < at and has(@stretches, metre, surface)
+        }
+    }
+
     if span.from < at or span.to > @length { panic("the spans are in order, and on the road") }
-    for piece in @between(at, span.from) { join(edit stretches, piece) }
+    @copy_between(at, span.from, edit stretches)
     join(edit stretches, Stretch { span, surface: conditions.sound })
     at = span.to
   }
 
-  for piece in @between(at, @length) { join(edit stretches, piece) }
+  @copy_between(at, @length, edit stretches)
+  proof in_order(@stretches, @length)
   Survey { length: @length, stretches }
+}
+
+fn Survey.copy_between(self, from: Metres, to: Metres, edit onto: List<Stretch>) {
+  proved require from <= to <= @length and runs_to(onto, from)
+
+  claim runs_to(onto, to)
+  claim every metre: Int, surface: Surface {
+    has(onto, metre, surface)
+      == (has(old onto, metre, surface) or (from <= metre < to and has(@stretches, metre, surface)))
+  }
+
+  proof in_order(@stretches, @length)
+  first = @stretches.partition_point(stretch => stretch.span.to <= from)
+  for i in first..@stretches.size {
+    invariant runs_to(onto, if i == first { from } else { min(to, @stretches[i - 1].span.to) })
+    invariant every metre: Int, surface: Surface {
+      has(onto, metre, surface)
+        == (has(old onto, metre, surface)
+          or (from <= metre < to and has(@stretches[..i], metre, surface)))
+    }
+
+    join(edit onto, @stretches[i].between(from, to) else break)
+  }
 }
 
 spec fn is_updated(before: [Stretch], span: Span, update: Update, after: [Stretch]) -> Bool {
