@@ -1,5 +1,7 @@
 // Works out which vehicles can travel between town and each place. Places and legs are numbered
 // from 0.
+part proofs/network
+
 import ./conditions { allows, Condition, Vehicle }
 import ./work { Days }
 
@@ -124,20 +126,52 @@ fn Visit.is_before(self, other: Visit) -> Bool { @day < other.day }
 pub fn Network.first_days(self, opening_days: [Days?]) -> List<Days?> {
   require opening_days.size == @links.size
 
+  // On any day, it can get to a place exactly if that's its first day or later.
+  claim result.size == @legs_at.size
+  claim every day: Days, legs: List<Condition>, vehicle: Vehicle {
+    if are_legs_on(day, opening_days, legs, vehicle) {
+      every place, first in result { is_by(first, day) == @has_route(legs, vehicle, place) }
+    }
+  }
+
   var first = List<Days?>.filled(@legs_at.size, none), to_visit = Heap<Visit>()
   first[@town] = 0
   to_visit.push(Visit { day: 0, place: @town }, Visit.is_before)
+  proof town_is_first(self, opening_days, first)
   while to_visit.pop(Visit.is_before) is some(Visit { day, place }) {
+    invariant first.size == @legs_at.size and is_by(first[@town], 0)
+    invariant @has_routes_by(opening_days, first)
+    invariant every p in 0..first.size {
+      if first[p] is some(at) and not to_visit.items().has(Visit { day: at, place: p }) {
+        @is_followed(opening_days, first, p, at, @legs_at[p].size)
+      }
+    }
+
     if first[place] != day { continue }
-    for leg in @legs_at[place] {
+    for done, leg in @legs_at[place] {
+      invariant first.size == @legs_at.size and is_by(first[@town], 0) and first[place] == day
+      invariant @has_routes_by(opening_days, first)
+      invariant every p in 0..first.size {
+        if first[p] is some(at)
+            and p != place
+            and not to_visit.items().has(Visit { day: at, place: p }) {
+          @is_followed(opening_days, first, p, at, @legs_at[p].size)
+        }
+      }
+
+      invariant @is_followed(opening_days, first, place, day, done)
+
       opening_day = opening_days[leg] else continue
       next = Visit { day: max(day, opening_day), place: @links[leg].other_end(place) }
       if is_by(first[next.place], next.day) { continue }
+      spec before = first
       first[next.place] = next.day
+      proof first_day_extends(self, opening_days, before, first, place, leg)
       to_visit.push(next, Visit.is_before)
     }
   }
 
+  proof first_days_are_exact(self, opening_days, first)
   first
 }
 
@@ -169,6 +203,18 @@ pub spec fn Network.can_drive(
       and allows(legs[leg], vehicle)
       and ((link.a == from and link.b == to) or (link.b == from and link.a == to))
   }
+}
+
+// Whether the legs let the vehicle through just where they've opened to it by this day.
+pub spec fn are_legs_on(
+  day: Days,
+  opening_days: [Days?],
+  legs: [Condition],
+  vehicle: Vehicle,
+) -> Bool {
+  day >= 0
+    and legs.size == opening_days.size
+    and every i, condition in legs { allows(condition, vehicle) == is_by(opening_days[i], day) }
 }
 
 // ## Why the search finds every route, and nothing else

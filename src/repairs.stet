@@ -36,7 +36,7 @@ fn Goal.counted_in(self, access: Condition) -> Condition {
 }
 
 // Whether a vehicle that counts for this goal can travel the whole way to a property.
-spec fn Goal.is_met_at(self, property: Size, map: Shire, surveys: [Survey]) -> Bool {
+pub spec fn Goal.is_met_at(self, property: Size, map: Shire, surveys: [Survey]) -> Bool {
   property < map.properties.size and any vehicle: Vehicle {
     (self is :any_vehicle or self == :only(vehicle))
       and map.is_connected(surveys, vehicle, map.properties[property].name)
