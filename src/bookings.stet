@@ -51,6 +51,20 @@ proof fn all_in_order(bookings: [Booking]) {
 
 pub fn Bookings.new() -> Bookings { Bookings {} }
 
+pub fn Bookings.spans(self) -> List<Span> {
+  claim every metre: Int {
+    are_covering(result, metre) == any job: Job { has(@list, metre, job) }
+  }
+
+  prove every booking in @list {
+    every metre: Int {
+      if booking.span.covers(metre) { has(@list, metre, booking.job) }
+    }
+  }
+
+  @list.map(booking => booking.span)
+}
+
 // The bookings that have a metre in this span. They aren't cut to fit.
 pub fn Bookings.overlapping(self, span: Span) -> [Booking] {
   claim are_in_order(result)

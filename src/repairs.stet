@@ -45,7 +45,7 @@ pub spec fn Goal.is_met_at(self, property: Size, map: Shire, surveys: [Survey]) 
 
 // Whether these are exactly the properties that are stranded `before` and not `after`, each with
 // the vehicles that can then reach it.
-spec fn are_reconnected(
+pub spec fn are_reconnected(
   listed: [Reconnection],
   goal: Goal,
   map: Shire,
@@ -66,7 +66,7 @@ spec fn are_reconnected(
 }
 
 // Whether `after` has every metre of these sites open, and is otherwise the same as `before`.
-spec fn is_repaired(before: [Survey], sites: [Site], after: [Survey]) -> Bool {
+pub spec fn is_repaired(before: [Survey], sites: [Site], after: [Survey]) -> Bool {
   after.size == before.size and every road in 0..before.size {
     every metre: Int, surface: Surface {
       has(after[road].stretches, metre, surface)
@@ -79,8 +79,16 @@ spec fn is_repaired(before: [Survey], sites: [Site], after: [Survey]) -> Bool {
   }
 }
 
-spec fn is_at_site(sites: [Site], road: Int, metre: Int) -> Bool {
+pub spec fn is_at_site(sites: [Site], road: Int, metre: Int) -> Bool {
   any site in sites { site.road == road and site.span.covers(metre) }
+}
+
+pub spec fn are_damaged(sites: [Site], surveys: [Survey]) -> Bool {
+  every road: Int, metre: Int {
+    if is_at_site(sites, road, metre) {
+      0 <= road < surveys.size and surveys[road].is_damaged_at(metre)
+    }
+  }
 }
 
 // The shire as it is now. `legs` has each leg's condition, `pieces` has its stretches, and `access`
@@ -132,6 +140,9 @@ pub fn advise(map: Shire, surveys: [Survey], goal: Goal) -> List<Repair> {
     }
   }
 
+  // Every metre that it lists is damaged.
+  claim every repair in result { are_damaged(repair.sites, surveys) }
+
   situation = Situation(map, surveys, goal)
   var best = Ranking()
   match goal {
@@ -161,6 +172,8 @@ fn Situation.repair(self, job: Job) -> Repair {
       are_reconnected(result.reconnected, @goal, @map, @surveys, after)
     }
   }
+
+  claim are_damaged(result.sites, @surveys)
 
   sites = @sites(job.plan)
   prove every after: List<Survey> {
