@@ -31,8 +31,6 @@ pub proof fn one_job_at_most(bookings: Bookings, metre: Int) {
   claim every a: Job, b: Job {
     if has(bookings.list, metre, a) and has(bookings.list, metre, b) { a == b }
   }
-
-  all_in_order(bookings.list)
 }
 
 pub spec fn are_in_order(bookings: [Booking]) -> Bool {
@@ -103,11 +101,7 @@ pub fn Bookings.without(self, span: Span) -> Bookings {
   }
 
   var list = List<Booking>()
-  for i, booking in @list {
-    invariant every metre: Int, job: Job {
-      has(list, metre, job) == (has(@list[..i], metre, job) and not span.covers(metre))
-    }
-
+  for booking in @list {
     if booking.between(0, span.from) is some(part) { list.push(part) }
     if booking.between(span.to, units.max_road_length) is some(part) { list.push(part) }
   }

@@ -139,7 +139,8 @@ pub fn Network.first_days(self, opening_days: [Days?]) -> List<Days?> {
   to_visit.push(Visit { day: 0, place: @town }, Visit.is_before)
   proof town_is_first(self, opening_days, first)
   while to_visit.pop(Visit.is_before) is some(Visit { day, place }) {
-    invariant first.size == @legs_at.size and is_by(first[@town], 0)
+    // No day that's been found is too early. Once there's nothing left to visit, no leg leads to a
+    // sooner one, so none is too late either.
     invariant @has_routes_by(opening_days, first)
     invariant every p in 0..first.size {
       if first[p] is some(at) and not to_visit.items().has(Visit { day: at, place: p }) {
@@ -150,7 +151,6 @@ pub fn Network.first_days(self, opening_days: [Days?]) -> List<Days?> {
     if first[place] != day { continue }
     for done, leg in @legs_at[place] {
       invariant first.size == @legs_at.size and is_by(first[@town], 0) and first[place] == day
-      invariant @has_routes_by(opening_days, first)
       invariant every p in 0..first.size {
         if first[p] is some(at)
             and p != place

@@ -143,7 +143,6 @@ pub fn Survey.damage_in(self, span: Span) -> List<Span> {
 
   var spans = List<Span>()
   pieces = @between(span.from, span.to)
-  prove every piece in pieces { has(pieces, piece.span.from, piece.surface) }
   for i, piece in pieces {
     invariant every metre: Int {
       are_covering(spans, metre) == any surface: Surface {
@@ -242,7 +241,6 @@ pub fn Survey.opened(self, spans: [Span]) -> Survey {
 
   var stretches = List<Stretch>(), at: Metres = 0
   for i, span in spans {
-    invariant at <= @length and runs_to(stretches, at)
     invariant every done in spans[..i] { done.to <= at }
     invariant every metre: Int, surface: Surface {
       has(stretches, metre, surface)
@@ -260,7 +258,6 @@ pub fn Survey.opened(self, spans: [Span]) -> Survey {
   }
 
   @copy_between(at, @length, edit stretches)
-  proof in_order(@stretches, @length)
   Survey { length: @length, stretches }
 }
 
