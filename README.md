@@ -1,11 +1,11 @@
 # Outback Road Reopening Desk
 
-A TCP dialogue in which grader operators report damaged and repaired stretches of road. The desk reads back each change, works out who has access to town, and ranks the next repairs by properties reconnected per day of work.
+A TCP dialogue in which grader operators report damaged and repaired stretches of road. The desk reads back each change, works out who has access to town, and ranks the next repairs by properties reconnected per day of work. Graders book those as jobs, and the desk says when each stranded property is due to be reconnected.
 
     stet build
     tmp/main --listen 127.0.0.1:7070 --map example.map
 
-Reports are saved in ./data, or in the folder that `--data` names. There's no sign-in, so listen only where the operators alone can connect.
+Reports and jobs are saved in ./data, or in the folder that `--data` names. There's no sign-in, so listen only where the operators alone can connect.
 
 ## A call
 Connect with any line-based client, such as telnet. The lines marked `>` are the operator's.
@@ -43,6 +43,22 @@ Connect with any line-based client, such as telnet. The lines marked `>` are the
       reconnects emu-plains: all vehicles
       reconnects glenroy: all vehicles
     OK 2 of 7 properties stranded
+    > take repair 1 for ann
+    job 1 for ann: 2 days left, due in 2 days
+      fix tank 10 to 12 from tank-turnoff (14 to 16 from glenroy)
+    OK booked job 1
+    > next
+    repair 1: 1 property in 3.5 days, 0.286 a day
+      fix tank 12 to 12.5 from tank-turnoff (13.5 to 14 from glenroy)
+      fix tank 13 to 16 from tank-turnoff (10 to 13 from glenroy)
+      reconnects glenroy: all vehicles
+      also needs jobs due in 2 days
+    OK 2 of 7 properties stranded, 1 due
+    > jobs
+    job 1 for ann: 2 days left, due in 2 days
+      fix tank 10 to 12 from tank-turnoff (14 to 16 from glenroy)
+    due emu-plains: all vehicles in 2 days
+    OK 2 of 7 properties stranded, 1 due
     > quit
     OK Hooroo.
 
@@ -54,7 +70,11 @@ Connect with any line-based client, such as telnet. The lines marked `>` are the
 | `CONDITION all [days N]` | Reports the whole road |
 | `set CONDITION …` | Either kind of report, which replaces the condition and the work on record |
 | `access` | Lists the vehicles that can get from each property to town |
-| `next [light\|hauler]` | Ranks the best ten repairs for the properties that no vehicle can reach, or that this one can't |
+| `next [light\|hauler]` | Ranks the best ten repairs for the properties that no vehicle can reach, or that this one can't. It takes booked metres as open |
+| `take repair N for NAME` | Books a repair from this call's latest `next` list, for the grader NAME |
+| `take KM to KM from MARK [toward MARK] for NAME`, `take all for NAME` | Books the damaged metres in a stretch of the selected road, or in all of it |
+| `drop N` | Frees what's left of job N, whoever has it |
+| `jobs [light\|hauler]` | Lists the jobs, and when they'll reconnect each property that the same form of `next` counts as stranded |
 | `help`, `quit` | Lists the commands, or hangs up |
 
 A reply's last line begins with `OK`, or with `ERR` and a code. `days` is the operator's estimate for repairing the stretch, from 0.01 to 365.
@@ -73,9 +93,29 @@ A plain damage report settles each metre's work by the first of these that fits:
 - If its condition doesn't change, its work doesn't either.
 - Otherwise it gets the greater of the work that it had and its new condition's usual pace.
 
-For each spot where a vehicle from town is stopped, `next` weighs the repair that reconnects the most per day from there. For each cut-off district, it also weighs one that reconnects everyone in it, perhaps by several ways in, and the part of that with the best rate. Any of them may take in several stretches and side roads. Each is judged against the roads as they are now, so ask again once one is done. Plain `next` clears each piece of road for whichever classes make the least work. Where roads form a loop, the desk doesn't try every route, so it can miss a quicker repair. It chooses by exact work and ranks by rounded days, so after rounding, one that it passed over might have shown a better rate.
+For each spot where a vehicle from town is stopped, `next` weighs the repair that reconnects the most per day from there. For each cut-off district, it also weighs one that reconnects everyone in it, perhaps by several ways in, and the part of that with the best rate. Any of them may take in several stretches and side roads. Each is judged against the roads as they'll be once the booked jobs are done, so ask again once one is done. Plain `next` clears each piece of road for whichever classes make the least work. Where roads form a loop, the desk doesn't try every route, so it can miss a quicker repair. It chooses by exact work and ranks by rounded days, so after rounding, one that it passed over might have shown a better rate.
 
 On any map, a listed repair needs each of its stretches, cut at gates and junctions: without it, one of the repair's properties would stay stranded. Needless stretches are taken out before the repairs are ranked. If a district has more than ten repairs for one class, that's only done to the ten that were best beforehand, and the rest are passed over.
+
+## Jobs
+Each `take` makes one job. Jobs are numbered from 1, and no number is reused. A grader is any valid name, with no sign-in.
+
+| Refusal | Why |
+|-|-|
+| `unknown-repair` | This call's latest `next` list has no such repair |
+| `stale` | A report, `take` or `drop` has changed something since that list, so send `next` again |
+| `no-damage` | The stretch is all open |
+| `taken` | Some of the stretch is booked, even if it's to the same grader |
+| `unknown-job` | There's no such job, or it's done or dropped |
+| `full` | `jobs` would have over 10,000 `fix` lines. A report that opens the middle of one can get this too |
+
+A metre leaves its job when it's reported open, and later damage there is unbooked. A job with no metres left is gone. Any other report leaves the booking, and the job's work follows the record. A readback has a line for each job whose metres it changed, such as `job 1 for ann: 3 days left` or `job 1 for ann: done`.
+
+Graders work at the same time, and each does its jobs in order of number. So a job is due after the work on record for it and for that grader's earlier jobs, summed and then rounded. Due days count from now, with no clock and no driving time. They're compared as shown, and a job counts only once it's all done. A property's `due` line has the earliest due day that's enough, and the vehicles that can reach it once all jobs due by then are done.
+
+`next` leaves out the properties that jobs will reconnect. A repair that can't reconnect all of its own without booked work ends with `also needs jobs due in …`, which has the earliest due day that's enough, and doesn't affect its rank. The last line of `next` and `jobs` counts the properties that are stranded now, and then any of those that are due.
+
+Data from before there were jobs opens with none. An older build refuses data that this one has changed.
 
 ## The map
 See example.map. `road NAME` begins a road, and each `KM KIND NAME` below it is a mark, in order from km 0 to the far end. The kinds are `town` (there's one), `place`, `property` (its gate) and `creek`. Roads meet wherever they share a mark that isn't a creek. A name is 1 to 40 letters, digits and hyphens, and `#` begins a comment.
@@ -85,23 +125,28 @@ The proofs start from a request and a map that have been read, and stop before a
 
 - **One condition.** Every metre of a road is in exactly one stretch, so it has exactly one condition.
 - **Measuring.** Two distances give exactly the stretch that a trip meter would, from any mark and in either direction. A measurement that fits no stretch of the road is refused.
-- **Reports.** On the stretch that was measured, on the selected road, `open`, `repaired` and `set` save their own condition. After any other report, a metre there lets a class through exactly if it did before and the report does too. If that report has no `days`, it lowers no metre's work, and leaves it as it was where the condition stays the same. The amount of work that a report saves is otherwise only tested. Every other metre and every other road stays as it was, so repairing part of a closure never opens the rest. Nothing but a report changes what's saved, and it's read back only once the store has taken it.
-- **Refusals.** A report that the desk refuses changes nothing. It never refuses a well-measured one while there's room for three more stretches, though the store may still fail to save it, and no report takes it past 10,000. Filling the last two places is only tested.
+- **Reports.** On the stretch that was measured, on the selected road, `open`, `repaired` and `set` save their own condition. After any other report, a metre there lets a class through exactly if it did before and the report does too. If that report has no `days`, it lowers no metre's work, and leaves it as it was where the condition stays the same. The amount of work that a report saves is otherwise only tested. Every other metre and every other road stays as it was, so repairing part of a closure never opens the rest. Nothing but a report, a `take` or a `drop` changes what's saved, and each gets its `OK` only once the store has taken it.
+- **Refusals.** A report, `take` or `drop` that the desk refuses changes nothing. It never refuses a well-measured report while there's room for three more stretches and, for `open` or `repaired`, one more `fix` line, though the store may still fail to save it. No report takes it past 10,000 stretches. Filling the last two places, the limit on `fix` lines, and when a `take` or `drop` is refused, are only tested.
 - **Saved roads.** No change alters the ends or the length of a damaged road, or leaves a fully open one on record.
 - **Access.** A class has access to a property exactly when it can drive every metre of some trip from town, changing roads only at a shared mark that isn't a creek. That the list has each of the map's properties, in order of name, is only tested.
+- **Bookings.** No metre is in two jobs. A `take` gives its grader a job with the next number, and numbers never go back. The job has exactly the damaged metres of the stretch that was measured, or the metres of the repair that the call was offered. A metre leaves its job when it's reported open or the job is dropped, and only then. Booking and dropping leave every road's conditions and work as they were, and so everyone's access.
+- **Due days.** Given each job's due day, finishing the jobs that are due by a property's day reconnects it, for exactly the vehicles shown, and no earlier day would. If it has no day, the jobs never reconnect it. The day that a repair also needs is likewise the first that's enough for all of its properties. Adding up the jobs' own work and due days is only tested.
+- **`next` with jobs.** It never offers a booked metre, and lists just the repairs that it would if every booked metre were open. The next two points are about those roads.
 - **What a repair does.** Opening the stretches of a listed repair reconnects exactly the properties that it names, for exactly the vehicles that it says. Its days of work, and that it needs every stretch, are only tested.
 - **Ranking.** No repair is listed above one with more properties per day, or with more properties at the same rate. One that was weighed is left out only if one as quick for the same properties is listed, or ten as good are. Which repairs get weighed, and that any are, is only tested.
 
 ## What's checked as it runs
 - That a saved road has the same ends and length as the map's. The check at startup is proved to find any that doesn't, and a road is checked again each time that it's read.
+- That a new job overlaps no other. That check is what refuses it as `taken`, and the proof that no metre is in two jobs rests on it.
 - That a road's marks are in order, with no name twice.
-- The two rules on saved roads, at each change, as well as being proved.
+- The two rules on saved roads, and that job numbers never go back, at each change, as well as being proved.
 
 ## What's only tested
 - On small random shires, against a plain model: each readback word for word, the access list, and the days and wording of each repair. Every stranded property is in some repair, unless ten are listed. The shires have loops, marks at the same distance and roads that end at creeks, and the reports are in metres from any mark.
 - On those shires, against every set of damaged stretches. If the map has no loop, the first repair ranks as high as the set with the most properties for its work, no repair has a stretch that it could be quicker without, and no set does a repair's job in fewer days, unless in plain `next` another repair takes in all of its properties or ten are listed. If it has loops but none is cut off, only the first repair is compared: with every set, or for plain `next` where stranded roads fork, with the best set for each class.
 - On those shires, for one class: reconnecting a whole district takes no more work than chaining its properties together by their shortest routes, which is always under twice the least.
 - On shires with many loops, for all three forms of `next`: leaving any one stretch out of a listed repair leaves one of its properties stranded.
-- A report that was read back survives a crash, a power cut or a bad disk, and operators who report at once are taken in turn.
+- On random shires with random reports, takes and drops, against the model: each reply to `take` and `jobs` and each readback word for word, and the `also needs` lines and the last line of `next`. A list goes stale exactly when the model changes.
+- A report, `take` or `drop` that got its `OK` survives a crash, a power cut or a bad disk, and operators who report or book at once are taken in turn.
 - Half a line changes nothing, and the desk hangs up after an hour of silence.
-- Reading the map and the commands, the table of who gets through each condition, that `access` and `next` are given the latest reports, the wording of other replies, and the desk at its limits (test/largest.py).
+- Reading the map and the commands, the table of who gets through each condition, that `access`, `next` and `jobs` are given the latest reports and bookings, that a call remembers the list that it was sent, the wording of other replies, and the desk at its limits (test/largest.py).

@@ -29,7 +29,7 @@ const max_map_size = 1 << 20
 data Options is cli.Cli {
   listen: net.Address,  // where operators connect
   map: cli.File,        // the shire's roads and properties
-  data: cli.File?,      // the folder that holds the reports (data by default)
+  data: cli.File?,      // the folder that holds the reports and jobs (data by default)
 }
 
 // The exit code is 2 for a bad option or map, 3 if the data is in use, 4 if it's damaged, and 1 for

@@ -843,6 +843,15 @@ fn flood_the_shire() {
   ])
 }
 
+test "`help` has the commands for jobs" {
+  with_server(() => {
+    help = send("ann", "help")
+    for form in ["take repair N for", "take KM to KM", "take all for", "drop N", "jobs [light"] {
+      expect help.contains("\n{form}")
+    }
+  })
+}
+
 test "`take` books just the damage in a stretch, and joins damage that touches" {
   with_server(() => {
     flood_the_shire()

@@ -45,7 +45,7 @@ pub spec fn Goal.is_met_at(self, property: Size, map: Shire, surveys: [Survey]) 
 
 // Whether these are exactly the properties that are stranded `before` and not `after`, each with
 // the vehicles that can then reach it.
-pub spec fn are_reconnected(
+spec fn are_reconnected(
   listed: [Reconnection],
   goal: Goal,
   map: Shire,
