@@ -1,7 +1,8 @@
 # Notes
 
 ## Open questions about the spec
-None.
+- What should `undo` do where another caller has since reported damage in its stretch? The ticket gives every metre its old condition back, but that could reopen a fresh washout, against rule 7, and leave an open metre in a job. So a metre that now stops a class that it didn't before goes on stopping it, and every other metre goes back as the ticket says. Refusing the whole `undo` would keep the rule too, but would leave the wiped closures open.
+- Should a newer estimate outlive an `undo` too? Where the later damage stops no more than the old did, no rule is at stake, so the old condition and work replace it, as the ticket says. If that damage was booked, it stays in its job by rule 13, so the job's days can change, though the ticket expects no job to.
 
 ## Rules that must always hold
 1. Every point on a road has exactly one current condition.
@@ -9,7 +10,7 @@ None.
 3. A report changes the stretch that I named, and nothing else. Repairing part of a closure never opens the rest.
 4. A property counts as connected if one vehicle class can travel the whole way to town, and only then.
 5. With every booked metre taken as open, a listed repair reconnects exactly the properties that it names, and none is listed above one that reconnects more per day.
-6. A report, `take` or `drop` that got its `OK` is never lost, and one that was refused changes nothing.
+6. A report, `undo`, `take` or `drop` that got its `OK` is never lost, and one that was refused changes nothing.
 7. Only `open`, `repaired` or `set` ever lets a vehicle through a metre that stopped it, and a class that a report stops is stopped on every metre of it.
 8. A plain damage report with no `days` never lowers the work on any metre.
 9. Every stretch in a listed repair is needed to reconnect the properties that it names, even with every booked metre open.
@@ -17,6 +18,7 @@ None.
 11. Booking or dropping changes no road's condition or work, and nobody's access.
 12. Finishing the jobs due by a property's day reconnects it for the vehicles shown, and no earlier due day would reconnect it.
 13. A metre leaves its job only when it's reported open or the job is dropped, and no job number is reused.
+14. An `open` or `repaired` report followed at once by its `undo` leaves every metre's condition and work exactly as they were.
 
 ## Other rules
 - A road is open until someone reports otherwise, and a condition never expires.
@@ -28,14 +30,15 @@ None.
 - A listed repair opens its stretches to all vehicles. Of two that reconnect the same properties, only the quicker is listed.
 - Where a repair could do without either of two stretches, but not both, the piece of road between gates or junctions that has more work is left out.
 - A report that gets `OK no change` doesn't make a `next` list stale. Any other does, even if it's undone, and so does the caller's own `take` or `drop`.
+- An `undo` that finds nothing left to change still gets `OK undone`, is used up and makes lists stale. One that's refused can be tried again.
 - A call's latest `next` list is the last that it was sent, of any form. A refused `next` doesn't replace it, and nor does `jobs`.
 - The N of `take repair N` and `drop N` is digits alone. Anything else is a usage error, and 0 or a huge number is an unknown repair or job.
 - A `take` is checked for its form, then for its names and distances, then for what's on the road, and last for room.
-- A readback has a job's line if the report changed the condition or the work of any of its metres, even if the job's days come out the same.
+- A readback has a job's line if the report or `undo` changed the condition or the work of any of its metres, even if the job's days come out the same.
 - A refused `road` leaves no road selected. So does `roads` with a word after it, which may have been meant as `road`.
 - `set` with no condition after it is a usage error, and leaves the road selected.
 - Capitals don't matter, and a blank line gets no reply.
-- The desk hangs up after a line that doesn't begin with a command, one over 512 bytes, a report, `take` or `drop` that it couldn't save, or an hour of silence.
+- The desk hangs up after a line that doesn't begin with a command, one over 512 bytes, a report, `undo`, `take` or `drop` that it couldn't save, or an hour of silence.
 - A line counts only once its line ending has arrived. If the caller drops out before that, it changes nothing, and if it takes five minutes, the desk hangs up.
 - A map may have 5,000 marks in 1 MiB, and a road may be 2,000 km. Damaged roads may have 10,000 stretches in all, counting their open ones, and a report that would make more is refused. Jobs use up none of those, and have 10,000 `fix` lines of their own.
 - The map is read at startup. The desk doesn't start if a property has no road to town, or if a road with damage on record has lost its name, ends or length. To change such a road, report it open under the old map, and report its damage again under the new one.
