@@ -79,3 +79,13 @@ pub fn Update.applied_to(self, was: Surface) -> Surface {
   pace = condition.usual_pace else panic("added damage doesn't open a road")
   Surface { condition, effort: max(was.effort, work.effort_at_pace(pace)) }
 }
+
+// What `undo` makes of a metre. It gets back the surface that it had, unless that would let through
+// a vehicle that a later report has stopped.
+pub fn restored(earlier: Surface, now: Surface) -> Surface {
+  condition = both(earlier.condition, now.condition)
+  if condition == earlier.condition { return earlier }
+  if condition == now.condition { return now }
+  pace = condition.usual_pace else panic("added damage doesn't open a road")
+  Surface { condition, effort: max(max(earlier.effort, now.effort), work.effort_at_pace(pace)) }
+}

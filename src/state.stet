@@ -184,6 +184,20 @@ pub fn State.record(
   if survey != before { @revision += 1 }
 }
 
+// Brings back the damage that an earlier survey of the road had in a span.
+pub fn State.restore(
+  edit self,
+  road: Road,
+  span: Span,
+  earlier: Survey,
+  limit: Size = max_stretches,
+) fails Refusal {
+  var survey = @survey(road)
+  survey.restore(span, earlier)
+  @save_survey(road, survey, limit)
+  @revision += 1
+}
+
 fn State.save_survey(edit self, road: Road, take survey: Survey, limit: Size) fails Refusal {
   if not survey.is_damaged() { return @damaged.remove(road.name) }
 

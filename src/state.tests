@@ -17,6 +17,21 @@ test "a full desk refuses more stretches, but takes reports that don't add any" 
   expect state.damaged.all().keys() == ["b"]
 }
 
+test "damage is restored only if there's room for its stretches" {
+  map = map_file.parse("road a\n0 town t\n1 place p\nroad b\n0 town t\n1 place q")
+  (a, b, all) = (map.roads[0], map.roads[1], Span { from: 0, to: 1_000 })
+  var state = State()
+  state.record(a, Span { from: 10, to: 20 }, set_to(:closed))
+  earlier = state.survey(a)
+  state.record(a, all, set_to(:open))
+  state.record(b, all, set_to(:closed))
+
+  expect state.restore(a, all, earlier, limit: 3) fails :full
+  expect state.survey(a) == Survey(1_000) and state.revision == 3
+  state.restore(a, all, earlier, limit: 4)
+  expect state.survey(a) == earlier and state.revision == 4
+}
+
 test "jobs with all of their `fix` lines refuse a `take` or a report only if it would add one" {
   map = map_file.parse("road a\n0 town t\n1 place p\nroad b\n0 town t\n1 place q")
   var state = State()

@@ -1,6 +1,6 @@
 // The condition records of one road, which are split and joined as reports come in.
 import server/store
-import ./conditions { allows, Condition, Surface, Update, Vehicle }
+import ./conditions { allows, Condition, restored, Surface, Update, Vehicle }
 import ./units { Metres }
 import ./work { Work }
 
@@ -259,6 +259,29 @@ pub fn Survey.opened(self, spans: [Span]) -> Survey {
 
   @copy_between(at, @length, edit stretches)
   Survey { length: @length, stretches }
+}
+
+// Brings back the damage that an earlier survey of this road had in a span.
+pub fn Survey.restore(edit self, span: Span, earlier: Survey) {
+  require span.to <= @length and earlier.length == @length
+
+  var stretches = List<Stretch>(), at = span.from
+  @copy_between(0, span.from, edit stretches)
+  while at < span.to {
+    (was, now) = (earlier.stretch_at(at), @stretch_at(at))
+    piece = Span { from: at, to: min(span.to, min(was.span.to, now.span.to)) }
+    join(edit stretches, Stretch { span: piece, surface: restored(was.surface, now.surface) })
+    at = piece.to
+  }
+
+  @copy_between(span.to, @length, edit stretches)
+  @stretches = stretches
+}
+
+fn Survey.stretch_at(self, metre: Metres) -> Stretch {
+  require metre < @length
+
+  @stretches[@stretches.partition_point(stretch => stretch.span.to <= metre)]
 }
 
 fn Survey.copy_between(self, from: Metres, to: Metres, edit onto: List<Stretch>) {

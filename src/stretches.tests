@@ -1,11 +1,13 @@
 import ./conditions { Condition }
 import ./samples { set_to, stretch }
 
-fn after(reports: [Stretch]) -> List<Stretch> {
+fn survey_after(reports: [Stretch]) -> Survey {
   var survey = Survey(100)
   for report in reports { survey.record(report.span, set_to(report.surface.condition)) }
-  survey.stretches
+  survey
 }
+
+fn after(reports: [Stretch]) -> List<Stretch> { survey_after(reports).stretches }
 
 test "repairing the middle of a closure leaves both ends closed" {
   expect after([stretch(0, 100, :closed), stretch(40, 60, :open)])
@@ -20,6 +22,25 @@ test "closures that overlap or touch are joined" {
 test "a repair that stops a metre short leaves that metre closed" {
   expect after([stretch(10, 30, :closed), stretch(0, 29, :open)])
     == [stretch(0, 29, :open), stretch(29, 30, :closed), stretch(30, 100, :open)]
+}
+
+test "restoring a span joins its damage to what's beside it, and leaves the rest of the road" {
+  var survey = survey_after([stretch(10, 20, :closed)])
+  survey.restore(Span { from: 20, to: 30 }, survey_after([stretch(0, 100, :closed)]))
+  expect survey == survey_after([stretch(10, 30, :closed)])
+}
+
+test "restoring a span doesn't let a vehicle through damage that was reported since" {
+  (earlier, since, expected): (Condition, Condition, Condition) = each(
+    (:open, :closed, :closed),
+    (:open, :light_only, :light_only),
+    (:light_only, :closed, :closed),
+    (:light_only, :hauler_only, :closed),
+    (:closed, :hauler_only, :closed),
+  )
+  var survey = survey_after([stretch(20, 30, since)])
+  survey.restore(Span { from: 0, to: 100 }, survey_after([stretch(10, 40, earlier)]))
+  expect survey == survey_after([stretch(10, 40, earlier), stretch(20, 30, expected)])
 }
 
 // The road is short, so that reports often overlap.
