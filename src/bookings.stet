@@ -1,6 +1,5 @@
 // Which metres of one road are booked, and for which jobs.
 import server/store
-import ./conditions { Update }
 import ./stretches { are_covering, Span, Survey }
 import ./units { Metres, Name }
 
@@ -122,12 +121,12 @@ pub fn Bookings.without_job(self, number: Int) -> Bookings {
   Bookings { list: @list.filter(booking => booking.job.number != number) }
 }
 
-// The jobs with a metre that a report would change, given the road as it was.
-pub fn Bookings.changed_by(self, span: Span, update: Update, before: Survey) -> Set<Job> {
+// The jobs with a metre in this span that differs between two surveys of the road.
+pub fn Bookings.changed_in(self, span: Span, before: Survey, after: Survey) -> Set<Job> {
   var jobs = Set<Job>()
   for booking in @overlapping(span) {
-    pieces = before.between(max(span.from, booking.span.from), min(span.to, booking.span.to))
-    if pieces.any(piece => piece.updated(update) != piece) { _ = jobs.add(booking.job) }
+    (from, to) = (max(span.from, booking.span.from), min(span.to, booking.span.to))
+    if before.between(from, to) != after.between(from, to) { _ = jobs.add(booking.job) }
   }
 
   jobs

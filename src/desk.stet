@@ -9,7 +9,7 @@ import ./roads { Road }
 import ./schedule { ScheduledJob }
 import ./shire { Shire }
 import ./state { one_surface_at_most, State }
-import ./stretches { are_covering, Span }
+import ./stretches { are_covering, Span, Survey }
 import ./units { Name }
 
 // Whether this is the stretch that the operator meant.
@@ -27,7 +27,16 @@ fn locate(road: Road, extent: Extent) -> Span fails Refusal {
   }
 }
 
-pub fn report(edit state: State, map: Shire, road: Road, report: Report) -> Text fails Refusal {
+// An `open` or `repaired` report, with the whole road as it was just before.
+pub data Opening { road: Name, span: Span, before: Survey }
+
+// What `undo` needs to know of a report that was saved.
+pub type SavedReport = opening(Opening) | damage | undone
+
+// `saved` is none if the report changed nothing.
+pub data Receipt { reply: Text, saved: SavedReport? }
+
+pub fn report(edit state: State, map: Shire, road: Road, report: Report) -> Receipt fails Refusal {
   // On the stretch that was meant, a vehicle gets through if the report lets it and, unless that's
   // `open`, `repaired` or `set`, it did before.
   claim every span: Span, metre: Int, was: Surface, now: Surface, vehicle: Vehicle {
@@ -115,17 +124,34 @@ pub fn report(edit state: State, map: Shire, road: Road, report: Report) -> Text
   }
 
   (survey_before, access_before) = (state.survey(road), access(state, map))
-  changed_jobs = state.bookings(road.name).changed_by(span, update, survey_before)
+  booked = state.bookings(road.name)
   state.record(road, span, update)
   survey = state.survey(road)
-  replies.readback(road, span, update, survey_before, survey)
-    + job_changes(state, map, changed_jobs)
+  details = replies.readback(road, span, update, survey_before, survey)
+    + job_changes(state, map, booked.changed_in(span, survey_before, survey))
     + replies.access_changes(map, access_before, access(state, map))
-    + if survey == survey_before {
-      "OK no change to {road.name}"
-    } else {
-      "OK saved for {road.name}"
-    }
+  if survey == survey_before {
+    return Receipt { reply: details + "OK no change to {road.name}", saved: none }
+  }
+
+  saved: SavedReport = if update.opens() {
+    :opening(Opening { road: road.name, span, before: survey_before })
+  } else {
+    :damage
+  }
+
+  Receipt { reply: details + "OK saved for {road.name}", saved }
+}
+
+pub fn undo(edit state: State, map: Shire, opening: Opening) -> Text fails Refusal {
+  road = map.road(opening.road) else panic("a reported road is on the map")
+  (survey_before, access_before) = (state.survey(road), access(state, map))
+  state.restore(road, opening.span, opening.before)
+  (survey, booked) = (state.survey(road), state.bookings(road.name))
+  replies.undo_readback(road, opening.span, survey_before, survey)
+    + job_changes(state, map, booked.changed_in(opening.span, survey_before, survey))
+    + replies.access_changes(map, access_before, access(state, map))
+    + "OK undone for {road.name}"
 }
 
 fn job_changes(state: State, map: Shire, jobs: Set<Job>) -> Text {

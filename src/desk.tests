@@ -45,7 +45,7 @@ fn Trial.rain(edit self, max_cells: Size = 4, is_set: Bool = true) {
   sent = @model.random_report(edit @rng, max_cells, is_set)
   readback = {
     :report(parsed) = protocol.parse(sent.line) else panic("the line is a report")
-    report(edit @state, @map, @map.roads[sent.road], parsed)
+    report(edit @state, @map, @map.roads[sent.road], parsed).reply
   } catch _ {
     panic("the report is valid")
   }

@@ -1275,3 +1275,105 @@ test "due days follow the reports, until each job is done or dropped" {
     expect send("cat", "take all for bob").starts_with("job 4 for bob: 1 day left, due in 1 day\n")
   })
 }
+
+// ## Undo
+
+// Returns what `road tank` shows afterward.
+fn damage_tank() -> Text {
+  _ = send_on("tank", "light-only 2 to 6 from tank-turnoff")
+  _ = send("ann", "closed 14 to 17 from tank-turnoff days 7")
+  send("ann", "road tank")
+}
+
+test "`undo` takes back this call's latest saved report, if that opened a stretch" {
+  with_server(() => {
+    expect send("ann", "help").contains("\nundo ")
+    tank = damage_tank()
+    _ = send("ann", "repaired all")
+    expect send("ann", "undo") == """
+      changed 2 to 6 from tank-turnoff (20 to 24 from glenroy): open -> light-only, 1 day
+      changed 14 to 17 from tank-turnoff (9 to 12 from glenroy): open -> closed, 7 days
+      now 2 to 6 from tank-turnoff (20 to 24 from glenroy): light-only, 1 day
+      now 14 to 17 from tank-turnoff (9 to 12 from glenroy): closed, 7 days
+      access emu-plains: all vehicles -> light trucks only
+      access glenroy: all vehicles -> stranded
+      OK undone for tank
+      """
+    expect send("ann", "undo") == "ERR no-undo This call's latest report is already undone."
+    expect send("ann", "undo 1") == "ERR usage Send: undo"
+    expect send("ann", "road tank") == tank
+
+    // A report that changes nothing or is refused isn't the latest.
+    _ = send("ann", "set open 10 to 11 from glenroy")
+    expect send("ann", "open 20 to 21 from tank-turnoff") == "OK no change to tank"
+    expect send("ann", "closed 20 to 30 from tank-turnoff").starts_with("ERR off-road ")
+    expect send("ann", "UNDO") == """
+      changed 15 to 16 from tank-turnoff (10 to 11 from glenroy): open -> closed, 2.33 days
+      now 14 to 17 from tank-turnoff (9 to 12 from glenroy): closed, 7 days
+      OK undone for tank
+      """
+
+    // It's for the report's own road and call, and leaves the selection alone.
+    _ = send("ann", "repaired 2 to 6 from tank-turnoff")
+    _ = send("ann", "road river")
+    expect send("bob", "undo") == "ERR no-undo This call hasn't saved a report."
+    for line in ["road boundary", "closed 20 to 21 from four-ways"] { _ = send("bob", line) }
+    expect send("ann", "undo") == """
+      changed 2 to 6 from tank-turnoff (20 to 24 from glenroy): open -> light-only, 1 day
+      now 2 to 6 from tank-turnoff (20 to 24 from glenroy): light-only, 1 day
+      access emu-plains: all vehicles -> light trucks only
+      OK undone for tank
+      """
+    expect send("ann", "closed 31 to 33 from mulga").ends_with("OK saved for river")
+
+    // It doesn't reach back past a report of damage.
+    for line in ["repaired all", "light-only 70 to 71 from mulga"] { _ = send("ann", line) }
+    expect send("ann", "undo").starts_with("ERR no-undo This call's latest report was of damage.")
+
+    // The damage comes back unbooked, and lists go stale.
+    _ = send_on("tank", "take 14 to 17 from tank-turnoff for ann")
+    expect lines_with("job ", send("ann", "repaired 14 to 15 from tank-turnoff"))
+      == ["job 1 for ann: 4.67 days left"]
+    _ = send("ann", "next")
+    expect send("ann", "undo") == """
+      changed 14 to 15 from tank-turnoff (11 to 12 from glenroy): open -> closed, 2.33 days
+      now 14 to 17 from tank-turnoff (9 to 12 from glenroy): closed, 7 days
+      OK undone for tank
+      """
+    expect send("ann", "take repair 1 for bob").starts_with("ERR stale ")
+    jobs = """
+      job 1 for ann: 4.67 days left, due in 4.67 days
+        fix tank 15 to 17 from tank-turnoff (9 to 11 from glenroy)
+      OK 2 of 7 properties stranded
+      """
+    expect send("ann", "jobs") == jobs
+
+    send_sigterm()
+    start([])
+    expect send("cat", "undo").starts_with("ERR no-undo ")
+    expect send("cat", "road tank") == tank
+    expect send("cat", "jobs") == jobs
+  })
+}
+
+test "no other command, and no report that isn't saved, takes the place of the one to undo" {
+  with_server(() => {
+    tank = damage_tank()
+    _ = send("ann", "repaired 14 to 17 from tank-turnoff")
+    expect send("ann", "light-only 2 to 3 from tank-turnoff").ends_with("OK no change to tank")
+    for line in [
+      "undo all",
+      "next hauler",
+      "take repair 1 for ann",
+      "drop 1",
+      "jobs",
+      "road tnak",
+    ] {
+      _ = send("ann", line)
+    }
+
+    expect send("ann", "undo").ends_with("OK undone for tank")
+    expect send("ann", "open all").starts_with("ERR no-road ")
+    expect send("ann", "road tank") == tank
+  })
+}

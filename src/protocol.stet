@@ -11,6 +11,7 @@ pub type Request =
   | select(road: Text)
   | unclear_road
   | report(Report)
+  | undo
   | take_repair(number: Int, grader: Name)
   | take_stretch(extent: Extent, grader: Name)
   | drop(job: Int)
@@ -21,7 +22,7 @@ pub type Request =
   | quit
 
 pub spec fn Request.is_change(self) -> Bool {
-  self is :report(_) | :take_repair(_, _) | :take_stretch(_, _) | :drop(_)
+  self is :report(_) | :undo | :take_repair(_, _) | :take_stretch(_, _) | :drop(_)
 }
 
 pub type Extent = whole_road | measured(Measurement)
@@ -40,6 +41,7 @@ pub fn parse(line: [u8]) -> Request fails Refusal {
     // Even a garbled name is passed on, since it has to end the choice of the road before.
     ["road", ..] => :select(words[1..].join(" "))
     ["roads", _, ..] => :unclear_road
+    ["undo"] => :undo
     ["take", ..] => parse_take(words[1..])
     ["drop", word] if parse_number(word) is some(job) => :drop(job)
     ["drop", ..] => fail Refusal.usage("drop N")
@@ -49,7 +51,7 @@ pub fn parse(line: [u8]) -> Request fails Refusal {
     ["roads"] => :roads
     ["help", ..] => :help
     ["quit"] => :quit
-    ["access" | "quit", ..] => fail Refusal.usage(words[0])
+    ["undo" | "access" | "quit", ..] => fail Refusal.usage(words[0])
     ["set", second, ..] if parse_condition(second) is some(condition) =>
       :report(Report { ..parse_report(condition, words[2..]), is_set: true })
     ["set", ..] => fail Refusal.usage("set {report_form}")

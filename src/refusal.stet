@@ -15,6 +15,9 @@ pub type Refusal =
   | which_way(from: Name)
   | no_length
   | off_road
+  | no_report
+  | not_an_opening
+  | already_undone
   | no_damage
   | taken
   | unknown_repair
@@ -42,6 +45,9 @@ pub fn Refusal.message(self) -> Text {
       "which-way Say which way from {from}, with `toward` and a mark on that side."
     :no_length => "no-length The two distances are the same."
     :off_road => "off-road That runs past the end of the road."
+    :no_report => "no-undo This call hasn't saved a report."
+    :not_an_opening => "no-undo This call's latest report was of damage. Correct it with `set`."
+    :already_undone => "no-undo This call's latest report is already undone."
     :no_damage => "no-damage There's nothing to repair there."
     :taken => "taken Some of that is already booked. Send `jobs` to see who has it."
     :unknown_repair => "unknown-repair That isn't on this call's latest list. Send `next` for one."

@@ -20,6 +20,7 @@ pub const help = """
                            report a stretch of the selected road
   CONDITION all [days N]   report the whole of it
   set CONDITION ...        replace what's on record there, as after a partial repair
+  undo                     take back your latest report, if it was open or repaired
   access                   list who can get to town
   next [light|hauler]      rank the repairs that could start now, and aren't booked
   take repair N for NAME   book a repair from your latest `next` list for a grader
@@ -61,16 +62,36 @@ pub fn road_conditions(road: Road, survey: Survey) -> Text {
 pub fn readback(road: Road, span: Span, update: Update, before: Survey, after: Survey) -> Text {
   var reply = "", kept = ""
   for piece in before.between(span.from, span.to) {
-    (now, whereabouts) = (piece.updated(update), from_both_ends(road, piece.span))
+    now = piece.updated(update)
     if now != piece {
-      reply.add("changed {whereabouts}: {describe(piece)} -> {describe(now)}\n")
+      reply.add(change(road, piece, now))
     } else if piece.surface.condition != update.reported.condition {
-      kept.add("kept {whereabouts}: {describe(piece)}\n")
+      kept.add("kept {from_both_ends(road, piece.span)}: {describe(piece)}\n")
     }
   }
 
-  reply.add(kept)
-  for stretch in after.stretches {
+  reply + kept + damage_around(road, span, after)
+}
+
+pub fn undo_readback(road: Road, span: Span, before: Survey, after: Survey) -> Text {
+  var reply = ""
+  for piece in before.between(span.from, span.to) {
+    for now in after.between(piece.span.from, piece.span.to) {
+      was = Stretch { ..piece, span: now.span }
+      if now != was { reply.add(change(road, was, now)) }
+    }
+  }
+
+  reply + damage_around(road, span, after)
+}
+
+fn change(road: Road, was: Stretch, now: Stretch) -> Text {
+  "changed {from_both_ends(road, was.span)}: {describe(was)} -> {describe(now)}\n"
+}
+
+fn damage_around(road: Road, span: Span, survey: Survey) -> Text {
+  var reply = ""
+  for stretch in survey.stretches {
     is_touching = stretch.span.from <= span.to and span.from <= stretch.span.to
     if is_touching and stretch.is_damaged() {
       reply.add("now {from_both_ends(road, stretch.span)}: {describe(stretch)}\n")

@@ -6,7 +6,7 @@ import net
 import server/listener
 import server/rules
 import server/saved_state
-import ./desk { Offer }
+import ./desk { Offer, Opening, Receipt, SavedReport }
 import ./planning
 import ./protocol { Request }
 import ./refusal { Refusal }
@@ -29,7 +29,12 @@ pub const options: listener.Options = listener.Options {
 }
 
 // What the desk remembers during one call. `offers` has the repairs of its latest `next` list.
-type Call { road: Name? = none, offers: List<Offer> = [], is_over: Bool = false }
+type Call {
+  road: Name? = none,
+  latest_report: SavedReport? = none,
+  offers: List<Offer> = [],
+  is_over: Bool = false,
+}
 
 pub fn handle_connection(edit connection: listener.Connection, map: Shire) {
   var call = Call {}
@@ -102,7 +107,16 @@ fn Call.respond(edit self, request: Request, map: Shire) -> Text {
     }
     :report(report) => {
       road = @selected_road(map)
-      database.change(rules.no_caller(), (state, _) => desk.report(edit state, map, road, report))
+      Receipt { reply, saved } =
+        database.change(rules.no_caller(), (state, _) => desk.report(edit state, map, road, report))
+      if saved is not none { @latest_report = saved }
+      reply
+    }
+    :undo => {
+      opening = @opening_to_undo()
+      reply = database.change(rules.no_caller(), (state, _) => desk.undo(edit state, map, opening))
+      @latest_report = :undone
+      reply
     }
     :take_repair(number, grader) => {
       offer = @offers.get(number - 1) else fail Refusal.unknown_repair
@@ -147,6 +161,15 @@ fn Call.list_repairs(edit self, map: Shire, goal: Goal) -> Text fails Refusal {
 fn Call.selected_road(self, map: Shire) -> read Road fails Refusal {
   name = @road else fail Refusal.no_road
   map.road(name) else panic("a selected road is on the map")
+}
+
+fn Call.opening_to_undo(self) -> read Opening fails Refusal {
+  latest = @latest_report else fail Refusal.no_report
+  match latest {
+    :opening(opening) => opening
+    :damage => fail Refusal.not_an_opening
+    :undone => fail Refusal.already_undone
+  }
 }
 
 pub fn send_goodbye(socket: net.Conn, reason: listener.EndReason) {
