@@ -1377,3 +1377,89 @@ test "no other command, and no report that isn't saved, takes the place of the o
     expect send("ann", "road tank") == tank
   })
 }
+
+// Ann opens all of tank by mistake, and then bob sends these lines for it.
+fn after_a_mistake(lines: [Str]) {
+  _ = damage_tank()
+  _ = send("ann", "repaired all")
+  _ = send("bob", "road tank")
+  for line in lines { expect not send("bob", line).starts_with("ERR ") }
+}
+
+test "`undo` doesn't reopen what another caller has closed since, and brings back the rest" {
+  with_server(() => {
+    after_a_mistake([
+      "hauler-only 2 to 3 from tank-turnoff days 3",
+      "closed 5 to 8 from tank-turnoff days 6",
+      "take 5 to 8 from tank-turnoff for bob",
+    ])
+    expect send("ann", "undo") == """
+      changed 2 to 3 from tank-turnoff (23 to 24 from glenroy): hauler-only, 3 days -> closed, 3 days
+      changed 3 to 5 from tank-turnoff (21 to 23 from glenroy): open -> light-only, 0.5 days
+      changed 14 to 17 from tank-turnoff (9 to 12 from glenroy): open -> closed, 7 days
+      now 2 to 3 from tank-turnoff (23 to 24 from glenroy): closed, 3 days
+      now 3 to 5 from tank-turnoff (21 to 23 from glenroy): light-only, 0.5 days
+      now 5 to 8 from tank-turnoff (18 to 21 from glenroy): closed, 6 days
+      now 14 to 17 from tank-turnoff (9 to 12 from glenroy): closed, 7 days
+      OK undone for tank
+      """
+    expect lines_with("job ", send("bob", "jobs")) == ["job 1 for bob: 6 days left, due in 6 days"]
+  })
+}
+
+test "later damage that's no worse gets its old condition and work back, and stays in its job" {
+  with_server(() => {
+    word = each("light-only", "closed")
+    after_a_mistake(["{word} 14 to 17 from tank-turnoff days 9", "take all for bob"])
+    reply = send("ann", "undo")
+    expect reply.contains("(9 to 12 from glenroy): {word}, 9 days -> closed, 7 days\n")
+    expect lines_with("job ", reply) == ["job 1 for bob: 7 days left"]
+    expect lines_with("  fix ", send("bob", "jobs"))
+      == ["  fix tank 14 to 17 from tank-turnoff (9 to 12 from glenroy)"]
+  })
+}
+
+test "an `undo` with nothing left to change is still used up, and makes lists stale" {
+  with_server(() => {
+    after_a_mistake(["closed all", "closed 14 to 17 from tank-turnoff days 7", "next"])
+    reply = send("ann", "undo")
+    expect lines_with("changed ", reply) == [] and reply.ends_with("OK undone for tank")
+    expect send("ann", "undo").starts_with("ERR no-undo ")
+    expect send("bob", "take repair 1 for bob").starts_with("ERR stale ")
+  })
+}
+
+test "callers who undo and report at once lose no damage, whichever is taken first" {
+  with_server(() => {
+    _ = send_on("river", "closed 10 to 20 from mulga")
+    _ = send("ann", "repaired 0 to 15 from mulga")
+    for caller in ["bob", "cat"] { _ = send(caller, "road river") }
+    _ = send("bob", "repaired all")
+    lines = [("ann", "undo"), ("bob", "undo"), ("cat", "closed 5 to 12 from mulga")]
+    _ = simulate(only: [], () => tasks.map(lines, ((name, line)) => send(name, line)))
+    expect damage_on("ann", "river")
+      == ["5 to 20 from mulga (60 to 75 from four-ways): closed, 15 days"]
+  })
+}
+
+test "whatever fails, an `undo` is saved whole or not at all, and kept once it's read back" {
+  with_server(() => {
+    tank = damage_tank()
+    _ = send("ann", "repaired all")
+    reply = simulate(() => send("ann", "undo"))
+    power_loss()
+    start([])
+
+    was_dropped = damage_on("bob", "tank") == []
+    expect send("bob", "road tank") == tank or (was_dropped and not reply.contains("changed"))
+  })
+}
+
+test "an `undo` that can't be saved isn't read back, or seen by others" {
+  with_server(() => {
+    after_a_mistake([])
+    set_disk_fault(:full)
+    expect send("ann", "undo") == "ERR down That may not have been saved. Call back and check."
+    expect damage_on("bob", "tank") == []
+  })
+}
