@@ -1,7 +1,7 @@
 // Compares the desk with a plain model, on small random shires.
 import random
 import ./map_file
-import ./model { days_text, in_hundredths, is_creek, Model, random_shire, who }
+import ./model { days_text, in_hundredths, is_creek, Model, random_shire, Sent, who }
 import ./planning { Advice }
 import ./repairs { Repair }
 import ./samples
@@ -23,8 +23,11 @@ test "the random shires often have each of the awkward shapes" {
   }
 }
 
+// A report that could be undone, as the desk and the model each remember it.
+type Mistake { opening: Opening, sent: Sent, before: Model }
+
 // A model and a desk that have had the same reports.
-type Trial { rng: random.Rng, model: Model, map: Shire, state: State }
+type Trial { rng: random.Rng, model: Model, map: Shire, state: State, mistakes: List<Mistake> = [] }
 
 // Each seed gives several shires, since few have the ties and loops that are hard to get right.
 fn for_shires(seed: u32, check: fn(edit Trial), loop_odds: Size = 1) {
@@ -43,16 +46,18 @@ fn for_shires(seed: u32, check: fn(edit Trial), loop_odds: Size = 1) {
 fn Trial.rain(edit self, max_cells: Size = 4, is_set: Bool = true) {
   before = @model
   sent = @model.random_report(edit @rng, max_cells, is_set)
-  readback = {
+  receipt = {
     :report(parsed) = protocol.parse(sent.line) else panic("the line is a report")
-    report(edit @state, @map, @map.roads[sent.road], parsed).reply
+    report(edit @state, @map, @map.roads[sent.road], parsed)
   } catch _ {
     panic("the report is valid")
   }
 
-  expect readback == @model.readback(before, sent).join("\n")
+  expect receipt.reply == @model.readback(before, sent).join("\n")
   expect @map.properties.map(property => copy property.name[..]) == @model.properties()
   expect access(@state, @map) == @model.access([])
+  expect (receipt.saved is none) == (@model == before)
+  if receipt.saved is some(:opening(opening)) { @mistakes.push(Mistake { opening, sent, before }) }
 }
 
 test "a plain damage report adds to what's on record, and any other replaces it" (seed: u32) {
@@ -376,6 +381,30 @@ test "`next` lists what it would with the jobs done, and the day that each repai
       reply = replies.repair_list(trial.map, advice, goal)
       expect reply.lines().filter(line => not line.starts_with("repair ")).join("\n")
         == (details + plain.job_list(goal).last_items(1)).join("\n")
+    }
+  })
+}
+
+// ## Undo
+
+// Each report may have come from a different call, so any of them can be undone, however old.
+fn Trial.undo_any(edit self) {
+  if @mistakes.is_empty() { return }
+  Mistake { opening, sent, before } = @mistakes.remove(@rng.below(@mistakes.size))
+  reply = undo(edit @state, @map, opening) catch _ { panic("there's room") }
+  expect reply == @model.undo(sent, before).join("\n")
+}
+
+test "`undo` agrees with the model, word for word, whatever was reported or booked since" (
+  seed: u32,
+) {
+  for_shires(seed, (edit trial) => {
+    for _ in 0..5 {
+      for _ in 0..6 { trial.rain() }
+      for _ in 0..3 { trial.work() }
+      trial.undo_any()
+      expect list_jobs(trial.state, trial.map, :any_vehicle)
+        == trial.model.job_list(:any_vehicle).join("\n")
     }
   })
 }

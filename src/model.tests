@@ -520,3 +520,24 @@ pub fn Model.job_list(self, goal: Goal) -> List<Text> {
     + due
     + ["OK {stranded.size} of {properties.size} {noun} {plight}{ending}"]
 }
+
+// ## Undo
+
+// Takes back a report that opened a stretch of `earlier`, and returns the reply.
+pub fn Model.undo(edit self, sent: Sent, earlier: Model) -> List<Text> {
+  before = copy self
+  for i in @cells_between(sent.road, sent.from, sent.to) {
+    (was, now) = (earlier.cells[i], @cells[i])
+    would_reopen = (was.light and not now.light) or (was.hauler and not now.hauler)
+    would_stop = (now.light and not was.light) or (now.hauler and not was.hauler)
+    if not would_reopen {
+      @cells[i] = Cell { ..was, job: now.job }
+    } else if would_stop {
+      effort = max(1_000_000, max(was.effort, now.effort))
+      @cells[i] = Cell { ..now, light: false, hauler: false, effort }
+    }
+  }
+
+  @readback(before, sent).filter(line => not line.starts_with("OK "))
+    + ["OK undone for r{sent.road}"]
+}
