@@ -73,9 +73,20 @@ def most_stretches():
         operator.timed("roads", "OK 50 roads")
         operator.timed("access", "OK 4950 of 4950 ")
         assert operator.timed("next")[0] == "repair 1: 98 properties in 98 days, 1 a day"
-        operator.timed("road r0")
+        damaged = operator.timed("road r0")
         operator.timed("open 0.2 to 0.3 from town", "ERR full")
         operator.timed("open all", "OK saved")
+
+        # Another caller uses some of the room, and then gives it back.
+        other = Operator()
+        other.ask("road r1")
+        other.ask("open 0.2 to 0.3 from town", "OK saved")
+        opened = operator.ask("road r0")
+        operator.timed("undo", "ERR full")
+        assert operator.ask("road r0") == opened
+        other.timed("undo", "OK undone for r1")
+        operator.timed("undo", "OK undone for r0")
+        assert operator.ask("road r0") == damaged
         server.terminate()
         assert server.wait(10) == 0
 
@@ -123,7 +134,7 @@ def most_needless_fixes():
 
 
 def longest_readback():
-    """One report covers all 10,000 stretches, between marks with the longest names."""
+    """One report or `undo` covers all 10,000 stretches, between marks with the longest names."""
     town, gate = "t" * 40, "g" * 40
     with desk("readback", ["road long", f"0 town {town}", f"2000 property {gate}"]):
         operator = Operator()
@@ -136,6 +147,14 @@ def longest_readback():
         assert operator.timed("next")[0] == "repair 1: 1 property in 500 days, 0.002 a day"
         assert len(operator.timed("take repair 1 for ann", "OK booked")) == 5000 + 2
         operator.timed("jobs", "OK 1 of 1 property stranded, 1 due")
+        damaged = operator.ask("road long")
+        operator.timed("repaired all", "OK saved")
+        words = [line.split()[0] for line in operator.timed("undo", "OK undone")]
+        assert words == ["changed"] * 10000 + ["now"] * 10000 + ["access", "OK"]
+        assert operator.ask("road long") == damaged
+
+        operator.ask("next")
+        operator.ask("take repair 1 for ann", "OK booked")
         operator.timed("set hauler-only all", "OK saved")
 
 
@@ -173,6 +192,7 @@ def most_jobs():
         operator.timed("drop 1")
         operator.timed("take 180 to 181 from town for bob", "OK booked job 10001")
         assert sum(line.endswith(": done") for line in operator.timed("open all")) >= 200
+        assert not any(line.startswith("job ") for line in operator.timed("undo", "OK undone"))
 
 
 most_stretches()
