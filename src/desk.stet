@@ -116,6 +116,18 @@ pub fn report(edit state: State, map: Shire, road: Road, report: Report) -> Rece
     one_surface_at_most(old state, road, metre)
   }
 
+  // A report that changes the road counts as saved, and can be undone exactly if it opened a
+  // stretch.
+  claim if succeeds {
+    if result.saved is some(kind) {
+      (kind is :opening(_)) == (report.condition is :open)
+    } else {
+      every metre: Int, surface: Surface {
+        state.has(road, metre, surface) == (old state).has(road, metre, surface)
+      }
+    }
+  }
+
   span = locate(road, report.extent)
   update = Update {
     reported: conditions.reported_surface(report.condition, report.estimate, span.length()),
@@ -144,6 +156,56 @@ pub fn report(edit state: State, map: Shire, road: Road, report: Report) -> Rece
 }
 
 pub fn undo(edit state: State, map: Shire, opening: Opening) -> Text fails Refusal {
+  // A metre of the stretch gets back its condition and its work, unless it now stops a vehicle that
+  // it didn't before the report. Either way, it stops those that it did then or does now.
+  claim every metre: Int, earlier: Surface, was: Surface, now: Surface {
+    if succeeds
+        and map.road(opening.road) is some(road)
+        and opening.span.covers(metre)
+        and stretches.has(opening.before.stretches, metre, earlier)
+        and (old state).has(road, metre, was)
+        and state.has(road, metre, now) {
+      (now == earlier or any vehicle: Vehicle {
+        allows(earlier.condition, vehicle) and not allows(was.condition, vehicle)
+      })
+        and every vehicle: Vehicle {
+          allows(now.condition, vehicle)
+            == (allows(earlier.condition, vehicle) and allows(was.condition, vehicle))
+        }
+    }
+  } by {
+    stretches.one_surface_for_each_metre(opening.before, metre)
+    if map.road(opening.road) is some(named) { one_surface_at_most(old state, named, metre) }
+  }
+
+  // No truck is sent over a metre that stopped it, whatever has been reported in the meantime.
+  claim every metre: Int, was: Surface, now: Surface, vehicle: Vehicle {
+    if map.road(opening.road) is some(road)
+        and (old state).has(road, metre, was)
+        and not allows(was.condition, vehicle)
+        and state.has(road, metre, now) {
+      not allows(now.condition, vehicle)
+    }
+  } by {
+    if map.road(opening.road) is some(named) { one_surface_at_most(old state, named, metre) }
+  }
+
+  // The rest of that road stays as it was, and so do every other road and every booking.
+  claim if map.road(opening.road) is some(road) {
+    state.differs_only_on(old state, road) and every metre: Int, surface: Surface {
+      if not opening.span.covers(metre) {
+        state.has(road, metre, surface) == (old state).has(road, metre, surface)
+      }
+    }
+  }
+
+  claim every name: Name, metre: Int, job: Job {
+    state.is_booked(name, metre, job) == (old state).is_booked(name, metre, job)
+  }
+
+  claim state.stretch_count() <= max(10_000, (old state).stretch_count())
+  claim if fails { identical(state, old state) } else { state.revision > (old state).revision }
+
   road = map.road(opening.road) else panic("a reported road is on the map")
   (survey_before, access_before) = (state.survey(road), access(state, map))
   state.restore(road, opening.span, opening.before)

@@ -18,9 +18,11 @@ import ./talk
 // The saved data only changes through these functions, so their claims cover every change.
 claim never uses saved_state.Database.change except [talk.Call.respond]
 claim never uses state.State.record except [desk.report]
+claim never uses state.State.restore except [desk.undo]
 claim never uses state.State.book except [desk.take_repair, desk.take_stretch]
 claim never uses state.State.drop_job except [talk.Call.respond]
 claim never uses desk.report except [talk.Call.respond]
+claim never uses desk.undo except [talk.Call.respond]
 claim never uses desk.take_repair except [talk.Call.respond]
 claim never uses desk.take_stretch except [talk.Call.respond]
 

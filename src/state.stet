@@ -192,6 +192,8 @@ pub fn State.restore(
   earlier: Survey,
   limit: Size = max_stretches,
 ) fails Refusal {
+  claim @stretch_count() <= max(limit, (old self).stretch_count())
+
   var survey = @survey(road)
   survey.restore(span, earlier)
   @save_survey(road, survey, limit)

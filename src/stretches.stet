@@ -265,9 +265,20 @@ pub fn Survey.opened(self, spans: [Span]) -> Survey {
 pub fn Survey.restore(edit self, span: Span, earlier: Survey) {
   require span.to <= @length and earlier.length == @length
 
+  claim @length == old @length
+  claim every metre: Int, surface: Surface {
+    has(@stretches, metre, surface) == (old self).is_restored_to(surface, metre, span, earlier)
+  }
+
   var stretches = List<Stretch>(), at = span.from
   @copy_between(0, span.from, edit stretches)
   while at < span.to {
+    invariant span.from <= at <= span.to and runs_to(stretches, at)
+    invariant every metre: Int, surface: Surface {
+      has(stretches, metre, surface)
+        == (metre < at and @is_restored_to(surface, metre, span, earlier))
+    }
+
     (was, now) = (earlier.stretch_at(at), @stretch_at(at))
     piece = Span { from: at, to: min(span.to, min(was.span.to, now.span.to)) }
     join(edit stretches, Stretch { span: piece, surface: restored(was.surface, now.surface) })
@@ -278,9 +289,32 @@ pub fn Survey.restore(edit self, span: Span, earlier: Survey) {
   @stretches = stretches
 }
 
+spec fn Survey.is_restored_to(
+  self,
+  surface: Surface,
+  metre: Int,
+  span: Span,
+  earlier: Survey,
+) -> Bool {
+  if not span.covers(metre) { return has(@stretches, metre, surface) }
+  any was: Surface, now: Surface {
+    has(earlier.stretches, metre, was)
+      and has(@stretches, metre, now)
+      and surface == restored(was, now)
+  }
+}
+
 fn Survey.stretch_at(self, metre: Metres) -> Stretch {
   require metre < @length
 
+  claim result.span.covers(metre)
+  claim every other: Int, surface: Surface {
+    if result.span.covers(other) {
+      has(@stretches, other, surface) == (surface == result.surface)
+    }
+  }
+
+  proof in_order(@stretches, @length)
   @stretches[@stretches.partition_point(stretch => stretch.span.to <= metre)]
 }
 

@@ -71,6 +71,10 @@ fn Call.respond(edit self, request: Request, map: Shire) -> Text {
     request == :report(report) and old @road == road.name
   }
 
+  claim before desk.undo(_, _, opening) {
+    request is :undo and old @latest_report == SavedReport.opening(opening)
+  }
+
   claim before desk.take_stretch(_, _, road, extent, grader) {
     request == :take_stretch(extent, grader) and old @road == road.name
   }
@@ -82,6 +86,13 @@ fn Call.respond(edit self, request: Request, map: Shire) -> Text {
   }
 
   claim before state.State.drop_job(_, job) { request == :drop(job) }
+
+  // A report is undone only once, and no refusal or other command takes its place.
+  claim if succeeds and request is :undo {
+    @latest_report == SavedReport.undone
+  } else if fails or request is not :report(_) {
+    @latest_report == old @latest_report
+  }
 
   // Only a try at `road` changes the selection, and it never leaves another road selected.
   claim if request is :select(name) {
