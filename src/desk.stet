@@ -1,4 +1,6 @@
 // Carries out requests and returns their replies. Nothing here waits.
+part proofs/desk
+
 import ./bookings { Job }
 import ./conditions { allows, Condition, Surface, Update, Vehicle }
 import ./protocol { Extent, Report }
@@ -128,6 +130,18 @@ pub fn report(edit state: State, map: Shire, road: Road, report: Report) -> Rece
     }
   }
 
+  // What's kept for `undo` is the road as it was, and there's room to put that back.
+  claim if succeeds and result.saved is some(:opening(opening)) {
+    opening.road == road.name
+      and is_meant(opening.span, road, report.extent)
+      and state.has_only_opened(road, opening.span, opening.before)
+      and state.stretches_off(road) + opening.before.stretches.size == (old state).stretch_count()
+      and every metre: Int, surface: Surface {
+        stretches.has(opening.before.stretches, metre, surface)
+          == (old state).has(road, metre, surface)
+      }
+  }
+
   span = locate(road, report.extent)
   update = Update {
     reported: conditions.reported_surface(report.condition, report.estimate, span.length()),
@@ -146,6 +160,17 @@ pub fn report(edit state: State, map: Shire, road: Road, report: Report) -> Rece
     return Receipt { reply: details + "OK no change to {road.name}", saved: none }
   }
 
+  prove if update.opens() { state.has_only_opened(road, span, survey_before) } by {
+    prove every metre: Int {
+      if span.covers(metre) {
+        any was: Surface { stretches.has(survey_before.stretches, metre, was) }
+      }
+    } by {
+      stretches.one_surface_for_each_metre(survey_before, metre)
+    }
+  }
+
+  proof stretches.differ_somewhere(survey, survey_before)
   saved: SavedReport = if update.opens() {
     :opening(Opening { road: road.name, span, before: survey_before })
   } else {

@@ -102,6 +102,22 @@ pub spec fn State.stretch_count(self) -> Int {
   @damaged.entries().sum(row => row.1.survey.stretches.size)
 }
 
+pub spec fn State.stretches_off(self, road: Road) -> Int {
+  @stretch_count() - (@damaged.row(road.name)?.survey.stretches.size else 0)
+}
+
+// Whether the road is as an earlier survey had it, except that a span is open.
+pub spec fn State.has_only_opened(self, road: Road, span: Span, earlier: Survey) -> Bool {
+  every metre: Int, surface: Surface {
+    @has(road, metre, surface)
+      == if span.covers(metre) {
+        surface == conditions.sound
+      } else {
+        stretches.has(earlier.stretches, metre, surface)
+      }
+  }
+}
+
 pub fn State.survey(self, road: Road) -> Survey {
   claim result.length == road.length()
   claim every metre: Int, surface: Surface {
@@ -171,6 +187,7 @@ pub fn State.record(
   }
 
   claim @stretch_count() <= max(limit, (old self).stretch_count())
+  claim @stretches_off(road) == (old self).stretches_off(road)
 
   (before, booked) = (@survey(road), @bookings(road.name))
   var survey = before
@@ -194,8 +211,17 @@ pub fn State.restore(
 ) fails Refusal {
   claim @stretch_count() <= max(limit, (old self).stretch_count())
 
+  // Taking back an opening needs only the room that the road had before it.
+  claim if (old self).has_only_opened(road, span, earlier)
+      and (old self).stretches_off(road) + earlier.stretches.size <= limit {
+    succeeds and every metre: Int, surface: Surface {
+      @has(road, metre, surface) == stretches.has(earlier.stretches, metre, surface)
+    }
+  }
+
   var survey = @survey(road)
   survey.restore(span, earlier)
+  proof stretches.differ_somewhere(survey, earlier)
   @save_survey(road, survey, limit)
   @revision += 1
 }

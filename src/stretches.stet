@@ -171,6 +171,57 @@ proof fn in_order(stretches: [Stretch], end: Int) {
   if stretches.last() is some(last) { in_order(stretches[..stretches.size - 1], last.span.from) }
 }
 
+// There's only one way to cut a road's surfaces into stretches.
+pub proof fn differ_somewhere(a: Survey, b: Survey) {
+  require a.length == b.length
+
+  claim a == b or not have_same_surfaces(a.stretches, b.stretches)
+
+  if have_same_surfaces(a.stretches, b.stretches) {
+    same_stretches(a.stretches, b.stretches, a.length)
+  }
+}
+
+spec fn have_same_surfaces(a: [Stretch], b: [Stretch]) -> Bool {
+  every metre: Int, surface: Surface { has(a, metre, surface) == has(b, metre, surface) }
+}
+
+proof fn same_stretches(a: [Stretch], b: [Stretch], end: Int) {
+  require runs_to(a, end) and runs_to(b, end) and have_same_surfaces(a, b)
+
+  claim a == b
+
+  in_order(a, end)
+  in_order(b, end)
+  if a.last() is some(x) and b.last() is some(y) {
+    last_stretch(a, end)
+    last_stretch(b, end)
+    prove has(b, end - 1, x.surface)
+    prove x.surface == y.surface
+    prove has(b, x.span.from, x.surface) and has(a, y.span.from, x.surface)
+    prove x.span.from == y.span.from
+    same_stretches(a[..a.size - 1], b[..b.size - 1], x.span.from)
+  }
+}
+
+// The last stretch runs back as far as its surface does, and the others have the metres before it.
+proof fn last_stretch(stretches: [Stretch], end: Int) {
+  require runs_to(stretches, end) and stretches.size > 0
+
+  spec last = stretches[stretches.size - 1]
+  claim not has(stretches, last.span.from - 1, last.surface)
+  claim every metre: Int, surface: Surface {
+    if last.span.covers(metre) { has(stretches, metre, surface) == (surface == last.surface) }
+  }
+
+  claim every metre: Int, surface: Surface {
+    has(stretches[..stretches.size - 1], metre, surface)
+      == (metre < last.span.from and has(stretches, metre, surface))
+  }
+
+  in_order(stretches, end)
+}
+
 // A single metre that's closed to a vehicle stops it, and nothing else does.
 pub spec fn Survey.lets_through(self, vehicle: Vehicle, from: Int, to: Int) -> Bool {
   every metre: Int, surface: Surface {
