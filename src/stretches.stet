@@ -191,14 +191,12 @@ proof fn same_stretches(a: [Stretch], b: [Stretch], end: Int) {
 
   claim a == b
 
-  in_order(a, end)
-  in_order(b, end)
   if a.last() is some(x) and b.last() is some(y) {
     last_stretch(a, end)
     last_stretch(b, end)
+
+    // The two last stretches share the last metre, and so its surface, and so where they begin.
     prove has(b, end - 1, x.surface)
-    prove x.surface == y.surface
-    prove has(b, x.span.from, x.surface) and has(a, y.span.from, x.surface)
     prove x.span.from == y.span.from
     same_stretches(a[..a.size - 1], b[..b.size - 1], x.span.from)
   }
@@ -218,8 +216,6 @@ proof fn last_stretch(stretches: [Stretch], end: Int) {
     has(stretches[..stretches.size - 1], metre, surface)
       == (metre < last.span.from and has(stretches, metre, surface))
   }
-
-  in_order(stretches, end)
 }
 
 // A single metre that's closed to a vehicle stops it, and nothing else does.
