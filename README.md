@@ -69,6 +69,7 @@ Connect with any line-based client, such as telnet. The lines marked `>` are the
 | `CONDITION KM to KM from MARK [toward MARK] [days N]` | Reports a stretch. `toward` is needed unless the mark is an end, and a negative distance is behind the mark |
 | `CONDITION all [days N]` | Reports the whole road |
 | `set CONDITION …` | Either kind of report, which replaces the condition and the work on record |
+| `undo` | Takes back this call's latest saved report, if that was `open` or `repaired` |
 | `access` | Lists the vehicles that can get from each property to town |
 | `next [light\|hauler]` | Ranks the best ten repairs for the properties that no vehicle can reach, or that this one can't. It takes booked metres as open |
 | `take repair N for NAME` | Books a repair from this call's latest `next` list, for the grader NAME |
@@ -97,13 +98,20 @@ For each spot where a vehicle from town is stopped, `next` weighs the repair tha
 
 On any map, a listed repair needs each of its stretches, cut at gates and junctions: without it, one of the repair's properties would stay stranded. Needless stretches are taken out before the repairs are ranked. If a district has more than ten repairs for one class, that's only done to the ten that were best beforehand, and the rest are passed over.
 
+## Undo
+`undo` gives each metre of the report's stretch the condition and the work that it had just before. It works on that report's road, and leaves the selection alone. Reports that were refused or got `OK no change` don't count as the latest, and nor do other commands. The reply is a readback that ends `OK undone for ROAD`. The damage comes back unbooked.
+
+It never lets a stopped vehicle through. If another caller has since stopped a class on a metre that used to let it through, the metre keeps that newer damage, as the `now` lines show. Where one of the two is light-only and the other hauler-only, it's closed, with the greatest of their work and a closure's usual pace. Any other newer damage gives way to the old condition and work. If newer damage was booked it stays booked, and the readback has the job's line if its metres changed.
+
+It goes back one report only, and a new call has none, so otherwise it gets `ERR no-undo`. If others have used up the room for its stretches, it gets `ERR full`, and can be tried again until this call saves another report.
+
 ## Jobs
 Each `take` makes one job. Jobs are numbered from 1, and no number is reused. A grader is any valid name, with no sign-in.
 
 | Refusal | Why |
 |-|-|
 | `unknown-repair` | This call's latest `next` list has no such repair |
-| `stale` | A report, `take` or `drop` has changed something since that list, so send `next` again |
+| `stale` | A report, `undo`, `take` or `drop` has changed something since that list, so send `next` again |
 | `no-damage` | The stretch is all open |
 | `taken` | Some of the stretch is booked, even if it's to the same grader |
 | `unknown-job` | There's no such job, or it's done or dropped |
@@ -125,8 +133,9 @@ The proofs start from a request and a map that have been read, and stop before a
 
 - **One condition.** Every metre of a road is in exactly one stretch, so it has exactly one condition.
 - **Measuring.** Two distances give exactly the stretch that a trip meter would, from any mark and in either direction. A measurement that fits no stretch of the road is refused.
-- **Reports.** On the stretch that was measured, on the selected road, `open`, `repaired` and `set` save their own condition. After any other report, a metre there lets a class through exactly if it did before and the report does too. If that report has no `days`, it lowers no metre's work, and leaves it as it was where the condition stays the same. The amount of work that a report saves is otherwise only tested. Every other metre and every other road stays as it was, so repairing part of a closure never opens the rest. Nothing but a report, a `take` or a `drop` changes what's saved, and each gets its `OK` only once the store has taken it.
-- **Refusals.** A report, `take` or `drop` that the desk refuses changes nothing. It never refuses a well-measured report while there's room for three more stretches and, for `open` or `repaired`, one more `fix` line, though the store may still fail to save it. No report takes it past 10,000 stretches. Filling the last two places, the limit on `fix` lines, and when a `take` or `drop` is refused, are only tested.
+- **Reports.** On the stretch that was measured, on the selected road, `open`, `repaired` and `set` save their own condition. After any other report, a metre there lets a class through exactly if it did before and the report does too. If that report has no `days`, it lowers no metre's work, and leaves it as it was where the condition stays the same. The amount of work that a report saves is otherwise only tested. Every other metre and every other road stays as it was, so repairing part of a closure never opens the rest. Nothing but a report, an `undo`, a `take` or a `drop` changes what's saved, and each gets its `OK` only once the store has taken it.
+- **Undo.** If nothing has changed since a saved `open` or `repaired` report, the desk doesn't refuse to undo it, and that leaves every metre's condition and work exactly as they were. Whatever has changed, an `undo` lets no vehicle through a metre that stopped it. Each metre of its stretch gets back its condition and work, unless it now stops a class that it didn't before the report. Such a metre stops just the classes that it did then or does now, and its work is only tested. Every other metre and every booking stays as it was, and earlier `next` lists go stale. That a call remembers the right report is only tested.
+- **Refusals.** A report, `undo`, `take` or `drop` that the desk refuses changes nothing. It never refuses a well-measured report while there's room for three more stretches and, for `open` or `repaired`, one more `fix` line, though the store may still fail to save it. No report or `undo` takes it past 10,000 stretches. Filling the last two places, the limit on `fix` lines, and when a `take` or `drop` is refused, are only tested.
 - **Saved roads.** No change alters the ends or the length of a damaged road, or leaves a fully open one on record.
 - **Access.** A class has access to a property exactly when it can drive every metre of some trip from town, changing roads only at a shared mark that isn't a creek. That the list has each of the map's properties, in order of name, is only tested.
 - **Bookings.** No metre is in two jobs. A `take` gives its grader a job with the next number, and numbers never go back. The job has exactly the damaged metres of the stretch that was measured, or the metres of the repair that the call was offered. A metre leaves its job when it's reported open or the job is dropped, and only then. Booking and dropping leave every road's conditions and work as they were, and so everyone's access.
@@ -147,6 +156,7 @@ The proofs start from a request and a map that have been read, and stop before a
 - On those shires, for one class: reconnecting a whole district takes no more work than chaining its properties together by their shortest routes, which is always under twice the least.
 - On shires with many loops, for all three forms of `next`: leaving any one stretch out of a listed repair leaves one of its properties stranded.
 - On random shires with random reports, takes and drops, against the model: each reply to `take` and `jobs` and each readback word for word, and the `also needs` lines and the last line of `next`. A list goes stale exactly when the model changes.
-- A report, `take` or `drop` that got its `OK` survives a crash, a power cut or a bad disk, and operators who report or book at once are taken in turn.
+- On those shires, against the model: each `undo`'s readback word for word, whatever was reported or booked since, and `jobs` after it.
+- A report, `undo`, `take` or `drop` that got its `OK` survives a crash, a power cut or a bad disk, and operators who report, undo or book at once are taken in turn.
 - Half a line changes nothing, and the desk hangs up after an hour of silence.
 - Reading the map and the commands, the table of who gets through each condition, that `access`, `next` and `jobs` are given the latest reports and bookings, that a call remembers the list that it was sent, the wording of other replies, and the desk at its limits (test/largest.py).
