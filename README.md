@@ -129,20 +129,22 @@ Data from before there were jobs opens with none. An older build refuses data th
 See example.map. `road NAME` begins a road, and each `KM KIND NAME` below it is a mark, in order from km 0 to the far end. The kinds are `town` (there's one), `place`, `property` (its gate) and `creek`. Roads meet wherever they share a mark that isn't a creek. A name is 1 to 40 letters, digits and hyphens, and `#` begins a comment.
 
 ## What's proved
-The proofs start from a request and a map that have been read, and stop before a reply is put into words. They take the store's word that it keeps what it's given, and they don't rule out a crash.
+The proofs cover the desk's rules for changing the record and for working out its answers. For all of the points below, the steps around those rules are only tested: reading the map and each line, running the right rule with the latest record and the class that was asked for, remembering a call's latest report and `next` list, and putting the answer into a reply. The proofs take the store's word that it keeps what it's given, and they don't rule out a crash.
 
 - **One condition.** Every metre of a road is in exactly one stretch, so it has exactly one condition.
 - **Measuring.** Two distances give exactly the stretch that a trip meter would, from any mark and in either direction. A measurement that fits no stretch of the road is refused.
-- **Reports.** On the stretch that was measured, on the selected road, `open`, `repaired` and `set` save their own condition. After any other report, a metre there lets a class through exactly if it did before and the report does too. If that report has no `days`, it lowers no metre's work, and leaves it as it was where the condition stays the same. The amount of work that a report saves is otherwise only tested. Every other metre and every other road stays as it was, so repairing part of a closure never opens the rest. Nothing but a report, an `undo`, a `take` or a `drop` changes what's saved, and each gets its `OK` only once the store has taken it.
-- **Undo.** If nothing has changed since a saved `open` or `repaired` report, the desk doesn't refuse to undo it, and that leaves every metre's condition and work exactly as they were. Whatever has changed, an `undo` lets no vehicle through a metre that stopped it. Each metre of its stretch gets back its condition and work, unless it now stops a class that it didn't before the report. Such a metre stops just the classes that it did then or does now, and its work is only tested. Every other metre and every booking stays as it was, and earlier `next` lists go stale. That a call remembers the right report is only tested.
-- **Refusals.** A report, `undo`, `take` or `drop` that the desk refuses changes nothing. It never refuses a well-measured report while there's room for three more stretches and, for `open` or `repaired`, one more `fix` line, though the store may still fail to save it. No report or `undo` takes it past 10,000 stretches. Filling the last two places, the limit on `fix` lines, and when a `take` or `drop` is refused, are only tested.
-- **Saved roads.** No change alters the ends or the length of a damaged road, or leaves a fully open one on record.
+- **Reports.** A report changes only the stretch that was measured, on the selected road, so repairing part of a closure never opens the rest. `open`, `repaired` and `set` give it their own condition. After any other report, a metre lets a class through exactly if it did before and the report does too.
+- **Work.** A plain damage report with no `days` lowers no metre's work, and changes it only where the condition changes. The amount of work that a report saves is otherwise only tested.
+- **Undo, straight away.** If nothing has changed since an `open` or `repaired` report, there's room to undo it, and that leaves every metre's condition and work exactly as they were.
+- **Undo, later.** An `undo` never lets a vehicle through a metre that stopped it. Each metre of its stretch gets back its condition and work, unless a newer report has stopped a class that could pass before. Such a metre stops just the classes that it did then or does now, and its work is only tested. No other metre changes, no metre joins or leaves a job, and earlier `next` lists go stale. A job's days can still change (see Undo, above).
+- **Saving.** Only a report, `undo`, `take` or `drop` changes what's saved. Each gets its `OK` only once the store has taken it, and changes nothing if it's refused. No change alters the ends or the length of a damaged road, or leaves a fully open one on record.
+- **Room.** No report or `undo` takes the desk past 10,000 stretches. A well-measured report is accepted whenever there's room for three more stretches and, for `open` or `repaired`, one more `fix` line, though the store may still fail to save it. Reports closer to the limit, the limit on `fix` lines, and when a `take`, a `drop` or a later `undo` is refused, are only tested.
 - **Access.** A class has access to a property exactly when it can drive every metre of some trip from town, changing roads only at a shared mark that isn't a creek. That the list has each of the map's properties, in order of name, is only tested.
-- **Bookings.** No metre is in two jobs. A `take` gives its grader a job with the next number, and numbers never go back. The job has exactly the damaged metres of the stretch that was measured, or the metres of the repair that the call was offered. A metre leaves its job when it's reported open or the job is dropped, and only then. Booking and dropping leave every road's conditions and work as they were, and so everyone's access.
-- **Due days.** Given each job's due day, finishing the jobs that are due by a property's day reconnects it, for exactly the vehicles shown, and no earlier day would. If it has no day, the jobs never reconnect it. The day that a repair also needs is likewise the first that's enough for all of its properties. Adding up the jobs' own work and due days is only tested.
-- **`next` with jobs.** It never offers a booked metre, and lists just the repairs that it would if every booked metre were open. The next two points are about those roads.
+- **Bookings.** No metre is in two jobs. A `take` gives its grader a job with the next number, and numbers never go back. The job has exactly the damaged metres of the stretch that was measured, or the metres of the chosen repair. A metre leaves its job when it's reported open or the job is dropped, and only then. Booking and dropping change no road's condition or work, and so nobody's access.
+- **Due days.** Finishing the jobs that are due by a property's day reconnects it, for exactly the vehicles shown, and no earlier day would. If it has no day, the jobs never reconnect it. The day in an `also needs` line is likewise the first that's enough for all of that repair's properties. Both rest on each job's own due day, and adding that up is only tested.
+- **`next` with jobs.** It never offers a booked metre, and lists just the repairs that it would if every booked metre were open. The next two points also take booked metres as open.
 - **What a repair does.** Opening the stretches of a listed repair reconnects exactly the properties that it names, for exactly the vehicles that it says. Its days of work, and that it needs every stretch, are only tested.
-- **Ranking.** No repair is listed above one with more properties per day, or with more properties at the same rate. One that was weighed is left out only if one as quick for the same properties is listed, or ten as good are. Which repairs get weighed, and that any are, is only tested.
+- **Ranking.** No repair is listed above one with more properties per day, or with more properties at the same rate. A repair that reaches the final ranking is left out only if one as quick for the same properties is listed, or ten as good are. Which repairs reach it, and that any do, is only tested. So the first isn't proved to be the best possible, and where roads loop it may not be.
 
 ## What's checked as it runs
 - That a saved road has the same ends and length as the map's. The check at startup is proved to find any that doesn't, and a road is checked again each time that it's read.
@@ -159,4 +161,4 @@ The proofs start from a request and a map that have been read, and stop before a
 - On those shires, against the model: each `undo`'s readback word for word, whatever was reported or booked since, and `jobs` after it.
 - A report, `undo`, `take` or `drop` that got its `OK` survives a crash, a power cut or a bad disk, and operators who report, undo or book at once are taken in turn.
 - Half a line changes nothing, and the desk hangs up after an hour of silence.
-- Reading the map and the commands, the table of who gets through each condition, that `access`, `next` and `jobs` are given the latest reports and bookings, that a call remembers the list that it was sent, the wording of other replies, and the desk at its limits (test/largest.py).
+- The steps around the proved rules (see the top of What's proved), the table of who gets through each condition, and the desk at its limits (test/largest.py).
