@@ -24,3 +24,30 @@ The first three use example.map, with `road tank` selected by callers A and B. D
 5. **Two mishaps with the data folder lose reports that got their `OK`,** against rule 6. Both come from the store library, and need someone to disturb the files.
    - After a kill, I cut state.1 halfway through its contents, as a broken copy might. The desk started with 4 of 10 closures and no job. Its log said only that 110 bytes weren't complete lines. After a clean stop, the same cut is refused.
    - I moved the folder away while the desk ran, and put a copy in its place. A report sent at once got `OK saved`, and wasn't there after a restart. One sent 0.3 s later got `ERR down`, as it should.
+
+## 2027-01-09, of e2a6612
+**No bug found.** The code is the same as in the review above, so I looked where that one didn't. Six more things for the owner to decide are below.
+
+### What I tried
+All of it was on the built program.
+- Every listed repair, and not just the first, on 2,500 random shires of 15 to 70 places, some with jobs and many ways in. On 38,000 lists, the properties, vehicles, days and need for each stretch agreed with a model of my own. Where there was no loop, the first repair always had the best rate, and `next light` and `next hauler` never listed a slower repair than needed. Plain `next` did (item 6).
+- All of the limits on one road at once: 5,000 marks, 10,000 stretches, 9,999 jobs and 40-letter names. Then 600 `jobs` in one batch, 100 callers sending `next`, and a kill. Nothing was lost, and the desk took 43 MB at most.
+- Ten maps with about 2,400 ways into one district of 2,400 properties. The slowest `next` took 7 s, though no real shire would look like that. With twelve of those running, a report was saved at once and made their lists stale. A stop during one gave `ERR busy`.
+- A write that fails while the desk runs. It gave `ERR down`, kept every confirmed report, and recovered without a restart. A handover to a second process lost nothing either.
+- Batches from a caller who hangs up at once, half closes, or mistypes a line in the middle. Telnet's control bytes, backspaces and odd spaces. The desk's own replies, sent back to it, changed nothing.
+- Maps that were corrected between two runs, with damage and a job on record.
+
+### For the owner to decide
+The numbers go on from the review above. All but the first use example.map.
+
+6. **With no loop at all, plain `next` can list 45 days for a property that 6 would reconnect.** README.md's account of `next` warns of missed repairs only on loops, but its list of tests makes an exception for this case, so I haven't called it a bug. On about 290 random shires without loops, 371 repairs were slower than needed, and 60 of those took over twice as long. Should `next` find the quicker one, or README.md warn of it?
+   - Road main has `0 town town`, `10 place fork` and `20 property glen`. Road side has `0 place fork`, `10 property hill` and `20 property far`.
+   - On main, from town: `light-only 1 to 2 … days 1`, `hauler-only 14 to 15 … days 40` and `closed 16 to 17 … days 5`. On side, from fork: `closed 4 to 5 … days 1` and `closed 14 to 15 … days 300`.
+   - Repair 2 reconnects glen alone in 45 days, and the only other repair for glen takes 307. Booking main 1 to 2 and 16 to 17 by hand gives `due glen: haulers only in 6 days`. No form of `next` lists that.
+7. **Correcting a gate's distance on the map can show a stranded property as connected.** On tank, `closed 0 to 0.5 from emu-plains toward tank-turnoff` strands emu-plains. Change its gate from km 12 to 11.5, and restart. The closure stays at 11.5 to 12, which is now past the gate, so `access` says `emu-plains: all vehicles`, with no warning. The check at startup covers only a road's name, ends and length, as NOTES.md says. Should it cover the other marks of a damaged road too?
+8. **A slow job hides a much quicker repair.** On stock-route, send `closed 60 to 90 from mulga` and `take all for ann`. On river, send `closed 31 to 32 from mulga days 0.5`. Five properties are due in 30 days, and `next` lists nothing, though half a day on river would reconnect them all. The ticket for jobs asks for this. Should `next` still offer a repair that beats a property's due day?
+9. **A report with `days` can lose a large estimate, in two ways.** Both follow the ticket's rules for work. The readback shows the result, and `undo` takes back neither.
+   - On river, `closed 31 to 32 from mulga days 20` and then `closed 25 to 40 from mulga days 3` leave the 20-day washout at 0.2 days. Should a wider report lower it without `set`?
+   - On tank, `hauler-only 2 to 6 from tank-turnoff` and then `light-only 2 to 6 from tank-turnoff days 40` give `closed, 4 days`, which `next` then uses. Nothing says that the 40 was ignored. Should the closure take the greater work?
+10. **Mistyping `undo` forfeits it.** After a mistaken `repaired all` on tank, `udno` gets `ERR not-a-command` and the desk hangs up. On the new call, `undo` gets `ERR no-undo`, and glenroy still shows as connected. Should a call that has something to undo stay open?
+11. **`undo` can close a stretch that was really repaired.** On tank, A sends `closed 14 to 17 from tank-turnoff days 7` and a mistaken `repaired all`. B finishes the work, sends `repaired 14 to 17 from tank-turnoff`, and gets `OK no change`. A's `undo` then strands glenroy again, and B isn't told. It errs on the safe side, and belongs with item 1.
