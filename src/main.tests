@@ -792,6 +792,69 @@ test "the desk doesn't start on a bad map, or on one that would lose a closure" 
   })
 }
 
+// Stops the desk, and rewrites the example map with these replacements.
+fn correct_map(corrections: [(Str, Str)]) {
+  send_sigterm()
+  var text = example_map.utf8_lossy()
+  for (wrong, right) in corrections {
+    expect text.contains(wrong)
+    text = text.replace(wrong, right)
+  }
+
+  write_file("shire.map", text)
+}
+
+fn expect_refusal_naming(road: Str, mark: Str) {
+  result = run_command(arguments.join(" "))
+  expect result.exit_code == 2
+  expect result.stderr.contains(road) and result.stderr.contains(mark)
+}
+
+const closure_at_the_gate = "closed 0 to 0.5 from emu-plains toward tank-turnoff"
+
+test "the desk doesn't start once a damaged road's mark is moved, renamed or removed" {
+  with_server(() => {
+    _ = send_on("tank", closure_at_the_gate)
+    (mark, wrong, right) = each(
+      ("emu-plains", "12    property", "11.5 property"),
+      ("gidgee-creek", "20    creek", "21 creek"),
+      ("gidgee-creek", "gidgee-creek", "dry-creek"),
+      ("gidgee-creek", "20    creek     gidgee-creek", ""),
+      ("glenroy", "26    property", "27 property"),
+    )
+    correct_map([(wrong, right)])
+    expect_refusal_naming("tank", mark)
+
+    write_file("shire.map", example_map)
+    start([])
+    expect send("bob", "access").contains("access emu-plains: stranded\n")
+  })
+}
+
+test "a damaged road may gain a mark, which it has to keep from its next report until it's open" {
+  with_server(() => {
+    _ = send_on("tank", closure_at_the_gate)
+    gate = "12    property"
+    wilga_at_5 = [(gate, "5 property wilga\n12 property"), ("55    property", "56 property")]
+    correct_map(wilga_at_5)
+    start([])
+    access = send("bob", "access")
+    expect access.ends_with("access wilga: all vehicles\nOK 2 of 8 properties stranded")
+    _ = send("bob", "road tank")
+    expect send("bob", "light-only 7 to 8 from tank-turnoff").ends_with("OK saved for tank")
+
+    correct_map([(gate, "9 property wilga\n12 property")])
+    expect_refusal_naming("tank", "wilga")
+
+    correct_map(wilga_at_5)
+    start([])
+    for line in ["road tank", "repaired all"] { _ = send("cat", line) }
+    correct_map([(gate, "9 property wilga\n11.5 property")])
+    start([])
+    expect send("dan", "access").ends_with("OK 0 of 8 properties stranded")
+  })
+}
+
 test "a map that isn't UTF-8, or is over 1 MiB, is a bad map too" {
   with_server(() => {
     send_sigterm()
