@@ -1,3 +1,4 @@
+import random
 import ./conditions { Condition }
 import ./map_file
 import ./samples { set_to }
@@ -72,6 +73,69 @@ test "a map may change, apart from the name, ends and length of a damaged road" 
     "road a\n0 town t\n1.001 place p",
   )
   expect state.road_missing_from(map_file.parse(changed)) == "a"
+}
+
+// A plain record of a road of two metres. `marks` has those between its ends, and `reported_marks`
+// has them as they were at its latest saved report or `undo`.
+data ShortRoad {
+  is_closed: [Bool; 2] = [false; 2],
+  marks: List<(Metres, Text)> = [],
+  reported_marks: List<(Metres, Text)> = [],
+}
+
+fn ShortRoad.has_lost_its_bearings(self) -> Bool {
+  @is_closed.has(true) and @reported_marks.any(mark => not @marks.has(mark))
+}
+
+// Adds, removes, moves or renames a mark, or leaves them as they are.
+fn ShortRoad.remap(edit self, edit rng: random.Rng) {
+  (added, removed) = ("m{rng.below(4)}", "m{rng.below(4)}")
+  @marks.retain(((_, name)) => name != added and name != removed)
+  if rng.below(4) > 0 { @marks.push((rng.below(3), added)) }
+  @marks.sort()
+}
+
+fn map_of(plain: [ShortRoad], kind: Str) -> Shire {
+  var text = ""
+  for i, road in plain {
+    text.add("road r{i}\n0 town t\n")
+    for (at, name) in road.marks { text.add("0.00{at} {kind} {name}\n") }
+    text.add("0.002 place end\n")
+  }
+
+  map_file.parse(text) catch _ { panic("the map is valid") }
+}
+
+test "a map fits just if each damaged road has its marks from its latest saved report or `undo`" (
+  seed: u32,
+) {
+  var rng = random.new(seed), state = State(), plain = [ShortRoad {}, ShortRoad {}]
+  var map = map_of(plain, "creek")
+  for _ in 0..100 {
+    (i, metre) = (rng.below(2), rng.below(2))
+    span = Span { from: metre, to: metre + 1 }
+    match rng.below(6) {
+      0..=2 => {
+        is_closed = rng.below(2) == 0
+        state.record(map.roads[i], span, set_to(if is_closed { :closed } else { :open }))
+        if plain[i].is_closed[metre] != is_closed { plain[i].reported_marks = plain[i].marks }
+        plain[i].is_closed[metre] = is_closed
+      }
+      3 => {
+        state.restore(map.roads[i], span, all_of(2, :closed))
+        plain[i].reported_marks = plain[i].marks
+        plain[i].is_closed[metre] = true
+      }
+      else => {
+        var corrected = plain
+        corrected[i].remap(edit rng)
+        corrected_map = map_of(corrected, ["creek", "place", "property"][rng.below(3)])
+        fits = state.road_missing_from(corrected_map) is none
+        expect fits == not corrected[i].has_lost_its_bearings()
+        if fits { (plain, map) = (corrected, corrected_map) }
+      }
+    }
+  }
 }
 
 // Returns whether the rules let a closed road of 1 km, from t to p, be saved like this instead.
