@@ -19,6 +19,7 @@
 12. Finishing the jobs due by a property's day reconnects it for the vehicles shown, and no earlier due day would reconnect it.
 13. A metre leaves its job only when it's reported open or the job is dropped, and no job number is reused.
 14. An `open` or `repaired` report followed at once by its `undo` leaves every metre's condition and work exactly as they were.
+15. The desk never starts once a protected road's mark has moved.
 
 ## Other rules
 - A road is open until someone reports otherwise, and a condition never expires.
@@ -41,4 +42,5 @@
 - The desk hangs up after a line that doesn't begin with a command, one over 512 bytes, a report, `undo`, `take` or `drop` that it couldn't save, or an hour of silence.
 - A line counts only once its line ending has arrived. If the caller drops out before that, it changes nothing, and if it takes five minutes, the desk hangs up.
 - A map may have 5,000 marks in 1 MiB, and a road may be 2,000 km. Damaged roads may have 10,000 stretches in all, counting their open ones, and a report that would make more is refused. Jobs use up none of those, and have 10,000 `fix` lines of their own.
-- The map is read at startup. The desk doesn't start if a property has no road to town, or if a road with damage on record has lost its name, ends or length. To change such a road, report it open under the old map, and report its damage again under the new one.
+- The map is read at startup. The desk doesn't start if a property has no road to town, or if a road with damage on record has lost its name, ends or length. So a mark that's added at km 0 or at the far end goes on the inner side of that end's own line.
+- A mark of a damaged road may change its kind. A report that gets `OK no change` isn't saved, so it protects no marks.

@@ -128,6 +128,10 @@ Data from before there were jobs opens with none. An older build refuses data th
 ## The map
 See example.map. `road NAME` begins a road, and each `KM KIND NAME` below it is a mark, in order from km 0 to the far end. The kinds are `town` (there's one), `place`, `property` (its gate) and `creek`. Roads meet wherever they share a mark that isn't a creek. A name is 1 to 40 letters, digits and hyphens, and `#` begins a comment.
 
+The desk can't know where damage belongs once a mark has moved. So a damaged road has to keep its name, ends and length, and each mark that it had at its latest saved report or `undo`, by name and km. Otherwise the desk exits with status 2, and names the road and such a mark. Marks may be added, and undamaged roads may change freely. To correct a damaged road, report it open under the old map, and report its damage again under the new one.
+
+Data from before the desk kept marks still opens, but **a road's marks are protected only once another report or `undo` is saved there.** Until then, only its name, ends and length are checked.
+
 ## What's proved
 The proofs cover the desk's rules for changing the record and for working out its answers. For all of the points below, the steps around those rules are only tested: reading the map and each line, running the right rule with the latest record and the class that was asked for, remembering a call's latest report and `next` list, and putting the answer into a reply. The proofs take the store's word that it keeps what it's given, and they don't rule out a crash.
 

@@ -64,6 +64,13 @@ pub fn report(edit state: State, map: Shire, road: Road, report: Report) -> Rece
 
   claim state.differs_only_on(old state, road)
 
+  // A saved report ties the road's damage to the marks that it has now, and no other report does.
+  claim if succeeds and result.saved is not none {
+    state.knows_marks_of(road)
+  } else {
+    state.landmarks_of(road.name) == (old state).landmarks_of(road.name)
+  }
+
   // A metre leaves its job if it's reported open. Any other report leaves every booking as it was.
   claim every span: Span, name: Name, metre: Int, job: Job {
     if succeeds and is_meant(span, road, report.extent) {
@@ -214,6 +221,8 @@ pub fn undo(edit state: State, map: Shire, opening: Opening) -> Text fails Refus
   } by {
     if map.road(opening.road) is some(named) { one_surface_at_most(old state, named, metre) }
   }
+
+  claim if succeeds and map.road(opening.road) is some(road) { state.knows_marks_of(road) }
 
   // The rest of that road stays as it was, and so do every other road and every booking.
   claim if map.road(opening.road) is some(road) {

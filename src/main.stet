@@ -12,8 +12,9 @@ import server/saved_state
 import ./desk
 import ./map_file
 import ./shire { Shire }
-import ./state { database }
+import ./state { database, Misfit }
 import ./talk
+import ./units
 
 // The saved data only changes through these functions, so their claims cover every change.
 claim never uses saved_state.Database.change except [talk.Call.respond]
@@ -42,13 +43,7 @@ fn main() {
   map = read_map(options.map.path())
   folder: Path = options.data?.path() else "data"
   with saved_state.Store = database.open_in(folder) {
-    if database.state().road_missing_from(map) is some(road) {
-      fail config.exit_error(
-        2,
-        "{road} has damage on record, so the map has to keep its name, ends and length",
-      )
-    }
-
+    if database.state().misfit(map) is some(misfit) { fail config.exit_error(2, complaint(misfit)) }
     database.upkeep().run(() => serve(options.listen, map))
   }
 }
@@ -60,6 +55,13 @@ fn read_map(path: Path) -> Shire {
   }
 
   map_file.parse(text) catch e { fail config.exit_error(2, "the map is wrong: {e.problem}") }
+}
+
+fn complaint(misfit: Misfit) -> LogLine {
+  rule: LogLine =
+    "{misfit.road} has damage on record, so the map has to keep its name, ends and length"
+  landmark = misfit.landmark else return rule
+  "{rule}, and {landmark.name} at km {units.km(landmark.at)}"
 }
 
 fn serve(address: net.Address, map: Shire) {

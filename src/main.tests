@@ -792,9 +792,8 @@ test "the desk doesn't start on a bad map, or on one that would lose a closure" 
   })
 }
 
-// Stops the desk, and rewrites the example map with these replacements.
+// Rewrites the example map with these replacements, for the desk's next start.
 fn correct_map(corrections: [(Str, Str)]) {
-  send_sigterm()
   var text = example_map.utf8_lossy()
   for (wrong, right) in corrections {
     expect text.contains(wrong)
@@ -805,6 +804,7 @@ fn correct_map(corrections: [(Str, Str)]) {
 }
 
 fn expect_refusal_naming(road: Str, mark: Str) {
+  send_sigterm()
   result = run_command(arguments.join(" "))
   expect result.exit_code == 2
   expect result.stderr.contains(road) and result.stderr.contains(mark)
@@ -837,6 +837,7 @@ test "a damaged road may gain a mark, which it has to keep from its next report 
     gate = "12    property"
     wilga_at_5 = [(gate, "5 property wilga\n12 property"), ("55    property", "56 property")]
     correct_map(wilga_at_5)
+    send_sigterm()
     start([])
     access = send("bob", "access")
     expect access.ends_with("access wilga: all vehicles\nOK 2 of 8 properties stranded")
@@ -850,6 +851,7 @@ test "a damaged road may gain a mark, which it has to keep from its next report 
     start([])
     for line in ["road tank", "repaired all"] { _ = send("cat", line) }
     correct_map([(gate, "9 property wilga\n11.5 property")])
+    send_sigterm()
     start([])
     expect send("dan", "access").ends_with("OK 0 of 8 properties stranded")
   })

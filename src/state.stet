@@ -7,7 +7,7 @@ import ./refusal { Refusal }
 import ./roads { Road }
 import ./shire { Shire }
 import ./stretches { are_covering, Span, Survey }
-import ./units { Name }
+import ./units { Metres, Name }
 
 // These limit the time that a request takes, and the size of its reply.
 const max_stretches = 10_000
@@ -20,10 +20,22 @@ fn DamagedRoad.fits(self, road: Road) -> Bool {
   @start == road.start().name and @end == road.end().name and @survey.length == road.length()
 }
 
+// A mark that damage may have been measured from. Its kind makes no difference to that.
+pub data Landmark { name: Name, at: Metres }
+
+fn Landmark.is_on(self, road: Road) -> Bool {
+  road.marks.any(mark => mark.at == @at and mark.name == @name)
+}
+
 // A road that has no row is open from end to end, or has nothing booked. Only damaged metres are
 // booked, so a map that fits the damage fits the bookings too.
+//
+// `landmarks` has a damaged road's marks as they were at its latest saved report or `undo`, unless
+// an older build saved that. They have a table of their own so that each report needn't rewrite
+// them.
 pub type State {
   damaged: store.Table<Name, DamagedRoad> = store.Table(),
+  landmarks: store.Table<Name, List<Landmark>> = store.Table(),
   booked: store.Table<Name, Bookings> = store.Table(),
   pub readonly last_job: Int = 0,
   pub readonly revision: Int = 0,  // goes up with each change, so that a stale list can be told
@@ -86,16 +98,28 @@ pub proof fn one_job_at_most(state: State, road: Name, metre: Int) {
   if state.booked.row(road) is some(saved) { bookings.one_job_at_most(saved, metre) }
 }
 
-// Whether every road has the same conditions and work, which is all that access depends on.
+// Whether every road has the same landmarks, and the same conditions and work, which is all that
+// access depends on.
 pub spec fn State.has_same_roads(self, before: State) -> Bool {
-  identical(@damaged, before.damaged)
+  identical(@damaged, before.damaged) and identical(@landmarks, before.landmarks)
 }
 
 // Whether every other road is saved just as it was.
 pub spec fn State.differs_only_on(self, before: State, road: Road) -> Bool {
   every name: Name {
-    if name != road.name { identical(@damaged.row(name), before.damaged.row(name)) }
+    if name != road.name {
+      identical(@damaged.row(name), before.damaged.row(name))
+        and @landmarks_of(name) == before.landmarks_of(name)
+    }
   }
+}
+
+// Whether the road is open, or else its landmarks on record are just the marks that it has now.
+pub spec fn State.knows_marks_of(self, road: Road) -> Bool {
+  saved = @landmarks_of(road.name)
+  @damaged.row(road.name) is none
+    or (saved.size == road.marks.size
+      and every i, mark in road.marks { saved[i].name == mark.name and saved[i].at == mark.at })
 }
 
 pub spec fn State.stretch_count(self) -> Int {
@@ -198,7 +222,10 @@ pub fn State.record(
   if left.list.size > booked.list.size and @fix_count() >= fix_limit { fail Refusal.too_many_fixes }
   @save_survey(road, survey, limit)
   if left != booked { @save_bookings(road.name, left) }
-  if survey != before { @revision += 1 }
+  if survey != before {
+    @save_landmarks(road)
+    @revision += 1
+  }
 }
 
 // Brings back the damage that an earlier survey of the road had in a span.
@@ -223,6 +250,7 @@ pub fn State.restore(
   survey.restore(span, earlier)
   proof stretches.differ_somewhere(survey, earlier)
   @save_survey(road, survey, limit)
+  @save_landmarks(road)
   @revision += 1
 }
 
@@ -233,6 +261,15 @@ fn State.save_survey(edit self, road: Road, take survey: Survey, limit: Size) fa
   saved_count = @damaged.all().to_list().sum(row => row.1.survey.stretches.size)
   if saved_count + survey.stretches.size - replaced_count > limit { fail Refusal.full }
   @damaged.put(road.name, DamagedRoad { start: road.start().name, end: road.end().name, survey })
+}
+
+pub fn State.landmarks_of(self, road: Name) -> List<Landmark> { @landmarks.get(road) else [] }
+
+fn State.save_landmarks(edit self, road: Road) {
+  if not @damaged.has(road.name) { return @landmarks.remove(road.name) }
+
+  landmarks = road.marks.map(mark => Landmark { name: mark.name, at: mark.at })
+  if landmarks != @landmarks_of(road.name) { @landmarks.put(road.name, landmarks) }
 }
 
 fn State.save_bookings(edit self, road: Name, take bookings: Bookings) {
@@ -348,16 +385,27 @@ pub fn State.drop_job(edit self, number: Int) fails Refusal {
   @revision += 1
 }
 
-// Finds a damaged road that the map has since dropped, renamed, turned around or remeasured. With
-// such a map, the damage would vanish or be put in the wrong place.
-pub fn State.road_missing_from(self, map: Shire) -> Name? {
+// A damaged road that a map doesn't fit, and one of its landmarks that's no longer there, if any.
+pub data Misfit { road: Name, landmark: Landmark? }
+
+// Finds a damaged road that the map has since dropped, renamed, turned around or remeasured, or
+// that has lost a landmark. With such a map, the damage would vanish or be put in the wrong place.
+pub fn State.misfit(self, map: Shire) -> Misfit? {
   claim (result is none) == every name: Name {
-    if @damaged.row(name) is some(saved) { map.road(name) is some(road) and saved.fits(road) }
+    if @damaged.row(name) is some(saved) {
+      map.road(name) is some(road) and saved.fits(road) and every landmark in @landmarks_of(name) {
+        any mark in road.marks { mark.name == landmark.name and mark.at == landmark.at }
+      }
+    }
   }
 
   for row in @damaged.all() {
-    road = map.road(row.key()) else return row.key()
-    if not row.value().fits(road) { return row.key() }
+    road = map.road(row.key()) else return Misfit { road: row.key(), landmark: none }
+    landmarks = @landmarks_of(road.name)
+    landmark = landmarks.first_where(each => not each.is_on(road))
+    if landmark is not none or not row.value().fits(road) {
+      return Misfit { road: road.name, landmark }
+    }
   }
 
   none

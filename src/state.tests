@@ -58,13 +58,13 @@ test "jobs with all of their `fix` lines refuse a `take` or a report only if it 
   expect state.fix_count() == 2 and state.booked.all().keys() == ["a"]
 }
 
-test "a map may change, apart from the name, ends and length of a damaged road" {
+test "a map may change, so long as a damaged road keeps its name, ends, length and marks" {
   map = map_file.parse("road a\n0 town t\n1 place p\nroad b\n0 town t\n1 place q")
   var state = State()
   state.record(map.roads[0], Span { from: 10, to: 20 }, set_to(:closed))
 
   improved = "road c\n0 town t\n2 place q\nroad a\n0 town t\n0.5 creek c\n1 place p"
-  expect state.road_missing_from(map_file.parse(improved)) is none
+  expect state.misfit(map_file.parse(improved)) is none
   changed = each(
     "road b\n0 town t\n1 place p",
     "road a\n0 place p\n1 town t",
@@ -72,7 +72,25 @@ test "a map may change, apart from the name, ends and length of a damaged road" 
     "road a\n0 town t\n1 place q",
     "road a\n0 town t\n1.001 place p",
   )
-  expect state.road_missing_from(map_file.parse(changed)) == "a"
+  expect state.misfit(map_file.parse(changed))?.road == "a"
+}
+
+test "a road that an older build saved may lose a mark, until a report or `undo` is saved there" {
+  map = map_file.parse("road a\n0 town t\n0.5 creek c\n1 place p")
+  moved = map_file.parse("road a\n0 town t\n0.6 creek c\n1 place p")
+  (road, span) = (map.roads[0], Span { from: 0, to: 1 })
+  var state = State()
+  state.damaged.put("a", DamagedRoad { start: "t", end: "p", survey: all_of(1_000, :closed) })
+  state.record(road, span, set_to(:closed))
+  expect state.misfit(map) is none and state.misfit(moved) is none
+
+  if each(false, true) {
+    state.record(road, span, set_to(:open))
+  } else {
+    state.restore(road, span, Survey(1_000))
+  }
+
+  expect state.misfit(moved) == Misfit { road: "a", landmark: Landmark { name: "c", at: 500 } }
 }
 
 // A plain record of a road of two metres. `marks` has those between its ends, and `reported_marks`
@@ -130,7 +148,7 @@ test "a map fits just if each damaged road has its marks from its latest saved r
         var corrected = plain
         corrected[i].remap(edit rng)
         corrected_map = map_of(corrected, ["creek", "place", "property"][rng.below(3)])
-        fits = state.road_missing_from(corrected_map) is none
+        fits = state.misfit(corrected_map) is none
         expect fits == not corrected[i].has_lost_its_bearings()
         if fits { (plain, map) = (corrected, corrected_map) }
       }
