@@ -188,6 +188,44 @@ test "reporting a closure again keeps its estimate" {
   })
 }
 
+test "a report with `days` lowers an estimate only from within its stretch, or with `set`" {
+  with_server(() => {
+    wash_out_river()
+    wide_report = "closed 25 to 40 from mulga days 3"
+    expect send("ann", wide_report) == """
+      changed 25 to 31 from mulga (49 to 55 from four-ways): open -> closed, 1.2 days
+      changed 32 to 40 from mulga (40 to 48 from four-ways): open -> closed, 1.6 days
+      now 25 to 31 from mulga (49 to 55 from four-ways): closed, 1.2 days
+      now 31 to 32 from mulga (48 to 49 from four-ways): closed, 20 days
+      now 32 to 40 from mulga (40 to 48 from four-ways): closed, 1.6 days
+      OK saved for river
+      """
+    expect send("ann", "next").starts_with("repair 1: 5 properties in 22.8 days, 0.219 a day\n")
+    expect send("ann", wide_report).ends_with("OK no change to river")
+    expect changes_from("closed 31 to 32 from mulga days 12")
+      == "changed 31 to 32 from mulga (48 to 49 from four-ways): closed, 20 days -> closed, 12 days"
+
+    _ = send("ann", "set {wide_report}")
+    expect damage_on("ann", "river")
+      == ["25 to 40 from mulga (40 to 55 from four-ways): closed, 3 days"]
+  })
+}
+
+test "where light-only and hauler-only make a closure, it gets its share of a large estimate" {
+  with_server(() => {
+    _ = send_on("tank", "hauler-only 2 to 6 from tank-turnoff")
+    expect send("ann", "light-only 2 to 8 from tank-turnoff days 60") == """
+      changed 2 to 6 from tank-turnoff (20 to 24 from glenroy): hauler-only, 2 days -> closed, 40 days
+      changed 6 to 8 from tank-turnoff (18 to 20 from glenroy): open -> light-only, 20 days
+      now 2 to 6 from tank-turnoff (20 to 24 from glenroy): closed, 40 days
+      now 6 to 8 from tank-turnoff (18 to 20 from glenroy): light-only, 20 days
+      access emu-plains: haulers only -> stranded
+      access glenroy: haulers only -> stranded
+      OK saved for tank
+      """
+  })
+}
+
 // Sends a report that's saved, and returns the readback's `changed` and `kept` lines.
 fn changes_from(report: Str) -> Text {
   reply = send("ann", report)
