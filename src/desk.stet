@@ -13,6 +13,7 @@ import ./shire { Shire }
 import ./state { one_surface_at_most, State }
 import ./stretches { are_covering, Span, Survey }
 import ./units { Name }
+import ./work
 
 // Whether this is the stretch that the operator meant.
 spec fn is_meant(span: Span, road: Road, extent: Extent) -> Bool {
@@ -120,6 +121,38 @@ pub fn report(edit state: State, map: Shire, road: Road, report: Report) -> Rece
         and (old state).has(road, metre, was)
         and state.has(road, metre, now) {
       now.effort >= was.effort and (now == was or now.condition != was.condition)
+    }
+  } by {
+    one_surface_at_most(old state, road, metre)
+  }
+
+  // With `days`, it lowers a metre's work only if it lies wholly within that metre's stretch.
+  claim every span: Span, metre: Int, other: Int, was: Surface, now: Surface {
+    if not report.is_set
+        and report.condition is not :open
+        and is_meant(span, road, report.extent)
+        and (old state).has(road, metre, was)
+        and state.has(road, metre, now)
+        and now.effort < was.effort
+        and span.covers(other) {
+      (old state).has(road, other, was)
+    }
+  } by {
+    one_surface_at_most(old state, road, metre)
+  }
+
+  // An estimate isn't ignored. Each metre has at least its share, unless it's a closure that's
+  // kept.
+  claim every span: Span, metre: Int, was: Surface, now: Surface {
+    if succeeds
+        and report.condition is not :open
+        and report.estimate is some(days)
+        and is_meant(span, road, report.extent)
+        and span.covers(metre)
+        and (old state).has(road, metre, was)
+        and state.has(road, metre, now)
+        and (report.is_set or report.condition is :closed or was.condition is not :closed) {
+      now.effort >= work.effort_for(days, span.length())
     }
   } by {
     one_surface_at_most(old state, road, metre)

@@ -150,12 +150,14 @@ pub fn Model.random_report(edit self, edit rng: random.Rng, max_cells: Size, is_
   estimates = [0, 0, by_length, by_length, 1 + rng.below(300), 1 + rng.below(36_500)]
   hundredths = if usual == 0 { 0 } else { one_of(edit rng, estimates) }
   effort = if hundredths > 0 { (hundredths * 10_000_000).ceil_div(to - from) } else { usual }
-  for i in @cells_between(road, from, to) {
+  cells = @cells_between(road, from, to)
+  is_in_one_stretch = cells.all(i => @cells[i].surface() == @cells[cells[0]].surface())
+  for i in cells {
     reported = Cell { ..@cells[i], light, hauler, effort }
     @cells[i] = if is_set or word == "repaired" {
       reported
     } else {
-      @cells[i].plus(reported, has_days: hundredths > 0)
+      @cells[i].plus(reported, has_days: hundredths > 0, is_in_one_stretch)
     }
 
     if word == "repaired" { @cells[i].job = 0 }
@@ -168,12 +170,14 @@ pub fn Model.random_report(edit self, edit rng: random.Rng, max_cells: Size, is_
 }
 
 // What a plain damage report makes of a cell.
-fn Cell.plus(self, reported: Cell, has_days: Bool) -> Cell {
+fn Cell.plus(self, reported: Cell, has_days: Bool, is_in_one_stretch: Bool) -> Cell {
   (light, hauler) = (@light and reported.light, @hauler and reported.hauler)
   effort = if has_days and (light, hauler) == (reported.light, reported.hauler) {
-    reported.effort
+    if is_in_one_stretch { reported.effort } else { max(reported.effort, @effort) }
   } else if (light, hauler) == (@light, @hauler) {
     @effort
+  } else if has_days {
+    max(max(reported.effort, @effort), 1_000_000)  // Light-only has met hauler-only.
   } else {
     max(@effort, if light { 250_000 } else if hauler { 500_000 } else { 1_000_000 })
   }
