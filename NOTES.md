@@ -12,7 +12,7 @@
 5. With every booked metre taken as open, a listed repair reconnects exactly the properties that it names, and none is listed above one that reconnects more per day.
 6. A report, `undo`, `take` or `drop` that got its `OK` is never lost, and one that was refused changes nothing.
 7. Only `open`, `repaired` or `set` ever lets a vehicle through a metre that stopped it, and a class that a report stops is stopped on every metre of it.
-8. A plain damage report with no `days` never lowers the work on any metre.
+8. A plain damage report never lowers the work on any metre, unless it has `days` and lies wholly within one stretch.
 9. Every stretch in a listed repair is needed to reconnect the properties that it names, even with every booked metre open.
 10. No metre is in two jobs, even when graders book at once, and `next` never offers a booked one.
 11. Booking or dropping changes no road's condition or work, and nobody's access.

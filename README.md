@@ -89,10 +89,10 @@ A reply's last line begins with `OK`, or with `ERR` and a code. `days` is the op
 
 A plain `closed`, `light-only` or `hauler-only` report adds to what's on record: each metre lets a class through only if it did before and the report does too. So a closure stays closed, and light-only on hauler-only, or the reverse, is closed. The readback has a `kept` line for each closed stretch that a `light-only` or `hauler-only` report left closed. To record a partial repair, a falling creek or a correction, put `set` before the report. `open` and `repaired` open the stretch, with or without it.
 
-A plain damage report settles each metre's work by the first of these that fits:
-- If the report has `days`, and the metre ends up in the reported condition, it gets its share of those days, spread evenly over the whole reported stretch.
+A report's `days` are shared evenly among all of its metres. A plain damage report settles each metre's work by the first of these that fits:
+- If the report has `days`, and the metre ends up in the reported condition, it gets the greater of its share and the work that it had. But if the report lies wholly within one stretch, as `road` lists them, it gets just its share, so that an estimate can be lowered.
 - If its condition doesn't change, its work doesn't either.
-- Otherwise it gets the greater of the work that it had and its new condition's usual pace.
+- Otherwise it gets the greatest of the work that it had, its new condition's usual pace and its share of any `days`.
 
 For each spot where a vehicle from town is stopped, `next` weighs the repair that reconnects the most per day from there. For each cut-off district, it also weighs one that reconnects everyone in it, perhaps by several ways in, and the part of that with the best rate. Any of them may take in several stretches and side roads. Each is judged against the roads as they'll be once the booked jobs are done, so ask again once one is done. Plain `next` clears each piece of road for whichever classes make the least work. Where roads form a loop, the desk doesn't try every route, so it can miss a quicker repair. It chooses by exact work and ranks by rounded days, so after rounding, one that it passed over might have shown a better rate.
 

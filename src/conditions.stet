@@ -66,18 +66,23 @@ pub fn reported_surface(condition: Condition, estimate: Estimate?, length: Metre
 }
 
 // What a report does to each metre that it covers. Unless it replaces what's on record, it adds to
-// it.
-pub data Update { reported: Surface, has_estimate: Bool, replaces: Bool }
+// it. An estimate for part or all of one stretch corrects that stretch's, but a wider one may know
+// nothing of a washout inside it.
+pub data Update { reported: Surface, has_estimate: Bool, is_in_one_stretch: Bool, replaces: Bool }
 
 pub fn Update.opens(self) -> Bool { @replaces and @reported.condition is :open }
 
 pub fn Update.applied_to(self, was: Surface) -> Surface {
   if @replaces { return @reported }
   condition = both(was.condition, @reported.condition)
-  if @has_estimate and condition == @reported.condition { return @reported }
+  effort = max(was.effort, @reported.effort)
+  if @has_estimate and condition == @reported.condition {
+    return if @is_in_one_stretch { @reported } else { Surface { condition, effort } }
+  }
+
   if condition == was.condition { return was }
   pace = condition.usual_pace else panic("added damage doesn't open a road")
-  Surface { condition, effort: max(was.effort, work.effort_at_pace(pace)) }
+  Surface { condition, effort: max(effort, work.effort_at_pace(pace)) }
 }
 
 // What `undo` makes of a metre. It gets back the surface that it had, unless that would let through

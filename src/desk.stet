@@ -183,13 +183,14 @@ pub fn report(edit state: State, map: Shire, road: Road, report: Report) -> Rece
   }
 
   span = locate(road, report.extent)
+  (survey_before, access_before) = (state.survey(road), access(state, map))
   update = Update {
     reported: conditions.reported_surface(report.condition, report.estimate, span.length()),
     has_estimate: report.estimate is not none,
+    is_in_one_stretch: survey_before.is_one_stretch(span),
     replaces: report.is_set or report.condition is :open,
   }
 
-  (survey_before, access_before) = (state.survey(road), access(state, map))
   booked = state.bookings(road.name)
   state.record(road, span, update)
   survey = state.survey(road)

@@ -247,7 +247,7 @@ test "plain reports settle each metre's work as they pile up, until `set` replac
         reconnects coolibah: light trucks only
       """)
     expect changes_from("hauler-only 38 to 42 from mulga days 8") == """
-      changed 38 to 40 from mulga (40 to 42 from four-ways): light-only, 0.5 days -> closed, 2 days
+      changed 38 to 40 from mulga (40 to 42 from four-ways): light-only, 0.5 days -> closed, 4 days
       changed 40 to 42 from mulga (38 to 40 from four-ways): open -> hauler-only, 4 days
       """
     expect changes_from("closed 31 to 32 from mulga days 0.5")

@@ -13,6 +13,7 @@ pub fn set_to(condition: Condition) -> Update {
   Update {
     reported: conditions.reported_surface(condition, none, 1),
     has_estimate: false,
+    is_in_one_stretch: false,
     replaces: true,
   }
 }

@@ -125,6 +125,19 @@ pub fn Survey.between(self, from: Metres, to: Metres) -> List<Stretch> {
   pieces
 }
 
+// Whether a span lies wholly within one stretch.
+pub fn Survey.is_one_stretch(self, span: Span) -> Bool {
+  require span.to <= @length
+
+  claim every metre: Int, other: Int, surface: Surface {
+    if result and span.covers(metre) and span.covers(other) and has(@stretches, metre, surface) {
+      has(@stretches, other, surface)
+    }
+  }
+
+  span.to <= @stretch_at(span.from).span.to
+}
+
 pub fn Survey.work_in(self, span: Span) -> Work {
   @between(span.from, span.to).sum(piece => piece.work())
 }
