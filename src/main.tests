@@ -1522,6 +1522,43 @@ test "later damage that's no worse gets its old condition and work back, and sta
   })
 }
 
+test "`undo` loses neither an older estimate nor a newer one" {
+  with_server(() => {
+    _ = send_on("tank", "light-only 2 to 6 from tank-turnoff days 40")
+    after_a_mistake([
+      "closed 2 to 6 from tank-turnoff",
+      "closed 14 to 17 from tank-turnoff days 30",
+      "take all for bob",
+    ])
+    expect send("ann", "undo") == """
+      changed 2 to 6 from tank-turnoff (20 to 24 from glenroy): closed, 4 days -> closed, 40 days
+      now 2 to 6 from tank-turnoff (20 to 24 from glenroy): closed, 40 days
+      now 14 to 17 from tank-turnoff (9 to 12 from glenroy): closed, 30 days
+      job 1 for bob: 70 days left
+      OK undone for tank
+      """
+    expect send("bob", "jobs").contains("\ndue glenroy: all vehicles in 70 days\n")
+  })
+}
+
+test "`undo` gives each metre the greater of its work then and now" {
+  with_server(() => {
+    _ = send_on("tank", "closed 14 to 17 from tank-turnoff days 6")
+    _ = send("ann", "repaired all")
+    _ = send("bob", "road tank")
+    _ = send("bob", "light-only 14 to 15 from tank-turnoff days 5")
+    _ = send("bob", "closed 15 to 16 from tank-turnoff days 0.5")
+    expect send("ann", "undo") == """
+      changed 14 to 15 from tank-turnoff (11 to 12 from glenroy): light-only, 5 days -> closed, 5 days
+      changed 15 to 16 from tank-turnoff (10 to 11 from glenroy): closed, 0.5 days -> closed, 2 days
+      changed 16 to 17 from tank-turnoff (9 to 10 from glenroy): open -> closed, 2 days
+      now 14 to 15 from tank-turnoff (11 to 12 from glenroy): closed, 5 days
+      now 15 to 17 from tank-turnoff (9 to 11 from glenroy): closed, 4 days
+      OK undone for tank
+      """
+  })
+}
+
 test "an `undo` with nothing left to change is still used up, and makes lists stale" {
   with_server(() => {
     after_a_mistake(["closed all", "closed 14 to 17 from tank-turnoff days 7", "next"])
