@@ -244,6 +244,19 @@ pub fn undo(edit state: State, map: Shire, opening: Opening) -> Text fails Refus
     if map.road(opening.road) is some(named) { one_surface_at_most(old state, named, metre) }
   }
 
+  // No estimate is lost. A metre has at least the work that it had a moment ago and, if it's in the
+  // stretch, the work that it had before the report.
+  claim every metre: Int, was: Surface, now: Surface {
+    if succeeds and map.road(opening.road) is some(road) and state.has(road, metre, now) {
+      is_earlier =
+        opening.span.covers(metre) and stretches.has(opening.before.stretches, metre, was)
+      if is_earlier or (old state).has(road, metre, was) { now.effort >= was.effort }
+    }
+  } by {
+    stretches.one_surface_for_each_metre(opening.before, metre)
+    if map.road(opening.road) is some(named) { one_surface_at_most(old state, named, metre) }
+  }
+
   // No truck is sent over a metre that stopped it, whatever has been reported in the meantime.
   claim every metre: Int, was: Surface, now: Surface, vehicle: Vehicle {
     if map.road(opening.road) is some(road)

@@ -534,11 +534,12 @@ pub fn Model.undo(edit self, sent: Sent, earlier: Model) -> List<Text> {
     (was, now) = (earlier.cells[i], @cells[i])
     would_reopen = (was.light and not now.light) or (was.hauler and not now.hauler)
     would_stop = (now.light and not was.light) or (now.hauler and not was.hauler)
-    if not would_reopen {
-      @cells[i] = Cell { ..was, job: now.job }
-    } else if would_stop {
-      effort = max(1_000_000, max(was.effort, now.effort))
-      @cells[i] = Cell { ..now, light: false, hauler: false, effort }
+    least = if would_reopen and would_stop { 1_000_000 } else { 0 }
+    @cells[i] = Cell {
+      ..now,
+      light: was.light and now.light,
+      hauler: was.hauler and now.hauler,
+      effort: max(least, max(was.effort, now.effort)),
     }
   }
 
