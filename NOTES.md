@@ -1,8 +1,7 @@
 # Notes
 
 ## Open questions about the spec
-- What should `undo` do where another caller has since reported damage in its stretch? The ticket gives every metre its old condition back, but that could reopen a fresh washout, against rule 7, and leave an open metre in a job. So a metre that now stops a class that it didn't before goes on stopping it, and every other metre goes back as the ticket says. Refusing the whole `undo` would keep the rule too, but would leave the wiped closures open.
-- Should a newer estimate outlive an `undo` too? Where the later damage stops no more than the old did, no rule is at stake, so the old condition and work replace it, as the ticket says. If that damage was booked, it stays in its job by rule 13, so the job's days can change, though the ticket expects no job to.
+None.
 
 ## Rules that must always hold
 1. Every point on a road has exactly one current condition.
@@ -20,6 +19,7 @@
 13. A metre leaves its job only when it's reported open or the job is dropped, and no job number is reused.
 14. An `open` or `repaired` report followed at once by its `undo` leaves every metre's condition and work exactly as they were.
 15. The desk never starts once a protected road's mark has moved.
+16. `undo` never lowers the work on any metre.
 
 ## Other rules
 - A road is open until someone reports otherwise, and a condition never expires.

@@ -99,9 +99,9 @@ For each spot where a vehicle from town is stopped, `next` weighs the repair tha
 On any map, a listed repair needs each of its stretches, cut at gates and junctions: without it, one of the repair's properties would stay stranded. Needless stretches are taken out before the repairs are ranked. If a district has more than ten repairs for one class, that's only done to the ten that were best beforehand, and the rest are passed over.
 
 ## Undo
-`undo` gives each metre of the report's stretch the condition and the work that it had just before. It works on that report's road, and leaves the selection alone. Reports that were refused or got `OK no change` don't count as the latest, and nor do other commands. The reply is a readback that ends `OK undone for ROAD`. The damage comes back unbooked.
+`undo` brings back the damage that each metre of the report's stretch had just before. It works on that report's road, and leaves the selection alone. Reports that were refused or got `OK no change` don't count as the latest, and nor do other commands. The reply is a readback that ends `OK undone for ROAD`. The damage comes back unbooked.
 
-It never lets a stopped vehicle through. If another caller has since stopped a class on a metre that used to let it through, the metre keeps that newer damage, as the `now` lines show. Where one of the two is light-only and the other hauler-only, it's closed, with the greatest of their work and a closure's usual pace. Any other newer damage gives way to the old condition and work. If newer damage was booked it stays booked, and the readback has the job's line if its metres changed.
+It never lets a stopped vehicle through, and never lowers a metre's work. Where another caller has reported damage since, the metre stops each class that it did then or does now, and gets the greater of its work then and now. So a smaller newer estimate gives way to the old one, and `set` corrects that. Where one of the two is light-only and the other hauler-only, it's closed, and takes at least a closure's usual pace. If newer damage was booked it stays booked, and the readback has the job's line if its metres changed.
 
 It goes back one report only, and a new call has none, so otherwise it gets `ERR no-undo`. If others have used up the room for its stretches, it gets `ERR full`, and can be tried again until this call saves another report.
 

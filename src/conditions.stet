@@ -85,12 +85,14 @@ pub fn Update.applied_to(self, was: Surface) -> Surface {
   Surface { condition, effort: max(effort, work.effort_at_pace(pace)) }
 }
 
-// What `undo` makes of a metre. It gets back the surface that it had, unless that would let through
-// a vehicle that a later report has stopped.
+// What `undo` makes of a metre. The damage that it had comes back, without letting through a
+// vehicle that a later report has stopped, or losing either estimate.
 pub fn restored(earlier: Surface, now: Surface) -> Surface {
-  condition = both(earlier.condition, now.condition)
-  if condition == earlier.condition { return earlier }
-  if condition == now.condition { return now }
+  (condition, effort) = (both(earlier.condition, now.condition), max(earlier.effort, now.effort))
+  if condition == earlier.condition or condition == now.condition {
+    return Surface { condition, effort }
+  }
+
   pace = condition.usual_pace else panic("added damage doesn't open a road")
-  Surface { condition, effort: max(max(earlier.effort, now.effort), work.effort_at_pace(pace)) }
+  Surface { condition, effort: max(effort, work.effort_at_pace(pace)) }
 }

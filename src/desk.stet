@@ -222,8 +222,9 @@ pub fn report(edit state: State, map: Shire, road: Road, report: Report) -> Rece
 }
 
 pub fn undo(edit state: State, map: Shire, opening: Opening) -> Text fails Refusal {
-  // A metre of the stretch gets back its condition and its work, unless it now stops a vehicle that
-  // it didn't before the report. Either way, it stops those that it did then or does now.
+  // A metre of the stretch stops the vehicles that it did before the report or does now, and has
+  // the greater of the two amounts of work. If only the two together close it, that's at least a
+  // day a km.
   claim every metre: Int, earlier: Surface, was: Surface, now: Surface {
     if succeeds
         and map.road(opening.road) is some(road)
@@ -231,9 +232,8 @@ pub fn undo(edit state: State, map: Shire, opening: Opening) -> Text fails Refus
         and stretches.has(opening.before.stretches, metre, earlier)
         and (old state).has(road, metre, was)
         and state.has(road, metre, now) {
-      (now == earlier or any vehicle: Vehicle {
-        allows(earlier.condition, vehicle) and not allows(was.condition, vehicle)
-      })
+      is_new_closure = now.condition != earlier.condition and now.condition != was.condition
+      now.effort == max(max(earlier.effort, was.effort), if is_new_closure { 1_000_000 } else { 0 })
         and every vehicle: Vehicle {
           allows(now.condition, vehicle)
             == (allows(earlier.condition, vehicle) and allows(was.condition, vehicle))

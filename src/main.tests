@@ -1510,12 +1510,12 @@ test "`undo` doesn't reopen what another caller has closed since, and brings bac
   })
 }
 
-test "later damage that's no worse gets its old condition and work back, and stays in its job" {
+test "later damage that's no worse and no slower gives way to the old, and stays in its job" {
   with_server(() => {
     word = each("light-only", "closed")
-    after_a_mistake(["{word} 14 to 17 from tank-turnoff days 9", "take all for bob"])
+    after_a_mistake(["{word} 14 to 17 from tank-turnoff days 5", "take all for bob"])
     reply = send("ann", "undo")
-    expect reply.contains("(9 to 12 from glenroy): {word}, 9 days -> closed, 7 days\n")
+    expect reply.contains("(9 to 12 from glenroy): {word}, 5 days -> closed, 7 days\n")
     expect lines_with("job ", reply) == ["job 1 for bob: 7 days left"]
     expect lines_with("  fix ", send("bob", "jobs"))
       == ["  fix tank 14 to 17 from tank-turnoff (9 to 12 from glenroy)"]

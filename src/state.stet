@@ -237,6 +237,7 @@ pub fn State.restore(
   limit: Size = max_stretches,
 ) fails Refusal {
   claim @stretch_count() <= max(limit, (old self).stretch_count())
+  claim if fails { identical(self, old self) } else { @revision > old @revision }
 
   // Taking back an opening needs only the room that the road had before it.
   claim if (old self).has_only_opened(road, span, earlier)
