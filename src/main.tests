@@ -493,6 +493,42 @@ test "each side road is repaired for the class that needs less work on it" {
   })
 }
 
+const side_road_map = """
+  road main
+  0 town town
+  10 place fork
+  20 property glen
+  road side
+  0 place fork
+  10 property hill
+  20 property far
+  """
+
+const side_road_damage: [(Str, Str)] = [
+  ("main", "light-only 1 to 2 from town days 1"),
+  ("main", "hauler-only 14 to 15 from town days 40"),
+  ("main", "closed 16 to 17 from town days 5"),
+  ("side", "closed 4 to 5 from fork days 1"),
+  ("side", "closed 14 to 15 from fork days 300"),
+]
+
+test "a ford isn't repaired if it's quicker to let haulers through soft ground nearer town" {
+  with_map(side_road_map, () => {
+    ranking = next_after(side_road_damage)
+    expect ranking.starts_with("""
+      repair 1: 1 property in 1 day, 1 a day
+        fix side 4 to 5 from fork (15 to 16 from far)
+        reconnects hill: light trucks only
+      repair 2: 1 property in 6 days, 0.167 a day
+        fix main 1 to 2 from town (18 to 19 from glen)
+        fix main 16 to 17 from town (3 to 4 from glen)
+        reconnects glen: haulers only
+      """)
+    expect not ranking.contains(" 45 days")
+    expect send("ann", "next light").contains(": 1 property in 45 days, ")
+  })
+}
+
 // Beyond alpha, haulers can get to bravo, and light trucks can get round to charlie.
 const back_road_map = """
   road main
