@@ -233,18 +233,13 @@ fn widest(advice: Advice) -> List<Repair> {
 }
 
 // Tries every set of the damaged cells, to see that none does a listed repair's job in fewer days.
-// In plain `next`, the best repair from where one class is stopped may lose to one that starts
-// where the other is. So those only have to need all of their own cells.
 fn check_is_quickest(plain: Model, advice: Advice, goal: Goal) {
-  (properties, for_everyone) = (plain.properties(), widest(advice))
+  properties = plain.properties()
   for set in subsets(plain.cells_where(cell => cell.effort > 0)) {
     stranded = plain.stranded(goal, set)
     for repair in advice.repairs {
       if repair.reconnected.any(each => stranded.has(properties[each.property])) { continue }
-      is_part = set.all(cell => cells_of(plain, repair).has(cell))
-      if goal is :only(_) or for_everyone.has(repair) or is_part {
-        expect repair.days.units <= plain.hundredths_for(set)
-      }
+      expect repair.days.units <= plain.hundredths_for(set)
     }
   }
 }
@@ -381,6 +376,25 @@ test "`next` lists what it would with the jobs done, and the day that each repai
       reply = replies.repair_list(trial.map, advice, goal)
       expect reply.lines().filter(line => not line.starts_with("repair ")).join("\n")
         == (details + plain.job_list(goal).last_items(1)).join("\n")
+    }
+  })
+}
+
+test "with no loop, no listed repair's properties could all be reconnected in fewer days" (
+  seed: u32,
+) {
+  for_shires(seed, loop_odds: 0, (edit trial) => {
+    properties = trial.model.properties()
+    for _ in 0..8 {
+      for _ in 0..10 { trial.rain(max_cells: 1) }
+      trial.work()
+      plain = trial.model.with_jobs_done()
+      for goal in goals {
+        for repair in trial.advice(goal).repairs {
+          names = repair.reconnected.map(each => properties[each.property])
+          expect repair.days.units == in_hundredths(plain.least_work_for(goal, names))
+        }
+      }
     }
   })
 }

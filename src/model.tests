@@ -298,6 +298,31 @@ fn Model.work_from(self, is_hauler: Bool, places: [Text]) -> List<Int> {
   least
 }
 
+// The least work that reconnects all of these properties, if the map has no loop. Each has just one
+// way to town, so this only has to try every choice of a class for each.
+pub fn Model.least_work_for(self, goal: Goal, names: [Text]) -> Int {
+  classes: List<Bool> = match goal {
+    :any_vehicle => [false, true]
+    :only(vehicle) => [vehicle is :hauler]
+  }
+
+  var repairs: List<List<Int>> = [[]]
+  for name in names {
+    needs = classes.map(is_hauler => @cells_in_the_way(is_hauler, name))
+    repairs = Set
+      .of(repairs.flat_map(cells => needs.map(more => Set.of(cells + more).keys().sorted())))
+      .keys()
+  }
+
+  repairs.map(cells => @work_for(cells)).min() else panic("there's a class to choose")
+}
+
+// The cells that would each keep a vehicle from a property, even if all others were repaired.
+fn Model.cells_in_the_way(self, is_hauler: Bool, name: Text) -> List<Int> {
+  stopping = @cells_where(cell => not cell.lets_through(is_hauler))
+  stopping.filter(i => not @reached(is_hauler, stopping.filter(other => other != i)).has(name))
+}
+
 // How many of these cells close a loop, when they're laid one at a time.
 pub fn Model.loops_among(self, cells: [Int]) -> Size {
   var groups = @spots(), loops = 0
