@@ -20,6 +20,7 @@ None.
 14. An `open` or `repaired` report followed at once by its `undo` leaves every metre's condition and work exactly as they were.
 15. The desk never starts once a protected road's mark has moved.
 16. `undo` never lowers the work on any metre.
+17. With no loop on the map, and every booked metre taken as open, no listed repair's properties could all be reconnected in fewer days.
 
 ## Other rules
 - A road is open until someone reports otherwise, and a condition never expires.

@@ -94,7 +94,7 @@ A report's `days` are shared evenly among all of its metres. A plain damage repo
 - If its condition doesn't change, its work doesn't either.
 - Otherwise it gets the greatest of the work that it had, its new condition's usual pace and its share of any `days`.
 
-For each spot where a vehicle from town is stopped, `next` weighs the repair that reconnects the most per day from there. For each cut-off district, it also weighs one that reconnects everyone in it, perhaps by several ways in, and the part of that with the best rate. Any of them may take in several stretches and side roads. Each is judged against the roads as they'll be once the booked jobs are done, so ask again once one is done. Plain `next` clears each piece of road for whichever classes make the least work. Where roads form a loop, the desk doesn't try every route, so it can miss a quicker repair. It chooses by exact work and ranks by rounded days, so after rounding, one that it passed over might have shown a better rate.
+For each spot where a vehicle from town is stopped, `next` weighs the repair that reconnects the most per day from there. For each cut-off district, it also weighs one that reconnects everyone in it, perhaps by several ways in, and the part of that with the best rate. Any of them may take in several stretches and side roads. Each is judged against the roads as they'll be once the booked jobs are done, so ask again once one is done. Plain `next` clears each piece of road for whichever classes make the least work, even if that means starting nearer town, where only the other class is stopped. On a map with no loop, no listed repair's properties could all be reconnected in fewer days. Where roads form a loop, the desk doesn't try every route, so it can miss a quicker repair. It chooses by exact work and ranks by rounded days, so after rounding, one that it passed over might have shown a better rate.
 
 On any map, a listed repair needs each of its stretches, cut at gates and junctions: without it, one of the repair's properties would stay stranded. Needless stretches are taken out before the repairs are ranked. If a district has more than ten repairs for one class, that's only done to the ten that were best beforehand, and the rest are passed over.
 

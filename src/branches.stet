@@ -20,6 +20,12 @@ fn Outlook.is_reached(self, place: Size) -> Bool { allows(@access[place], @vehic
 // The work that would let the vehicle through a leg.
 fn Outlook.work_on(self, leg: Size) -> Work { @leg_work[leg][Int(open_only_to(@vehicle))] }
 
+pub fn Outlook.work_for(self, plan: [Condition]) -> Work {
+  var total: Work = 0
+  for leg, cleared_for in plan { total += @leg_work[leg][Int(cleared_for)] }
+  total
+}
+
 // Whether the vehicle can get to one end of a leg, but not to the other.
 fn Outlook.is_frontier(self, link: Link) -> Bool { @is_reached(link.a) != @is_reached(link.b) }
 
@@ -36,25 +42,28 @@ pub fn choices(network: Network, outlook: Outlook) -> List<List<List<Condition>>
 fn choices_from(network: Network, outlook: Outlook, trunks: [Branch]) -> List<List<Condition>> {
   var found = List<List<Condition>>()
   for trunk in trunks {
-    tree = cheapest_routes(network, outlook, trunk)
-    best = clearing.best_rate(steps(network, outlook, tree), open_only_to(outlook.vehicle))
+    tree = cheapest_routes(network, outlook, [trunk])
+    best = clearing.best_rate(
+      steps(network, outlook, tree, outlook.is_stranded),
+      open_only_to(outlook.vehicle),
+    )
     found.push(by_leg(network, tree, best))
   }
 
   shared = shared_routes(network, outlook, trunks)
-  shared_steps = steps(network, outlook, shared)
+  shared_steps = steps(network, outlook, shared, outlook.is_stranded)
   found.push(by_leg(network, shared, clearing.best_rate(shared_steps, :closed)))
   found.push(by_leg(network, shared, clearing.everyone(shared_steps)))
   found.dedup()
   found
 }
 
-fn steps(network: Network, outlook: Outlook, tree: [Branch]) -> List<Step> {
+fn steps(network: Network, outlook: Outlook, tree: [Branch], is_wanted: [Bool]) -> List<Step> {
   tree.map(branch => Step {
     parent: branch.parent,
     work: outlook.leg_work[branch.leg],
     access: outlook.access[network.links[branch.leg].other_end(branch.place)],
-    is_stranded: outlook.is_stranded[branch.place],
+    is_stranded: is_wanted[branch.place],
   })
 }
 
@@ -71,7 +80,7 @@ fn districts(network: Network, outlook: Outlook) -> List<List<Branch>> {
   for leg, link in network.links {
     if is_seen[leg] or not outlook.is_frontier(link) { continue }
     place = if outlook.is_reached(link.a) { link.b } else { link.a }
-    tree = cheapest_routes(network, outlook, Branch { leg, place, parent: none })
+    tree = cheapest_routes(network, outlook, [Branch { leg, place, parent: none }])
     trunks = tree.flat_map(branch => trunks_to(network, outlook, branch.place))
     for trunk in trunks { is_seen[trunk.leg] = true }
     if tree.any(branch => outlook.is_stranded[branch.place]) { found.push(trunks) }
@@ -94,12 +103,16 @@ fn Lead.is_before(self, other: Lead) -> Bool {
   (@work, @leg_work, @branch.leg) < (other.work, other.leg_work, other.branch.leg)
 }
 
-// Finds the route with the least work to each cut-off place beyond `trunk`, by Dijkstra's method.
+// Finds the route with the least work to each cut-off place beyond `trunks`, by Dijkstra's method.
 // Each branch is listed after its parent. The graph library's costs are too narrow to hold a Work.
-fn cheapest_routes(network: Network, outlook: Outlook, trunk: Branch) -> List<Branch> {
+fn cheapest_routes(network: Network, outlook: Outlook, trunks: [Branch]) -> List<Branch> {
   var tree = List<Branch>(), leads = Heap<Lead>()
   var is_done = outlook.access.map(access => allows(access, outlook.vehicle))
-  leads.push(Lead { work: 0, leg_work: 0, branch: trunk }, Lead.is_before)
+  for trunk in trunks {
+    leg_work = outlook.work_on(trunk.leg)
+    leads.push(Lead { work: leg_work, leg_work, branch: trunk }, Lead.is_before)
+  }
+
   while leads.pop(Lead.is_before) is some(Lead { work, branch, .. }) {
     if is_done[branch.place] { continue }
     is_done[branch.place] = true
@@ -114,6 +127,46 @@ fn cheapest_routes(network: Network, outlook: Outlook, trunk: Branch) -> List<Br
   }
 
   tree
+}
+
+// One class's cheapest route to each place that it can't reach, from wherever it's stopped.
+// `positions` has each such place's branch.
+pub type Routes { tree: List<Branch>, positions: Map<Size, Size> }
+
+pub fn Routes.new(network: Network, outlook: Outlook) -> Routes {
+  tree = cheapest_routes(network, outlook, districts(network, outlook).flat_map(trunks => trunks))
+  var positions = Map<Size, Size>()
+  for i, branch in tree { positions[branch.place] = i }
+  Routes { tree, positions }
+}
+
+// Reconnects these stranded places with the least work along the routes, for whichever classes.
+pub fn Routes.plan_for(
+  self,
+  places: [Size],
+  network: Network,
+  outlook: Outlook,
+) -> List<Condition> {
+  // This runs for every repair, so it leaves out the branches that lead elsewhere.
+  var tree = List<Branch>(), kept_at = List<Size?>.filled(@tree.size, none)
+  var is_wanted = List.filled(outlook.is_stranded.size, false)
+  for place in places {
+    is_wanted[place] = true
+    last = @positions.get(place) else panic("a stranded property has a road to town")
+    var route = List<Size>(), at: Size? = last
+    while at is some(i) and kept_at[i] is none {
+      route.push(i)
+      at = @tree[i].parent
+    }
+
+    for i in reverse route {
+      parent = if @tree[i].parent is some(before) { kept_at[before] } else { none }
+      kept_at[i] = tree.size
+      tree.push(Branch { ..@tree[i], parent })
+    }
+  }
+
+  by_leg(network, tree, clearing.everyone(steps(network, outlook, tree, is_wanted)))
 }
 
 // The last leg of a route to a place, and the work for all of it that isn't in the tree yet.

@@ -4,6 +4,10 @@ import ./work { Effort, Estimate }
 
 pub type Vehicle = light | hauler
 
+pub fn Vehicle.other(self) -> Vehicle {
+  if self is :light { :hauler } else { :light }
+}
+
 // A grader repairs `usual_pace` metres in a day, unless the operator gives an estimate.
 pub table Condition | word: Str     | usual_pace: Int? {
   open              | "open"        | none

@@ -309,9 +309,9 @@ pub fn Model.least_work_for(self, goal: Goal, names: [Text]) -> Int {
   var repairs: List<List<Int>> = [[]]
   for name in names {
     needs = classes.map(is_hauler => @cells_in_the_way(is_hauler, name))
-    repairs = Set
-      .of(repairs.flat_map(cells => needs.map(more => Set.of(cells + more).keys().sorted())))
-      .keys()
+    repairs = Set.of(
+      repairs.flat_map(cells => needs.map(more => Set.of(cells + more).keys().sorted()))
+    ).keys()
   }
 
   repairs.map(cells => @work_for(cells)).min() else panic("there's a class to choose")

@@ -1,14 +1,14 @@
 // Finds the repairs that could be started now, and ranks them.
 part proofs/repairs
 
-import ./branches { Outlook }
+import ./branches { Outlook, Routes }
 import ./clearing { LegWork }
 import ./conditions { allows, open_only_to, stops_any, Condition, Surface, Vehicle }
 import ./ranking { Job, Ranking }
 import ./shire { Shire }
 import ./stretches { has, Span, Stretch, Survey }
 import ./trimming { Trimmer }
-import ./work { Days, Work }
+import ./work { Days }
 
 // Which properties count as stranded: those that no vehicle can reach, or that this one can't.
 pub type Goal = any_vehicle | only(Vehicle)
@@ -199,9 +199,28 @@ fn Situation.offer_jobs(self, vehicle: Vehicle, edit best: Ranking) {
 
   outlook = @outlook(vehicle)
   var trimmer = Trimmer(@map.network, outlook)
+  other_routes = Routes(@map.network, Outlook { ..outlook, vehicle: vehicle.other() })
   for plans in branches.choices(@map.network, outlook) {
-    for plan in @shortlist(plans, outlook) { best.offer(@job(trimmer.trim(plan), outlook)) }
+    for plan in @shortlist(plans, outlook) {
+      job = @job(trimmer.trim(plan), outlook)
+      quicker = @quicker_plan(job, other_routes, outlook)
+      best.offer(if quicker is some(other) { @job(trimmer.trim(other), outlook) } else { job })
+    }
   }
+}
+
+// A plan starts where its own class is stopped, but it may be quicker to let the other class
+// through from further back. With no loop, one of the two is the least work for those properties.
+fn Situation.quicker_plan(
+  self,
+  job: Job,
+  other_routes: Routes,
+  outlook: Outlook,
+) -> List<Condition>? {
+  if @goal is :only(_) { return none }
+  places = job.properties.map(property => @map.properties[property].place)
+  plan = other_routes.plan_for(places, @map.network, outlook)
+  if outlook.work_for(plan) < outlook.work_for(job.plan) { plan } else { none }
 }
 
 // A district may have thousands of large plans, which would take too long to trim. So this keeps
@@ -215,9 +234,7 @@ fn Situation.shortlist(self, plans: [List<Condition>], outlook: Outlook) -> List
 }
 
 fn Situation.job(self, plan: [Condition], outlook: Outlook) -> Job {
-  var total: Work = 0
-  for leg, cleared_for in plan { total += outlook.leg_work[leg][Int(cleared_for)] }
-  Job { plan, days: work.days(total), properties: @properties_for(plan) }
+  Job { plan, days: work.days(outlook.work_for(plan)), properties: @properties_for(plan) }
 }
 
 fn Situation.properties_for(self, plan: [Condition]) -> List<Size> {

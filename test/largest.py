@@ -133,6 +133,26 @@ def most_needless_fixes():
         assert [line.split()[1] for line in ranking if line.startswith("  fix ")] == ["r999"]
 
 
+def longest_way_back():
+    """1,250 fords are each best left to haulers, which are stopped 2,500 places nearer town."""
+    lines = ["road main", "0 town town"] + [f"{i / 2} place s{i}" for i in range(1, 2500)]
+    reports = ["road main", "light-only all days 1"]
+    for road in range(1250):
+        lines += [f"road r{road}", "0 place s2499", f"2 property p{road}"]
+        reports += [f"road r{road}", "hauler-only 0 to 1 from s2499 days 40"]
+        reports += ["closed 1 to 2 from s2499 days 5"]
+
+    with desk("way-back", lines):
+        operator = Operator()
+        for report in reports:
+            operator.ask(report)
+
+        repairs = [line for line in operator.timed("next") if line.startswith("repair ")]
+        assert repairs == ["repair 1: 1250 properties in 6251 days, 0.2 a day"] + [
+            f"repair {rank}: 1 property in 6 days, 0.167 a day" for rank in range(2, 11)
+        ]
+
+
 def longest_readback():
     """One report or `undo` covers all 10,000 stretches, between marks with the longest names."""
     town, gate = "t" * 40, "g" * 40
@@ -198,5 +218,6 @@ def most_jobs():
 most_stretches()
 most_choices()
 most_needless_fixes()
+longest_way_back()
 longest_readback()
 most_jobs()
