@@ -1639,3 +1639,24 @@ test "an `undo` that can't be saved isn't read back, or seen by others" {
     expect damage_on("bob", "tank") == []
   })
 }
+
+test "mistyping `undo` doesn't forfeit it, though the desk hangs up once there's nothing to undo" {
+  with_server(() => {
+    _ = send_on("tank", "closed 14 to 17 from tank-turnoff days 7")
+    _ = send("ann", "repaired all")
+    refusal = send("ann", "udno")
+    expect refusal.starts_with("ERR not-a-command ") and not refusal.lower_ascii().contains("hang")
+    expect send("ann", "closed all").starts_with("ERR no-road ")
+    expect send("ann", "undo") == """
+      changed 14 to 17 from tank-turnoff (9 to 12 from glenroy): open -> closed, 7 days
+      now 14 to 17 from tank-turnoff (9 to 12 from glenroy): closed, 7 days
+      access glenroy: all vehicles -> stranded
+      OK undone for tank
+      """
+
+    for caller in ["ann", "bob"] {
+      reply = write_bytes(caller, "udno\n", 1s)
+      expect reply.bytes().contains("ERR not-a-command Hanging up. ") and reply.is_closed()
+    }
+  })
+}
