@@ -1,4 +1,5 @@
 // These tests run the real main on a simulated network, disk and clock.
+import random
 import tasks
 import server/scenarios {
   checkpoint, close, run_command, write_file, power_loss, send_sigterm, set_disk_fault, start, wait,
@@ -1657,6 +1658,41 @@ test "mistyping `undo` doesn't forfeit it, though the desk hangs up once there's
     for caller in ["ann", "bob"] {
       reply = write_bytes(caller, "udno\n", 1s)
       expect reply.bytes().contains("ERR not-a-command Hanging up. ") and reply.is_closed()
+    }
+  })
+}
+
+test "whichever key slips in `undo`, the report can still be taken back" {
+  with_server(() => {
+    tank = damage_tank()
+    for slip in slips_of("undo").filter(slip => slip.trim() != "undo") {
+      _ = send("ann", "repaired all")
+      expect send("ann", slip).starts_with("ERR ")
+      _ = send("ann", "undo")
+      expect send("ann", "road tank") == tank
+    }
+  })
+}
+
+test "whatever came before, a line that isn't a command ends a call just if it has nothing to undo" (
+  seed: u32,
+) {
+  with_server(() => {
+    var rng = random.new(seed), can_undo = false
+    lines: [Str] = ["closed all", "repaired all", "open all", "undo", "undo it", "take all for ann"]
+    for _ in 0..30 {
+      line = lines[rng.below(lines.size)]
+      reply = send_on("tank", line)
+      if reply.ends_with("OK saved for tank") { can_undo = line != "closed all" }
+      if reply.ends_with("OK undone for tank") { can_undo = false }
+      if rng.below(2) == 0 { continue }
+
+      noise = List.filled_by(rng.below(20), _ => u8(rng.below(256))).filter(byte => byte != '\n')
+      answer = write_bytes("ann", concat(["?", noise, "\nclosed all\n"]), 1s)
+      codes = answer.bytes().utf8_lossy().lines().map(each => each.words().list()[..2].join(" "))
+      expect answer.is_closed() == not can_undo
+      expect codes.join(", ") == "ERR not-a-command{if can_undo { ", ERR no-road" } else { "" }}"
+      if answer.is_closed() { close("ann") }
     }
   })
 }
