@@ -40,7 +40,7 @@ None.
 - A refused `road` leaves no road selected. So does `roads` with a word after it, which may have been meant as `road`.
 - `set` with no condition after it is a usage error, and leaves the road selected.
 - Capitals don't matter, and a blank line gets no reply.
-- The desk hangs up after a line that doesn't begin with a command, one over 512 bytes, a report, `undo`, `take` or `drop` that it couldn't save, or an hour of silence.
+- The desk hangs up after a line that doesn't begin with a command, unless the call has a report to undo. It always does after a line over 512 bytes, a report, `undo`, `take` or `drop` that it couldn't save, or an hour of silence.
 - A line counts only once its line ending has arrived. If the caller drops out before that, it changes nothing, and if it takes five minutes, the desk hangs up.
 - A map may have 5,000 marks in 1 MiB, and a road may be 2,000 km. Damaged roads may have 10,000 stretches in all, counting their open ones, and a report that would make more is refused. Jobs use up none of those, and have 10,000 `fix` lines of their own.
 - The map is read at startup. The desk doesn't start if a property has no road to town, or if a road with damage on record has lost its name, ends or length. So a mark that's added at km 0 or at the far end goes on the inner side of that end's own line.

@@ -105,6 +105,8 @@ It never lets a stopped vehicle through, and never lowers a metre's work. Where 
 
 It goes back one report only, and a new call has none, so otherwise it gets `ERR no-undo`. If others have used up the room for its stretches, it gets `ERR full`, and can be tried again until this call saves another report.
 
+While a call has a report to undo, a line that doesn't begin with a command, such as `udno`, gets `ERR not-a-command` and leaves the call open, with no road selected. At any other time, the desk hangs up after it.
+
 ## Jobs
 Each `take` makes one job. Jobs are numbered from 1, and no number is reused. A grader is any valid name, with no sign-in.
 

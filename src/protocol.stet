@@ -20,6 +20,7 @@ pub type Request =
   | jobs(Goal)
   | help
   | quit
+  | not_a_command
 
 pub spec fn Request.is_change(self) -> Bool {
   self is :report(_) | :undo | :take_repair(_, _) | :take_stretch(_, _) | :drop(_)
@@ -57,7 +58,7 @@ pub fn parse(line: [u8]) -> Request fails Refusal {
     ["set", ..] => fail Refusal.usage("set {report_form}")
     [first, ..] if parse_condition(first) is some(condition) =>
       :report(parse_report(condition, words[1..]))
-    else => fail Refusal.not_a_command
+    else => :not_a_command
   }
 }
 

@@ -2,7 +2,7 @@
 import ./units { Name }
 
 pub type Refusal =
-  | not_a_command
+  | not_a_command(is_hanging_up: Bool)
   | usage(form: Text)
   | bad_name
   | bad_distance
@@ -30,7 +30,9 @@ pub type Refusal =
 // The first word is for programs, and the rest is for the operator.
 pub fn Refusal.message(self) -> Text {
   match self {
-    :not_a_command => "not-a-command Hanging up. Call back and send `help` for the commands."
+    :not_a_command(true) => "not-a-command Hanging up. Call back and send `help` for the commands."
+    :not_a_command(false) =>
+      "not-a-command No road is selected. You can still send `undo`, or `help`."
     :usage(form) => "usage Send: {form}"
     :bad_name => "bad-name A name is 1 to 40 letters, digits and hyphens."
     :bad_distance => "bad-distance A distance is a number of km, with up to three decimals."

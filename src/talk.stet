@@ -45,9 +45,6 @@ pub fn handle_connection(edit connection: listener.Connection, map: Shire) {
     if line.trim().is_empty() { continue }
     reply = call.respond(protocol.parse(line), map) catch e {
       match e {
-        // The client may be speaking another protocol, or have mistyped `road`. Either way, its
-        // later lines mustn't run.
-        Refusal(:not_a_command) => return connection.send("ERR {Refusal.not_a_command.message()}\n")
         Refusal(refusal) => "ERR {refusal.message()}"
         error.Error(failure) => {
           Log.line("can't save a change: {failure}")
@@ -94,10 +91,19 @@ fn Call.respond(edit self, request: Request, map: Shire) -> Text {
     @latest_report == old @latest_report
   }
 
-  // Only a try at `road` changes the selection, and it never leaves another road selected.
+  // A line that isn't a command ends the call exactly if there's nothing to undo. No other request
+  // does, apart from `quit`.
+  claim @is_over == match request {
+    :not_a_command => old @latest_report is not some(:opening(_))
+    :quit => true
+    else => old @is_over
+  }
+
+  // Only what may be a try at `road` changes the selection, and it never leaves another road
+  // selected.
   claim if request is :select(name) {
     if @road is some(selected) { succeeds and selected == name } else { fails }
-  } else if request is :unclear_road {
+  } else if request is :unclear_road | :not_a_command {
     fails and @road is none
   } else {
     @road == old @road
@@ -153,6 +159,13 @@ fn Call.respond(edit self, request: Request, map: Shire) -> Text {
     :quit => {
       @is_over = true
       "OK Hooroo."
+    }
+    :not_a_command => {
+      // The client may be speaking another protocol, or have mistyped `road`, so its later lines
+      // mustn't land on the road before. But hanging up would forfeit an `undo`.
+      @road = none
+      @is_over = @latest_report is not some(:opening(_))
+      fail Refusal.not_a_command(@is_over)
     }
   }
 }
