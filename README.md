@@ -140,31 +140,35 @@ The proofs cover the desk's rules for changing the record and for working out it
 - **One condition.** Every metre of a road is in exactly one stretch, so it has exactly one condition.
 - **Measuring.** Two distances give exactly the stretch that a trip meter would, from any mark and in either direction. A measurement that fits no stretch of the road is refused.
 - **Reports.** A report changes only the stretch that was measured, on the selected road, so repairing part of a closure never opens the rest. `open`, `repaired` and `set` give it their own condition. After any other report, a metre lets a class through exactly if it did before and the report does too.
-- **Work.** A plain damage report with no `days` lowers no metre's work, and changes it only where the condition changes. The amount of work that a report saves is otherwise only tested.
+- **Work.** A plain damage report with no `days` lowers no metre's work, and changes it only where the condition changes. One with `days` lowers none unless it lies wholly within one stretch. Each of its metres ends up with at least its share, apart from a closure that's `kept`. The amount of work that a report saves is otherwise only tested.
 - **Undo, straight away.** If nothing has changed since an `open` or `repaired` report, there's room to undo it, and that leaves every metre's condition and work exactly as they were.
-- **Undo, later.** An `undo` never lets a vehicle through a metre that stopped it. Each metre of its stretch gets back its condition and work, unless a newer report has stopped a class that could pass before. Such a metre stops just the classes that it did then or does now, and its work is only tested. No other metre changes, no metre joins or leaves a job, and earlier `next` lists go stale. A job's days can still change (see Undo, above).
+- **Undo, later.** An `undo` never lets a vehicle through a metre that stopped it. Each metre of its stretch stops just the classes that it did before the report or does now. It gets the greater of its work then and now, and at least a closure's usual pace where light-only meets hauler-only, so no metre's work is ever lowered. No other metre changes, no metre joins or leaves a job, and earlier `next` lists go stale. A job's days can still go up.
+- **Mistyping.** A line that's read as no command leaves no road selected, keeps the report to undo, and ends the call exactly if there's none. Hanging up is only tested.
+- **Marks.** A saved report or `undo` that leaves its road damaged records each of that road's marks, by name and km, and nothing else changes that record while the road stays damaged. The check at startup finds a fault exactly if a damaged road has lost one of those marks, or its name, ends or length. That the desk then exits, and what it says, are only tested.
 - **Saving.** Only a report, `undo`, `take` or `drop` changes what's saved. Each gets its `OK` only once the store has taken it, and changes nothing if it's refused. No change alters the ends or the length of a damaged road, or leaves a fully open one on record.
 - **Room.** No report or `undo` takes the desk past 10,000 stretches. A well-measured report is accepted whenever there's room for three more stretches and, for `open` or `repaired`, one more `fix` line, though the store may still fail to save it. Reports closer to the limit, the limit on `fix` lines, and when a `take`, a `drop` or a later `undo` is refused, are only tested.
 - **Access.** A class has access to a property exactly when it can drive every metre of some trip from town, changing roads only at a shared mark that isn't a creek. That the list has each of the map's properties, in order of name, is only tested.
 - **Bookings.** No metre is in two jobs. A `take` gives its grader a job with the next number, and numbers never go back. The job has exactly the damaged metres of the stretch that was measured, or the metres of the chosen repair. A metre leaves its job when it's reported open or the job is dropped, and only then. Booking and dropping change no road's condition or work, and so nobody's access.
 - **Due days.** Finishing the jobs that are due by a property's day reconnects it, for exactly the vehicles shown, and no earlier day would. If it has no day, the jobs never reconnect it. The day in an `also needs` line is likewise the first that's enough for all of that repair's properties. Both rest on each job's own due day, and adding that up is only tested.
 - **`next` with jobs.** It never offers a booked metre, and lists just the repairs that it would if every booked metre were open. The next two points also take booked metres as open.
-- **What a repair does.** Opening the stretches of a listed repair reconnects exactly the properties that it names, for exactly the vehicles that it says. Its days of work, and that it needs every stretch, are only tested.
+- **What a repair does.** Opening the stretches of a listed repair reconnects exactly the properties that it names, for exactly the vehicles that it says. Its days of work, that it needs every stretch, and that nothing is quicker on a map with no loop, are only tested.
 - **Ranking.** No repair is listed above one with more properties per day, or with more properties at the same rate. A repair that reaches the final ranking is left out only if one as quick for the same properties is listed, or ten as good are. Which repairs reach it, and that any do, is only tested. So the first isn't proved to be the best possible, and where roads loop it may not be.
 
 ## What's checked as it runs
-- That a saved road has the same ends and length as the map's. The check at startup is proved to find any that doesn't, and a road is checked again each time that it's read.
+- That a saved road has the same ends and length as the map's, each time that it's read, as well as at startup.
 - That a new job overlaps no other. That check is what refuses it as `taken`, and the proof that no metre is in two jobs rests on it.
 - That a road's marks are in order, with no name twice.
 - The two rules on saved roads, and that job numbers never go back, at each change, as well as being proved.
 
 ## What's only tested
 - On small random shires, against a plain model: each readback word for word, the access list, and the days and wording of each repair. Every stranded property is in some repair, unless ten are listed. The shires have loops, marks at the same distance and roads that end at creeks, and the reports are in metres from any mark.
-- On those shires, against every set of damaged stretches. If the map has no loop, the first repair ranks as high as the set with the most properties for its work, no repair has a stretch that it could be quicker without, and no set does a repair's job in fewer days, unless in plain `next` another repair takes in all of its properties or ten are listed. If it has loops but none is cut off, only the first repair is compared: with every set, or for plain `next` where stranded roads fork, with the best set for each class.
-- On those shires, for one class: reconnecting a whole district takes no more work than chaining its properties together by their shortest routes, which is always under twice the least.
+- On those shires, against every set of damaged stretches. If the map has no loop, the first repair ranks as high as the set with the most properties for its work, and no set reconnects any listed repair's properties in fewer days. If it has loops but none is cut off, only the first repair is compared: with every set, or for plain `next` where stranded roads fork, with the best set for each class.
+- On shires with no loop, far more damage and some jobs, for all three forms of `next`: each listed repair takes the least days for its properties, over every choice of a class for each.
+- On small random shires, for one class: reconnecting a whole district takes no more work than chaining its properties together by their shortest routes, which is always under twice the least.
 - On shires with many loops, for all three forms of `next`: leaving any one stretch out of a listed repair leaves one of its properties stranded.
 - On random shires with random reports, takes and drops, against the model: each reply to `take` and `jobs` and each readback word for word, and the `also needs` lines and the last line of `next`. A list goes stale exactly when the model changes.
 - On those shires, against the model: each `undo`'s readback word for word, whatever was reported or booked since, and `jobs` after it.
 - A report, `undo`, `take` or `drop` that got its `OK` survives a crash, a power cut or a bad disk, and operators who report, undo or book at once are taken in turn.
+- Through random reports, undos and corrections to the map: a map fits exactly if each damaged road has kept its marks.
 - Half a line changes nothing, and the desk hangs up after an hour of silence.
 - The steps around the proved rules (see the top of What's proved), the table of who gets through each condition, and the desk at its limits (test/largest.py).
