@@ -208,8 +208,10 @@ proof fn same_stretches(a: [Stretch], b: [Stretch], end: Int) {
     last_stretch(a, end)
     last_stretch(b, end)
 
-    // The two last stretches share the last metre, and so its surface, and so where they begin.
+    // The two last stretches share the last metre, and so its surface.
     prove has(b, end - 1, x.surface)
+
+    // Each runs back as far as that surface does, so they begin at the same metre.
     prove x.span.from == y.span.from
     same_stretches(a[..a.size - 1], b[..b.size - 1], x.span.from)
   }
