@@ -274,6 +274,18 @@ test "plain reports settle each metre's work as they pile up, until `set` replac
   })
 }
 
+test "a stretch that gets worse takes the usual pace, or its `days` if it ends up as reported" {
+  with_server(() => {
+    _ = send_on("tank", "light-only 2 to 8 from tank-turnoff days 0.6")
+    expect changes_from("closed 2 to 4 from tank-turnoff")
+      == "changed 2 to 4 from tank-turnoff (22 to 24 from glenroy): light-only, 0.2 days -> closed, 2 days"
+    expect changes_from("closed 4 to 6 from tank-turnoff days 0.1")
+      == "changed 4 to 6 from tank-turnoff (20 to 22 from glenroy): light-only, 0.2 days -> closed, 0.1 days"
+    expect changes_from("hauler-only 6 to 8 from tank-turnoff days 0.1")
+      == "changed 6 to 8 from tank-turnoff (18 to 20 from glenroy): light-only, 0.2 days -> closed, 2 days"
+  })
+}
+
 test "a stretch that gets worse keeps its work if that's over the usual, also after a restart" {
   with_server(() => {
     _ = send("ann", "road tank")
@@ -932,6 +944,35 @@ test "a damaged road may gain a mark, which it has to keep from its next report 
   })
 }
 
+test "a mark that's added at a damaged road's end has to be on the inner side of the end's line" {
+  with_server(() => {
+    _ = send_on("tank", "closed 14 to 17 from tank-turnoff")
+    end = "26    property  glenroy"
+    correct_map([(end, "{end}\n26 property wilga")])
+    expect_refusal_naming("tank", "ends")
+
+    correct_map([(end, "26 property wilga\n{end}")])
+    start([])
+    expect send("bob", "access").contains("\naccess wilga: stranded\n")
+
+    // A report that changes nothing isn't saved, so the road needn't keep the new mark.
+    _ = send("bob", "road tank")
+    expect send("bob", "closed 14 to 17 from tank-turnoff").ends_with("\nOK no change to tank")
+    write_file("shire.map", example_map)
+    send_sigterm()
+    start([])
+    expect send("cat", "access").ends_with("\nOK 1 of 7 properties stranded")
+  })
+}
+
+test "a second desk on the same data exits with 3, and the first goes on answering" {
+  with_server(() => {
+    _ = send_on("tank", "closed all")
+    expect run_command("--listen 127.0.0.1:8091 --map shire.map").exit_code == 3
+    expect send("ann", "repaired all").ends_with("OK saved for tank")
+  })
+}
+
 test "a map that isn't UTF-8, or is over 1 MiB, is a bad map too" {
   with_server(() => {
     send_sigterm()
@@ -1242,6 +1283,21 @@ test "a repair is offered on each side of a booking, and never the booked metres
   })
 }
 
+test "a slow job hides a quicker repair for the same properties, until it's dropped" {
+  with_server(() => {
+    _ = send_on("stock-route", "closed 60 to 90 from mulga")
+    _ = send("ann", "take all for ann")
+    _ = send_on("river", "closed 31 to 32 from mulga days 0.5")
+    expect send("ann", "next") == "OK 5 of 7 properties stranded, 5 due"
+
+    _ = send("ann", "drop 1")
+    list = send("ann", "next")
+    expect list.starts_with("repair 1: 5 properties in 0.5 days, 10 a day\n")
+    expect lines_with("repair ", list).size == 1
+    expect list.ends_with("\nOK 5 of 7 properties stranded")
+  })
+}
+
 test "`take repair` books from this call's latest list, and only once" {
   with_server(() => {
     flood_the_shire()
@@ -1272,6 +1328,28 @@ test "`take repair` books from this call's latest list, and only once" {
       OK 6 of 7 properties stranded, 3 due
       """
     expect send("bob", "take repair 2 for bob").contains("\n  fix stock-route 10 to 12 ")
+  })
+}
+
+test "`take repair` books from the latest list, whichever class that was for" {
+  with_server(() => {
+    _ = send_on("tank", "light-only 0 to 4 from tank-turnoff")
+    _ = send("ann", "closed 14 to 17 from tank-turnoff")
+    expect send("ann", "next").lines()[1]
+      == "  fix tank 14 to 17 from tank-turnoff (9 to 12 from glenroy)"
+    _ = send("ann", "next hauler")
+    expect send("ann", "take repair 1 for ann") == """
+      job 1 for ann: 1 day left, due in 1 day
+        fix tank 0 to 4 from tank-turnoff (22 to 26 from glenroy)
+      OK booked job 1
+      """
+
+    (jobs, hauler_jobs) = (send("ann", "jobs"), send("ann", "jobs hauler"))
+    expect lines_with("due ", jobs) == [] and jobs.ends_with("\nOK 1 of 7 properties stranded")
+    expect hauler_jobs.ends_with("""
+      due emu-plains: all vehicles in 1 day
+      OK 2 of 7 properties cut off to haulers, 1 due
+      """)
   })
 }
 
@@ -1596,6 +1674,38 @@ test "`undo` gives each metre the greater of its work then and now" {
   })
 }
 
+test "`undo` takes a closure's usual pace only where light-only meets hauler-only" {
+  with_server(() => {
+    _ = send_on("tank", "closed 2 to 4 from tank-turnoff days 0.4")
+    _ = send("ann", "light-only 6 to 8 from tank-turnoff days 0.4")
+    _ = send("ann", "repaired all")
+    _ = send("bob", "road tank")
+    _ = send("bob", "light-only 2 to 4 from tank-turnoff days 0.2")
+    _ = send("bob", "hauler-only 6 to 8 from tank-turnoff days 0.2")
+    expect send("ann", "undo") == """
+      changed 2 to 4 from tank-turnoff (22 to 24 from glenroy): light-only, 0.2 days -> closed, 0.4 days
+      changed 6 to 8 from tank-turnoff (18 to 20 from glenroy): hauler-only, 0.2 days -> closed, 2 days
+      now 2 to 4 from tank-turnoff (22 to 24 from glenroy): closed, 0.4 days
+      now 6 to 8 from tank-turnoff (18 to 20 from glenroy): closed, 2 days
+      OK undone for tank
+      """
+  })
+}
+
+test "`undo` closes a stretch that another caller really repaired, until they report it again" {
+  with_server(() => {
+    _ = send_on("tank", "closed 14 to 17 from tank-turnoff days 7")
+    _ = send("ann", "repaired all")
+    _ = send("bob", "road tank")
+    repair = "repaired 14 to 17 from tank-turnoff"
+    expect send("bob", repair) == "OK no change to tank"
+    expect send("ann", "undo").contains("\naccess glenroy: all vehicles -> stranded\n")
+    expect send("bob", "undo").starts_with("ERR no-undo ")
+    expect send("bob", repair)
+      .ends_with("\naccess glenroy: stranded -> all vehicles\nOK saved for tank")
+  })
+}
+
 test "an `undo` with nothing left to change is still used up, and makes lists stale" {
   with_server(() => {
     after_a_mistake(["closed all", "closed 14 to 17 from tank-turnoff days 7", "next"])
@@ -1659,6 +1769,17 @@ test "mistyping `undo` doesn't forfeit it, though the desk hangs up once there's
       reply = write_bytes(caller, "udno\n", 1s)
       expect reply.bytes().contains("ERR not-a-command Hanging up. ") and reply.is_closed()
     }
+  })
+}
+
+test "a line that's too long ends the call, even if it has a report to undo" {
+  with_server(() => {
+    _ = send_on("tank", "closed all")
+    _ = send("ann", "repaired all")
+    reply = write_bytes("ann", "{"undo".pad_end(513)}\n", 1s)
+    expect reply.bytes().starts_with("ERR too-long ") and reply.is_closed()
+    close("ann")
+    expect send("ann", "undo").starts_with("ERR no-undo ")
   })
 }
 
