@@ -232,7 +232,7 @@ fn widest(advice: Advice) -> List<Repair> {
   })
 }
 
-// Tries every set of the damaged cells, to see that none does a listed repair's job in fewer days.
+// Tries every set of the damaged cells, to see that none reconnects a repair's properties sooner.
 fn check_is_quickest(plain: Model, advice: Advice, goal: Goal) {
   properties = plain.properties()
   for set in subsets(plain.cells_where(cell => cell.effort > 0)) {

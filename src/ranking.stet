@@ -4,41 +4,44 @@ import ./work { Days }
 
 pub const max_listed = 10
 
-// A repair that's being weighed, and not yet a booked job like those in bookings.stet.
+// A repair that's being weighed.
 //
 // `plan` has the vehicles to clear each leg for, by opening whatever stops them. The properties are
 // positions in the shire's list.
-pub data Job { plan: List<Condition>, days: Days, properties: List<Size> } where days > 0
+pub data Candidate { plan: List<Condition>, days: Days, properties: List<Size> } where days > 0
 
 pub type Ranking {
-  pub readonly jobs: List<Job> = [],
-  pub readonly offered: ProofOnly<List<Job>> = proof_only([]),
+  pub readonly listed: List<Candidate> = [],
+  pub readonly offered: ProofOnly<List<Candidate>> = proof_only([]),
 }
-  // No job is listed above one that reconnects more properties per day, or more at the same rate.
-  claim every i in 0..@jobs.size {
-    every j in i + 1..@jobs.size { is_as_good(@jobs[i], @jobs[j]) }
+  // No candidate is listed above one that reconnects more properties per day, or more at the same
+  // rate.
+  claim every i in 0..@listed.size {
+    every j in i + 1..@listed.size { is_as_good(@listed[i], @listed[j]) }
   }
 
-  // It lists up to ten of the jobs that were offered, and no two for the same properties.
-  claim @jobs.size <= 10 and every job in @jobs { @offered.has(job) }
-  claim every i in 0..@jobs.size {
-    every j in i + 1..@jobs.size { @jobs[i].properties != @jobs[j].properties }
+  // It lists up to ten of the candidates that were offered, and no two for the same properties.
+  claim @listed.size <= 10 and every candidate in @listed { @offered.has(candidate) }
+  claim every i in 0..@listed.size {
+    every j in i + 1..@listed.size { @listed[i].properties != @listed[j].properties }
   }
 
-  // No job is left out without a reason, so the best one never is.
-  claim every job in @offered { has_as_quick(@jobs, job) or has_ten_as_good(@jobs, job) }
+  // No candidate is left out without a reason, so the best one never is.
+  claim every candidate in @offered {
+    has_as_quick(@listed, candidate) or has_ten_as_good(@listed, candidate)
+  }
 
-spec fn has_as_quick(jobs: [Job], job: Job) -> Bool {
-  any listed in jobs {
-    listed.properties == job.properties and listed.days <= job.days
+spec fn has_as_quick(listed: [Candidate], candidate: Candidate) -> Bool {
+  any other in listed {
+    other.properties == candidate.properties and other.days <= candidate.days
   }
 }
 
-spec fn has_ten_as_good(jobs: [Job], job: Job) -> Bool {
-  jobs.size == 10 and every listed in jobs { is_as_good(listed, job) }
+spec fn has_ten_as_good(listed: [Candidate], candidate: Candidate) -> Bool {
+  listed.size == 10 and every other in listed { is_as_good(other, candidate) }
 }
 
-spec fn is_as_good(a: Job, b: Job) -> Bool {
+spec fn is_as_good(a: Candidate, b: Candidate) -> Bool {
   opaque
 
   claim if a.properties == b.properties and a.days <= b.days { result }
@@ -53,7 +56,9 @@ pub spec fn may_rank_above(count: Int, days: Days, other_count: Int, other_days:
 }
 
 pub proof fn first_is_best(ranking: Ranking) {
-  claim every job in ranking.offered { ranking.jobs.size > 0 and is_as_good(ranking.jobs[0], job) }
+  claim every candidate in ranking.offered {
+    ranking.listed.size > 0 and is_as_good(ranking.listed[0], candidate)
+  }
 }
 
 pub fn Ranking.new() -> Ranking {
@@ -62,37 +67,42 @@ pub fn Ranking.new() -> Ranking {
   Ranking {}
 }
 
-// Of two jobs that reconnect the same properties, only the quicker is listed.
-pub fn Ranking.offer(edit self, take job: Job) {
-  claim @offered == old @offered + [old job]
+// Of two candidates that reconnect the same properties, only the quicker is listed.
+pub fn Ranking.offer(edit self, take candidate: Candidate) {
+  claim @offered == old @offered + [old candidate]
 
-  @offered = proof_only(@offered + [job])
-  if @jobs.any(other => other.properties == job.properties and other.days <= job.days) { return }
-  if @jobs.find_where(other => other.properties == job.properties) is some(slower) {
-    prove is_as_good(job, @jobs[slower])
-    @jobs.remove(slower)
+  @offered = proof_only(@offered + [candidate])
+  if @listed.any(
+    other => other.properties == candidate.properties and other.days <= candidate.days
+  ) {
+    return
   }
 
-  position = @jobs.find_where(other => job.beats(other)) else @jobs.size
-
-  // The list is in order, so a job that beats one is as good as all of those below it.
-  prove every i in position..@jobs.size { is_as_good(job, @jobs[i]) }
-
-  @jobs.insert(position, job)
-
-  // A job that's left out is no better than the tenth, and the tenth only ever gets better.
-  prove every other in @offered {
-    has_as_quick(@jobs, other) or (@jobs.size >= 10 and is_as_good(@jobs[9], other))
+  if @listed.find_where(other => other.properties == candidate.properties) is some(slower) {
+    prove is_as_good(candidate, @listed[slower])
+    @listed.remove(slower)
   }
 
-  @jobs.truncate(max_listed)
+  position = @listed.find_where(other => candidate.beats(other)) else @listed.size
+
+  // The list is in order, so a candidate that beats one is as good as all of those below it.
+  prove every i in position..@listed.size { is_as_good(candidate, @listed[i]) }
+
+  @listed.insert(position, candidate)
+
+  // A candidate that's left out is no better than the tenth, and the tenth only ever gets better.
   prove every other in @offered {
-    has_as_quick(@jobs, other) or (@jobs.size == 10 and is_as_good(@jobs[9], other))
+    has_as_quick(@listed, other) or (@listed.size >= 10 and is_as_good(@listed[9], other))
+  }
+
+  @listed.truncate(max_listed)
+  prove every other in @offered {
+    has_as_quick(@listed, other) or (@listed.size == 10 and is_as_good(@listed[9], other))
   }
 }
 
-// At the same rate, the job that reconnects more comes first.
-fn Job.beats(self, other: Job) -> Bool {
+// At the same rate, the candidate that reconnects more comes first.
+fn Candidate.beats(self, other: Candidate) -> Bool {
   claim result == not is_as_good(other, self)
   claim if result { is_as_good(self, other) }
 
@@ -100,7 +110,7 @@ fn Job.beats(self, other: Job) -> Bool {
     > (i128(other.properties.size) * @days.units, other.properties.size)
 }
 
-proof fn is_transitive(a: Job, b: Job, c: Job) {
+proof fn is_transitive(a: Candidate, b: Candidate, c: Candidate) {
   require is_as_good(a, b), is_as_good(b, c)
 
   about is_as_good(a, b), is_as_good(b, c)

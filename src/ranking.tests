@@ -1,8 +1,8 @@
-fn ranked(jobs: [(List<Size>, Days)]) -> List<(List<Size>, Days)> {
+fn ranked(candidates: [(List<Size>, Days)]) -> List<(List<Size>, Days)> {
   var best = Ranking()
-  for (properties, days) in jobs { best.offer(Job { plan: [], days, properties }) }
+  for (properties, days) in candidates { best.offer(Candidate { plan: [], days, properties }) }
 
-  best.jobs.map(job => (job.properties, job.days))
+  best.listed.map(candidate => (candidate.properties, candidate.days))
 }
 
 test "the rate comes first, and then the number of properties" {
@@ -16,5 +16,5 @@ test "only the quickest way to reconnect the same properties is listed" {
 
 test "only the best ten are kept" {
   best = ranked(List.filled_by(30, i => ([i], Days.units(30 - i))))
-  expect best.map(job => job.1.units) == [1, 2, 3, 4, 5, 6, 7, 8, 9, 10]
+  expect best.map(candidate => candidate.1.units) == [1, 2, 3, 4, 5, 6, 7, 8, 9, 10]
 }

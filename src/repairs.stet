@@ -4,7 +4,7 @@ part proofs/repairs
 import ./branches { Outlook, Routes }
 import ./clearing { LegWork }
 import ./conditions { allows, open_only_to, stops_any, Condition, Surface, Vehicle }
-import ./ranking { Job, Ranking }
+import ./ranking { Candidate, Ranking }
 import ./shire { Shire }
 import ./stretches { has, Span, Stretch, Survey }
 import ./trimming { Trimmer }
@@ -146,27 +146,29 @@ pub fn advise(map: Shire, surveys: [Survey], goal: Goal) -> List<Repair> {
   situation = Situation(map, surveys, goal)
   var best = Ranking()
   match goal {
-    :any_vehicle => for vehicle in Vehicle.all { situation.offer_jobs(vehicle, edit best) }
-    :only(vehicle) => situation.offer_jobs(vehicle, edit best)
+    :any_vehicle => for vehicle in Vehicle.all { situation.offer_candidates(vehicle, edit best) }
+    :only(vehicle) => situation.offer_candidates(vehicle, edit best)
   }
 
   situation.advice(best)
 }
 
 fn Situation.advice(self, best: Ranking) -> List<Repair> {
-  proved require every job in best.offered { @properties_for(job.plan) == job.properties }
-
-  // The repairs are the ranked jobs, one for one.
-  claim result.size == best.jobs.size
-  claim every i, job in best.jobs {
-    result[i].days == job.days
-      and result[i].reconnected.map(each => each.property) == job.properties
+  proved require every candidate in best.offered {
+    @properties_for(candidate.plan) == candidate.properties
   }
 
-  best.jobs.map(job => @repair(job))
+  // The repairs are the ranked candidates, one for one.
+  claim result.size == best.listed.size
+  claim every i, candidate in best.listed {
+    result[i].days == candidate.days
+      and result[i].reconnected.map(each => each.property) == candidate.properties
+  }
+
+  best.listed.map(candidate => @repair(candidate))
 }
 
-fn Situation.repair(self, job: Job) -> Repair {
+fn Situation.repair(self, candidate: Candidate) -> Repair {
   claim every after: List<Survey> {
     if is_repaired(@surveys, result.sites, after) {
       are_reconnected(result.reconnected, @goal, @map, @surveys, after)
@@ -175,14 +177,14 @@ fn Situation.repair(self, job: Job) -> Repair {
 
   claim are_damaged(result.sites, @surveys)
 
-  sites = @sites(job.plan)
+  sites = @sites(candidate.plan)
   prove every after: List<Survey> {
-    if is_repaired(@surveys, sites, after) { @is_cleared(job.plan, after) }
+    if is_repaired(@surveys, sites, after) { @is_cleared(candidate.plan, after) }
   } by {
-    sites_clear_legs(self, job.plan, sites, after)
+    sites_clear_legs(self, candidate.plan, sites, after)
   }
 
-  Repair { sites, days: job.days, reconnected: @reconnected_by(job.plan) }
+  Repair { sites, days: candidate.days, reconnected: @reconnected_by(candidate.plan) }
 }
 
 fn Situation.is_stranded(self, place: Size) -> Bool { not @goal.is_met_by(@access[place]) }
@@ -192,19 +194,23 @@ fn Situation.obstacles(self, leg: Size, cleared_for: Condition) -> List<Stretch>
   @pieces[leg].filter(piece => stops_any(piece.surface.condition, cleared_for))
 }
 
-fn Situation.offer_jobs(self, vehicle: Vehicle, edit best: Ranking) {
-  proved require every job in best.offered { @properties_for(job.plan) == job.properties }
+fn Situation.offer_candidates(self, vehicle: Vehicle, edit best: Ranking) {
+  proved require every candidate in best.offered {
+    @properties_for(candidate.plan) == candidate.properties
+  }
 
-  claim every job in best.offered { @properties_for(job.plan) == job.properties }
+  claim every candidate in best.offered { @properties_for(candidate.plan) == candidate.properties }
 
   outlook = @outlook(vehicle)
   var trimmer = Trimmer(@map.network, outlook)
   other_routes = Routes(@map.network, Outlook { ..outlook, vehicle: vehicle.other() })
   for plans in branches.choices(@map.network, outlook) {
     for plan in @shortlist(plans, outlook) {
-      job = @job(trimmer.trim(plan), outlook)
-      quicker = @quicker_plan(job, other_routes, outlook)
-      best.offer(if quicker is some(other) { @job(trimmer.trim(other), outlook) } else { job })
+      candidate = @candidate(trimmer.trim(plan), outlook)
+      quicker = @quicker_plan(candidate, other_routes, outlook)
+      best.offer(
+        if quicker is some(other) { @candidate(trimmer.trim(other), outlook) } else { candidate }
+      )
     }
   }
 }
@@ -213,14 +219,14 @@ fn Situation.offer_jobs(self, vehicle: Vehicle, edit best: Ranking) {
 // through from further back. With no loop, one of the two is the least work for those properties.
 fn Situation.quicker_plan(
   self,
-  job: Job,
+  candidate: Candidate,
   other_routes: Routes,
   outlook: Outlook,
 ) -> List<Condition>? {
   if @goal is :only(_) { return none }
-  places = job.properties.map(property => @map.properties[property].place)
+  places = candidate.properties.map(property => @map.properties[property].place)
   plan = other_routes.plan_for(places, @map.network, outlook)
-  if outlook.work_for(plan) < outlook.work_for(job.plan) { plan } else { none }
+  if outlook.work_for(plan) < outlook.work_for(candidate.plan) { plan } else { none }
 }
 
 // A district may have thousands of large plans, which would take too long to trim. So this keeps
@@ -229,12 +235,12 @@ fn Situation.quicker_plan(
 fn Situation.shortlist(self, plans: [List<Condition>], outlook: Outlook) -> List<List<Condition>> {
   if plans.size <= ranking.max_listed { return plans }
   var best = Ranking()
-  for plan in plans { best.offer(@job(plan, outlook)) }
-  best.jobs.map(job => job.plan)
+  for plan in plans { best.offer(@candidate(plan, outlook)) }
+  best.listed.map(candidate => candidate.plan)
 }
 
-fn Situation.job(self, plan: [Condition], outlook: Outlook) -> Job {
-  Job { plan, days: work.days(outlook.work_for(plan)), properties: @properties_for(plan) }
+fn Situation.candidate(self, plan: [Condition], outlook: Outlook) -> Candidate {
+  Candidate { plan, days: work.days(outlook.work_for(plan)), properties: @properties_for(plan) }
 }
 
 fn Situation.properties_for(self, plan: [Condition]) -> List<Size> {
@@ -268,7 +274,7 @@ fn Situation.reconnected_by(self, plan: [Condition]) -> List<Reconnection> {
     if @is_cleared(plan, after) { are_reconnected(result, @goal, @map, @surveys, after) }
   }
 
-  legs = @legs_once_repaired(plan)
+  legs = @legs_once_cleared(plan)
   access = @map.access(legs)
   prove every after: List<Survey> {
     if @is_cleared(plan, after) {
@@ -285,7 +291,7 @@ fn Situation.reconnected_by(self, plan: [Condition]) -> List<Reconnection> {
   @gains(access)
 }
 
-fn Situation.legs_once_repaired(self, plan: [Condition]) -> List<Condition> {
+fn Situation.legs_once_cleared(self, plan: [Condition]) -> List<Condition> {
   require plan.size == @legs.size
 
   claim result.size == @legs.size
@@ -298,7 +304,7 @@ fn Situation.legs_once_repaired(self, plan: [Condition]) -> List<Condition> {
   }
 
   List.filled_by(@legs.size, leg => {
-    if plan[leg] is :closed { @legs[leg] } else { once_repaired(@pieces[leg], plan[leg]) }
+    if plan[leg] is :closed { @legs[leg] } else { once_cleared(@pieces[leg], plan[leg]) }
   })
 }
 
@@ -329,7 +335,7 @@ fn Situation.gains(self, access_after: [Condition]) -> List<Reconnection> {
 }
 
 // A leg's condition once whatever stops these vehicles has been opened, and the rest left as it is.
-fn once_repaired(pieces: [Stretch], cleared_for: Condition) -> Condition {
+fn once_cleared(pieces: [Stretch], cleared_for: Condition) -> Condition {
   claim every vehicle: Vehicle {
     allows(result, vehicle) == every piece in pieces {
       allows(piece.surface.condition, vehicle) or stops_any(piece.surface.condition, cleared_for)

@@ -26,7 +26,7 @@ pub fn effort_for(estimate: Estimate, length: Metres) -> Effort {
 
 pub fn effort_at_pace(metres_per_day: Int) -> Effort { units_per_day / metres_per_day }
 
-// Rounds to the nearest hundredth of a day, but no job counts as less than one hundredth.
+// Rounds to the nearest hundredth of a day, but no work counts as less than one hundredth.
 pub fn days(work: Work) -> Days {
   Days.units(max(1, Int((work + units_per_hundredth / 2) / units_per_hundredth)))
 }

@@ -1,4 +1,4 @@
-// Why repairing a job's sites, metre by metre, gives the legs that the desk searched.
+// Why repairing a plan's sites, metre by metre, gives the legs that the desk searched.
 part of repairs
 
 // Whether a vehicle could travel a leg, once the plan has been carried out.
