@@ -2,9 +2,10 @@
 //
 // A closure may have nobody right behind it, and a long one may only be worth opening together with
 // several small washouts further out. So a repair is a branching set of legs, and not a single one.
-import ./clearing { LegWork, Step }
-import ./conditions { allows, open_only_to, Condition, Vehicle }
+import ./clearing { Step }
+import ./conditions { allows, Condition, Vehicle }
 import ./network { Link, Network }
+import ./plans { Clearance, LegWork, Plan }
 import ./work { Work }
 
 // What the shire is like, and the class of vehicle that routes are found for.
@@ -18,11 +19,11 @@ pub data Outlook {
 fn Outlook.is_reached(self, place: Size) -> Bool { allows(@access[place], @vehicle) }
 
 // The work that would let the vehicle through a leg.
-fn Outlook.work_on(self, leg: Size) -> Work { @leg_work[leg][Int(open_only_to(@vehicle))] }
+fn Outlook.work_on(self, leg: Size) -> Work { @leg_work[leg][Int(plans.for_only(@vehicle))] }
 
-pub fn Outlook.work_for(self, plan: [Condition]) -> Work {
+pub fn Outlook.work_for(self, plan: Plan) -> Work {
   var total: Work = 0
-  for leg, cleared_for in plan { total += @leg_work[leg][Int(cleared_for)] }
+  for leg, clearance in plan { total += @leg_work[leg][Int(clearance)] }
   total
 }
 
@@ -33,26 +34,25 @@ fn Outlook.is_frontier(self, link: Link) -> Bool { @is_reached(link.a) != @is_re
 // trunk has none, since it starts from a place that's reached.
 data Branch { leg: Size, place: Size, parent: Size? }
 
-// Returns the repairs that are worth weighing in each district, as the vehicles to clear each of
-// the shire's legs for.
-pub fn choices(network: Network, outlook: Outlook) -> List<List<List<Condition>>> {
+// Returns the plans that are worth weighing in each district.
+pub fn choices(network: Network, outlook: Outlook) -> List<List<Plan>> {
   districts(network, outlook).map(trunks => choices_from(network, outlook, trunks))
 }
 
-fn choices_from(network: Network, outlook: Outlook, trunks: [Branch]) -> List<List<Condition>> {
-  var found = List<List<Condition>>()
+fn choices_from(network: Network, outlook: Outlook, trunks: [Branch]) -> List<Plan> {
+  var found = List<Plan>()
   for trunk in trunks {
     tree = cheapest_routes(network, outlook, [trunk])
     best = clearing.best_rate(
       steps(network, outlook, tree, outlook.is_stranded),
-      open_only_to(outlook.vehicle),
+      plans.for_only(outlook.vehicle),
     )
     found.push(by_leg(network, tree, best))
   }
 
   shared = shared_routes(network, outlook, trunks)
   shared_steps = steps(network, outlook, shared, outlook.is_stranded)
-  found.push(by_leg(network, shared, clearing.best_rate(shared_steps, :closed)))
+  found.push(by_leg(network, shared, clearing.best_rate(shared_steps, :leave_alone)))
   found.push(by_leg(network, shared, clearing.everyone(shared_steps)))
   found.dedup()
   found
@@ -67,8 +67,8 @@ fn steps(network: Network, outlook: Outlook, tree: [Branch], is_wanted: [Bool]) 
   })
 }
 
-fn by_leg(network: Network, tree: [Branch], by_branch: [Condition]) -> List<Condition> {
-  var plan = List.filled(network.links.size, Condition.closed)
+fn by_leg(network: Network, tree: [Branch], by_branch: [Clearance]) -> Plan {
+  var plan = List.filled(network.links.size, Clearance.leave_alone)
   for i, branch in tree { plan[branch.leg] = by_branch[i] }
   plan
 }
@@ -141,12 +141,7 @@ pub fn Routes.new(network: Network, outlook: Outlook) -> Routes {
 }
 
 // Reconnects these stranded places with the least work along the routes, for whichever classes.
-pub fn Routes.plan_for(
-  self,
-  places: [Size],
-  network: Network,
-  outlook: Outlook,
-) -> List<Condition> {
+pub fn Routes.plan_for(self, places: [Size], network: Network, outlook: Outlook) -> Plan {
   // This runs for every repair, so it leaves out the branches that lead elsewhere.
   var tree = List<Branch>(), kept_at = List<Size?>.filled(@tree.size, none)
   var is_wanted = List.filled(outlook.is_stranded.size, false)

@@ -9,7 +9,7 @@ fn weighed(legs: [(Size, Size, Work)], stranded: [Size]) -> List<List<Size>> {
     is_stranded: List.filled_by(6, place => stranded.has(place)),
   }
 
-  choices(network, outlook).flat_map(plans => plans).map(plan => {
+  choices(network, outlook).flat_map(found => found).map(plan => {
     List
       .filled_by(legs.size, leg => Size(leg))
       .filter(leg => outlook.leg_work[leg][Int(plan[leg])] > 0)

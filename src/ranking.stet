@@ -1,14 +1,11 @@
 // The best few repairs, in order of properties reconnected per day of work.
-import ./conditions { Condition }
+import ./plans { Plan }
 import ./work { Days }
 
 pub const max_listed = 10
 
-// A repair that's being weighed.
-//
-// `plan` has the vehicles to clear each leg for, by opening whatever stops them. The properties are
-// positions in the shire's list.
-pub data Candidate { plan: List<Condition>, days: Days, properties: List<Size> } where days > 0
+// A repair that's being weighed. The properties are positions in the shire's list.
+pub data Candidate { plan: Plan, days: Days, properties: List<Size> } where days > 0
 
 pub type Ranking {
   pub readonly listed: List<Candidate> = [],

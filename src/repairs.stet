@@ -2,8 +2,8 @@
 part proofs/repairs
 
 import ./branches { Outlook, Routes }
-import ./clearing { LegWork }
-import ./conditions { allows, open_only_to, stops_any, Condition, Surface, Vehicle }
+import ./conditions { allows, open_only_to, Condition, Surface, Vehicle }
+import ./plans { Clearance, LegWork, Plan }
 import ./ranking { Candidate, Ranking }
 import ./shire { Shire }
 import ./stretches { has, Span, Stretch, Survey }
@@ -189,9 +189,9 @@ fn Situation.repair(self, candidate: Candidate) -> Repair {
 
 fn Situation.is_stranded(self, place: Size) -> Bool { not @goal.is_met_by(@access[place]) }
 
-// The stretches that have to be repaired to clear a leg for these vehicles.
-fn Situation.obstacles(self, leg: Size, cleared_for: Condition) -> List<Stretch> {
-  @pieces[leg].filter(piece => stops_any(piece.surface.condition, cleared_for))
+// The stretches that have to be repaired to clear a leg.
+fn Situation.obstacles(self, leg: Size, clearance: Clearance) -> List<Stretch> {
+  @pieces[leg].filter(piece => clearance.opens(piece.surface.condition))
 }
 
 fn Situation.offer_candidates(self, vehicle: Vehicle, edit best: Ranking) {
@@ -204,8 +204,8 @@ fn Situation.offer_candidates(self, vehicle: Vehicle, edit best: Ranking) {
   outlook = @outlook(vehicle)
   var trimmer = Trimmer(@map.network, outlook)
   other_routes = Routes(@map.network, Outlook { ..outlook, vehicle: vehicle.other() })
-  for plans in branches.choices(@map.network, outlook) {
-    for plan in @shortlist(plans, outlook) {
+  for found in branches.choices(@map.network, outlook) {
+    for plan in @shortlist(found, outlook) {
       candidate = @candidate(trimmer.trim(plan), outlook)
       quicker = @quicker_plan(candidate, other_routes, outlook)
       best.offer(
@@ -222,7 +222,7 @@ fn Situation.quicker_plan(
   candidate: Candidate,
   other_routes: Routes,
   outlook: Outlook,
-) -> List<Condition>? {
+) -> Plan? {
   if @goal is :only(_) { return none }
   places = candidate.properties.map(property => @map.properties[property].place)
   plan = other_routes.plan_for(places, @map.network, outlook)
@@ -232,18 +232,18 @@ fn Situation.quicker_plan(
 // A district may have thousands of large plans, which would take too long to trim. So this keeps
 // only as many as could be listed. Trimming loses no property and adds no work, so they'll still
 // rank above the rest.
-fn Situation.shortlist(self, plans: [List<Condition>], outlook: Outlook) -> List<List<Condition>> {
-  if plans.size <= ranking.max_listed { return plans }
+fn Situation.shortlist(self, found: [Plan], outlook: Outlook) -> List<Plan> {
+  if found.size <= ranking.max_listed { return found }
   var best = Ranking()
-  for plan in plans { best.offer(@candidate(plan, outlook)) }
+  for plan in found { best.offer(@candidate(plan, outlook)) }
   best.listed.map(candidate => candidate.plan)
 }
 
-fn Situation.candidate(self, plan: [Condition], outlook: Outlook) -> Candidate {
+fn Situation.candidate(self, plan: Plan, outlook: Outlook) -> Candidate {
   Candidate { plan, days: work.days(outlook.work_for(plan)), properties: @properties_for(plan) }
 }
 
-fn Situation.properties_for(self, plan: [Condition]) -> List<Size> {
+fn Situation.properties_for(self, plan: Plan) -> List<Size> {
   @reconnected_by(plan).map(each => each.property)
 }
 
@@ -261,15 +261,15 @@ fn Situation.outlook(self, vehicle: Vehicle) -> Outlook {
 
 fn Situation.leg_work(self, leg: Size) -> LegWork {
   var totals: LegWork = [0; 4]
-  for cleared_for in Condition.all {
-    totals[Int(cleared_for)] = @obstacles(leg, cleared_for).sum(piece => piece.work())
+  for clearance in Clearance.all {
+    totals[Int(clearance)] = @obstacles(leg, clearance).sum(piece => piece.work())
   }
 
   totals
 }
 
 // This searches the whole shire again, since a repair may also open routes that weren't planned.
-fn Situation.reconnected_by(self, plan: [Condition]) -> List<Reconnection> {
+fn Situation.reconnected_by(self, plan: Plan) -> List<Reconnection> {
   claim every after: List<Survey> {
     if @is_cleared(plan, after) { are_reconnected(result, @goal, @map, @surveys, after) }
   }
@@ -291,7 +291,7 @@ fn Situation.reconnected_by(self, plan: [Condition]) -> List<Reconnection> {
   @gains(access)
 }
 
-fn Situation.legs_once_cleared(self, plan: [Condition]) -> List<Condition> {
+fn Situation.legs_once_cleared(self, plan: Plan) -> List<Condition> {
   require plan.size == @legs.size
 
   claim result.size == @legs.size
@@ -304,7 +304,7 @@ fn Situation.legs_once_cleared(self, plan: [Condition]) -> List<Condition> {
   }
 
   List.filled_by(@legs.size, leg => {
-    if plan[leg] is :closed { @legs[leg] } else { once_cleared(@pieces[leg], plan[leg]) }
+    if plan[leg] is :leave_alone { @legs[leg] } else { once_cleared(@pieces[leg], plan[leg]) }
   })
 }
 
@@ -334,28 +334,26 @@ fn Situation.gains(self, access_after: [Condition]) -> List<Reconnection> {
   reconnected
 }
 
-// A leg's condition once whatever stops these vehicles has been opened, and the rest left as it is.
-fn once_cleared(pieces: [Stretch], cleared_for: Condition) -> Condition {
+// A leg's condition once its obstacles have been opened, and the rest left as it is.
+fn once_cleared(pieces: [Stretch], clearance: Clearance) -> Condition {
   claim every vehicle: Vehicle {
     allows(result, vehicle) == every piece in pieces {
-      allows(piece.surface.condition, vehicle) or stops_any(piece.surface.condition, cleared_for)
+      allows(piece.surface.condition, vehicle) or clearance.opens(piece.surface.condition)
     }
   }
 
-  stretches.condition_along(
-    pieces.filter(piece => not stops_any(piece.surface.condition, cleared_for))
-  )
+  stretches.condition_along(pieces.filter(piece => not clearance.opens(piece.surface.condition)))
 }
 
 // Lists a plan's stretches in the map's order, and joins those that touch.
-fn Situation.sites(self, plan: [Condition]) -> List<Site> {
+fn Situation.sites(self, plan: Plan) -> List<Site> {
   claim @are_sites_of(result, plan)
 
   var sites = List<Site>()
-  for leg, cleared_for in plan {
+  for leg, clearance in plan {
     invariant @are_sites_of(sites, plan[..leg])
 
-    add_sites(edit sites, @map.legs[leg].road, @obstacles(leg, cleared_for))
+    add_sites(edit sites, @map.legs[leg].road, @obstacles(leg, clearance))
   }
 
   sites

@@ -1,15 +1,13 @@
 // Takes out of a plan whatever it can do without. A plan is made on a tree of routes, so it can't
 // see that a vehicle would get round one of its stretches by a road that isn't in the tree.
-//
-// As in clearing.stet, a Condition here stands for the vehicles that it lets through.
 import ./branches { Outlook }
-import ./clearing { LegWork }
-import ./conditions { allows, both, either, stops_any, Condition, Vehicle }
+import ./conditions { allows, both, Condition, Vehicle }
 import ./groups { Groups }
 import ./network { Link, Network }
+import ./plans { Clearance, LegWork, Plan }
 import ./work { Work }
 
-// `passable` has the vehicles that a leg would let through, once it's cleared for each Condition.
+// `passable` has the vehicles that a leg would let through, after each Clearance.
 data LegChoices { link: Link, work: LegWork, passable: [Condition; 4] }
 
 // `spots` has an item for each place and vehicle, and the stranded properties' are marked. Two are
@@ -32,19 +30,19 @@ pub fn Trimmer.new(network: Network, outlook: Outlook) -> Trimmer {
   }
 
   trimmer.spots.join(trimmer.town, spot(network.town, :hauler))
-  for leg in 0..network.links.size { trimmer.clear(leg, :closed) }
+  for leg in 0..network.links.size { trimmer.clear(leg, :leave_alone) }
   trimmer
 }
 
 // All damage takes work, so a vehicle gets through if clearing the leg for it too would add none.
 fn choices_for(link: Link, work: LegWork, counted: Condition) -> LegChoices {
   var passable = [Condition.closed; 4]
-  for way in Condition.all {
+  for way in Clearance.all {
     passable[Int(way)] = both(
       counted,
       conditions.passable_by(
-        light: work[Int(either(way, :light_only))] == work[Int(way)],
-        hauler: work[Int(either(way, :hauler_only))] == work[Int(way)],
+        light: work[Int(way.plus(:light_only))] == work[Int(way)],
+        hauler: work[Int(way.plus(:hauler_only))] == work[Int(way)],
       ),
     )
   }
@@ -54,19 +52,19 @@ fn choices_for(link: Link, work: LegWork, counted: Condition) -> LegChoices {
 
 // The result reconnects the same properties, and needs every stretch that it still repairs. Where
 // either of two legs could go, the one with more work does.
-pub fn Trimmer.trim(edit self, take plan: List<Condition>) -> List<Condition> {
+pub fn Trimmer.trim(edit self, take plan: Plan) -> Plan {
   var legs = List.filled_by(plan.size, leg => Size(leg)).filter(leg => @work_on(leg, plan[leg]) > 0)
   legs.sort_by(leg => -@work_on(leg, plan[leg]))
   @trim_legs(legs, edit plan)
   plan
 }
 
-fn Trimmer.work_on(self, leg: Size, way: Condition) -> Work { @legs[leg].work[Int(way)] }
+fn Trimmer.work_on(self, leg: Size, way: Clearance) -> Work { @legs[leg].work[Int(way)] }
 
 // Trims these legs in turn, given that the rest of the plan has been cleared. Each is judged with
 // all of the others cleared. Going by halves does that in n log n joins, where a new search for
 // each leg would be too slow on a large map.
-fn Trimmer.trim_legs(edit self, legs: [Size], edit plan: List<Condition>) {
+fn Trimmer.trim_legs(edit self, legs: [Size], edit plan: Plan) {
   decreases legs.size
 
   if legs.size < 2 {
@@ -85,7 +83,7 @@ fn Trimmer.trim_legs(edit self, legs: [Size], edit plan: List<Condition>) {
   @spots.undo_to(checkpoint)
 }
 
-fn Trimmer.clear(edit self, leg: Size, way: Condition) {
+fn Trimmer.clear(edit self, leg: Size, way: Clearance) {
   (link, passable) = (@legs[leg].link, @legs[leg].passable[Int(way)])
   for vehicle in Vehicle.all {
     if allows(passable, vehicle) { @spots.join(spot(link.a, vehicle), spot(link.b, vehicle)) }
@@ -93,11 +91,11 @@ fn Trimmer.clear(edit self, leg: Size, way: Condition) {
 }
 
 // Finds the part of the planned work on a leg that's quickest, and still reconnects everyone.
-fn Trimmer.least_way(edit self, leg: Size, planned: Condition) -> Condition {
+fn Trimmer.least_way(edit self, leg: Size, planned: Clearance) -> Clearance {
   (checkpoint, passable) = (@spots.checkpoint(), @legs[leg].passable[Int(planned)])
   var least = planned
-  for way in Condition.all {
-    if stops_any(passable, way) or @work_on(leg, way) >= @work_on(leg, least) { continue }
+  for way in Clearance.all {
+    if way.opens(passable) or @work_on(leg, way) >= @work_on(leg, least) { continue }
     @clear(leg, way)
     if not Vehicle.all.any(vehicle => allows(passable, vehicle) and @is_needed(leg, vehicle)) {
       least = way

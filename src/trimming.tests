@@ -9,5 +9,6 @@ test "where either of two closures could go, the one with more work does" {
   }
 
   var trimmer = Trimmer(Network(2, 0, [Link { a: 0, b: 1 }, Link { a: 0, b: 1 }]), outlook)
-  expect trimmer.trim([:open, :open]).map(way => way is not :closed) == [first == 1, second == 1]
+  expect trimmer.trim([:for_both, :for_both]).map(way => way is not :leave_alone)
+    == [first == 1, second == 1]
 }

@@ -2,18 +2,18 @@
 part of repairs
 
 // Whether a vehicle could travel a leg, once the plan has been carried out.
-spec fn Situation.would_allow(self, plan: [Condition], leg: Int, vehicle: Vehicle) -> Bool {
+spec fn Situation.would_allow(self, plan: [Clearance], leg: Int, vehicle: Vehicle) -> Bool {
   0 <= leg < @pieces.size and every piece in @pieces[leg] {
     allows(piece.surface.condition, vehicle) or opens(plan, leg, piece.surface)
   }
 }
 
-spec fn opens(plan: [Condition], leg: Int, surface: Surface) -> Bool {
-  0 <= leg < plan.size and stops_any(surface.condition, plan[leg])
+spec fn opens(plan: [Clearance], leg: Int, surface: Surface) -> Bool {
+  0 <= leg < plan.size and plan[leg].opens(surface.condition)
 }
 
 // Whether each leg is like that on these surveys.
-spec fn Situation.is_cleared(self, plan: [Condition], after: [Survey]) -> Bool {
+spec fn Situation.is_cleared(self, plan: [Clearance], after: [Survey]) -> Bool {
   after.size == @map.roads.size and every i, leg in @map.legs {
     every vehicle: Vehicle {
       after[leg.road].lets_through(vehicle, leg.from, leg.to) == @would_allow(plan, i, vehicle)
@@ -21,27 +21,27 @@ spec fn Situation.is_cleared(self, plan: [Condition], after: [Survey]) -> Bool {
   }
 }
 
-// Whether a metre of a road is on this leg, and stops one of these vehicles.
+// Whether a metre of a road is on this leg, and would be opened to clear it.
 spec fn Situation.is_obstacle(
   self,
   leg: Size,
-  cleared_for: Condition,
+  clearance: Clearance,
   road: Int,
   metre: Int,
 ) -> Bool {
   leg < @pieces.size and @map.legs[leg].road == road and any piece in @pieces[leg] {
-    piece.span.covers(metre) and stops_any(piece.surface.condition, cleared_for)
+    piece.span.covers(metre) and clearance.opens(piece.surface.condition)
   }
 }
 
-spec fn Situation.are_sites_of(self, sites: [Site], plan: [Condition]) -> Bool {
+spec fn Situation.are_sites_of(self, sites: [Site], plan: [Clearance]) -> Bool {
   every road: Int, metre: Int {
     is_at_site(sites, road, metre)
-      == any leg, cleared_for in plan { @is_obstacle(leg, cleared_for, road, metre) }
+      == any leg, clearance in plan { @is_obstacle(leg, clearance, road, metre) }
   }
 }
 
-proof fn sites_clear_legs(now: Situation, plan: [Condition], sites: [Site], after: [Survey]) {
+proof fn sites_clear_legs(now: Situation, plan: [Clearance], sites: [Site], after: [Survey]) {
   require now.are_sites_of(sites, plan), is_repaired(now.surveys, sites, after)
 
   claim now.is_cleared(plan, after)
@@ -57,7 +57,7 @@ proof fn sites_clear_legs(now: Situation, plan: [Condition], sites: [Site], afte
 
 proof fn sites_clear_leg(
   now: Situation,
-  plan: [Condition],
+  plan: [Clearance],
   sites: [Site],
   after: [Survey],
   i: Size,
@@ -84,9 +84,9 @@ proof fn sites_clear_leg(
 proof fn obstacle_at(now: Situation, leg: Size, metre: Int, surface: Surface) {
   require leg < now.pieces.size, has(now.pieces[leg], metre, surface)
 
-  claim every other: Size, cleared_for: Condition {
-    now.is_obstacle(other, cleared_for, now.map.legs[leg].road, metre)
-      == (other == leg and stops_any(surface.condition, cleared_for))
+  claim every other: Size, clearance: Clearance {
+    now.is_obstacle(other, clearance, now.map.legs[leg].road, metre)
+      == (other == leg and clearance.opens(surface.condition))
   }
 
   // A metre is on just one leg, and has just one surface.
