@@ -3,13 +3,13 @@
 fn weighed(legs: [(Size, Size, Work)], stranded: [Size]) -> List<List<Size>> {
   network = Network(6, 0, legs.map(((a, b, _)) => Link { a, b }))
   outlook = Outlook {
-    vehicle: :light,
     leg_work: legs.map(((_, _, work)) => [work, work, work, 0]),
     access: List.filled_by(6, place => if place == 0 { Condition.open } else { Condition.closed }),
     is_stranded: List.filled_by(6, place => stranded.has(place)),
   }
 
-  choices(network, outlook).flat_map(found => found).map(plan => {
+  search = Search { network, outlook, vehicle: :light }
+  search.districts().flat_map(district => search.plans_for(district)).map(plan => {
     List
       .filled_by(legs.size, leg => Size(leg))
       .filter(leg => outlook.leg_work[leg][Int(plan[leg])] > 0)

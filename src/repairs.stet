@@ -1,7 +1,7 @@
 // Finds the repairs that could be started now, and ranks them.
 part proofs/repairs
 
-import ./branches { Outlook, Routes }
+import ./branches { Outlook, Routes, Search }
 import ./conditions { allows, open_only_to, Condition, Surface, Vehicle }
 import ./plans { Clearance, LegWork, Plan }
 import ./ranking { Candidate, Ranking }
@@ -144,10 +144,18 @@ pub fn advise(map: Shire, surveys: [Survey], goal: Goal) -> List<Repair> {
   claim every repair in result { are_damaged(repair.sites, surveys) }
 
   situation = Situation(map, surveys, goal)
+  network = map.network
+  outlook = situation.outlook()
   var best = Ranking()
   match goal {
-    :any_vehicle => for vehicle in Vehicle.all { situation.offer_candidates(vehicle, edit best) }
-    :only(vehicle) => situation.offer_candidates(vehicle, edit best)
+    :only(vehicle) =>
+      situation.offer_candidates(Search { network, outlook, vehicle }, none, edit best)
+    :any_vehicle => for vehicle in Vehicle.all {
+      // A plan starts where its own class is stopped, but it may be quicker to let the other class
+      // through from further back. With no loop, one of the two is the least work.
+      other_routes = Routes(Search { network, outlook, vehicle: vehicle.other() })
+      situation.offer_candidates(Search { network, outlook, vehicle }, other_routes, edit best)
+    }
   }
 
   situation.advice(best)
@@ -194,39 +202,30 @@ fn Situation.obstacles(self, leg: Size, clearance: Clearance) -> List<Stretch> {
   @pieces[leg].filter(piece => clearance.opens(piece.surface.condition))
 }
 
-fn Situation.offer_candidates(self, vehicle: Vehicle, edit best: Ranking) {
+// Offers each plan that the search finds, or else one for the same properties along `other_routes`,
+// if that takes less work.
+fn Situation.offer_candidates(self, search: Search, other_routes: Routes?, edit best: Ranking) {
   proved require every candidate in best.offered {
     @properties_for(candidate.plan) == candidate.properties
   }
 
   claim every candidate in best.offered { @properties_for(candidate.plan) == candidate.properties }
 
-  outlook = @outlook(vehicle)
+  outlook = search.outlook
   var trimmer = Trimmer(@map.network, outlook)
-  other_routes = Routes(@map.network, Outlook { ..outlook, vehicle: vehicle.other() })
-  for found in branches.choices(@map.network, outlook) {
-    for plan in @shortlist(found, outlook) {
-      candidate = @candidate(trimmer.trim(plan), outlook)
-      quicker = @quicker_plan(candidate, other_routes, outlook)
-      best.offer(
-        if quicker is some(other) { @candidate(trimmer.trim(other), outlook) } else { candidate }
-      )
+  for district in search.districts() {
+    for plan in @shortlist(search.plans_for(district), outlook) {
+      var candidate = @candidate(trimmer.trim(plan), outlook)
+      if other_routes is some(routes) {
+        rerouted = routes.plan_for(candidate.properties.map(each => @map.properties[each].place))
+        if outlook.work_for(rerouted) < outlook.work_for(candidate.plan) {
+          candidate = @candidate(trimmer.trim(rerouted), outlook)
+        }
+      }
+
+      best.offer(candidate)
     }
   }
-}
-
-// A plan starts where its own class is stopped, but it may be quicker to let the other class
-// through from further back. With no loop, one of the two is the least work for those properties.
-fn Situation.quicker_plan(
-  self,
-  candidate: Candidate,
-  other_routes: Routes,
-  outlook: Outlook,
-) -> Plan? {
-  if @goal is :only(_) { return none }
-  places = candidate.properties.map(property => @map.properties[property].place)
-  plan = other_routes.plan_for(places, @map.network, outlook)
-  if outlook.work_for(plan) < outlook.work_for(candidate.plan) { plan } else { none }
 }
 
 // A district may have thousands of large plans, which would take too long to trim. So this keeps
@@ -247,12 +246,11 @@ fn Situation.properties_for(self, plan: Plan) -> List<Size> {
   @reconnected_by(plan).map(each => each.property)
 }
 
-fn Situation.outlook(self, vehicle: Vehicle) -> Outlook {
+fn Situation.outlook(self) -> Outlook {
   var is_stranded = List.filled(@access.size, false)
   for property in @map.properties { is_stranded[property.place] = @is_stranded(property.place) }
 
   Outlook {
-    vehicle,
     leg_work: List.filled_by(@legs.size, leg => @leg_work(leg)),
     access: @access.map(access => @goal.counted_in(access)),
     is_stranded,

@@ -2,7 +2,6 @@ test "where either of two closures could go, the one with more work does" {
   // Two closed roads lead from town to one property.
   (first, second) = each((1, 50), (50, 1))
   outlook = Outlook {
-    vehicle: :light,
     leg_work: [[first, first, first, 0], [second, second, second, 0]],
     access: [:open, :closed],
     is_stranded: [false, true],
