@@ -17,6 +17,8 @@ fn with_map(map: [u8], scenario: fn()) {
 
 fn with_server(scenario: fn()) { with_map(example_map, scenario) }
 
+// ## Sending lines
+
 const greeting = "OK Road desk here. Send `help` for the commands.\n"
 
 // Sends a line on the named connection, which stays open, and returns the reply without the
@@ -30,6 +32,92 @@ fn send(connection: Str, line: Str) -> Text {
   )
   reply.bytes().utf8_lossy().trim_prefix(greeting).trim_end()
 }
+
+// Selects a road on ann's call, and sends a line for it.
+fn send_on(road: Str, line: Str) -> Text {
+  _ = send("ann", "road {road}")
+  send("ann", line)
+}
+
+// Makes each report on its road, as ann.
+fn report_each(reports: [(Str, Str)]) {
+  for (road, report) in reports {
+    expect send_on(road, report).ends_with("OK saved for {road}")
+  }
+}
+
+// The line with one key added, changed or missed, in every way.
+fn slips_of(line: Str) -> List<Text> {
+  var slips = List<Text>()
+  for key in "abcdefghijklmnopqrstuvwxyz-1. ".chars {
+    for at in 0..=line.size { slips.push("{line[..at]}{key}{line[at..]}") }
+    for at in 0..line.size { slips.push("{line[..at]}{key}{line[at + 1..]}") }
+  }
+
+  slips + List.filled_by(line.size, at => "{line[..at]}{line[at + 1..]}")
+}
+
+// ## Reading replies
+
+fn lines_where(reply: Str, is_wanted: fn(Str) -> Bool) -> List<Text> {
+  reply.lines().filter(line => is_wanted(line)).map(line => copy line)
+}
+
+fn lines_with(prefix: Str, reply: Str) -> List<Text> {
+  lines_where(reply, line => line.starts_with(prefix))
+}
+
+// Selects a road, and returns the lines that describe its damage.
+fn damage_on(connection: Str, road: Str) -> List<Text> {
+  reply = send(connection, "road {road}")
+  expect reply.contains("\nOK {road}, ")
+  lines_where(reply, line => line.contains("): ") and not line.ends_with(": open"))
+}
+
+// Sends a report that's saved, and returns the readback's `changed` and `kept` lines.
+fn changes_from(report: Str) -> Text {
+  reply = send("ann", report)
+  expect reply.contains("\nOK saved for ")
+  lines_where(reply, line => line.starts_with("changed ") or line.starts_with("kept ")).join("\n")
+}
+
+// ## Floods on the example map
+
+// Strands five properties behind a washout on the river road, and leaves that road selected.
+fn wash_out_river() {
+  _ = send("ann", "road stock-route")
+  _ = send("ann", "closed 60 to 90 from mulga")
+  _ = send("ann", "road river")
+  _ = send("ann", "closed 31 to 32 from mulga days 20")
+}
+
+// Strands six of the example's seven properties.
+fn flood_the_shire() {
+  report_each([
+    ("stock-route", "closed 10 to 12 from mulga days 5"),
+    ("stock-route", "closed 60 to 90 from mulga"),
+    ("river", "closed 31 to 33 from mulga days 4"),
+    ("tank", "closed 10 to 14 from tank-turnoff"),
+    ("boundary", "closed 20 to 21 from four-ways"),
+  ])
+}
+
+// Gives tank soft ground and a closure, and returns what `road tank` then shows.
+fn damage_tank() -> Text {
+  _ = send_on("tank", "light-only 2 to 6 from tank-turnoff")
+  _ = send("ann", "closed 14 to 17 from tank-turnoff days 7")
+  send("ann", "road tank")
+}
+
+// Ann opens all of tank by mistake, and then bob sends these lines for it.
+fn after_a_mistake(lines: [Str]) {
+  _ = damage_tank()
+  _ = send("ann", "repaired all")
+  _ = send("bob", "road tank")
+  for line in lines { expect not send("bob", line).starts_with("ERR ") }
+}
+
+// ## Tests
 
 test "a caller is greeted, can ask what to say, and can hang up" {
   with_server(() => {
@@ -68,15 +156,6 @@ test "a road that nobody has reported on is open" {
       OK river, 80 km from mulga to four-ways
       """
   })
-}
-
-// Selects a road, and returns the lines that describe its damage.
-fn damage_on(connection: Str, road: Str) -> List<Text> {
-  reply = send(connection, "road {road}")
-  expect reply.contains("\nOK {road}, ")
-  reply.lines()
-    .filter(line => line.contains("): ") and not line.ends_with(": open"))
-    .map(line => copy line)
 }
 
 test "reports from both ends and from a creek are joined, split and read back" {
@@ -141,14 +220,6 @@ test "`set` replaces a stretch's condition and work, and needs a condition after
       """
     expect send("ann", "set repaired all").ends_with("0.25 days -> open\nOK saved for river")
   })
-}
-
-// Strands five properties behind a washout on the river road, and leaves that road selected.
-fn wash_out_river() {
-  _ = send("ann", "road stock-route")
-  _ = send("ann", "closed 60 to 90 from mulga")
-  _ = send("ann", "road river")
-  _ = send("ann", "closed 31 to 32 from mulga days 20")
 }
 
 test "a report of soft ground doesn't reopen a washout in it" {
@@ -225,13 +296,6 @@ test "where light-only and hauler-only make a closure, it gets its share of a la
       OK saved for tank
       """
   })
-}
-
-// Sends a report that's saved, and returns the readback's `changed` and `kept` lines.
-fn changes_from(report: Str) -> Text {
-  reply = send("ann", report)
-  expect reply.contains("\nOK saved for ")
-  reply.lines().filter(line => line.starts_with("changed ") or line.starts_with("kept ")).join("\n")
 }
 
 test "plain reports settle each metre's work as they pile up, until `set` replaces them" {
@@ -385,30 +449,24 @@ test "repairs are ranked by properties per day, for any vehicle or for one class
   })
 }
 
-// Makes each report on its road, and returns the ranking.
+// Makes the reports, and returns the ranking.
 fn next_after(reports: [(Str, Str)]) -> Text {
-  for (road, report) in reports {
-    _ = send("ann", "road {road}")
-    expect send("ann", report).ends_with("OK saved for {road}")
-  }
-
+  report_each(reports)
   send("ann", "next")
 }
 
 test "properties on each side of a long closure are reconnected from their own sides" {
   with_server(() => {
-    expect next_after([
+    ranking = next_after([
       ("stock-route", "closed 1 to 2 from mulga"),
       ("stock-route", "closed 60 to 110 from mulga"),
       ("river", "closed 70 to 71 from mulga"),
     ])
-        .lines()
-        .filter(line => line.starts_with("repair"))
-      == [
-        "repair 1: 2 properties in 1 day, 2 a day",
-        "repair 2: 3 properties in 2 days, 1.5 a day",
-        "repair 3: 1 property in 1 day, 1 a day",
-      ]
+    expect lines_with("repair", ranking) == [
+      "repair 1: 2 properties in 1 day, 2 a day",
+      "repair 2: 3 properties in 2 days, 1.5 a day",
+      "repair 3: 1 property in 1 day, 1 a day",
+    ]
   })
 }
 
@@ -583,7 +641,7 @@ test "a repair is ranked without its needless fix, among any number of other rep
 
   with_map(back_road_map + map.join(""), () => {
     report = "closed all days {days}"
-    _ = next_after(lanes.map(lane => (lane[..], report[..])))
+    report_each(lanes.map(lane => (lane[..], report[..])))
     expect next_after(back_road_damage).starts_with("repair 1: 3 properties in 2 days, ")
   })
 }
@@ -657,17 +715,6 @@ test "after `roads` is sent for `road`, a repair doesn't open the road before" {
     expect damage_on("ann", "river")
       == ["10 to 20 from mulga (60 to 70 from four-ways): closed, 10 days"]
   })
-}
-
-// The line with one key added, changed or missed, in every way.
-fn slips_of(line: Str) -> List<Text> {
-  var slips = List<Text>()
-  for key in "abcdefghijklmnopqrstuvwxyz-1. ".chars {
-    for at in 0..=line.size { slips.push("{line[..at]}{key}{line[at..]}") }
-    for at in 0..line.size { slips.push("{line[..at]}{key}{line[at + 1..]}") }
-  }
-
-  slips + List.filled_by(line.size, at => "{line[..at]}{line[at + 1..]}")
 }
 
 test "whichever key slips in `road tank`, the next report is for that road or for none" {
@@ -862,23 +909,6 @@ test "the desk hangs up on a line that takes five minutes to arrive, and doesn't
   })
 }
 
-test "the desk doesn't start on a bad map, or on one that would lose a closure" {
-  with_server(() => {
-    _ = send("ann", "road tank")
-    _ = send("ann", "closed all")
-    send_sigterm()
-
-    (text, complaint) = each(
-      ("road tank track", "a mark has to follow a road"),
-      ("road river\n0 town mulga\n80 place four-ways", "has damage on record"),
-    )
-    write_file("shire.map", text)
-    result = run_command(arguments.join(" "))
-    expect result.exit_code == 2
-    expect result.stderr.contains(complaint)
-  })
-}
-
 // Rewrites the example map with these replacements, for the desk's next start.
 fn correct_map(corrections: [(Str, Str)]) {
   var text = example_map.utf8_lossy()
@@ -890,11 +920,25 @@ fn correct_map(corrections: [(Str, Str)]) {
   write_file("shire.map", text)
 }
 
-fn expect_refusal_naming(road: Str, mark: Str) {
+// Stops the desk, and checks that it won't start on its map, with a complaint that has these words.
+fn expect_refusal_naming(words: [Str]) {
   send_sigterm()
   result = run_command(arguments.join(" "))
   expect result.exit_code == 2
-  expect result.stderr.contains(road) and result.stderr.contains(mark)
+  for word in words { expect result.stderr.contains(word) }
+}
+
+test "the desk doesn't start on a bad map, or on one that would lose a closure" {
+  with_server(() => {
+    _ = send("ann", "road tank")
+    _ = send("ann", "closed all")
+    (text, complaint) = each(
+      ("road tank track", "a mark has to follow a road"),
+      ("road river\n0 town mulga\n80 place four-ways", "has damage on record"),
+    )
+    write_file("shire.map", text)
+    expect_refusal_naming([complaint])
+  })
 }
 
 const closure_at_the_gate = "closed 0 to 0.5 from emu-plains toward tank-turnoff"
@@ -910,7 +954,7 @@ test "the desk doesn't start once a damaged road's mark is moved, renamed or rem
       ("glenroy", "26    property", "27 property"),
     )
     correct_map([(wrong, right)])
-    expect_refusal_naming("tank", mark)
+    expect_refusal_naming(["tank", mark])
 
     write_file("shire.map", example_map)
     start([])
@@ -932,7 +976,7 @@ test "a damaged road may gain a mark, which it has to keep from its next report 
     expect send("bob", "light-only 7 to 8 from tank-turnoff").ends_with("OK saved for tank")
 
     correct_map([(gate, "9 property wilga\n12 property")])
-    expect_refusal_naming("tank", "wilga")
+    expect_refusal_naming(["tank", "wilga"])
 
     correct_map(wilga_at_5)
     start([])
@@ -949,7 +993,7 @@ test "a mark that's added at a damaged road's end has to be on the inner side of
     _ = send_on("tank", "closed 14 to 17 from tank-turnoff")
     end = "26    property  glenroy"
     correct_map([(end, "{end}\n26 property wilga")])
-    expect_refusal_naming("tank", "ends")
+    expect_refusal_naming(["tank", "ends"])
 
     correct_map([(end, "26 property wilga\n{end}")])
     start([])
@@ -975,23 +1019,19 @@ test "a second desk on the same data exits with 3, and the first goes on answeri
 
 test "a map that isn't UTF-8, or is over 1 MiB, is a bad map too" {
   with_server(() => {
-    send_sigterm()
     (comment, complaint) = each(
       (concat(["# caf", [0xe9]]), "it isn't UTF-8 text"),
       (List.filled(1 << 20, u8('#')), "it's too large"),
     )
     write_file("shire.map", concat([example_map, comment]))
-    result = run_command(arguments.join(" "))
-    expect result.exit_code == 2
-    expect result.stderr.contains(complaint)
+    expect_refusal_naming([complaint])
   })
 }
 
 test "whatever bytes a bad map has, the exit code is 2" (bytes: List<u8>) {
   with_server(() => {
-    send_sigterm()
     write_file("shire.map", concat([bytes, "\nnonsense"]))
-    expect run_command(arguments.join(" ")).exit_code == 2
+    expect_refusal_naming(["the map is wrong"])
   })
 }
 
@@ -1006,23 +1046,6 @@ test "a shutdown doesn't wait for an idle operator" {
 }
 
 // ## Jobs
-
-// Selects a road on ann's call, and sends a line for it.
-fn send_on(road: Str, line: Str) -> Text {
-  _ = send("ann", "road {road}")
-  send("ann", line)
-}
-
-// Strands six of the example's seven properties.
-fn flood_the_shire() {
-  _ = next_after([
-    ("stock-route", "closed 10 to 12 from mulga days 5"),
-    ("stock-route", "closed 60 to 90 from mulga"),
-    ("river", "closed 31 to 33 from mulga days 4"),
-    ("tank", "closed 10 to 14 from tank-turnoff"),
-    ("boundary", "closed 20 to 21 from four-ways"),
-  ])
-}
 
 test "`help` has the commands for jobs" {
   with_server(() => {
@@ -1065,6 +1088,7 @@ test "a refused `take` is told why, uses no job number, and leaves the call open
   with_server(() => {
     expect send("bob", "take all for bob").starts_with("ERR no-road ")
     flood_the_shire()
+    _ = send("ann", "next")
     _ = send_on("river", "take 32 to 33 from mulga for ann")
     for (line, code) in [
       ("take", "usage"),
@@ -1106,10 +1130,6 @@ test "of graders who book overlapping stretches at once, just one gets a job" {
     expect answers.count(answer => answer.ends_with("OK booked job 1")) == 1
     expect answers.count(answer => answer.starts_with("ERR taken ")) == 2
   })
-}
-
-fn lines_with(prefix: Str, reply: Str) -> List<Text> {
-  reply.lines().filter(line => line.starts_with(prefix)).map(line => copy line)
 }
 
 test "a metre leaves its job when it's reported open, and later damage there is unbooked" {
@@ -1402,6 +1422,7 @@ test "a repair that's opened while it's being listed and taken isn't left in a j
 // The first three jobs of the flooded shire, which will reconnect everyone.
 fn book_three_jobs() {
   flood_the_shire()
+  _ = send("ann", "next")
   _ = send("ann", "take repair 1 for ann")
   _ = send_on("tank", "take 2 to 12 from gidgee-creek toward tank-turnoff for bob")
   _ = send_on("stock-route", "take 0 to 55 from mulga for ann")
@@ -1496,13 +1517,6 @@ test "due days follow the reports, until each job is done or dropped" {
 
 // ## Undo
 
-// Returns what `road tank` shows afterward.
-fn damage_tank() -> Text {
-  _ = send_on("tank", "light-only 2 to 6 from tank-turnoff")
-  _ = send("ann", "closed 14 to 17 from tank-turnoff days 7")
-  send("ann", "road tank")
-}
-
 test "`undo` takes back this call's latest saved report, if that opened a stretch" {
   with_server(() => {
     expect send("ann", "help").contains("\nundo ")
@@ -1594,14 +1608,6 @@ test "no other command, and no report that isn't saved, takes the place of the o
     expect send("ann", "open all").starts_with("ERR no-road ")
     expect send("ann", "road tank") == tank
   })
-}
-
-// Ann opens all of tank by mistake, and then bob sends these lines for it.
-fn after_a_mistake(lines: [Str]) {
-  _ = damage_tank()
-  _ = send("ann", "repaired all")
-  _ = send("bob", "road tank")
-  for line in lines { expect not send("bob", line).starts_with("ERR ") }
 }
 
 test "`undo` doesn't reopen what another caller has closed since, and brings back the rest" {
