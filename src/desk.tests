@@ -6,6 +6,11 @@ import ./planning { Advice }
 import ./repairs { Repair }
 import ./samples
 
+// The three forms of `next` and `jobs`.
+const goals: [Goal] = [:any_vehicle, :only(:light), :only(:hauler)]
+
+// ## Random shires
+
 test "the random shires often have each of the awkward shapes" {
   var rng = random.new(1)
   shires = List.filled_by(100, _ => random_shire(edit rng))
@@ -41,6 +46,8 @@ fn for_shires(seed: u32, check: fn(edit Trial), loop_odds: Size = 1) {
   }
 }
 
+// ## Reports
+
 // Makes a random report, and checks its readback and who has access afterward. Plain reports
 // pile up into closures, so `set` leaves more of a mix for the tests of repairs.
 fn Trial.rain(edit self, max_cells: Size = 4, is_set: Bool = true) {
@@ -65,6 +72,8 @@ test "a plain damage report adds to what's on record, and any other replaces it"
     for _ in 0..20 { trial.rain(is_set: trial.rng.below(4) == 0) }
   })
 }
+
+// ## What a listed repair does
 
 fn Trial.advice(self, goal: Goal) -> Advice {
   planning.advise(@map, @state.surveys(@map), @state.bookings_by_road(@map), goal)
@@ -108,7 +117,7 @@ fn details_of(plain: Model, repair: Repair) -> List<Text> {
 test "each listed repair takes the days and reconnects the properties that it says" (seed: u32) {
   for_shires(seed, (edit trial) => {
     for _ in 0..12 { trial.rain() }
-    for goal in [Goal.any_vehicle, :only(:light), :only(:hauler)] {
+    for goal in goals {
       advice = trial.advice(goal)
       check_repairs(trial.model, advice, goal)
       details = replies.repair_list(trial.map, advice, goal)
@@ -127,7 +136,7 @@ test "whatever the loops, a listed repair can't do without any of its stretches"
     properties = trial.model.properties()
     for _ in 0..10 {
       for _ in 0..8 { trial.rain(max_cells: 1) }
-      for goal in [Goal.any_vehicle, :only(:light), :only(:hauler)] {
+      for goal in goals {
         advice = trial.advice(goal)
         check_repairs(trial.model, advice, goal)
         for repair in advice.repairs {
@@ -141,6 +150,8 @@ test "whatever the loops, a listed repair can't do without any of its stretches"
     }
   })
 }
+
+// ## How good the listed repairs are
 
 // The rain stops while there are still few enough damaged cells to try every set of them.
 fn Trial.light_rain(edit self, max_cells: Size = 4) {
@@ -247,7 +258,7 @@ fn check_is_quickest(plain: Model, advice: Advice, goal: Goal) {
 fn check_shires_without_loops(seed: u32) {
   for_shires(seed, loop_odds: 0, (edit trial) => {
     trial.light_rain(max_cells: 1)
-    for goal in [Goal.any_vehicle, :only(:light), :only(:hauler)] {
+    for goal in goals {
       (plain, advice) = (trial.model, trial.advice(goal))
       stranded = plain.stranded(goal, [])
       if stranded.is_empty() { continue }
@@ -263,7 +274,7 @@ test "on a map with no loop, nothing beats the first repair, and none has needle
   check_shires_without_loops(seed)
 }
 
-test "that's still so where the other class has a quicker way to the same gates" {
+test "with no loop, no repair has needless work where the other class has a quicker way in" {
   check_shires_without_loops(2_198_868)
 }
 
@@ -283,8 +294,6 @@ test "whatever the loops, reconnecting everyone takes no longer than chaining th
 }
 
 // ## Jobs
-
-const goals: [Goal] = [:any_vehicle, :only(:light), :only(:hauler)]
 
 fn Trial.book_stretch(edit self, grader: Name) {
   (sent, expected) = @model.random_take(edit @rng, grader)
