@@ -202,7 +202,6 @@ test "an estimate is shared out when its stretch is split, and a new one replace
 
 test "`set` replaces a stretch's condition and work, and needs a condition after it" {
   with_server(() => {
-    expect send("ann", "help").contains("\nset CONDITION ")
     expect send("ann", "set closed all").starts_with("ERR no-road ")
     _ = send("ann", "road river")
     _ = send("ann", "closed 31 to 32 from mulga days 20")
@@ -819,7 +818,7 @@ test "a report that can't be saved isn't read back, or seen by others" {
   })
 }
 
-test "a line that isn't a command closes the connection, and the lines after it aren't run" {
+test "with nothing to undo, a line that isn't a command ends the call, and no later line is run" {
   with_server(() => {
     reply = write_bytes("stranger", "EHLO there\nroad river\n", 1s)
     expect reply.bytes()
@@ -1047,9 +1046,10 @@ test "a shutdown doesn't wait for an idle operator" {
 
 // ## Jobs
 
-test "`help` has the commands for jobs" {
+test "`help` has `set`, `undo` and the commands for jobs" {
   with_server(() => {
     help = send("ann", "help")
+    expect help.contains("\nset CONDITION ") and help.contains("\nundo ")
     for form in ["take repair N for", "take KM to KM", "take all for", "drop N", "jobs [light"] {
       expect help.contains("\n{form}")
     }
@@ -1517,9 +1517,8 @@ test "due days follow the reports, until each job is done or dropped" {
 
 // ## Undo
 
-test "`undo` takes back this call's latest saved report, if that opened a stretch" {
+test "`undo` takes back a report that opened a stretch, and only once" {
   with_server(() => {
-    expect send("ann", "help").contains("\nundo ")
     tank = damage_tank()
     _ = send("ann", "repaired all")
     expect send("ann", "undo") == """
@@ -1534,8 +1533,12 @@ test "`undo` takes back this call's latest saved report, if that opened a stretc
     expect send("ann", "undo") == "ERR no-undo This call's latest report is already undone."
     expect send("ann", "undo 1") == "ERR usage Send: undo"
     expect send("ann", "road tank") == tank
+  })
+}
 
-    // A report that changes nothing or is refused isn't the latest.
+test "`undo` passes over a report that changed nothing or was refused" {
+  with_server(() => {
+    tank = damage_tank()
     _ = send("ann", "set open 10 to 11 from glenroy")
     expect send("ann", "open 20 to 21 from tank-turnoff") == "OK no change to tank"
     expect send("ann", "closed 20 to 30 from tank-turnoff").starts_with("ERR off-road ")
@@ -1544,8 +1547,13 @@ test "`undo` takes back this call's latest saved report, if that opened a stretc
       now 14 to 17 from tank-turnoff (9 to 12 from glenroy): closed, 7 days
       OK undone for tank
       """
+    expect send("ann", "road tank") == tank
+  })
+}
 
-    // It's for the report's own road and call, and leaves the selection alone.
+test "`undo` is for the report's own road and call, and leaves the selection alone" {
+  with_server(() => {
+    _ = damage_tank()
     _ = send("ann", "repaired 2 to 6 from tank-turnoff")
     _ = send("ann", "road river")
     expect send("bob", "undo") == "ERR no-undo This call hasn't saved a report."
@@ -1557,13 +1565,22 @@ test "`undo` takes back this call's latest saved report, if that opened a stretc
       OK undone for tank
       """
     expect send("ann", "closed 31 to 33 from mulga").ends_with("OK saved for river")
+  })
+}
 
-    // It doesn't reach back past a report of damage.
+test "`undo` doesn't reach back past a report of damage" {
+  with_server(() => {
+    _ = send_on("river", "closed 31 to 33 from mulga")
     for line in ["repaired all", "light-only 70 to 71 from mulga"] { _ = send("ann", line) }
     expect send("ann", "undo").starts_with("ERR no-undo This call's latest report was of damage.")
+  })
+}
 
-    // The damage comes back unbooked, and lists go stale.
-    _ = send_on("tank", "take 14 to 17 from tank-turnoff for ann")
+test "`undo` brings damage back unbooked and makes lists stale, and a restart keeps that" {
+  with_server(() => {
+    _ = send_on("boundary", "closed 20 to 21 from four-ways")
+    tank = damage_tank()
+    _ = send("ann", "take 14 to 17 from tank-turnoff for ann")
     expect lines_with("job ", send("ann", "repaired 14 to 15 from tank-turnoff"))
       == ["job 1 for ann: 4.67 days left"]
     _ = send("ann", "next")
