@@ -2,8 +2,8 @@
 import random
 import tasks
 import server/scenarios {
-  checkpoint, close, run_command, write_file, power_loss, send_sigterm, set_disk_fault, start, wait,
-  write_bytes, write_bytes_until,
+  checkpoint, close, power_loss, run_command, send_sigterm, set_disk_fault, start, write_bytes,
+  write_bytes_until, write_file,
 }
 
 with scenarios
@@ -15,15 +15,15 @@ fn with_map(map: [u8], scenario: fn()) {
   scenarios.run(main, settings: arguments, files: [("shire.map", map)], scenario)
 }
 
-fn with_server(scenario: fn()) { with_map(example_map, scenario) }
+pub fn with_server(scenario: fn()) { with_map(example_map, scenario) }
 
 // ## Sending lines
 
-const greeting = "OK Road desk here. Send `help` for the commands.\n"
+pub const greeting = "OK Road desk here. Send `help` for the commands.\n"
 
 // Sends a line on the named connection, which stays open, and returns the reply without the
 // greeting.
-fn send(connection: Str, line: Str) -> Text {
+pub fn send(connection: Str, line: Str) -> Text {
   reply = write_bytes_until(
     connection,
     "{line}\n",
@@ -47,7 +47,7 @@ fn report_each(reports: [(Str, Str)]) {
 }
 
 // The line with one key added, changed or missed, in every way.
-fn slips_of(line: Str) -> List<Text> {
+pub fn slips_of(line: Str) -> List<Text> {
   var slips = List<Text>()
   for key in "abcdefghijklmnopqrstuvwxyz-1. ".chars {
     for at in 0..=line.size { slips.push("{line[..at]}{key}{line[at..]}") }
@@ -68,7 +68,7 @@ fn lines_with(prefix: Str, reply: Str) -> List<Text> {
 }
 
 // Selects a road, and returns the lines that describe its damage.
-fn damage_on(connection: Str, road: Str) -> List<Text> {
+pub fn damage_on(connection: Str, road: Str) -> List<Text> {
   reply = send(connection, "road {road}")
   expect reply.contains("\nOK {road}, ")
   lines_where(reply, line => line.contains("): ") and not line.ends_with(": open"))
@@ -118,45 +118,6 @@ fn after_a_mistake(lines: [Str]) {
 }
 
 // ## Tests
-
-test "a caller is greeted, can ask what to say, and can hang up" {
-  with_server(() => {
-    expect write_bytes("ann", "", 1s).bytes() == greeting
-    expect write_bytes("ann", " \r\n", 1s).bytes() == ""
-    _ = send("ann", "road river")
-    (_, example) = send("ann", "help").cut_text("OK For example: ")
-    expect send("ann", example else "").ends_with("OK saved for river")
-    expect send("ann", "roads") == """
-      road river, 80 km from mulga to four-ways: closed
-      road stock-route, 110 km from mulga to four-ways: open
-      road tank, 26 km from tank-turnoff to glenroy: open
-      road boundary, 35 km from four-ways to kurrajong: open
-      OK 4 roads
-      """
-    expect send("ann", "roads closed")
-      == "ERR usage Send `roads` or `road NAME`. No road is selected."
-    expect send("ann", "access tank") == "ERR usage Send: access"
-
-    reply = write_bytes("ann", "quit\nopen all\n", 1s)
-    expect reply.bytes() == "OK Hooroo.\n"
-    expect reply.is_closed()
-  })
-}
-
-test "a road that nobody has reported on is open" {
-  with_server(() => {
-    expect send("ann", "ROAD River\r") == """
-      town mulga at km 0
-      property bindara at km 18
-      creek sandy-creek at km 31.5
-      place tank-turnoff at km 45
-      property coolibah at km 62
-      place four-ways at km 80
-      0 to 80 from mulga (0 to 80 from four-ways): open
-      OK river, 80 km from mulga to four-ways
-      """
-  })
-}
 
 test "reports from both ends and from a creek are joined, split and read back" {
   with_server(() => {
@@ -696,39 +657,6 @@ test "a refused report is told why, and changes nothing" {
   })
 }
 
-test "after a road is mistyped, a report doesn't land on the road before" {
-  with_server(() => {
-    _ = send("ann", "road river")
-    expect send("ann", each("road tnak", "road", "road tank track"))
-      .starts_with("ERR unknown-road ")
-    expect send("ann", "closed all").starts_with("ERR no-road ")
-  })
-}
-
-test "after `roads` is sent for `road`, a repair doesn't open the road before" {
-  with_server(() => {
-    _ = send("ann", "road river")
-    _ = send("ann", "closed 10 to 20 from mulga")
-    expect send("ann", "roads tank").starts_with("ERR usage ")
-    expect send("ann", "repaired all").starts_with("ERR no-road ")
-    expect damage_on("ann", "river")
-      == ["10 to 20 from mulga (60 to 70 from four-ways): closed, 10 days"]
-  })
-}
-
-test "whichever key slips in `road tank`, the next report is for that road or for none" {
-  with_server(() => {
-    for slip in slips_of("road tank") {
-      _ = send("ann", "road river")
-      reply = write_bytes("ann", "{slip}\nopen all\n", 1s)
-      last = reply.bytes().utf8_lossy().trim_end().cut_last('\n').1 else ""
-      expect reply.is_closed() or last == "OK no change to tank" or last.starts_with("ERR no-road ")
-      if reply.is_closed() { expect reply.bytes().starts_with("ERR not-a-command ") }
-      close("ann")
-    }
-  })
-}
-
 test "operators who report on one road at once don't undo each other" {
   with_server(() => {
     for i in 0..3 { _ = send("grader-{i}", "road river") }
@@ -814,96 +742,6 @@ test "a report that can't be saved isn't read back, or seen by others" {
     set_disk_fault(:full)
     expect send("ann", "closed all")
       == "ERR down That may not have been saved. Call back and check."
-    expect damage_on("bob", "river") == []
-  })
-}
-
-test "with nothing to undo, a line that isn't a command ends the call, and no later line is run" {
-  with_server(() => {
-    reply = write_bytes("stranger", "EHLO there\nroad river\n", 1s)
-    expect reply.bytes()
-      == "{greeting}ERR not-a-command Hanging up. Call back and send `help` for the commands.\n"
-    expect reply.is_closed()
-  })
-}
-
-test "a line that's too long closes the connection" {
-  with_server(() => {
-    reply = write_bytes("ann", "road {"x".repeat(600)}\n", 1s)
-    expect reply.bytes() == "{greeting}ERR too-long That line is too long. Hanging up.\n"
-    expect reply.is_closed()
-  })
-}
-
-test "a line may have 512 bytes, and no more" {
-  with_server(() => {
-    expect send("ann", "next".pad_end(512)) == "OK 0 of 7 properties stranded"
-    expect send("ann", "next".pad_end(513)).starts_with("ERR too-long ")
-  })
-}
-
-// Listens for a second, in which the desk mustn't say anything.
-fn has_hung_up(connection: Str) -> Bool {
-  reply = write_bytes(connection, "", 1s)
-  expect reply.bytes() == ""
-  reply.is_closed()
-}
-
-test "the desk hangs up after an hour of silence, counted from the last line" {
-  with_server(() => {
-    _ = send("ann", "road tank")
-    wait(59m)
-    expect send("ann", "closed all").ends_with("OK saved for tank")
-    wait(59m + 50s)
-    expect not has_hung_up("ann")
-    wait(20s)
-    expect has_hung_up("ann")
-
-    // The report is kept, but the next call starts with no road.
-    close("ann")
-    expect send("ann", "open all").starts_with("ERR no-road ")
-    expect damage_on("ann", "tank")
-      == ["0 to 26 from tank-turnoff (0 to 26 from glenroy): closed, 26 days"]
-  })
-}
-
-// Each of these is a valid report as it stands, but the operator hadn't finished.
-const unfinished_lines: [Str] = [
-  "repaired 10 to 20 from mulga",
-  "light-only all days 1",
-  "open all\r",
-]
-
-test "half a line changes nothing if the caller drops out, and the whole line before it is kept" {
-  with_server(() => {
-    _ = write_bytes("ann", "road river\nclosed 10 to 20 from mulga\n{each(unfinished_lines)}", 1s)
-    close("ann")
-    wait(10s)
-    expect damage_on("bob", "river")
-      == ["10 to 20 from mulga (60 to 70 from four-ways): closed, 10 days"]
-  })
-}
-
-test "a line may arrive in pieces, and is carried out only when it's whole" {
-  with_server(() => {
-    _ = send("ann", "road river")
-    expect write_bytes("ann", "closed 10 to 20 from mulga days 1", 1s).bytes() == ""
-    wait(4m)
-    expect damage_on("bob", "river") == []
-    expect send("ann", "5")
-      .ends_with("closed, 15 days\naccess bindara: all vehicles -> stranded\nOK saved for river")
-  })
-}
-
-test "the desk hangs up on a line that takes five minutes to arrive, and doesn't carry it out" {
-  with_server(() => {
-    _ = send("ann", "road river")
-    _ = write_bytes("ann", "closed", 1s)
-    wait(4m + 50s)
-    _ = write_bytes("ann", " all", 1s)
-    expect not has_hung_up("ann")
-    wait(20s)
-    expect has_hung_up("ann")
     expect damage_on("bob", "river") == []
   })
 }
@@ -1041,18 +879,6 @@ test "a shutdown doesn't wait for an idle operator" {
     send_sigterm()
     expect since.exit_codes() == [0]
     expect checkpoint().at - since.at < 1000
-  })
-}
-
-// ## Jobs
-
-test "`help` has `set`, `undo` and the commands for jobs" {
-  with_server(() => {
-    help = send("ann", "help")
-    expect help.contains("\nset CONDITION ") and help.contains("\nundo ")
-    for form in ["take repair N for", "take KM to KM", "take all for", "drop N", "jobs [light"] {
-      expect help.contains("\n{form}")
-    }
   })
 }
 
@@ -1514,8 +1340,6 @@ test "due days follow the reports, until each job is done or dropped" {
     expect send("cat", "take all for bob").starts_with("job 4 for bob: 1 day left, due in 1 day\n")
   })
 }
-
-// ## Undo
 
 test "`undo` takes back a report that opened a stretch, and only once" {
   with_server(() => {
