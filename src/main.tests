@@ -34,7 +34,7 @@ pub fn send(connection: Str, line: Str) -> Text {
 }
 
 // Selects a road on ann's call, and sends a line for it.
-fn send_on(road: Str, line: Str) -> Text {
+pub fn send_on(road: Str, line: Str) -> Text {
   _ = send("ann", "road {road}")
   send("ann", line)
 }
@@ -75,7 +75,7 @@ pub fn damage_on(connection: Str, road: Str) -> List<Text> {
 }
 
 // Sends a report that's saved, and returns the readback's `changed` and `kept` lines.
-fn changes_from(report: Str) -> Text {
+pub fn changes_from(report: Str) -> Text {
   reply = send("ann", report)
   expect reply.contains("\nOK saved for ")
   lines_where(reply, line => line.starts_with("changed ") or line.starts_with("kept ")).join("\n")
@@ -84,7 +84,7 @@ fn changes_from(report: Str) -> Text {
 // ## Floods on the example map
 
 // Strands five properties behind a washout on the river road, and leaves that road selected.
-fn wash_out_river() {
+pub fn wash_out_river() {
   _ = send("ann", "road stock-route")
   _ = send("ann", "closed 60 to 90 from mulga")
   _ = send("ann", "road river")
@@ -118,255 +118,6 @@ fn after_a_mistake(lines: [Str]) {
 }
 
 // ## Tests
-
-test "reports from both ends and from a creek are joined, split and read back" {
-  with_server(() => {
-    for operator in ["ann", "bob"] { _ = send(operator, "road stock-route") }
-    expect send("ann", "closed 30 to 38 from mulga") == """
-      changed 30 to 38 from mulga (72 to 80 from four-ways): open -> closed, 8 days
-      now 30 to 38 from mulga (72 to 80 from four-ways): closed, 8 days
-      OK saved for stock-route
-      """
-    expect send("bob", "closed 68 to 75 from four-ways") == """
-      changed 38 to 42 from mulga (68 to 72 from four-ways): open -> closed, 4 days
-      now 30 to 42 from mulga (68 to 80 from four-ways): closed, 12 days
-      OK saved for stock-route
-      """
-    expect send("ann", "repaired -0.5 to 4 from sandy-creek toward mulga") == """
-      changed 36 to 40.5 from mulga (69.5 to 74 from four-ways): closed, 4.5 days -> open
-      now 30 to 36 from mulga (74 to 80 from four-ways): closed, 6 days
-      now 40.5 to 42 from mulga (68 to 69.5 from four-ways): closed, 1.5 days
-      OK saved for stock-route
-      """
-    expect send("bob", "open 0 to 5 from mulga") == "OK no change to stock-route"
-    expect send("bob", "open all").ends_with("OK saved for stock-route")
-    expect damage_on("ann", "stock-route") == []
-  })
-}
-
-test "an estimate is shared out when its stretch is split, and a new one replaces it" {
-  with_server(() => {
-    _ = send("ann", "road tank")
-    _ = send("ann", "closed 1 to 1.3 from tank-turnoff days 2")
-    _ = send("ann", "repaired 1 to 1.1 from tank-turnoff")
-    _ = send("ann", "light-only 2 to 4 from tank-turnoff")
-    _ = send("ann", "hauler-only 4 to 6 from tank-turnoff")
-    expect damage_on("ann", "tank") == [
-      "1.1 to 1.3 from tank-turnoff (24.7 to 24.9 from glenroy): closed, 1.33 days",
-      "2 to 4 from tank-turnoff (22 to 24 from glenroy): light-only, 0.5 days",
-      "4 to 6 from tank-turnoff (20 to 22 from glenroy): hauler-only, 1 day",
-    ]
-    expect send("ann", "closed 1.1 to 1.3 from tank-turnoff days 3")
-      .contains(": closed, 1.33 days -> closed, 3 days\n")
-  })
-}
-
-test "`set` replaces a stretch's condition and work, and needs a condition after it" {
-  with_server(() => {
-    expect send("ann", "set closed all").starts_with("ERR no-road ")
-    _ = send("ann", "road river")
-    _ = send("ann", "closed 31 to 32 from mulga days 20")
-    for line in ["set", "set muddy all", "set set closed all", "set quit"] {
-      expect send("ann", line)
-        == "ERR usage Send: set CONDITION KM to KM from MARK [toward MARK] [days N]"
-    }
-
-    expect send("ann", "set closed 31 to 32 from mulga")
-      .contains(": closed, 20 days -> closed, 1 day\n")
-    expect send("ann", "SET light-only 31 to 32 from mulga") == """
-      changed 31 to 32 from mulga (48 to 49 from four-ways): closed, 1 day -> light-only, 0.25 days
-      now 31 to 32 from mulga (48 to 49 from four-ways): light-only, 0.25 days
-      OK saved for river
-      """
-    expect send("ann", "set repaired all").ends_with("0.25 days -> open\nOK saved for river")
-  })
-}
-
-test "a report of soft ground doesn't reopen a washout in it" {
-  with_server(() => {
-    wash_out_river()
-    _ = send("bob", "road river")
-    _ = send("bob", each("light-only 25 to 40 from mulga", "hauler-only all days 3"))
-    expect send("bob", "access").ends_with("OK 5 of 7 properties stranded")
-  })
-}
-
-test "a closure that a report leaves in place is read back, as far as the report runs" {
-  with_server(() => {
-    wash_out_river()
-    expect send("ann", "light-only 25 to 40 from mulga") == """
-      changed 25 to 31 from mulga (49 to 55 from four-ways): open -> light-only, 1.5 days
-      changed 32 to 40 from mulga (40 to 48 from four-ways): open -> light-only, 2 days
-      kept 31 to 32 from mulga (48 to 49 from four-ways): closed, 20 days
-      now 25 to 31 from mulga (49 to 55 from four-ways): light-only, 1.5 days
-      now 31 to 32 from mulga (48 to 49 from four-ways): closed, 20 days
-      now 32 to 40 from mulga (40 to 48 from four-ways): light-only, 2 days
-      OK saved for river
-      """
-    expect send("ann", "hauler-only 31.5 to 32 from mulga days 3") == """
-      kept 31.5 to 32 from mulga (48 to 48.5 from four-ways): closed, 10 days
-      now 31 to 32 from mulga (48 to 49 from four-ways): closed, 20 days
-      now 32 to 40 from mulga (40 to 48 from four-ways): light-only, 2 days
-      OK no change to river
-      """
-  })
-}
-
-test "reporting a closure again keeps its estimate" {
-  with_server(() => {
-    wash_out_river()
-    _ = send("ann", "closed 30 to 33 from mulga")
-    expect send("ann", "next").starts_with("repair 1: 5 properties in 22 days, ")
-  })
-}
-
-test "a report with `days` lowers an estimate only from within its stretch, or with `set`" {
-  with_server(() => {
-    wash_out_river()
-    wide_report = "closed 25 to 40 from mulga days 3"
-    expect send("ann", wide_report) == """
-      changed 25 to 31 from mulga (49 to 55 from four-ways): open -> closed, 1.2 days
-      changed 32 to 40 from mulga (40 to 48 from four-ways): open -> closed, 1.6 days
-      now 25 to 31 from mulga (49 to 55 from four-ways): closed, 1.2 days
-      now 31 to 32 from mulga (48 to 49 from four-ways): closed, 20 days
-      now 32 to 40 from mulga (40 to 48 from four-ways): closed, 1.6 days
-      OK saved for river
-      """
-    expect send("ann", "next").starts_with("repair 1: 5 properties in 22.8 days, 0.219 a day\n")
-    expect send("ann", wide_report).ends_with("OK no change to river")
-    expect changes_from("closed 31 to 32 from mulga days 12")
-      == "changed 31 to 32 from mulga (48 to 49 from four-ways): closed, 20 days -> closed, 12 days"
-
-    _ = send("ann", "set {wide_report}")
-    expect damage_on("ann", "river")
-      == ["25 to 40 from mulga (40 to 55 from four-ways): closed, 3 days"]
-  })
-}
-
-test "where light-only and hauler-only make a closure, it gets its share of a large estimate" {
-  with_server(() => {
-    _ = send_on("tank", "hauler-only 2 to 6 from tank-turnoff")
-    expect send("ann", "light-only 2 to 8 from tank-turnoff days 60") == """
-      changed 2 to 6 from tank-turnoff (20 to 24 from glenroy): hauler-only, 2 days -> closed, 40 days
-      changed 6 to 8 from tank-turnoff (18 to 20 from glenroy): open -> light-only, 20 days
-      now 2 to 6 from tank-turnoff (20 to 24 from glenroy): closed, 40 days
-      now 6 to 8 from tank-turnoff (18 to 20 from glenroy): light-only, 20 days
-      access emu-plains: haulers only -> stranded
-      access glenroy: haulers only -> stranded
-      OK saved for tank
-      """
-  })
-}
-
-test "plain reports settle each metre's work as they pile up, until `set` replaces them" {
-  with_server(() => {
-    wash_out_river()
-    _ = send("ann", "light-only 25 to 40 from mulga")
-    expect changes_from("closed 47 to 50 from four-ways") == """
-      changed 30 to 31 from mulga (49 to 50 from four-ways): light-only, 0.25 days -> closed, 1 day
-      changed 32 to 33 from mulga (47 to 48 from four-ways): light-only, 0.25 days -> closed, 1 day
-      """
-    expect send("ann", "next").starts_with("""
-      repair 1: 5 properties in 22 days, 0.227 a day
-        fix river 30 to 33 from mulga (47 to 50 from four-ways)
-        reconnects coolibah: light trucks only
-      """)
-    expect changes_from("hauler-only 38 to 42 from mulga days 8") == """
-      changed 38 to 40 from mulga (40 to 42 from four-ways): light-only, 0.5 days -> closed, 4 days
-      changed 40 to 42 from mulga (38 to 40 from four-ways): open -> hauler-only, 4 days
-      """
-    expect changes_from("closed 31 to 32 from mulga days 0.5")
-      == "changed 31 to 32 from mulga (48 to 49 from four-ways): closed, 20 days -> closed, 0.5 days"
-
-    unchanged = send("ann", "light-only 31 to 32 from mulga days 3")
-    expect unchanged.starts_with(
-      "kept 31 to 32 from mulga (48 to 49 from four-ways): closed, 0.5 days\nnow "
-    )
-    expect unchanged.ends_with("OK no change to river")
-
-    replaced = send("ann", "set light-only 25 to 42 from mulga").lines().map(line => copy line)
-    expect replaced[..5].all(line => line.starts_with("changed "))
-    expect replaced[5..].join("\n") == """
-      now 25 to 42 from mulga (38 to 55 from four-ways): light-only, 4.25 days
-      access coolibah: stranded -> light trucks only
-      access emu-plains: stranded -> light trucks only
-      access glenroy: stranded -> light trucks only
-      access ironbark: stranded -> light trucks only
-      access kurrajong: stranded -> light trucks only
-      OK saved for river
-      """
-  })
-}
-
-test "a stretch that gets worse takes the usual pace, or its `days` if it ends up as reported" {
-  with_server(() => {
-    _ = send_on("tank", "light-only 2 to 8 from tank-turnoff days 0.6")
-    expect changes_from("closed 2 to 4 from tank-turnoff")
-      == "changed 2 to 4 from tank-turnoff (22 to 24 from glenroy): light-only, 0.2 days -> closed, 2 days"
-    expect changes_from("closed 4 to 6 from tank-turnoff days 0.1")
-      == "changed 4 to 6 from tank-turnoff (20 to 22 from glenroy): light-only, 0.2 days -> closed, 0.1 days"
-    expect changes_from("hauler-only 6 to 8 from tank-turnoff days 0.1")
-      == "changed 6 to 8 from tank-turnoff (18 to 20 from glenroy): light-only, 0.2 days -> closed, 2 days"
-  })
-}
-
-test "a stretch that gets worse keeps its work if that's over the usual, also after a restart" {
-  with_server(() => {
-    _ = send("ann", "road tank")
-    _ = send("ann", "light-only 0 to 2 from tank-turnoff days 6")
-    expect changes_from("closed 1 to 3 from tank-turnoff") == """
-      changed 1 to 2 from tank-turnoff (24 to 25 from glenroy): light-only, 3 days -> closed, 3 days
-      changed 2 to 3 from tank-turnoff (23 to 24 from glenroy): open -> closed, 1 day
-      """
-    send_sigterm()
-    start([])
-    expect damage_on("bob", "tank") == [
-      "0 to 1 from tank-turnoff (25 to 26 from glenroy): light-only, 3 days",
-      "1 to 2 from tank-turnoff (24 to 25 from glenroy): closed, 3 days",
-      "2 to 3 from tank-turnoff (23 to 24 from glenroy): closed, 1 day",
-    ]
-  })
-}
-
-test "a report says whose access it changed, and part of a closure opens only the gates in it" {
-  with_server(() => {
-    _ = send("ann", "road tank")
-    expect send("ann", "closed 10 to 20 from tank-turnoff").ends_with("""
-      access emu-plains: all vehicles -> stranded
-      access glenroy: all vehicles -> stranded
-      OK saved for tank
-      """)
-    expect not send("ann", "repaired 10 to 11.999 from tank-turnoff").contains("access")
-    expect send("ann", "repaired 14 to 15 from glenroy")
-      .ends_with("closed, 8 days\naccess emu-plains: stranded -> all vehicles\nOK saved for tank")
-  })
-}
-
-test "a property is connected only if one class of vehicle can travel the whole way" {
-  with_server(() => {
-    for line in [
-      "road stock-route",
-      "closed 60 to 61 from mulga",
-      "hauler-only 1 to 2 from mulga",
-      "road river",
-      "light-only 20 to 25 from mulga",
-      "hauler-only 70 to 71 from mulga",
-    ] {
-      expect send("ann", line).contains("\nOK ")
-    }
-
-    expect send("bob", "access") == """
-      access bindara: all vehicles
-      access coolibah: light trucks only
-      access dingo-downs: haulers only
-      access emu-plains: light trucks only
-      access glenroy: light trucks only
-      access ironbark: stranded
-      access kurrajong: stranded
-      OK 2 of 7 properties stranded
-      """
-  })
-}
 
 test "repairs are ranked by properties per day, for any vehicle or for one class" {
   with_server(() => {
@@ -623,37 +374,6 @@ test "properties that can be reached from either side are reconnected from just 
     }
 
     expect ranking.contains(": 6 properties in 7 days, ")
-  })
-}
-
-test "a refused report is told why, and changes nothing" {
-  with_server(() => {
-    expect send("ann", "closed all").starts_with("ERR no-road ")
-    _ = send("ann", "road river")
-    for (line, code) in [
-      ("closed", "usage"),
-      ("closed 1 2 from mulga", "usage"),
-      ("closed 1 to 2 from mulga today", "usage"),
-      ("closed 1 to two from mulga", "bad-distance"),
-      ("closed 1 to 1.0005 from mulga", "bad-distance"),
-      ("closed all days", "usage"),
-      ("closed days 2", "usage"),
-      ("closed all days 0", "bad-days"),
-      ("closed all days 0.015", "bad-days"),
-      ("closed all days 365.01", "bad-days"),
-      ("repaired all days 2", "bad-days"),
-      ("closed 1 to 2 from mulga!", "bad-name"),
-      ("closed 1 to 2 from gidgee-creek", "unknown-mark"),
-      ("closed 1 to 2 from sandy-creek", "which-way"),
-      ("closed 2 to 2.0 from mulga", "no-length"),
-      ("closed 1 to 80.001 from mulga", "off-road"),
-      ("closed 1 to 9000000000 from mulga", "off-road"),
-    ] {
-      expect send("ann", line).starts_with("ERR {code} ")
-      expect send("ann", "set {line}") == send("ann", line)
-    }
-
-    expect damage_on("ann", "river") == []
   })
 }
 
