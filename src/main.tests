@@ -92,7 +92,7 @@ pub fn wash_out_river() {
 }
 
 // Strands six of the example's seven properties.
-fn flood_the_shire() {
+pub fn flood_the_shire() {
   report_each([
     ("stock-route", "closed 10 to 12 from mulga days 5"),
     ("stock-route", "closed 60 to 90 from mulga"),
@@ -344,69 +344,6 @@ test "a shutdown doesn't wait for an idle operator" {
   })
 }
 
-test "`take` books just the damage in a stretch, and joins damage that touches" {
-  with_server(() => {
-    flood_the_shire()
-    _ = send_on("stock-route", "light-only 12 to 16 from mulga")
-    (damage, access) = (damage_on("ann", "stock-route"), send("ann", "access"))
-    expect send("ann", "take -21 to 40 from sandy-creek toward mulga for Ann") == """
-      job 1 for ann: 7 days left, due in 7 days
-        fix stock-route 10 to 16 from mulga (94 to 100 from four-ways)
-        fix stock-route 60 to 61 from mulga (49 to 50 from four-ways)
-      OK booked job 1
-      """
-    expect damage_on("ann", "stock-route") == damage and send("ann", "access") == access
-  })
-}
-
-test "a job is due after its own grader's earlier jobs, whose work is summed and then rounded" {
-  with_server(() => {
-    _ = send_on("tank", "closed all")
-    for (line, heading) in [
-      ("0 to 0.014 from glenroy for ann", "job 1 for ann: 0.01 days left, due in 0.01 days"),
-      ("0.014 to 1.014 from glenroy for bob", "job 2 for bob: 1 day left, due in 1 day"),
-      ("2 to 2.014 from glenroy for ann", "job 3 for ann: 0.01 days left, due in 0.03 days"),
-    ] {
-      expect send("ann", "take {line}").lines()[0] == heading
-    }
-  })
-}
-
-test "a refused `take` is told why, uses no job number, and leaves the call open" {
-  with_server(() => {
-    expect send("bob", "take all for bob").starts_with("ERR no-road ")
-    flood_the_shire()
-    _ = send("ann", "next")
-    _ = send_on("river", "take 32 to 33 from mulga for ann")
-    for (line, code) in [
-      ("take", "usage"),
-      ("take all", "usage"),
-      ("take all for", "usage"),
-      ("take for bob", "usage"),
-      ("take all for bob smith", "usage"),
-      ("take all days 2 for bob", "usage"),
-      ("take repair 1", "usage"),
-      ("take repair one for bob", "usage"),
-      ("take all for b*b", "bad-name"),
-      ("take repair 1 for b*b", "bad-name"),
-      ("take repair 0 for bob", "unknown-repair"),
-      ("take 1 to two from mulga for bob", "bad-distance"),
-      ("take 1 to 2 from gidgee-creek for bob", "unknown-mark"),
-      ("take 1 to 2 from sandy-creek for bob", "which-way"),
-      ("take 31 to 31 from mulga for bob", "no-length"),
-      ("take 31 to 80.001 from mulga for bob", "off-road"),
-      ("take 33 to 40 from mulga for bob", "no-damage"),
-      ("take 46 to 47.25 from four-ways for bob", "taken"),
-      ("take 31 to 32.001 from mulga for bob", "taken"),
-      ("take all for ann", "taken"),
-    ] {
-      expect send("ann", line).starts_with("ERR {code} ")
-    }
-
-    expect send("ann", "take 31 to 32 from mulga for bob").ends_with("OK booked job 2")
-  })
-}
-
 test "of graders who book overlapping stretches at once, just one gets a job" {
   with_server(() => {
     _ = send_on("river", "closed all")
@@ -417,127 +354,6 @@ test "of graders who book overlapping stretches at once, just one gets a job" {
     )
     expect answers.count(answer => answer.ends_with("OK booked job 1")) == 1
     expect answers.count(answer => answer.starts_with("ERR taken ")) == 2
-  })
-}
-
-test "a metre leaves its job when it's reported open, and later damage there is unbooked" {
-  with_server(() => {
-    _ = send_on("tank", "closed 1 to 7 from tank-turnoff")
-    _ = send("ann", "take 4 to 7 from tank-turnoff for bob")
-    _ = send("ann", "take 1 to 4 from tank-turnoff for ann")
-    expect send("ann", "repaired 0 to 5 from tank-turnoff") == """
-      changed 1 to 5 from tank-turnoff (21 to 25 from glenroy): closed, 4 days -> open
-      now 5 to 7 from tank-turnoff (19 to 21 from glenroy): closed, 2 days
-      job 1 for bob: 2 days left
-      job 2 for ann: done
-      OK saved for tank
-      """
-    expect lines_with("job ", send("ann", "closed 0 to 5 from tank-turnoff")) == []
-    expect send("ann", "take 0 to 5 from tank-turnoff for ann")
-      .starts_with("job 3 for ann: 5 days left, due in 5 days\n")
-  })
-}
-
-test "any other report leaves the booking, and names the job only if it changed its metres" {
-  with_server(() => {
-    _ = send_on("tank", "closed 1 to 3 from tank-turnoff")
-    _ = send("ann", "take all for bob")
-    expect lines_with("job ", send("ann", "hauler-only all")) == []
-    expect lines_with("job ", send("ann", "closed 1 to 2 from tank-turnoff days 3"))
-      == ["job 1 for bob: 4 days left"]
-    expect send("ann", "set hauler-only 1 to 3 from tank-turnoff days 4").ends_with("""
-      job 1 for bob: 4 days left
-      access emu-plains: stranded -> haulers only
-      access glenroy: stranded -> haulers only
-      OK saved for tank
-      """)
-    expect send("ann", "take 1 to 2 from tank-turnoff for cat").starts_with("ERR taken ")
-  })
-}
-
-test "anyone may drop a job, which frees its metres but not its number, also after a restart" {
-  with_server(() => {
-    _ = send_on("tank", "closed 1 to 4 from tank-turnoff")
-    _ = send("ann", "take 1 to 2 from tank-turnoff for ann")
-    _ = send("ann", "take 2 to 4 from tank-turnoff for ann")
-    for line in ["drop", "drop one", "drop -1", "drop +1", "drop 1.0", "drop 1 2"] {
-      expect send("bob", line) == "ERR usage Send: drop N"
-    }
-
-    damage = damage_on("bob", "tank")
-    expect send("bob", "drop 2") == "OK dropped job 2"
-    for number in ["0", "2", "3", "18446744073709551617"] {
-      expect send("bob", "drop {number}").starts_with("ERR unknown-job ")
-    }
-
-    power_loss()
-    start([])
-    expect damage_on("cat", "tank") == damage
-    expect send("cat", "take all for ann").starts_with("ERR taken ")
-    expect send("cat", "take 2 to 9 from tank-turnoff for ann")
-      .starts_with("job 3 for ann: 2 days left, due in 3 days\n")
-  })
-}
-
-const two_ways_map = """
-  road north
-    0  town     mulga
-    10 property alpha
-  road south
-    0  town     mulga
-    12 property alpha
-    20 property bravo
-  """
-
-// Haulers will get to alpha by the north road before anything does by the south.
-fn book_both_ways() {
-  _ = send_on("south", "closed 1 to 2 from mulga days 6")
-  _ = send("ann", "light-only 13 to 14 from mulga")
-  _ = send("ann", "take 0 to 12 from mulga for ann")
-  _ = send_on("north", "closed 1 to 2 from mulga days 2")
-  _ = send("ann", "hauler-only 3 to 4 from mulga")
-  _ = send("ann", "take 1 to 2 from mulga for bob")
-}
-
-test "a property is due on the first day that's enough, for the vehicles that get through by then" {
-  with_map(two_ways_map, () => {
-    expect send("ann", "jobs") == "OK 0 of 2 properties stranded"
-    expect send("ann", "jobs ann") == "ERR usage Send: jobs [light|hauler]"
-    book_both_ways()
-    expect send("ann", "jobs") == """
-      job 1 for ann: 6 days left, due in 6 days
-        fix south 1 to 2 from mulga (18 to 19 from bravo)
-      job 2 for bob: 2 days left, due in 2 days
-        fix north 1 to 2 from mulga (8 to 9 from alpha)
-      due alpha: haulers only in 2 days
-      due bravo: light trucks only in 6 days
-      OK 2 of 2 properties stranded, 2 due
-      """
-    expect send("ann", "jobs light").ends_with("""
-      due alpha: all vehicles in 6 days
-      due bravo: light trucks only in 6 days
-      OK 2 of 2 properties cut off to light trucks, 2 due
-      """)
-  })
-}
-
-test "jobs that show the same due day count together, though one has a little more work" {
-  with_map(two_ways_map, () => {
-    _ = send_on("north", "light-only 3 to 4 from mulga")
-    _ = send("ann", "closed 1 to 1.996 from mulga")
-    _ = send("ann", "take 0 to 2 from mulga for ann")
-    _ = send_on("south", "closed 1 to 2.004 from mulga")
-    _ = send("ann", "take all for bob")
-    expect lines_with("due alpha", send("ann", "jobs")) == ["due alpha: all vehicles in 1 day"]
-  })
-}
-
-test "a job counts only once it's all done, and a metre that's in no job keeps a gate shut" {
-  with_map(two_ways_map, () => {
-    _ = send_on("north", "closed all")
-    _ = send_on("south", "closed 11 to 15 from mulga")
-    _ = send("ann", "take 0 to 14.999 from mulga for ann")
-    expect lines_with("due ", send("ann", "jobs")) == ["due alpha: all vehicles in 4 days"]
   })
 }
 
@@ -559,123 +375,6 @@ test "whatever fails, a `take` or a `drop` is saved whole or not at all, and kep
 
     jobs = lines_with("job ", send("bob", "jobs"))
     expect jobs == changed or (jobs == [first] and not reply.contains("OK "))
-  })
-}
-
-test "`next` takes booked metres as open, and says when a repair also needs them" {
-  with_map(two_ways_map, () => {
-    book_both_ways()
-    expect send("ann", "next") == "OK 2 of 2 properties stranded, 2 due"
-    expect send("ann", "next hauler") == """
-      repair 1: 1 property in 0.25 days, 4 a day
-        fix south 13 to 14 from mulga (6 to 7 from bravo)
-        reconnects bravo: all vehicles
-        also needs jobs due in 2 days
-      OK 2 of 2 properties cut off to haulers, 1 due
-      """
-  })
-}
-
-test "a repair is offered on each side of a booking, and never the booked metres" {
-  with_map(two_ways_map, () => {
-    _ = send_on("south", "closed 13 to 16 from mulga")
-    _ = send("ann", "take 14 to 15 from mulga for ann")
-    expect send("ann", "next") == """
-      repair 1: 1 property in 2 days, 0.5 a day
-        fix south 13 to 14 from mulga (6 to 7 from bravo)
-        fix south 15 to 16 from mulga (4 to 5 from bravo)
-        reconnects bravo: all vehicles
-        also needs jobs due in 1 day
-      OK 1 of 2 properties stranded
-      """
-  })
-}
-
-test "a slow job hides a quicker repair for the same properties, until it's dropped" {
-  with_server(() => {
-    _ = send_on("stock-route", "closed 60 to 90 from mulga")
-    _ = send("ann", "take all for ann")
-    _ = send_on("river", "closed 31 to 32 from mulga days 0.5")
-    expect send("ann", "next") == "OK 5 of 7 properties stranded, 5 due"
-
-    _ = send("ann", "drop 1")
-    list = send("ann", "next")
-    expect list.starts_with("repair 1: 5 properties in 0.5 days, 10 a day\n")
-    expect lines_with("repair ", list).size == 1
-    expect list.ends_with("\nOK 5 of 7 properties stranded")
-  })
-}
-
-test "`take repair` books from this call's latest list, and only once" {
-  with_server(() => {
-    flood_the_shire()
-    for caller in ["ann", "bob"] {
-      expect send(caller, "next").starts_with("repair 1: 3 properties in 5 days, 0.6 a day\n")
-    }
-
-    expect send("ann", "take repair 1 for Ann") == """
-      job 1 for ann: 5 days left, due in 5 days
-        fix river 31 to 33 from mulga (47 to 49 from four-ways)
-        fix boundary 20 to 21 from four-ways (14 to 15 from kurrajong)
-      OK booked job 1
-      """
-    expect send("ann", "take repair 2 for ann").starts_with("ERR stale ")
-    expect send("bob", "take repair 1 for bob").starts_with("ERR stale ")
-    expect send("bob", "take repair 9 for bob").starts_with("ERR unknown-repair ")
-    expect send("cat", "take repair 1 for bob").starts_with("ERR unknown-repair ")
-    expect send("cat", "access").ends_with("OK 6 of 7 properties stranded")
-    expect send("bob", "next") == """
-      repair 1: 2 properties in 4 days, 0.5 a day
-        fix tank 10 to 14 from tank-turnoff (12 to 16 from glenroy)
-        reconnects emu-plains: all vehicles
-        reconnects glenroy: all vehicles
-        also needs jobs due in 5 days
-      repair 2: 1 property in 5 days, 0.2 a day
-        fix stock-route 10 to 12 from mulga (98 to 100 from four-ways)
-        reconnects dingo-downs: all vehicles
-      OK 6 of 7 properties stranded, 3 due
-      """
-    expect send("bob", "take repair 2 for bob").contains("\n  fix stock-route 10 to 12 ")
-  })
-}
-
-test "`take repair` books from the latest list, whichever class that was for" {
-  with_server(() => {
-    _ = send_on("tank", "light-only 0 to 4 from tank-turnoff")
-    _ = send("ann", "closed 14 to 17 from tank-turnoff")
-    expect send("ann", "next").lines()[1]
-      == "  fix tank 14 to 17 from tank-turnoff (9 to 12 from glenroy)"
-    _ = send("ann", "next hauler")
-    expect send("ann", "take repair 1 for ann") == """
-      job 1 for ann: 1 day left, due in 1 day
-        fix tank 0 to 4 from tank-turnoff (22 to 26 from glenroy)
-      OK booked job 1
-      """
-
-    (jobs, hauler_jobs) = (send("ann", "jobs"), send("ann", "jobs hauler"))
-    expect lines_with("due ", jobs) == [] and jobs.ends_with("\nOK 1 of 7 properties stranded")
-    expect hauler_jobs.ends_with("""
-      due emu-plains: all vehicles in 1 day
-      OK 2 of 7 properties cut off to haulers, 1 due
-      """)
-  })
-}
-
-test "a list goes stale with any change, even one that's undone, and with nothing else" {
-  with_server(() => {
-    flood_the_shire()
-    _ = send_on("stock-route", "take 60 to 61 from mulga for ann")
-    (lines, answer): (List<Text>, Str) = each(
-      (["closed 60 to 90 from mulga", "open 0 to 1 from mulga", "drop 2"], "job 2 for bob"),
-      (["take all for ann", "closed 0 to 999 from mulga", "next", "jobs"], "job 2 for bob"),
-      (["closed 0 to 1 from mulga", "open 0 to 1 from mulga"], "ERR stale"),
-      (["closed 89 to 90 from mulga days 2"], "ERR stale"),
-      (["take 61 to 62 from mulga for ann", "drop 2"], "ERR stale"),
-      (["drop 1"], "ERR stale"),
-    )
-    for line in ["next", "next ann", "jobs"] { _ = send("bob", line) }
-    for line in lines { _ = send("ann", line) }
-    expect send("bob", "take repair 1 for bob").starts_with(answer)
   })
 }
 
@@ -704,102 +403,6 @@ test "a repair that's opened while it's being listed and taken isn't left in a j
       ),
     )
     expect lines_with("  fix river ", send("cat", "jobs")) == []
-  })
-}
-
-// The first three jobs of the flooded shire, which will reconnect everyone.
-fn book_three_jobs() {
-  flood_the_shire()
-  _ = send("ann", "next")
-  _ = send("ann", "take repair 1 for ann")
-  _ = send_on("tank", "take 2 to 12 from gidgee-creek toward tank-turnoff for bob")
-  _ = send_on("stock-route", "take 0 to 55 from mulga for ann")
-}
-
-test "`jobs` lists each job and each property's day, and a refusal changes none of it" {
-  with_server(() => {
-    book_three_jobs()
-    expect send("ann", "take all for ann").starts_with("ERR taken ")
-    expect send_on("river", "take 46 to 47.25 from four-ways for bob").starts_with("ERR taken ")
-    expect send("ann", "jobs") == """
-      job 1 for ann: 5 days left, due in 5 days
-        fix river 31 to 33 from mulga (47 to 49 from four-ways)
-        fix boundary 20 to 21 from four-ways (14 to 15 from kurrajong)
-      job 2 for bob: 4 days left, due in 4 days
-        fix tank 10 to 14 from tank-turnoff (12 to 16 from glenroy)
-      job 3 for ann: 5 days left, due in 10 days
-        fix stock-route 10 to 12 from mulga (98 to 100 from four-ways)
-      due coolibah: all vehicles in 5 days
-      due dingo-downs: all vehicles in 10 days
-      due emu-plains: all vehicles in 5 days
-      due glenroy: all vehicles in 5 days
-      due ironbark: all vehicles in 5 days
-      due kurrajong: all vehicles in 5 days
-      OK 6 of 7 properties stranded, 6 due
-      """
-    expect send("ann", "next") == "OK 6 of 7 properties stranded, 6 due"
-  })
-}
-
-test "due days follow the reports, until each job is done or dropped" {
-  with_server(() => {
-    book_three_jobs()
-    expect send_on("river", "repaired 31 to 32 from mulga") == """
-      changed 31 to 32 from mulga (48 to 49 from four-ways): closed, 2 days -> open
-      now 32 to 33 from mulga (47 to 48 from four-ways): closed, 2 days
-      job 1 for ann: 3 days left
-      OK saved for river
-      """
-    expect lines_with("job ", send("ann", "closed 31 to 32 from mulga")) == []
-    expect lines_with("due ", send("ann", "jobs")) == ["due dingo-downs: all vehicles in 8 days"]
-    list = send("ann", "next")
-    expect lines_with("repair ", list) == ["repair 1: 5 properties in 1 day, 5 a day"]
-    expect lines_with("  fix ", list)
-      == ["  fix river 31 to 32 from mulga (48 to 49 from four-ways)"]
-    expect list.ends_with("\n  also needs jobs due in 4 days\nOK 6 of 7 properties stranded, 1 due")
-
-    _ = send("ann", "repaired 31 to 32 from mulga")
-    expect send("ann", "set light-only 32 to 33 from mulga").ends_with("""
-      job 1 for ann: 1.25 days left
-      access coolibah: stranded -> light trucks only
-      access ironbark: stranded -> light trucks only
-      OK saved for river
-      """)
-    expect send("ann", "jobs").ends_with("""
-      (98 to 100 from four-ways)
-      due dingo-downs: all vehicles in 6.25 days
-      due emu-plains: all vehicles in 4 days
-      due glenroy: all vehicles in 4 days
-      due kurrajong: all vehicles in 1.25 days
-      OK 4 of 7 properties stranded, 4 due
-      """)
-    expect send("ann", "jobs hauler").ends_with("""
-      due coolibah: all vehicles in 1.25 days
-      due dingo-downs: all vehicles in 6.25 days
-      due emu-plains: all vehicles in 4 days
-      due glenroy: all vehicles in 4 days
-      due ironbark: all vehicles in 1.25 days
-      due kurrajong: all vehicles in 1.25 days
-      OK 6 of 7 properties cut off to haulers, 6 due
-      """)
-
-    expect lines_with("job ", send_on("tank", "repaired all")) == ["job 2 for bob: done"]
-    expect send("ann", "drop 2").starts_with("ERR unknown-job ")
-    expect send("ann", "drop 1") == "OK dropped job 1"
-    send_sigterm()
-    start([])
-    expect send("bob", "jobs") == """
-      job 3 for ann: 5 days left, due in 5 days
-        fix stock-route 10 to 12 from mulga (98 to 100 from four-ways)
-      due dingo-downs: all vehicles in 5 days
-      OK 2 of 7 properties stranded, 1 due
-      """
-    _ = send("bob", "drop 3")
-    send_sigterm()
-    start([])
-    expect send("cat", "jobs") == "OK 2 of 7 properties stranded"
-    _ = send("cat", "road boundary")
-    expect send("cat", "take all for bob").starts_with("job 4 for bob: 1 day left, due in 1 day\n")
   })
 }
 
