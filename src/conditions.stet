@@ -69,34 +69,40 @@ pub fn reported_surface(condition: Condition, estimate: Estimate?, length: Metre
   Surface { condition, effort }
 }
 
-// What a report does to each metre that it covers. Unless it replaces what's on record, it adds to
-// it. An estimate for part or all of one stretch corrects that stretch's, but a wider one may know
-// nothing of a washout inside it.
-pub data Update { reported: Surface, has_estimate: Bool, is_in_one_stretch: Bool, replaces: Bool }
+// The damage of both surfaces, which stops each vehicle that either does and loses neither's work.
+// Where light-only meets hauler-only, the new closure takes at least a closure's usual pace.
+pub fn combined(a: Surface, b: Surface) -> Surface {
+  (condition, effort) = (both(a.condition, b.condition), max(a.effort, b.effort))
+  if condition == a.condition or condition == b.condition { return Surface { condition, effort } }
 
-pub fn Update.opens(self) -> Bool { @replaces and @reported.condition is :open }
-
-pub fn Update.applied_to(self, was: Surface) -> Surface {
-  if @replaces { return @reported }
-  condition = both(was.condition, @reported.condition)
-  effort = max(was.effort, @reported.effort)
-  if @has_estimate and condition == @reported.condition {
-    return if @is_in_one_stretch { @reported } else { Surface { condition, effort } }
-  }
-
-  if condition == was.condition { return was }
   pace = condition.usual_pace else panic("added damage doesn't open a road")
   Surface { condition, effort: max(effort, work.effort_at_pace(pace)) }
 }
 
-// What `undo` makes of a metre. The damage that it had comes back, without letting through a
-// vehicle that a later report has stopped, or losing either estimate.
-pub fn restored(earlier: Surface, now: Surface) -> Surface {
-  (condition, effort) = (both(earlier.condition, now.condition), max(earlier.effort, now.effort))
-  if condition == earlier.condition or condition == now.condition {
-    return Surface { condition, effort }
-  }
+// `open`, `repaired` and `set` replace what's on record, and any other report adds to it.
+pub type UpdateKind =
+  | replacement
+  | without_days
+  | days_over_several_stretches
+  | days_within_one_stretch
 
-  pace = condition.usual_pace else panic("added damage doesn't open a road")
-  Surface { condition, effort: max(effort, work.effort_at_pace(pace)) }
+// What a report does to each metre that it covers.
+pub data Update { kind: UpdateKind, reported: Surface }
+  where kind is :replacement or reported.condition is not :open
+
+pub fn Update.opens(self) -> Bool { @reported.condition is :open }
+
+// `undo` always leaves a metre with the two surfaces combined. A report does too, unless it says
+// nothing new of that metre, or its estimate takes the place of the old one.
+pub fn Update.applied_to(self, was: Surface) -> Surface {
+  total = combined(was, @reported)
+  is_as_reported = total.condition == @reported.condition
+  match @kind {
+    :replacement => @reported
+    // An estimate for part or all of one stretch corrects that stretch's, but a wider one may know
+    // nothing of a washout inside it.
+    :days_within_one_stretch if is_as_reported => @reported
+    :days_over_several_stretches if is_as_reported => total
+    else => if total.condition == was.condition { was } else { total }
+  }
 }

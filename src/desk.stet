@@ -2,7 +2,7 @@
 part proofs/desk
 
 import ./bookings { Job }
-import ./conditions { allows, Condition, Surface, Update, Vehicle }
+import ./conditions { allows, Condition, Surface, Update, UpdateKind, Vehicle }
 import ./protocol { Extent, Report }
 import ./refusal { Refusal }
 import ./repairs { Goal, Site }
@@ -184,13 +184,7 @@ pub fn report(edit state: State, map: Shire, road: Road, report: Report) -> Rece
 
   span = locate(road, report.extent)
   (survey_before, access_before) = (state.survey(road), access(state, map))
-  update = Update {
-    reported: conditions.reported_surface(report.condition, report.estimate, span.length()),
-    has_estimate: report.estimate is not none,
-    is_in_one_stretch: survey_before.is_one_stretch(span),
-    replaces: report.is_set or report.condition is :open,
-  }
-
+  update = update_for(report, span, survey_before)
   booked = state.bookings(road.name)
   state.record(road, span, update)
   survey = state.survey(road)
@@ -219,6 +213,21 @@ pub fn report(edit state: State, map: Shire, road: Road, report: Report) -> Rece
   }
 
   Receipt { reply: details + "OK saved for {road.name}", saved }
+}
+
+fn update_for(report: Report, span: Span, survey: Survey) -> Update {
+  kind: UpdateKind = if report.is_set or report.condition is :open {
+    :replacement
+  } else if report.estimate is none {
+    :without_days
+  } else if survey.is_one_stretch(span) {
+    :days_within_one_stretch
+  } else {
+    :days_over_several_stretches
+  }
+
+  reported = conditions.reported_surface(report.condition, report.estimate, span.length())
+  Update { kind, reported }
 }
 
 pub fn undo(edit state: State, map: Shire, opening: Opening) -> Text fails Refusal {

@@ -10,10 +10,5 @@ pub fn stretch(from: Metres, to: Metres, condition: Condition) -> Stretch {
 
 // What `set` does to each metre, if it gives no days.
 pub fn set_to(condition: Condition) -> Update {
-  Update {
-    reported: conditions.reported_surface(condition, none, 1),
-    has_estimate: false,
-    is_in_one_stretch: false,
-    replaces: true,
-  }
+  Update { kind: :replacement, reported: conditions.reported_surface(condition, none, 1) }
 }

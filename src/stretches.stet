@@ -1,6 +1,6 @@
 // The condition records of one road, which are split and joined as reports come in.
 import server/store
-import ./conditions { allows, Condition, restored, Surface, Update, Vehicle }
+import ./conditions { allows, combined, Condition, Surface, Update, Vehicle }
 import ./units { Metres }
 import ./work { Work }
 
@@ -343,7 +343,7 @@ pub fn Survey.restore(edit self, span: Span, earlier: Survey) {
 
     (was, now) = (earlier.stretch_at(at), @stretch_at(at))
     piece = Span { from: at, to: min(span.to, min(was.span.to, now.span.to)) }
-    join(edit stretches, Stretch { span: piece, surface: restored(was.surface, now.surface) })
+    join(edit stretches, Stretch { span: piece, surface: combined(was.surface, now.surface) })
     at = piece.to
   }
 
@@ -362,7 +362,7 @@ spec fn Survey.is_restored_to(
   any was: Surface, now: Surface {
     has(earlier.stretches, metre, was)
       and has(@stretches, metre, now)
-      and surface == restored(was, now)
+      and surface == combined(was, now)
   }
 }
 
