@@ -1,7 +1,7 @@
 // Carries out requests and returns their replies. Nothing here waits.
 part proofs/desk
 
-import ./bookings { Job }
+import ./bookings { Bookings, Job }
 import ./conditions { allows, Condition, Surface, Update, UpdateKind, Vehicle }
 import ./protocol { Extent, Report }
 import ./refusal { Refusal }
@@ -183,31 +183,28 @@ pub fn report(edit state: State, map: Shire, road: Road, report: Report) -> Rece
   }
 
   span = locate(road, report.extent)
-  (survey_before, access_before) = (state.survey(road), access(state, map))
-  update = update_for(report, span, survey_before)
-  booked = state.bookings(road.name)
+  before = snapshot(state, map, road, span)
+  update = update_for(report, span, before.survey)
   state.record(road, span, update)
   survey = state.survey(road)
-  details = replies.readback(road, span, update, survey_before, survey)
-    + job_changes(state, map, booked.changed_in(span, survey_before, survey))
-    + replies.access_changes(map, access_before, access(state, map))
-  if survey == survey_before {
+  details = before.readback(state, map, survey, report.condition)
+  if survey == before.survey {
     return Receipt { reply: details + "OK no change to {road.name}", saved: none }
   }
 
-  prove if update.opens() { state.has_only_opened(road, span, survey_before) } by {
+  prove if update.opens() { state.has_only_opened(road, span, before.survey) } by {
     prove every metre: Int {
       if span.covers(metre) {
-        any was: Surface { stretches.has(survey_before.stretches, metre, was) }
+        any was: Surface { stretches.has(before.survey.stretches, metre, was) }
       }
     } by {
-      stretches.one_surface_for_each_metre(survey_before, metre)
+      stretches.one_surface_for_each_metre(before.survey, metre)
     }
   }
 
-  proof stretches.differ_somewhere(survey, survey_before)
+  proof stretches.differ_somewhere(survey, before.survey)
   saved: SavedReport = if update.opens() {
-    :opening(Opening { road: road.name, span, before: survey_before })
+    :opening(Opening { road: road.name, span, before: before.survey })
   } else {
     :damage
   }
@@ -297,13 +294,32 @@ pub fn undo(edit state: State, map: Shire, opening: Opening) -> Text fails Refus
   claim if fails { identical(state, old state) } else { state.revision > (old state).revision }
 
   road = map.road(opening.road) else panic("a reported road is on the map")
-  (survey_before, access_before) = (state.survey(road), access(state, map))
+  before = snapshot(state, map, road, opening.span)
   state.restore(road, opening.span, opening.before)
+  before.readback(state, map, state.survey(road), none) + "OK undone for {road.name}"
+}
+
+// How things stood just before a report or an `undo` on this span, for its readback.
+data Snapshot {
+  road: read Road,
+  span: Span,
+  survey: Survey,
+  booked: Bookings,
+  access: List<Condition>,
+}
+
+fn snapshot(state: State, map: Shire, road: Road, span: Span) -> Snapshot {
+  from road
+
   (survey, booked) = (state.survey(road), state.bookings(road.name))
-  replies.undo_readback(road, opening.span, survey_before, survey)
-    + job_changes(state, map, booked.changed_in(opening.span, survey_before, survey))
-    + replies.access_changes(map, access_before, access(state, map))
-    + "OK undone for {road.name}"
+  Snapshot { road, span, survey, booked, access: access(state, map) }
+}
+
+// Says what has changed, given the road's survey now. `reported` is none for an `undo`.
+fn Snapshot.readback(self, state: State, map: Shire, now: Survey, reported: Condition?) -> Text {
+  replies.stretch_changes(@road, @span, reported, @survey, now)
+    + job_changes(state, map, @booked.changed_in(@span, @survey, now))
+    + replies.access_changes(map, @access, access(state, map))
 }
 
 fn job_changes(state: State, map: Shire, jobs: Set<Job>) -> Text {

@@ -1,6 +1,6 @@
 // The wording of replies. Each has any number of lines of detail, and then one that begins with OK.
 import ./bookings { Job }
-import ./conditions { Condition, Update }
+import ./conditions { Condition }
 import ./forecast { Arrival }
 import ./planning { Advice }
 import ./repairs { Goal, Repair, Site }
@@ -57,36 +57,26 @@ pub fn road_conditions(road: Road, survey: Survey) -> Text {
   reply + "OK {outline(road)}"
 }
 
-// Says what a report changed, which closures it left in place, and then what damage there now is in
-// it or right beside it.
-pub fn readback(road: Road, span: Span, update: Update, before: Survey, after: Survey) -> Text {
-  var reply = "", kept = ""
-  for piece in before.between(span.from, span.to) {
-    now = piece.updated(update)
-    if now != piece {
-      reply.add(change(road, piece, now))
-    } else if piece.surface.condition != update.reported.condition {
-      kept.add("kept {from_both_ends(road, piece.span)}: {describe(piece)}\n")
+// Says what a report or an `undo` changed in a span, which closures a report of something less left
+// in place, and then what damage there now is in the span or right beside it. `reported` is none
+// for an `undo`.
+pub fn stretch_changes(
+  road: Road,
+  span: Span,
+  reported: Condition?,
+  before: Survey,
+  after: Survey,
+) -> Text {
+  var changed = "", kept = ""
+  for (was, now) in stretches.side_by_side(before, after, span) {
+    if now != was {
+      changed.add("changed {from_both_ends(road, was.span)}: {describe(was)} -> {describe(now)}\n")
+    } else if reported is some(condition) and now.surface.condition != condition {
+      kept.add("kept {from_both_ends(road, now.span)}: {describe(now)}\n")
     }
   }
 
-  reply + kept + damage_around(road, span, after)
-}
-
-pub fn undo_readback(road: Road, span: Span, before: Survey, after: Survey) -> Text {
-  var reply = ""
-  for piece in before.between(span.from, span.to) {
-    for now in after.between(piece.span.from, piece.span.to) {
-      was = Stretch { ..piece, span: now.span }
-      if now != was { reply.add(change(road, was, now)) }
-    }
-  }
-
-  reply + damage_around(road, span, after)
-}
-
-fn change(road: Road, was: Stretch, now: Stretch) -> Text {
-  "changed {from_both_ends(road, was.span)}: {describe(was)} -> {describe(now)}\n"
+  changed + kept + damage_around(road, span, after)
 }
 
 fn damage_around(road: Road, span: Span, survey: Survey) -> Text {

@@ -22,7 +22,7 @@ pub fn Stretch.is_damaged(self) -> Bool { @surface.condition is not :open }
 
 pub fn Stretch.work(self) -> Work { i128(@surface.effort) * @span.length() }
 
-pub fn Stretch.updated(self, update: Update) -> Stretch {
+fn Stretch.updated(self, update: Update) -> Stretch {
   Stretch { ..self, surface: update.applied_to(@surface) }
 }
 
@@ -123,6 +123,22 @@ pub fn Survey.between(self, from: Metres, to: Metres) -> List<Stretch> {
   }
 
   pieces
+}
+
+// Cuts a span wherever either of two surveys of a road does, and returns each piece as it is in the
+// one and in the other.
+pub fn side_by_side(before: Survey, after: Survey, span: Span) -> List<(Stretch, Stretch)> {
+  (earlier, later) = (before.between(span.from, span.to), after.between(span.from, span.to))
+  var pairs = List<(Stretch, Stretch)>(), i = 0, j = 0
+  while earlier.get(i) is some(was) {
+    now = later[j]
+    piece = Span { from: max(was.span.from, now.span.from), to: min(was.span.to, now.span.to) }
+    pairs.push((Stretch { ..was, span: piece }, Stretch { ..now, span: piece }))
+    if was.span.to == piece.to { i += 1 }
+    if now.span.to == piece.to { j += 1 }
+  }
+
+  pairs
 }
 
 // Whether a span lies wholly within one stretch.

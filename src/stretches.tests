@@ -43,6 +43,16 @@ test "restoring a span doesn't let a vehicle through damage that was reported si
   expect survey == survey_after([stretch(10, 40, earlier), stretch(20, 30, expected)])
 }
 
+test "two surveys are compared piece by piece, cut wherever either is and at the span's ends" {
+  was = survey_after([stretch(10, 30, :closed)])
+  now = survey_after([stretch(20, 30, :light_only)])
+  expect side_by_side(was, now, Span { from: 15, to: 40 }) == [
+    (stretch(15, 20, :closed), stretch(15, 20, :open)),
+    (stretch(20, 30, :closed), stretch(20, 30, :light_only)),
+    (stretch(30, 40, :open), stretch(30, 40, :open)),
+  ]
+}
+
 // The road is short, so that reports often overlap.
 type ShortDistance = Int where 0 <= it <= 12
 
