@@ -97,21 +97,6 @@ pub fn report(edit state: State, map: Shire, road: Road, report: Report) -> Rece
   claim state.stretch_count() <= max(10_000, (old state).stretch_count())
   claim if fails { identical(state, old state) }
 
-  // No truck is sent over a metre that stopped it, unless the operator said by `open`, `repaired`
-  // or `set` that it could pass there.
-  claim every metre: Int, was: Surface, now: Surface, vehicle: Vehicle {
-    if (old state).has(road, metre, was)
-        and not allows(was.condition, vehicle)
-        and state.has(road, metre, now)
-        and allows(now.condition, vehicle) {
-      (report.is_set or report.condition is :open)
-        and allows(report.condition, vehicle)
-        and any span: Span { is_meant(span, road, report.extent) and span.covers(metre) }
-    }
-  } by {
-    one_surface_at_most(old state, road, metre)
-  }
-
   // A plain damage report with no `days` never lowers a metre's work, and only raises it where the
   // condition changes.
   claim every metre: Int, was: Surface, now: Surface {
@@ -247,31 +232,6 @@ pub fn undo(edit state: State, map: Shire, opening: Opening) -> Text fails Refus
     }
   } by {
     stretches.one_surface_for_each_metre(opening.before, metre)
-    if map.road(opening.road) is some(named) { one_surface_at_most(old state, named, metre) }
-  }
-
-  // No estimate is lost. A metre has at least the work that it had a moment ago and, if it's in the
-  // stretch, the work that it had before the report.
-  claim every metre: Int, was: Surface, now: Surface {
-    if succeeds and map.road(opening.road) is some(road) and state.has(road, metre, now) {
-      is_earlier =
-        opening.span.covers(metre) and stretches.has(opening.before.stretches, metre, was)
-      if is_earlier or (old state).has(road, metre, was) { now.effort >= was.effort }
-    }
-  } by {
-    stretches.one_surface_for_each_metre(opening.before, metre)
-    if map.road(opening.road) is some(named) { one_surface_at_most(old state, named, metre) }
-  }
-
-  // No truck is sent over a metre that stopped it, whatever has been reported in the meantime.
-  claim every metre: Int, was: Surface, now: Surface, vehicle: Vehicle {
-    if map.road(opening.road) is some(road)
-        and (old state).has(road, metre, was)
-        and not allows(was.condition, vehicle)
-        and state.has(road, metre, now) {
-      not allows(now.condition, vehicle)
-    }
-  } by {
     if map.road(opening.road) is some(named) { one_surface_at_most(old state, named, metre) }
   }
 

@@ -236,6 +236,22 @@ pub fn State.restore(
   earlier: Survey,
   limit: Size = max_stretches,
 ) fails Refusal {
+  // Each metre of the span is saved with its two surfaces combined, and every other keeps its own.
+  claim if succeeds {
+    every metre: Int, surface: Surface {
+      @has(road, metre, surface)
+        == if span.covers(metre) {
+          any was: Surface, now: Surface {
+            stretches.has(earlier.stretches, metre, was)
+              and (old self).has(road, metre, now)
+              and surface == conditions.combined(was, now)
+          }
+        } else {
+          (old self).has(road, metre, surface)
+        }
+    }
+  }
+
   claim @stretch_count() <= max(limit, (old self).stretch_count())
   claim if fails { identical(self, old self) } else { @revision > old @revision }
 
