@@ -1,5 +1,8 @@
 // Carries out requests and returns their replies. Nothing here waits.
-part proofs/desk
+//
+// The claims here say what each request does, and the rules that they cite are in NOTES.md.
+// desk_terms.stet defines their terms, and proofs/desk.stet has the rules that follow from them.
+part desk_terms, proofs/desk
 
 import ./bookings { Bookings, Job }
 import ./conditions { allows, Condition, Surface, Update, UpdateKind, Vehicle }
@@ -14,14 +17,6 @@ import ./state { one_surface_at_most, State }
 import ./stretches { are_covering, Span, Survey }
 import ./units { Name }
 import ./work
-
-// Whether this is the stretch that the operator meant.
-spec fn is_meant(span: Span, road: Road, extent: Extent) -> Bool {
-  match extent {
-    :whole_road => span.from == 0 and span.to == road.length()
-    :measured(measurement) => road.is_measured_as(span, measurement)
-  }
-}
 
 fn locate(road: Road, extent: Extent) -> Span fails Refusal {
   match extent {
@@ -40,30 +35,29 @@ pub type SavedReport = opening(Opening) | damage | undone
 pub data Receipt { reply: Text, saved: SavedReport? }
 
 pub fn report(edit state: State, map: Shire, road: Road, report: Report) -> Receipt fails Refusal {
-  // On the stretch that was meant, a vehicle gets through if the report lets it and, unless that's
-  // `open`, `repaired` or `set`, it did before.
-  claim every span: Span, metre: Int, was: Surface, now: Surface, vehicle: Vehicle {
-    if succeeds
-        and is_meant(span, road, report.extent)
-        and span.covers(metre)
-        and (old state).has(road, metre, was)
-        and state.has(road, metre, now) {
-      allows(now.condition, vehicle)
-        == (allows(report.condition, vehicle)
-          and (report.is_set or report.condition is :open or allows(was.condition, vehicle)))
-    }
-  } by {
-    one_surface_at_most(old state, road, metre)
-  }
-
-  // The rest of that road stays as it was, and so does every other road.
-  claim every span: Span, metre: Int, surface: Surface {
-    if is_meant(span, road, report.extent) and not span.covers(metre) {
-      state.has(road, metre, surface) == (old state).has(road, metre, surface)
-    }
+  // The stretch that was meant gets what was reported, and no other metre changes (rule 3).
+  claim if succeeds { has_reported_conditions(old state, state, road, report) }
+  claim every span: Span {
+    if is_meant(span, road, report.extent) { is_same_outside(old state, state, road, span) }
   }
 
   claim state.differs_only_on(old state, road)
+
+  // Work on record isn't lost (rule 8), and an estimate isn't ignored.
+  claim if is_plain_damage(report) and report.estimate is none {
+    is_work_kept(old state, state, road)
+  }
+
+  claim if is_plain_damage(report) {
+    is_work_lowered_only_from_within(old state, state, road, report.extent)
+  }
+
+  claim if succeeds and report.condition is not :open {
+    has_share_of_days(old state, state, road, report)
+  }
+
+  // Only the metres that are reported open leave their jobs (rule 10).
+  claim if succeeds { has_freed_opened_metres(old state, state, road, report) }
 
   // A saved report ties the road's damage to the marks that it has now, and no other report does.
   claim if succeeds and result.saved is not none {
@@ -72,101 +66,27 @@ pub fn report(edit state: State, map: Shire, road: Road, report: Report) -> Rece
     state.landmarks_of(road.name) == (old state).landmarks_of(road.name)
   }
 
-  // A metre leaves its job if it's reported open. Any other report leaves every booking as it was.
-  claim every span: Span, name: Name, metre: Int, job: Job {
-    if succeeds and is_meant(span, road, report.extent) {
-      state.is_booked(name, metre, job)
-        == ((old state).is_booked(name, metre, job)
-          and not (report.condition is :open and name == road.name and span.covers(metre)))
-    }
-  }
-
-  // A report is refused if it means no stretch, and otherwise only if the desk is all but full.
+  // It's refused if it means no stretch, and otherwise only if the desk is all but full. A refusal
+  // changes nothing (rule 6).
   claim if succeeds {
     any span: Span { is_meant(span, road, report.extent) }
+  } else {
+    identical(state, old state)
   }
 
   claim every span: Span {
-    if is_meant(span, road, report.extent)
-        and (old state).stretch_count() + 3 <= 10_000
-        and (report.condition is not :open or (old state).fix_count() < 10_000) {
-      succeeds
-    }
+    if is_meant(span, road, report.extent) and has_room_for(report, old state) { succeeds }
   }
 
-  claim state.stretch_count() <= max(10_000, (old state).stretch_count())
-  claim if fails { identical(state, old state) }
+  claim state.stretch_count() <= max(promised_stretches, (old state).stretch_count())
 
-  // A plain damage report with no `days` never lowers a metre's work, and only raises it where the
-  // condition changes.
-  claim every metre: Int, was: Surface, now: Surface {
-    if not report.is_set
-        and report.condition is not :open
-        and report.estimate is none
-        and (old state).has(road, metre, was)
-        and state.has(road, metre, now) {
-      now.effort >= was.effort and (now == was or now.condition != was.condition)
-    }
-  } by {
-    one_surface_at_most(old state, road, metre)
-  }
-
-  // With `days`, it lowers a metre's work only if it lies wholly within that metre's stretch.
-  claim every span: Span, metre: Int, other: Int, was: Surface, now: Surface {
-    if not report.is_set
-        and report.condition is not :open
-        and is_meant(span, road, report.extent)
-        and (old state).has(road, metre, was)
-        and state.has(road, metre, now)
-        and now.effort < was.effort
-        and span.covers(other) {
-      (old state).has(road, other, was)
-    }
-  } by {
-    one_surface_at_most(old state, road, metre)
-  }
-
-  // An estimate isn't ignored. Each metre has at least its share, unless it's a closure that's
-  // kept.
-  claim every span: Span, metre: Int, was: Surface, now: Surface {
-    if succeeds
-        and report.condition is not :open
-        and report.estimate is some(days)
-        and is_meant(span, road, report.extent)
-        and span.covers(metre)
-        and (old state).has(road, metre, was)
-        and state.has(road, metre, now)
-        and (report.is_set or report.condition is :closed or was.condition is not :closed) {
-      now.effort >= work.effort_for(days, span.length())
-    }
-  } by {
-    one_surface_at_most(old state, road, metre)
-  }
-
-  // A report that changes the road counts as saved, and can be undone exactly if it opened a
-  // stretch.
-  claim if succeeds {
-    if result.saved is some(kind) {
-      (kind is :opening(_)) == (report.condition is :open)
-    } else {
-      every metre: Int, surface: Surface {
-        state.has(road, metre, surface) == (old state).has(road, metre, surface)
-      }
-    }
-  }
-
-  // What's kept for `undo` is the road as it was, and there's room to put that back.
+  // The receipt has what `undo` needs.
+  claim if succeeds { is_saved_as(result.saved, old state, state, road, report) }
   claim if succeeds and result.saved is some(:opening(opening)) {
-    opening.road == road.name
-      and is_meant(opening.span, road, report.extent)
-      and state.has_only_opened(road, opening.span, opening.before)
-      and state.stretches_off(road) + opening.before.stretches.size == (old state).stretch_count()
-      and every metre: Int, surface: Surface {
-        stretches.has(opening.before.stretches, metre, surface)
-          == (old state).has(road, metre, surface)
-      }
+    can_take_back(opening, old state, state, road, report.extent)
   }
 
+  proof one_surface_at_most(state, road)
   span = locate(road, report.extent)
   before = snapshot(state, map, road, span)
   update = update_for(report, span, before.survey)
@@ -213,47 +133,30 @@ fn update_for(report: Report, span: Span, survey: Survey) -> Update {
 }
 
 pub fn undo(edit state: State, map: Shire, opening: Opening) -> Text fails Refusal {
-  // A metre of the stretch stops the vehicles that it did before the report or does now, and has
-  // the greater of the two amounts of work. If only the two together close it, that's at least a
-  // day a km.
-  claim every metre: Int, earlier: Surface, was: Surface, now: Surface {
-    if succeeds
-        and map.road(opening.road) is some(road)
-        and opening.span.covers(metre)
-        and stretches.has(opening.before.stretches, metre, earlier)
-        and (old state).has(road, metre, was)
-        and state.has(road, metre, now) {
-      is_new_closure = now.condition != earlier.condition and now.condition != was.condition
-      now.effort == max(max(earlier.effort, was.effort), if is_new_closure { 1_000_000 } else { 0 })
-        and every vehicle: Vehicle {
-          allows(now.condition, vehicle)
-            == (allows(earlier.condition, vehicle) and allows(was.condition, vehicle))
-        }
-    }
-  } by {
-    stretches.one_surface_for_each_metre(opening.before, metre)
-    if map.road(opening.road) is some(named) { one_surface_at_most(old state, named, metre) }
+  // The stretch gets its damage back, and no other metre changes.
+  claim if succeeds and map.road(opening.road) is some(road) {
+    has_damage_back(old state, state, road, opening)
   }
 
-  claim if succeeds and map.road(opening.road) is some(road) { state.knows_marks_of(road) }
-
-  // The rest of that road stays as it was, and so do every other road and every booking.
   claim if map.road(opening.road) is some(road) {
-    state.differs_only_on(old state, road) and every metre: Int, surface: Surface {
-      if not opening.span.covers(metre) {
-        state.has(road, metre, surface) == (old state).has(road, metre, surface)
-      }
-    }
+    is_same_outside(old state, state, road, opening.span) and state.differs_only_on(old state, road)
   }
 
+  // No metre joins or leaves a job (rule 10).
   claim every name: Name, metre: Int, job: Job {
     state.is_booked(name, metre, job) == (old state).is_booked(name, metre, job)
   }
 
-  claim state.stretch_count() <= max(10_000, (old state).stretch_count())
+  // It ties the road's damage to the marks that it has now.
+  claim if succeeds and map.road(opening.road) is some(road) { state.knows_marks_of(road) }
+
+  // A refusal changes nothing (rule 6), and any other `undo` makes lists stale.
   claim if fails { identical(state, old state) } else { state.revision > (old state).revision }
+  claim state.stretch_count() <= max(promised_stretches, (old state).stretch_count())
 
   road = map.road(opening.road) else panic("a reported road is on the map")
+  proof one_surface_at_most(state, road)
+  proof stretches.one_surface_at_most(opening.before)
   before = snapshot(state, map, road, opening.span)
   state.restore(road, opening.span, opening.before)
   before.readback(state, map, state.survey(road), none) + "OK undone for {road.name}"

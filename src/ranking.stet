@@ -17,7 +17,8 @@ pub type Ranking {
     every j in i + 1..@listed.size { is_as_good(@listed[i], @listed[j]) }
   }
 
-  // It lists up to ten of the candidates that were offered, and no two for the same properties.
+  // It lists up to ten of the candidates that were offered, and no two for the same properties. The
+  // claims write ten out, so that they'd catch a slip in `max_listed`.
   claim @listed.size <= 10 and every candidate in @listed { @offered.has(candidate) }
   claim every i in 0..@listed.size {
     every j in i + 1..@listed.size { @listed[i].properties != @listed[j].properties }

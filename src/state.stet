@@ -78,8 +78,8 @@ pub spec fn State.has(self, road: Road, metre: Int, surface: Surface) -> Bool {
   stretches.has(saved.survey.stretches, metre, surface)
 }
 
-pub proof fn one_surface_at_most(state: State, road: Road, metre: Int) {
-  claim every a: Surface, b: Surface {
+pub proof fn one_surface_at_most(state: State, road: Road) {
+  claim every metre: Int, a: Surface, b: Surface {
     if state.has(road, metre, a) and state.has(road, metre, b) { a == b }
   }
 }

@@ -77,6 +77,14 @@ pub proof fn one_surface_for_each_metre(survey: Survey, metre: Int) {
   }
 }
 
+pub proof fn one_surface_at_most(survey: Survey) {
+  claim every metre: Int, a: Surface, b: Surface {
+    if has(survey.stretches, metre, a) and has(survey.stretches, metre, b) { a == b }
+  } by {
+    one_surface_for_each_metre(survey, metre)
+  }
+}
+
 proof fn covered_once(stretches: [Stretch], end: Int, metre: Int) {
   require runs_to(stretches, end)
 

@@ -20,7 +20,7 @@ pub fn report_sends_no_truck_through(edit state: State, map: Shire, road: Road, 
         and any span: Span { is_meant(span, road, sent.extent) and span.covers(metre) }
     }
   } by {
-    one_surface_at_most(old state, road, metre)
+    one_surface_at_most(old state, road)
   }
 
   _ = report(edit state, map, road, sent)
@@ -37,7 +37,7 @@ pub fn undo_sends_no_truck_through(edit state: State, map: Shire, opening: Openi
       not allows(now.condition, vehicle)
     }
   } by {
-    if map.road(opening.road) is some(named) { one_surface_at_most(old state, named, metre) }
+    if map.road(opening.road) is some(named) { one_surface_at_most(old state, named) }
   }
 
   _ = undo(edit state, map, opening)
@@ -55,7 +55,7 @@ pub fn undo_loses_no_estimate(edit state: State, map: Shire, opening: Opening) f
     }
   } by {
     stretches.one_surface_for_each_metre(opening.before, metre)
-    if map.road(opening.road) is some(named) { one_surface_at_most(old state, named, metre) }
+    if map.road(opening.road) is some(named) { one_surface_at_most(old state, named) }
   }
 
   _ = undo(edit state, map, opening)
@@ -63,7 +63,7 @@ pub fn undo_loses_no_estimate(edit state: State, map: Shire, opening: Opening) f
 
 // Rule 9.
 pub fn undoes_at_once(edit state: State, map: Shire, road: Road, sent: Report) -> ProofOnly<Bool> {
-  proved require map.road(road.name) == road and state.stretch_count() <= 10_000
+  proved require map.road(road.name) == road and state.stretch_count() <= promised_stretches
 
   // If an `open` or `repaired` report was saved, its `undo` isn't refused, and leaves every metre
   // of every road with the condition and the work that it had.
