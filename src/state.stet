@@ -1,4 +1,7 @@
-// The saved data, which is the condition of each road and the jobs that are booked on it.
+// The saved data, which is the condition of each road, the marks that its damage was measured from,
+// and the jobs that are booked on it.
+part state/map_fit
+
 import server/saved_state
 import server/store
 import ./bookings { Bookings, Job }
@@ -15,17 +18,6 @@ const max_fixes = 10_000
 
 // The survey's distances run from `start` to `end`.
 data DamagedRoad { start: Name, end: Name, survey: Survey }
-
-fn DamagedRoad.fits(self, road: Road) -> Bool {
-  @start == road.start().name and @end == road.end().name and @survey.length == road.length()
-}
-
-// A mark that damage may have been measured from. Its kind makes no difference to that.
-pub data Landmark { name: Name, at: Metres }
-
-fn Landmark.is_on(self, road: Road) -> Bool {
-  road.marks.any(mark => mark.at == @at and mark.name == @name)
-}
 
 // A road that has no row is open from end to end, or has nothing booked. Only damaged metres are
 // booked, so a map that fits the damage fits the bookings too.
@@ -112,14 +104,6 @@ pub spec fn State.differs_only_on(self, before: State, road: Road) -> Bool {
         and @landmarks_of(name) == before.landmarks_of(name)
     }
   }
-}
-
-// Whether the road is open, or else its landmarks on record are just the marks that it has now.
-pub spec fn State.knows_marks_of(self, road: Road) -> Bool {
-  saved = @landmarks_of(road.name)
-  @damaged.row(road.name) is none
-    or (saved.size == road.marks.size
-      and every i, mark in road.marks { saved[i].name == mark.name and saved[i].at == mark.at })
 }
 
 pub spec fn State.stretch_count(self) -> Int {
@@ -280,15 +264,6 @@ fn State.save_survey(edit self, road: Road, take survey: Survey, limit: Size) fa
   @damaged.put(road.name, DamagedRoad { start: road.start().name, end: road.end().name, survey })
 }
 
-pub fn State.landmarks_of(self, road: Name) -> List<Landmark> { @landmarks.get(road) else [] }
-
-fn State.save_landmarks(edit self, road: Road) {
-  if not @damaged.has(road.name) { return @landmarks.remove(road.name) }
-
-  landmarks = road.marks.map(mark => Landmark { name: mark.name, at: mark.at })
-  if landmarks != @landmarks_of(road.name) { @landmarks.put(road.name, landmarks) }
-}
-
 fn State.save_bookings(edit self, road: Name, take bookings: Bookings) {
   if bookings.list.is_empty() { @booked.remove(road) } else { @booked.put(road, bookings) }
 }
@@ -400,30 +375,4 @@ pub fn State.drop_job(edit self, number: Int) fails Refusal {
   if rows.is_empty() { fail Refusal.unknown_job }
   @save_rows(rows)
   @revision += 1
-}
-
-// A damaged road that a map doesn't fit, and one of its landmarks that's no longer there, if any.
-pub data Misfit { road: Name, landmark: Landmark? }
-
-// Finds a damaged road that the map has since dropped, renamed, turned around or remeasured, or
-// that has lost a landmark. With such a map, the damage would vanish or be put in the wrong place.
-pub fn State.misfit(self, map: Shire) -> Misfit? {
-  claim (result is none) == every name: Name {
-    if @damaged.row(name) is some(saved) {
-      map.road(name) is some(road) and saved.fits(road) and every landmark in @landmarks_of(name) {
-        any mark in road.marks { mark.name == landmark.name and mark.at == landmark.at }
-      }
-    }
-  }
-
-  for row in @damaged.all() {
-    road = map.road(row.key()) else return Misfit { road: row.key(), landmark: none }
-    landmarks = @landmarks_of(road.name)
-    landmark = landmarks.first_where(each => not each.is_on(road))
-    if landmark is not none or not row.value().fits(road) {
-      return Misfit { road: road.name, landmark }
-    }
-  }
-
-  none
 }
