@@ -290,5 +290,5 @@ fn access(state: State, map: Shire) -> List<Condition> {
     }
   }
 
-  map.access_by_road(state.surveys(map))
+  map.access_from_surveys(state.surveys(map))
 }

@@ -105,7 +105,7 @@ fn only_town(marks: [Mark]) -> Name {
 
 // A misspelled junction would otherwise strand properties, with no repair to offer them.
 fn check_joined_up(map: Shire) {
-  for i, access in map.access(List.filled(map.legs.size, Condition.open)) {
+  for i, access in map.access_from_legs(List.filled(map.legs.size, Condition.open)) {
     if access is :closed {
       fail BadMap { problem: "no road leads from town to {map.properties[i].name}" }
     }

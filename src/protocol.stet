@@ -54,10 +54,10 @@ pub fn parse(line: [u8]) -> Request fails Refusal {
     ["quit"] => :quit
     ["undo" | "access" | "quit", ..] => fail Refusal.usage(words[0])
     ["set", second, ..] if parse_condition(second) is some(condition) =>
-      :report(Report { ..parse_report(condition, words[2..]), is_set: true })
+      :report(parse_report(condition, words[2..], is_set: true))
     ["set", ..] => fail Refusal.usage("set {report_form}")
     [first, ..] if parse_condition(first) is some(condition) =>
-      :report(parse_report(condition, words[1..]))
+      :report(parse_report(condition, words[1..], is_set: false))
     else => :not_a_command
   }
 }
@@ -75,20 +75,14 @@ fn parse_condition(word: Str) -> Condition? {
   Condition.all.first_where(condition => condition.word == word)
 }
 
-fn parse_report(condition: Condition, words: [Str]) -> Report {
-  if words.last_items(2) is not ["days", _] {
-    return Report {
-      is_set: false,
-      condition,
-      extent: parse_extent(words, report_form),
-      estimate: none,
-    }
-  }
+fn parse_report(condition: Condition, words: [Str], is_set: Bool) -> Report {
+  has_days = words.last_items(2) is ["days", _]
 
   // This might mean the work that was done or the work that's left, so the desk doesn't guess.
-  if condition is :open { fail Refusal.open_with_days }
-  extent = parse_extent(words[..words.size - 2], report_form)
-  Report { is_set: false, condition, extent, estimate: parse_estimate(words[words.size - 1]) }
+  if has_days and condition is :open { fail Refusal.open_with_days }
+  extent = parse_extent(if has_days { words[..words.size - 2] } else { words }, report_form)
+  estimate: Estimate? = if has_days { parse_estimate(words[words.size - 1]) } else { none }
+  Report { is_set, condition, extent, estimate }
 }
 
 fn parse_estimate(word: Str) -> Estimate {

@@ -273,7 +273,7 @@ fn Situation.reconnected_by(self, plan: Plan) -> List<Reconnection> {
   }
 
   legs = @legs_once_cleared(plan)
-  access = @map.access(legs)
+  access = @map.access_from_legs(legs)
   prove every after: List<Survey> {
     if @is_cleared(plan, after) {
       every i, property in @map.properties {

@@ -186,7 +186,7 @@ pub fn Shire.road(self, name: Str) -> read Road? {
 }
 
 // Given a survey of each road, returns the vehicles that can get to each property.
-pub fn Shire.access_by_road(self, surveys: [Survey]) -> List<Condition> {
+pub fn Shire.access_from_surveys(self, surveys: [Survey]) -> List<Condition> {
   // A class has access exactly when it can drive every metre of some trip from town.
   claim result.size == @properties.size
   claim every i, property in @properties {
@@ -197,7 +197,7 @@ pub fn Shire.access_by_road(self, surveys: [Survey]) -> List<Condition> {
 
   legs = @leg_conditions(surveys)
   proof routes_are_trips(self, legs, surveys)
-  @access(legs)
+  @access_from_legs(legs)
 }
 
 // Whether each leg's condition lets through just the vehicles that all of its metres do.
@@ -219,7 +219,7 @@ pub fn Shire.leg_conditions(self, surveys: [Survey]) -> List<Condition> {
 }
 
 // Given the condition of each leg, returns the vehicles that can get to each property.
-pub fn Shire.access(self, legs: [Condition]) -> List<Condition> {
+pub fn Shire.access_from_legs(self, legs: [Condition]) -> List<Condition> {
   claim result.size == @properties.size
   claim every i, property in @properties {
     every vehicle: Vehicle {

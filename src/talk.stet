@@ -25,7 +25,9 @@ pub const options: listener.Options = listener.Options {
   request_read_timeout: 5m,
   shutdown_timeout: 4s,
   files_per_connection: 0,
-  memory_per_connection: 512 << 10,  // enough for the access list of the largest map
+  // The listener counts on this to work out how many calls fit. A call holds a reply, its latest
+  // `next` list and a road's survey for `undo`. At the desk's limits, those may add up to more.
+  memory_per_connection: 512 << 10,
 }
 
 // What the desk remembers during one call. `offers` has the repairs of its latest `next` list.
