@@ -19,25 +19,50 @@ None.
 13. The desk never starts once a damaged road has lost its name, ends or length, or a mark that it had at its latest saved report or `undo`. Only a road last saved by a build that didn't keep marks may lose one.
 
 ## Other rules
+### Reports and work
 - A road is open until someone reports otherwise, and a condition never expires.
 - Distances are in whole metres, and a finer one is refused. A condition belongs to the metres between two distances, so a gate right at the edge of a closure can be reached from the open side.
 - A report that runs off the road, has no length or doesn't say which way from a mark is refused, and not trimmed or guessed at.
-- A repaired stretch takes no `days`.
-- An estimate is spread evenly along its stretch, with each metre's share rounded up to a billionth of a day. Neighbouring stretches are joined if they have the same condition and the same work per metre.
-- Days are shown and ranked to the nearest hundredth, and nothing takes less than 0.01. Driving to the site isn't counted.
-- A listed repair opens its stretches to all vehicles. Of two that reconnect the same properties, only the quicker is listed.
-- Where a repair could do without either of two stretches, but not both, the piece of road between gates or junctions that has more work is left out.
-- A report that gets `OK no change` doesn't make a `next` list stale. Any other does, even if it's undone, and so does the caller's own `take` or `drop`.
+- `open` and `repaired` take no `days`, and mean the same with `set` as without.
+- Each metre's share of an estimate is rounded up to a billionth of a day. Neighbouring stretches are joined if they have the same condition and the same work per metre.
+- A plain damage report settles each metre's work by the first of these that fits:
+  - If the report has `days`, and the metre ends up in the reported condition, it gets the greater of its share and the work that it had. But if the report lies wholly within one stretch, it gets just its share.
+  - If its condition doesn't change, its work doesn't either.
+  - Otherwise it gets the greatest of the work that it had, its new condition's usual pace and its share of any `days`.
+- A report that gets `OK no change` isn't saved. So it isn't the one to undo, makes no list stale and protects no marks.
+
+### Undo
+- `undo` works on its report's road, and leaves the selection alone. No refused report or other command takes that report's place.
+- Where it makes a closure of light-only and hauler-only, that takes at least a closure's usual pace.
 - An `undo` that finds nothing left to change still gets `OK undone`, is used up and makes lists stale.
-- A call's latest `next` list is the last that it was sent, of any form. A refused `next` doesn't replace it, and nor does `jobs`.
+
+### Listed repairs
+- For each spot where a vehicle from town is stopped, `next` weighs the repair that reconnects the most per day from there. For each cut-off district, it also weighs one that reconnects everyone in it, perhaps by several ways in, and the part of that with the best rate.
+- Plain `next` clears each piece of road for whichever classes make the least work, even if that means starting nearer town, where only the other class is stopped.
+- A listed repair opens its stretches to all vehicles, and is judged as if no other listed repair were done. Of two that reconnect the same properties, only the quicker is listed. At the same rate, the one with more properties comes first.
+- Repairs are chosen by exact work, but days are shown and ranked to the nearest hundredth, and nothing takes less than 0.01. So one that was passed over might have shown a better rate. Driving to the site isn't counted.
+- Needless stretches, cut at gates and junctions, are taken out before the repairs are ranked. Where either of two could go, but not both, the one with more work does. If a district has more than ten repairs for one class, that's only done to the ten that were best beforehand, and the rest are passed over.
+- The last line of `next` and `jobs` counts the properties that are stranded now, and then any of those that are due.
+
+### Jobs
+- A grader is any valid name.
+- A job's work follows the record, and a job with no metres left is gone. Later damage where it was repaired is unbooked.
+- A grader's work is summed and then rounded. Due days count from now, with no clock and no driving time. They're compared as shown, and a job counts only once it's all done.
+- An `also needs` line has the earliest due day that's enough for all of the repair's properties, and doesn't affect its rank.
+- A readback has a job's line if the report or `undo` changed the condition or the work of any of its metres, even if the job's days come out the same.
+- A call's latest `next` list is the last that it was sent, of any form. A refused `next` doesn't replace it, and nor does `jobs`. A change makes it stale even if it's the caller's own, or is undone.
 - The N of `take repair N` and `drop N` is digits alone. Anything else is a usage error, and 0 or a huge number is an unknown repair or job.
 - A `take` is checked for its form, then for its names and distances, then for what's on the road, and last for room.
-- A readback has a job's line if the report or `undo` changed the condition or the work of any of its metres, even if the job's days come out the same.
+
+### Calls
 - A refused `road` leaves no road selected. So does `roads` with a word after it, which may have been meant as `road`.
 - `set` with no condition after it is a usage error, and leaves the road selected.
-- Capitals don't matter, and a blank line gets no reply.
+- Capitals don't matter, a blank line gets no reply, and properties are listed in order of name.
 - Even if there's a report to undo, the desk hangs up after a line over 512 bytes, a report, `undo`, `take` or `drop` that it couldn't save, or an hour of silence.
 - A line counts only once its line ending has arrived. If the caller drops out before that, it changes nothing, and if it takes five minutes, the desk hangs up.
-- A map may have 5,000 marks in 1 MiB, and a road may be 2,000 km. Damaged roads may have 10,000 stretches in all, counting their open ones, and a report that would make more is refused.
-- The map is read at startup. The desk doesn't start if a property has no road to town.
-- A mark of a damaged road may change its kind. One that's added at km 0 or at the far end goes on the inner side of that end's own line. A report that gets `OK no change` isn't saved, so it protects no marks.
+
+### The map and the data
+- A map may have 5,000 marks in 1 MiB, and a road may be 2,000 km. The desk doesn't start if a road has a name twice among its marks, or if a property has no road to town.
+- The limit of 10,000 stretches is for all damaged roads together, and counts their open stretches too.
+- A mark of a damaged road may change its kind. One that's added at km 0 or at the far end goes on the inner side of that end's own line.
+- Data from any older build opens, but an older build may refuse data that this one has changed.
