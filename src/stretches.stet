@@ -80,8 +80,6 @@ pub proof fn one_surface_for_each_metre(survey: Survey, metre: Int) {
 pub proof fn one_surface_at_most(survey: Survey) {
   claim every metre: Int, a: Surface, b: Surface {
     if has(survey.stretches, metre, a) and has(survey.stretches, metre, b) { a == b }
-  } by {
-    one_surface_for_each_metre(survey, metre)
   }
 }
 

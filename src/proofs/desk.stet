@@ -54,7 +54,6 @@ pub fn undo_loses_no_estimate(edit state: State, map: Shire, opening: Opening) f
       if is_earlier or (old state).has(road, metre, was) { now.effort >= was.effort }
     }
   } by {
-    stretches.one_surface_for_each_metre(opening.before, metre)
     if map.road(opening.road) is some(named) { one_surface_at_most(old state, named) }
   }
 
